@@ -1,0 +1,93 @@
+// Which channels are switched on in each round. A channel's pattern is the rounds that it's on in.
+
+pub const max_channels = 150
+
+pub type ChannelCount = Int where 1 <= it <= max_channels, "Enter a number from 1 to 150."
+
+// The channels that are on, which are numbered from 1. All the others are off.
+pub type Setting = Set<Int>
+
+pub type Plan { pub readonly channel_count: ChannelCount, pub readonly rounds: List<Setting> }
+  // Any channel is on at least twice while any other is off. So their patterns are distinct, and
+  // one wrong answer can't hide the difference.
+  claim every channel in 1..=@channel_count { stands_apart(@rounds, channel, @channel_count) }
+  // No pattern is within one answer of always dark or always lit.
+  claim every channel in 1..=@channel_count { is_varied(@rounds, channel) }
+
+pub fn stands_apart(rounds: [Setting], channel: Int, channel_count: ChannelCount) -> Bool {
+  every other in 1..=channel_count {
+    other == channel
+      or rounds.count(setting => setting.has(channel) and not setting.has(other)) >= 2
+  }
+}
+
+pub fn is_varied(rounds: [Setting], channel: Int) -> Bool {
+  rounds.count(setting => setting.has(channel)) >= 2
+    and rounds.count(setting => not setting.has(channel)) >= 2
+}
+
+// The patterns of a plan are the rotations of a few seeds, where # is a round that the channel is
+// on in. These are constant-weight codes of distance 4, which were found by a search. Each is on
+// for less than half of the rounds, so a lamp that two channels feed is still dark in one.
+// Saved answers refer to these patterns, so a change here would give them another meaning.
+const seed_sets: List<List<Text>> = [
+  ["#.##..."],
+  ["#.##...."],
+  ["###.#...."],
+  ["##.##.....", "###...#...", "#.#.#..#.."],
+  ["#.####.....", "###..##....", "###.#..#...", "##.#.#.#...", "#..##.##...", "#.##..#.#.."],
+  ["####..#.....", "##..###.....", "#.#.#.##....", "#..#.###....", "##.##...#...", "#.#..##..#.."],
+  [
+    "#.#####......", "###.##..#....", "##.##.#.#....", "#.##..###....", "##...####....",
+    "###.#.#..#...", "#.###..#.#...", "##.#.#.#.#...", "#..###..##...", "#.#..#.###...",
+    "#.#.##.#..#..", "##.#..##..#..",
+  ],
+]
+
+// The seeds only propose a plan, and it's checked here before it's used.
+pub fn Plan.new(channel_count: ChannelCount) -> Plan {
+  claim result.channel_count == channel_count
+
+  rounds = proposed_rounds(channel_count)
+  is_sound = every channel in 1..=channel_count {
+    stands_apart(rounds, channel, channel_count) and is_varied(rounds, channel)
+  }
+
+  if not is_sound { panic("the seeds give patterns that are too alike") }
+  Plan { channel_count, rounds }
+}
+
+fn proposed_rounds(channel_count: ChannelCount) -> List<Setting> {
+  seeds = seed_sets.first_where(seeds => seeds.size * seeds[0].size >= channel_count)
+    else panic("the last seeds are enough for max_channels")
+  round_count = seeds[0].size
+
+  List.filled_by(round_count, round => Set.of(channels_up_to(channel_count).filter(channel => {
+    seed = seeds[(channel - 1) / round_count]
+    seed[(round - (channel - 1)).floor_mod(round_count)] == '#'
+  })))
+}
+
+pub fn channels_up_to(channel_count: ChannelCount) -> List<Int> {
+  claim result == range_list(1, channel_count + 1)
+
+  List.filled_by(channel_count, index => index + 1)
+}
+
+// The plain words of the first rule: no two channels have the same pattern.
+pub proof fn patterns_are_distinct(plan: Plan, a: Int, b: Int) {
+  require 1 <= a < b <= plan.channel_count
+  claim any setting in plan.rounds { setting.has(a) != setting.has(b) }
+
+  prove stands_apart(plan.rounds, a, plan.channel_count)
+
+  count_range(plan.rounds, setting => setting.has(a) and not setting.has(b))
+}
+
+// Whether the channel is on, for each round.
+pub fn Plan.pattern(self, channel: Int) -> List<Bool> {
+  @rounds.map(setting => setting.has(channel))
+}
+
+// The rounds beyond those that it would take just to tell the channels apart.
+pub fn Plan.spare_rounds(self) -> Int { @rounds.size - (@channel_count - 1).bit_width() }
