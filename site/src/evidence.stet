@@ -1,0 +1,85 @@
+// What a lamp's answers show about the channels that feed it. Any one answer may be wrong, so
+// nothing is believed until it has been seen twice.
+import ./plan { ChannelCount, channels_up_to }
+import ./wiring { Answer, Wiring }
+
+pub fn times_lit(answers: [Answer]) -> Int { answers.count(answer => answer.is_lit) }
+
+pub fn times_dark(answers: [Answer]) -> Int { answers.count(answer => not answer.is_lit) }
+
+// How often the lamp stayed dark although this channel was on.
+pub fn strikes(answers: [Answer], channel: Int) -> Int {
+  answers.count(answer => not answer.is_lit and answer.on.has(channel))
+}
+
+// The channels that may still feed the lamp. Two strikes rule a channel out. If that rules out
+// every one, then two answers were wrong or nothing feeds the lamp, so each gets one more chance.
+pub fn suspects(answers: [Answer], channel_count: ChannelCount) -> List<Int> {
+  claim every channel in result { 1 <= channel <= channel_count }
+  claim every channel in 1..=channel_count { result.has(channel) or strikes(answers, channel) >= 2 }
+
+  channels = channels_up_to(channel_count)
+  likely = channels.filter(channel => strikes(answers, channel) < 2)
+  if likely.is_empty() { channels.filter(channel => strikes(answers, channel) < 3) } else { likely }
+}
+
+// Whether the lamp was lit twice when no suspect but this one could have lit it.
+pub fn is_shown_to_feed(answers: [Answer], channel: Int, suspects: [Int]) -> Bool {
+  answers.count(answer => points_at(answer, channel, suspects)) >= 2
+}
+
+fn points_at(answer: Answer, channel: Int, suspects: [Int]) -> Bool {
+  answer.is_lit and suspects.all(other => other == channel or not answer.on.has(other))
+}
+
+// The channels that feed the lamp, once the answers leave no doubt about any channel.
+pub fn known_feeds(answers: [Answer], channel_count: ChannelCount) -> List<Int>? {
+  claim if result is some(feeds) {
+    every wiring: Wiring {
+      if wiring.explains(answers, channel_count) { wiring.is_fed_by_just(feeds) }
+    }
+  }
+
+  // Until it has been dark twice, the lamp may be live whatever the dimmers do.
+  if times_dark(answers) < 2 { return none }
+  found = suspects(answers, channel_count)
+  if not found.all(channel => is_shown_to_feed(answers, channel, found)) { return none }
+
+  prove every wiring: Wiring {
+    if wiring.explains(answers, channel_count) { wiring.is_fed_by_just(found) }
+  } by {
+    twice_seen_is_true(wiring, answers, channel_count, found)
+  }
+
+  found
+}
+
+proof fn twice_seen_is_true(wiring: Wiring, answers: [Answer], count: ChannelCount, found: [Int]) {
+  require wiring.explains(answers, count) and times_dark(answers) >= 2
+  require every channel in 1..=count { found.has(channel) or strikes(answers, channel) >= 2 }
+  require every channel in found { is_shown_to_feed(answers, channel, found) }
+  claim wiring.is_fed_by_just(found)
+
+  one_is_right(wiring, answers, answer => not answer.is_lit)
+  prove not wiring.is_always_live
+  prove every channel in wiring.feeds { found.has(channel) } by {
+    if not found.has(channel) {
+      one_is_right(wiring, answers, answer => not answer.is_lit and answer.on.has(channel))
+    }
+  }
+
+  prove every channel in found { wiring.feeds.has(channel) } by {
+    one_is_right(wiring, answers, answer => points_at(answer, channel, found))
+  }
+}
+
+// Of any two answers, at least one is right.
+pub proof fn one_is_right(wiring: Wiring, answers: [Answer], is_picked: fn(Answer) -> Bool) {
+  require answers.count(answer => answer.is_lit != wiring.is_lit_by(answer.on)) <= 1
+  require answers.count(is_picked) >= 2
+  claim any answer in answers {
+    is_picked(answer) and answer.is_lit == wiring.is_lit_by(answer.on)
+  }
+
+  counts_overlap(answers, is_picked, answer => answer.is_lit == wiring.is_lit_by(answer.on))
+}
