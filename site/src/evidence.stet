@@ -16,7 +16,11 @@ pub fn strikes(answers: [Answer], channel: Int) -> Int {
 // every one, then two answers were wrong or nothing feeds the lamp, so each gets one more chance.
 pub fn suspects(answers: [Answer], channel_count: ChannelCount) -> List<Int> {
   claim every channel in result { 1 <= channel <= channel_count }
+  claim every i in 1..result.size { result[i - 1] < result[i] }
   claim every channel in 1..=channel_count { result.has(channel) or strikes(answers, channel) >= 2 }
+  claim if any channel in 1..=channel_count { strikes(answers, channel) < 2 } {
+    every channel in result { strikes(answers, channel) < 2 }
+  }
 
   channels = channels_up_to(channel_count)
   likely = channels.filter(channel => strikes(answers, channel) < 2)
@@ -28,7 +32,7 @@ pub fn is_shown_to_feed(answers: [Answer], channel: Int, suspects: [Int]) -> Boo
   answers.count(answer => points_at(answer, channel, suspects)) >= 2
 }
 
-fn points_at(answer: Answer, channel: Int, suspects: [Int]) -> Bool {
+pub fn points_at(answer: Answer, channel: Int, suspects: [Int]) -> Bool {
   answer.is_lit and suspects.all(other => other == channel or not answer.on.has(other))
 }
 

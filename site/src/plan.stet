@@ -16,9 +16,12 @@ pub type Plan { pub readonly channel_count: ChannelCount, pub readonly rounds: L
 
 pub fn stands_apart(rounds: [Setting], channel: Int, channel_count: ChannelCount) -> Bool {
   every other in 1..=channel_count {
-    other == channel
-      or rounds.count(setting => setting.has(channel) and not setting.has(other)) >= 2
+    other == channel or times_on_without(rounds, channel, other) >= 2
   }
+}
+
+pub fn times_on_without(rounds: [Setting], channel: Int, other: Int) -> Int {
+  rounds.count(setting => setting.has(channel) and not setting.has(other))
 }
 
 pub fn is_varied(rounds: [Setting], channel: Int) -> Bool {
@@ -81,12 +84,18 @@ pub proof fn patterns_are_distinct(plan: Plan, a: Int, b: Int) {
 
   prove stands_apart(plan.rounds, a, plan.channel_count)
 
+  prove times_on_without(plan.rounds, a, b) >= 2
+
   count_range(plan.rounds, setting => setting.has(a) and not setting.has(b))
 }
 
 // Whether the channel is on, for each round.
 pub fn Plan.pattern(self, channel: Int) -> List<Bool> {
   @rounds.map(setting => setting.has(channel))
+}
+
+pub fn Plan.is_all_on(self, setting: Setting) -> Bool {
+  every channel in 1..=@channel_count { setting.has(channel) }
 }
 
 // The rounds beyond those that it would take just to tell the channels apart.

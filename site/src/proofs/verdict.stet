@@ -1,0 +1,139 @@
+part of verdict
+
+// None of the tests for a fault is met.
+spec fn looks_sound(
+  plan: Plan,
+  marks: Marks,
+  retests: [Answer],
+  answers: [Answer],
+  channel: Int,
+) -> Bool {
+  not is_always(plan, marks, false)
+    and not is_always(plan, marks, true)
+    and times_dark_with_all_on(plan, retests) < 2
+    and times_lit_with_all_off(retests) < 2
+    and strikes(answers, channel) < 2
+}
+
+spec fn are_rounds(answers: [Answer], plan: Plan, marks: Marks) -> Bool {
+  answers.size == plan.rounds.size and every round in 0..plan.rounds.size {
+    identical(answers[round].on, plan.rounds[round])
+      and answers[round].is_lit == (marks.get(round) == true)
+  }
+}
+
+// Every fault takes two answers that a lamp on this channel wouldn't give.
+proof fn slip_is_no_fault(
+  plan: Plan,
+  marks: Marks,
+  retests: [Answer],
+  answers: [Answer],
+  channel: Int,
+) {
+  require 1 <= channel <= plan.channel_count and is_one_slip_from(answers, channel)
+  require answers.size >= plan.rounds.size and are_rounds(answers[..plan.rounds.size], plan, marks)
+  require identical(answers[plan.rounds.size..], retests)
+  claim looks_sound(plan, marks, retests, answers, channel)
+
+  rounds = answers[..plan.rounds.size]
+  prove identical(answers, rounds + retests)
+  count_join(rounds, retests, answer => is_slip(answer, channel))
+  rounds_show_no_fault(plan, marks, rounds, channel)
+  retests_show_no_fault(plan, retests, channel)
+  strikes_are_slips(answers, channel)
+}
+
+proof fn rounds_show_no_fault(plan: Plan, marks: Marks, rounds: [Answer], channel: Int) {
+  require is_varied(plan.rounds, channel) and are_rounds(rounds, plan, marks)
+  require is_one_slip_from(rounds, channel)
+  claim not is_always(plan, marks, false) and not is_always(plan, marks, true)
+
+  if is_always(plan, marks, false) {
+    counts_no_more(plan.rounds, rounds, on => on.has(channel), it => is_slip(it, channel))
+  }
+
+  if is_always(plan, marks, true) {
+    counts_no_more(plan.rounds, rounds, on => not on.has(channel), it => is_slip(it, channel))
+  }
+}
+
+proof fn retests_show_no_fault(plan: Plan, retests: [Answer], channel: Int) {
+  require 1 <= channel <= plan.channel_count and is_one_slip_from(retests, channel)
+  claim times_dark_with_all_on(plan, retests) < 2 and times_lit_with_all_off(retests) < 2
+
+  counts_no_more(
+    retests,
+    retests,
+    it => not it.is_lit and plan.is_all_on(it.on),
+    it => is_slip(it, channel),
+  )
+  counts_no_more(retests, retests, it => it.is_lit and it.on.is_empty(), it => is_slip(it, channel))
+}
+
+proof fn strikes_are_slips(answers: [Answer], channel: Int) {
+  claim strikes(answers, channel) <= answers.count(answer => is_slip(answer, channel))
+}
+
+// The answers rule out every channel but this one, and show twice that it feeds the lamp.
+spec fn singles_out(plan: Plan, answers: [Answer], channel: Int) -> Bool {
+  found = suspects(answers, plan.channel_count)
+  is_one_slip_from(answers, channel)
+    and times_lit(answers) >= 2
+    and times_dark(answers) >= 2
+    and found.size == 1
+    and found[0] == channel
+    and is_shown_to_feed(answers, channel, found)
+}
+
+proof fn pattern_is_enough(plan: Plan, marks: Marks, answers: [Answer], channel: Int) {
+  require 1 <= channel <= plan.channel_count and fits(plan, marks, channel)
+  require are_rounds(answers, plan, marks)
+  claim singles_out(plan, answers, channel)
+
+  prove every answer in answers { not is_slip(answer, channel) }
+  prove is_varied(plan.rounds, channel)
+
+  counts_no_more(plan.rounds, answers, on => on.has(channel), it => it.is_lit)
+  counts_no_more(plan.rounds, answers, on => not on.has(channel), it => not it.is_lit)
+  prove strikes(answers, channel) == 0
+  prove every other in 1..=plan.channel_count {
+    if other != channel { strikes(answers, other) >= 2 }
+  } by {
+    pattern_rules_out(plan, marks, answers, channel, other)
+  }
+
+  found = suspects(answers, plan.channel_count)
+  prove found.has(channel)
+  prove every other in found { other == channel }
+  prove if found.size > 1 { found[0] < found[1] }
+  prove found.size == 1
+  counts_no_more(answers, answers, it => it.is_lit, it => points_at(it, channel, found))
+}
+
+proof fn pattern_rules_out(plan: Plan, marks: Marks, answers: [Answer], channel: Int, other: Int) {
+  require 1 <= channel <= plan.channel_count
+    and 1 <= other <= plan.channel_count
+    and other != channel
+  require fits(plan, marks, channel) and are_rounds(answers, plan, marks)
+  claim strikes(answers, other) >= 2
+
+  prove stands_apart(plan.rounds, other, plan.channel_count)
+  prove times_on_without(plan.rounds, other, channel) >= 2
+
+  counts_no_more(
+    plan.rounds,
+    answers,
+    on => on.has(other) and not on.has(channel),
+    it => not it.is_lit and it.on.has(other),
+  )
+}
+
+proof fn counts_no_more<A: Exact, B: Exact>(xs: [A], ys: [B], f: fn(A) -> Bool, g: fn(B) -> Bool) {
+  require xs.size == ys.size and every i in 0..xs.size {
+    if f(xs[i]) { g(ys[i]) }
+  }
+
+  claim xs.count(f) <= ys.count(g)
+
+  if xs.size > 0 { counts_no_more(xs[..xs.size - 1], ys[..ys.size - 1], f, g) }
+}

@@ -1,0 +1,132 @@
+// What the page says of a lamp, given its answers.
+import ./evidence {
+  is_shown_to_feed, known_feeds, points_at, strikes, suspects, times_dark, times_lit,
+}
+import ./plan { Plan, is_varied, stands_apart, times_on_without }
+import ./wiring { Answer, Wiring }
+
+part proofs/verdict
+
+// Whether a lamp was lit, for each round that has been answered. Rounds are counted from 0.
+pub type Marks = Map<Int, Bool>
+
+pub type Verdict =
+  | unfinished
+  | needs_retest
+  | on_channel(Int)
+  | crossed(List<Int>)
+  | always_dark
+  | always_lit
+  // It's sometimes lit, but every channel has been ruled out.
+  | erratic
+
+pub fn judge(plan: Plan, marks: Marks, retests: [Answer]) -> Verdict {
+  // With one wrong answer, in a round or a retest, a lamp is never put on the wrong channel.
+  claim every wiring: Wiring {
+    if wiring.explains(all_answers(plan, marks, retests), plan.channel_count) {
+      (if result is :on_channel(channel) { wiring.is_fed_by_just([channel]) })
+        and (if result is :crossed(channels) { wiring.is_fed_by_just(channels) })
+    }
+  }
+
+  // Nor does one wrong answer get a sound lamp reported as a fault.
+  claim every channel in 1..=plan.channel_count {
+    if is_one_slip_from(all_answers(plan, marks, retests), channel) {
+      result is not (:always_dark | :always_lit | :erratic)
+    }
+  }
+
+  // A lamp that's always dark or always lit is a fault.
+  claim if every round in 0..plan.rounds.size { marks.get(round) == false } {
+    result == :always_dark
+  }
+
+  claim if every round in 0..plan.rounds.size { marks.get(round) == true } { result == :always_lit }
+
+  // A lamp that follows a channel's pattern is put on that channel, with no retest.
+  claim every channel in 1..=plan.channel_count {
+    if fits(plan, marks, channel) and retests.is_empty() { result == :on_channel(channel) }
+  }
+
+  // Any other lamp is put on a channel only if a retest has shown it lit by that channel alone.
+  claim if result is :on_channel(channel) {
+    fits(plan, marks, channel) or was_lit_alone(retests, channel)
+  }
+
+  if not is_finished(plan, marks) { return :unfinished }
+  answers = all_answers(plan, marks, retests)
+  prove every channel in 1..=plan.channel_count {
+    if is_one_slip_from(answers, channel) { looks_sound(plan, marks, retests, answers, channel) }
+  } by {
+    slip_is_no_fault(plan, marks, retests, answers, channel)
+  }
+
+  prove every channel in 1..=plan.channel_count {
+    if fits(plan, marks, channel) and retests.is_empty() { singles_out(plan, answers, channel) }
+  } by {
+    pattern_is_enough(plan, marks, answers, channel)
+  }
+
+  if is_always(plan, marks, false) { return :always_dark }
+  if is_always(plan, marks, true) { return :always_lit }
+  if times_dark_with_all_on(plan, retests) >= 2 { return :always_dark }
+  if times_lit_with_all_off(retests) >= 2 { return :always_lit }
+
+  if times_lit(answers) < 2 { return :needs_retest }
+  feeds = known_feeds(answers, plan.channel_count) else return :needs_retest
+  if feeds.any(channel => not fits(plan, marks, channel) and not was_lit_alone(retests, channel)) {
+    return :needs_retest
+  }
+
+  match feeds {
+    [] => :erratic
+    [channel] => :on_channel(channel)
+    else => :crossed(feeds)
+  }
+}
+
+spec fn is_one_slip_from(answers: [Answer], channel: Int) -> Bool {
+  answers.count(answer => is_slip(answer, channel)) <= 1
+}
+
+spec fn is_slip(answer: Answer, channel: Int) -> Bool { answer.is_lit != answer.on.has(channel) }
+
+pub fn is_finished(plan: Plan, marks: Marks) -> Bool {
+  every round in 0..plan.rounds.size { marks.has(round) }
+}
+
+fn is_always(plan: Plan, marks: Marks, is_lit: Bool) -> Bool {
+  every round in 0..plan.rounds.size { marks.get(round) == is_lit }
+}
+
+// Whether the lamp was lit in just the rounds that this channel was on in.
+pub fn fits(plan: Plan, marks: Marks, channel: Int) -> Bool {
+  every round in 0..plan.rounds.size { marks.get(round) == plan.rounds[round].has(channel) }
+}
+
+pub fn was_lit_alone(retests: [Answer], channel: Int) -> Bool {
+  retests.any(answer => answer.is_lit and answer.on.size == 1 and answer.on.has(channel))
+}
+
+fn times_dark_with_all_on(plan: Plan, retests: [Answer]) -> Int {
+  retests.count(answer => not answer.is_lit and plan.is_all_on(answer.on))
+}
+
+fn times_lit_with_all_off(retests: [Answer]) -> Int {
+  retests.count(answer => answer.is_lit and answer.on.is_empty())
+}
+
+// The answers of a lamp that has finished its rounds, and then those of its retests.
+pub fn all_answers(plan: Plan, marks: Marks, retests: [Answer]) -> List<Answer> {
+  claim result.size == plan.rounds.size + retests.size
+  claim identical(result[plan.rounds.size..], retests)
+  claim every round in 0..plan.rounds.size {
+    identical(result[round].on, plan.rounds[round])
+      and result[round].is_lit == (marks.get(round) == true)
+  }
+
+  List.filled_by(plan.rounds.size, round => Answer {
+    on: plan.rounds[round],
+    is_lit: marks.get(round) == true,
+  }) + retests
+}
