@@ -94,6 +94,8 @@ pub fn Plan.pattern(self, channel: Int) -> List<Bool> {
   @rounds.map(setting => setting.has(channel))
 }
 
+pub fn Plan.round_indexes(self) -> List<Int> { List.filled_by(@rounds.size, round => round) }
+
 pub fn Plan.is_all_on(self, setting: Setting) -> Bool {
   every channel in 1..=@channel_count { setting.has(channel) }
 }

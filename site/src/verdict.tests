@@ -1,13 +1,4 @@
-pub fn true_marks(plan: Plan, wiring: Wiring) -> Marks {
-  Map.of(List.filled_by(plan.rounds.size, round => round), round => {
-    (round, wiring.is_lit_by(plan.rounds[round]))
-  })
-}
-
-pub fn flipped(take marks: Marks, round: Int) -> Marks {
-  marks[round] = marks.get(round) == false
-  marks
-}
+import ./helpers { flipped, true_marks }
 
 test "right answers name the channel" {
   plan = Plan(40)

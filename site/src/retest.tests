@@ -1,0 +1,100 @@
+import ./helpers { flipped, true_marks }
+import ./verdict { Verdict, judge }
+import ./wiring { Wiring }
+
+// Answers the rounds and then the retests, truly but for those whose positions are in `slips`.
+// Returns the verdict and the number of retests.
+fn play(plan: Plan, wiring: Wiring, slips: [Int]) -> (Verdict, Int) {
+  var marks = true_marks(plan, wiring), retests = List<Answer>()
+  for round in plan.round_indexes() {
+    if slips.has(round) { marks = flipped(marks, round) }
+  }
+
+  while judge(plan, marks, retests) == :needs_retest {
+    if retests.size > 12 * plan.channel_count { panic("the retests go on and on") }
+    on = next_retest(plan, marks, retests).on
+    is_slip = slips.has(plan.rounds.size + retests.size)
+    retests.push(Answer { is_lit: wiring.is_lit_by(on) != is_slip, on })
+  }
+
+  (judge(plan, marks, retests), retests.size)
+}
+
+test "one slip is put right in at most two retests" {
+  set_time_limit(120s)
+  plan = Plan(each(1, 7, 24, 40))
+  for channel in 1..=plan.channel_count {
+    for round in plan.round_indexes() {
+      (verdict, retests) = play(plan, Wiring { feeds: [channel] }, [round])
+      expect verdict == :on_channel(channel) and 1 <= retests <= 2
+    }
+  }
+}
+
+test "a dead or an always live lamp is still a fault after a slip" {
+  plan = Plan(each(7, 40))
+  for round in plan.round_indexes() {
+    expect play(plan, Wiring {}, [round]) == (:always_dark, 2)
+    expect play(plan, Wiring { is_always_live: true }, [round]) == (:always_lit, 2)
+  }
+}
+
+test "both channels of any crossed lamp are found, in at most twelve retests" {
+  set_time_limit(120s)
+  plan = Plan(40)
+  for b in 1..=40 {
+    for a in 1..b {
+      (verdict, retests) = play(plan, Wiring { feeds: [a, b] }, [])
+      expect verdict == :crossed([a, b]) and retests <= 12
+    }
+  }
+}
+
+type Channel = Int where 1 <= it <= 40
+type Position = Int where 0 <= it < 24
+
+test "crossed feeds are found despite a slip" (a: Channel, b: Channel, c: Channel, slip: Position) {
+  set_time_limit(120s)
+  plan = Plan(40)
+  feeds = Set.of<Int>([a, b, c]).keys().sorted()
+  wiring = Wiring { feeds }
+  marks = flipped(true_marks(plan, wiring), slip)
+  expected: Verdict = if plan.round_indexes().all(round => marks.get(round) == true) {
+    :always_lit
+  } else if feeds is [only] {
+    :on_channel(only)
+  } else {
+    :crossed(feeds)
+  }
+
+  expect play(plan, wiring, [slip]).0 == expected
+}
+
+test "two slips in the rounds are put right too" (channel: Channel) {
+  set_time_limit(120s)
+  plan = Plan(40)
+  for second in 0..11 {
+    for first in 0..second {
+      expect play(plan, Wiring { feeds: [channel] }, [first, second]).0 == :on_channel(channel)
+    }
+  }
+}
+
+test "the retests end, however many answers are wrong" (channel: Channel, slips: List<Position>) {
+  set_time_limit(120s)
+  expect play(Plan(40), Wiring { feeds: [channel] }, slips).0 != :needs_retest
+}
+
+test "a lamp that lights with no regard to the channels is erratic" {
+  expect play(Plan(40), Wiring {}, [0, 1, 2]).0 == :erratic
+}
+
+test "the hunch says what's odd about the rounds" {
+  plan = Plan(40)
+  on_first = true_marks(plan, Wiring { feeds: [1] })
+  expect hunch(plan, flipped(on_first, 7)) == :one_slip(1, 7)
+  expect hunch(plan, flipped(flipped(on_first, 0), 2)) == :several_slips
+  expect hunch(plan, true_marks(plan, Wiring { feeds: [1, 2] })) == :lit_too_often
+  expect hunch(plan, flipped(true_marks(plan, Wiring {}), 4)) == :lit_once
+  expect hunch(plan, flipped(true_marks(plan, Wiring { is_always_live: true }), 4)) == :dark_once
+}
