@@ -1,0 +1,137 @@
+// One house: its channels, its rooms in walking order, and what's been seen of each lamp.
+import json { Json }
+import ./names { lamp_names, unused_name }
+import ./plan { ChannelCount }
+import ./verdict { Marks }
+import ./wiring { Answer }
+
+// These go from the lowest to the highest.
+pub table Floor | label: Str {
+  outside       | "Outside"
+  basement      | "Basement"
+  ground        | "Ground floor"
+  first         | "First floor"
+  second        | "Second floor"
+  third         | "Third floor"
+  attic         | "Attic"
+}
+
+pub data Lamp { key id: Int, name: Text, marks: Marks = Map(), retests: List<Answer> = [] }
+
+pub data Room { key id: Int, name: Text, floor: Floor, lamps: List<Lamp> = [] }
+
+// One question of the walk, which is whether this lamp is lit in this round.
+pub data Place { round: Int, lamp_id: Int }
+
+// `place` is where the installer has got to. It's kept here so that Undo and a reload restore it.
+pub data Job {
+  name: Text = "",
+  channel_count: ChannelCount,
+  rooms: List<Room>,
+  place: Place? = none,
+}
+
+Floor is Json
+Lamp is Json
+Room is Json
+Place is Json
+Job is Json
+
+pub fn Job.new() -> Job { Job { channel_count: 40, rooms: [] } }
+
+// Reads a saved job, which may have been damaged or written by hand.
+pub fn Job.read(text: Str) -> Job? {
+  job = try json.try_decode<Job>(text)
+  ids = job.ids()
+  if Set.of(ids).size == ids.size { job } else { none }
+}
+
+pub fn Job.lamps(self) -> List<Lamp> { @rooms.flat_map(room => room.lamps) }
+
+fn Job.ids(self) -> List<Int> { @rooms.map(room => room.id) + @lamps().map(lamp => lamp.id) }
+
+fn Job.unused_id(self) -> Int { (@ids().max() else 0) + 1 }
+
+pub fn Job.has_answers(self) -> Bool { @lamps().any(lamp => lamp.has_answers()) }
+
+pub fn Lamp.has_answers(self) -> Bool { not @marks.is_empty() or not @retests.is_empty() }
+
+pub fn Lamp.forget_answers(edit self) { self = Lamp { id: @id, name: @name } }
+
+pub fn Job.forget_answers(edit self) {
+  claim every room in @rooms {
+    every lamp in room.lamps { not lamp.has_answers() }
+  }
+
+  claim @channel_count == old @channel_count
+
+  @rooms = @rooms.map(room => Room {
+    ..room,
+    lamps: room.lamps.map(lamp => Lamp { id: lamp.id, name: lamp.name }),
+  })
+
+  @place = none
+}
+
+pub fn Job.set_channel_count(edit self, count: ChannelCount) {
+  claim @channel_count == count
+
+  // Answers that were given for one set of patterns are never read against another.
+  claim if count != old @channel_count {
+    every room in @rooms {
+      every lamp in room.lamps { not lamp.has_answers() }
+    }
+  }
+
+  if count != @channel_count { @forget_answers() }
+  @channel_count = count
+}
+
+// `lamps` is a list as someone would type it, such as "Pendant, Spot x3".
+pub fn Job.add_room(edit self, name: Str, floor: Floor, lamps: Str) {
+  id = @unused_id()
+  @rooms.push(Room { id, name: unused_name(name, @room_names(floor, id)), floor })
+  @add_lamps(id, lamps)
+}
+
+// A blank name leaves the room with the one that it has.
+pub fn Job.describe_room(edit self, room_id: Int, name: Str, floor: Floor) {
+  taken = @room_names(floor, room_id)
+  if edit @rooms.first_where(room => room.id == room_id) is some(room) {
+    room.name = unused_name(if name.is_blank() { room.name } else { name }, taken)
+    room.floor = floor
+  }
+}
+
+fn Job.room_names(self, floor: Floor, except_id: Int) -> List<Text> {
+  @rooms.filter(room => room.floor == floor and room.id != except_id).map(room => room.name)
+}
+
+pub fn Job.remove_room(edit self, room_id: Int) { @rooms.retain(room => room.id != room_id) }
+
+pub fn Job.add_lamps(edit self, room_id: Int, lamps: Str) {
+  first_id = @unused_id()
+  if edit @rooms.first_where(room => room.id == room_id) is some(room) {
+    for index, name in lamp_names(lamps) {
+      taken = room.lamps.map(lamp => lamp.name)
+      room.lamps.push(Lamp { id: first_id + index, name: unused_name(name, taken) })
+    }
+  }
+}
+
+pub fn Job.rename_lamp(edit self, lamp_id: Int, name: Str) {
+  if name.is_blank() { return }
+  room = @rooms.first_where(room => room.lamps.any(lamp => lamp.id == lamp_id)) else return
+  taken = room.lamps.filter(lamp => lamp.id != lamp_id).map(lamp => lamp.name)
+  @change_lamp(lamp_id, lamp => lamp.name = unused_name(name, taken))
+}
+
+pub fn Job.remove_lamp(edit self, lamp_id: Int) {
+  for edit room in @rooms { room.lamps.retain(lamp => lamp.id != lamp_id) }
+}
+
+pub fn Job.change_lamp(edit self, lamp_id: Int, change: fn(edit Lamp)) {
+  for edit room in @rooms {
+    if edit room.lamps.first_where(lamp => lamp.id == lamp_id) is some(lamp) { change(edit lamp) }
+  }
+}

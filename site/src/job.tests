@@ -1,0 +1,48 @@
+// The kitchen has id 1 and its lamps 2 to 4. The hall has id 5 and its lamp 6.
+fn cottage() -> Job {
+  var job = Job()
+  job.add_room("Kitchen", :ground, "Pendant, Spot x2")
+  job.add_room("Hall", :first, "Pendant")
+  job
+}
+
+fn lamp_list(job: Job) -> List<Text> { job.lamps().map(lamp => "{lamp.id} {lamp.name}") }
+
+test "every lamp has its own id, and its own name within its room" {
+  var job = cottage()
+  job.add_lamps(1, "Spot x2, Pendant")
+  job.remove_lamp(3)
+  expect lamp_list(job)
+    == ["2 Pendant", "4 Spot 2", "7 Spot 3", "8 Spot 4", "9 Pendant 2", "6 Pendant"]
+}
+
+test "a new name is never blank or taken" {
+  var job = cottage()
+  job.rename_lamp(2, " ")
+  job.rename_lamp(3, "Spot 1")
+  job.rename_lamp(4, "Pendant")
+  expect lamp_list(job) == ["2 Pendant", "3 Spot 1", "4 Pendant 2", "6 Pendant"]
+  job.describe_room(1, "", :ground)
+  job.describe_room(5, "Kitchen", :ground)
+  expect job.rooms.map(room => room.name) == ["Kitchen", "Kitchen 2"]
+}
+
+test "answers are forgotten when the number of channels changes, and only then" {
+  var job = cottage()
+  job.change_lamp(6, lamp => lamp.marks[0] = true)
+  job.set_channel_count(40)
+  expect job.has_answers()
+  job.set_channel_count(41)
+  expect not job.has_answers() and lamp_list(job) == lamp_list(cottage())
+}
+
+test "a saved job reads back, unless it's damaged" {
+  var job = cottage()
+  job.change_lamp(6, lamp => lamp.marks[3] = true)
+  job.change_lamp(6, lamp => lamp.retests.push(Answer { on: Set.of([4, 9]), is_lit: false }))
+  text = json.encode(job)
+  expect Job.read(text) == job
+  expect Job.read(text.replace(`"id":6`, `"id":2`)) is none
+  expect Job.read(text.replace(`"channel_count":40`, `"channel_count":400`)) is none
+  expect Job.read("\{}") is none
+}

@@ -1,0 +1,77 @@
+// Reads the names that people type, and writes lists of channels as they'd say them.
+import unicode
+
+// A larger number after an x is more likely a size, as in "Panel 60 x 60", than a count.
+const max_repeats = 50
+
+// Splits a list at its commas, and turns "Spot x3" into "Spot 1", "Spot 2" and "Spot 3".
+pub fn lamp_names(text: Str) -> List<Text> {
+  entries = text.split(',').list().map(entry => Text(unicode.trim(entry)))
+  entries.filter(entry => not entry.is_empty()).flat_map(entry => repeated(entry))
+}
+
+fn repeated(entry: Str) -> List<Text> {
+  for sign in [" x", " X", "×"] {
+    (name, count) = split_count(entry, sign) else continue
+    if count == 1 { return [name] }
+    return List.filled_by(count, index => "{name} {index + 1}")
+  }
+
+  [entry]
+}
+
+fn split_count(entry: Str, sign: Str) -> (Text, Int)? {
+  parts = entry.split_text(sign).list()
+  count = try parts[parts.size - 1].trim().parse_digits(10)
+  name = parts[..parts.size - 1].join(sign)
+  if name.is_blank() or not (1 <= count <= max_repeats) { return none }
+  (name.trim(), count)
+}
+
+// Two lamps with one name in one room would get each other's answers, so the later is numbered.
+pub fn unused_name(wanted: Str, taken: [Text]) -> Text {
+  keys = Set.of(taken.map(name => unicode.name_key(name)))
+  var name = Text(unicode.trim(wanted))
+  (stem, last_number) = without_number(name)
+  var number = last_number
+  while keys.has(unicode.name_key(name)) {
+    number += 1
+    name = "{stem} {number}"
+  }
+
+  name
+}
+
+// A name with no number counts as the first.
+fn without_number(name: Str) -> (Text, Int) {
+  (stem, some(last_word)) = name.cut_last(' ') else return (name, 1)
+  number = last_word.parse_digits(10) else return (name, 1)
+  if last_word.size > 4 { (name, 1) } else { (stem, number) }
+}
+
+// Writes numbers in order, with runs of three or more joined up, as in "1, 2, 5–8".
+pub fn in_runs(numbers: [Int]) -> Text {
+  var runs = List<(Int, Int)>()
+  for number in numbers.sorted() {
+    if runs.last() is some((first, last)) and last + 1 == number {
+      runs[runs.size - 1] = (first, number)
+    } else {
+      runs.push((number, number))
+    }
+  }
+
+  runs
+    .map(((first, last)) => match last - first {
+      0 => "{first}"
+      1 => "{first}, {last}"
+      else => "{first}–{last}"
+    })
+    .join(", ")
+}
+
+// Writes numbers for a sentence, as in "3, 7 and 12".
+pub fn in_words(numbers: [Int]) -> Text {
+  words = numbers.map(number => "{number}")
+  if words.size < 2 { return words.join("") }
+  "{words[..words.size - 1].join(", ")} and {words[words.size - 1]}"
+}

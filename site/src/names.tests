@@ -1,0 +1,21 @@
+expect lamp_names(" Pendant,, Spot x2 ,") == ["Pendant", "Spot 1", "Spot 2"]
+
+expect lamp_names("Spot×2, Sconce X 2, Cove x1")
+  == ["Spot 1", "Spot 2", "Sconce 1", "Sconce 2", "Cove"]
+
+expect lamp_names("Panel 60 x 60, Box, x3, Spot x0") == ["Panel 60 x 60", "Box", "x3", "Spot x0"]
+expect lamp_names("Big Xmas star x2") == ["Big Xmas star 1", "Big Xmas star 2"]
+expect lamp_names(" , ") == []
+
+expect unused_name(" Spot ", []) == "Spot"
+expect unused_name("spot", ["Spot", "Spot 2"]) == "spot 3"
+expect unused_name("Spot 1", ["Spot 1", "Spot 2"]) == "Spot 3"
+
+expect in_runs([8, 1, 2, 5, 6, 7, 10]) == "1, 2, 5–8, 10"
+expect in_runs([]) == ""
+expect in_words([3]) == "3"
+expect in_words([3, 7, 12]) == "3, 7 and 12"
+
+test "any text gives names that aren't blank" (text: Text) {
+  expect lamp_names(text).all(name => not name.is_blank())
+}
