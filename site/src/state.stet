@@ -1,0 +1,43 @@
+// The open job, which is saved after each change, and what follows from it.
+import storage
+import extra/undo
+import ./job { Job }
+import ./plan { Plan }
+
+var history = undo.History<Job>.new(max_steps: 200)
+
+live saved = storage.slot(
+  "job",
+  Job(),
+  from_text: Job.read,
+  area: :unsent,
+  on.outside_change: @history.clear(),
+)
+
+pub live job = @saved.value
+
+// This has its own name so that the plan isn't worked out again after every answer.
+live channel_count = @job.channel_count
+pub live plan = Plan(@channel_count)
+
+pub live can_undo = @history.can_undo()
+pub live can_redo = @history.can_redo()
+
+// Makes a change as one step that Undo can take back.
+pub fn change(make_change: fn(edit Job)) {
+  var changed = copy @job
+  @history.change(edit changed, make_change)
+  keep(changed)
+}
+
+pub fn step_back() {
+  var changed = copy @job
+  if @history.undo(edit changed) { keep(changed) }
+}
+
+pub fn step_forward() {
+  var changed = copy @job
+  if @history.redo(edit changed) { keep(changed) }
+}
+
+fn keep(changed: Job) { @saved.set(changed) }

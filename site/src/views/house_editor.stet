@@ -1,0 +1,108 @@
+// The first step, in which the installer counts the channels and lists the lamps by room.
+import icons { Icon }
+import widgets/dialog
+import ../job { Floor }
+import ../plan { ChannelCount }
+import ../state
+import ./room_list { FloorOptions, RoomList }
+
+pub view HouseEditor() {
+  <div class="stack editor">
+    <section class="stack">
+      <h2>"The dimmers"</h2>
+      <div class="fields">
+        <label>
+          "Job name"
+          <input
+            placeholder="14 Alder Road"
+            value={state.job.name}
+            on.change={state.change(job => job.name = value.trim())}
+          />
+        </label>
+        <ChannelCountField key={state.job.channel_count}/>
+      </div>
+      <p class="muted" id="plan-summary">
+        "{state.job.channel_count.with_noun("channel takes", "channels take")} "
+        <strong>"{state.plan.rounds.size} rounds"</strong>
+        ", of which {state.plan.spare_rounds()} are spare ones that catch mistakes."
+      </p>
+    </section>
+    <section class="stack">
+      <hgroup>
+        <h2>"The lamps"</h2>
+        <p>"List the rooms in the order that you'll walk them. Drag to change the order."</p>
+      </hgroup>
+      if not state.job.rooms.is_empty() { <RoomList/> }
+      <NewRoom/>
+    </section>
+  </div>
+}
+
+view ChannelCountField() {
+  var typed = "{state.job.channel_count}"
+  live count = read_count(@typed)
+
+  action apply() {
+    skip if running
+
+    wanted = @count else return
+    if wanted == state.job.channel_count { return }
+    if state.job.has_answers() and not await is_sure() {
+      @typed = "{state.job.channel_count}"
+      return
+    }
+
+    state.change(job => job.set_channel_count(wanted))
+  }
+
+  <label>
+    "Channels"
+    <input
+      inputmode="numeric"
+      aria-label="Channels"
+      aria-invalid={@count is none}
+      value={edit @typed}
+      on.change={apply()}
+    />
+    if @count is none { <small class="danger" role="alert">"Enter 1 to 150."</small> }
+  </label>
+}
+
+fn read_count(text: Str) -> ChannelCount? { ChannelCount.of(try text.trim().to_int()) }
+
+fn is_sure() -> Bool {
+  await dialog.confirm(
+    "Change the number of channels?",
+    detail: "The rounds will be different, so the answers that you've given will be erased.",
+    accept: "Erase answers",
+    is_destructive: true,
+  )
+}
+
+view NewRoom() {
+  var name = ""
+  var floor = state.job.rooms.last()?.floor else Floor.ground
+  var lamps = ""
+
+  fn add() {
+    if @name.is_blank() { return }
+    state.change(job => job.add_room(@name, @floor, @lamps))
+    (@name, @lamps) = ("", "")
+    Window.focus("new-room")
+  }
+
+  <form class="card new-room" aria-label="New room" on.submit={add()}>
+    <div class="fields">
+      <label>"Room" <input id="new-room" placeholder="Kitchen" value={edit @name}/></label>
+      <label>"Floor" <select aria-label="Floor" value={edit @floor}><FloorOptions/></select></label>
+    </div>
+    <label>
+      "Lamps"
+      <input aria-label="Lamps" placeholder="Island pendant, Spot x4" value={edit @lamps}/>
+      <small>"Put commas between them. “Spot x4” makes Spot 1 to Spot 4."</small>
+    </label>
+    <footer>
+      <button disabled={@name.is_blank()}><Icon name={icons.plus}/>"Add room"</button>
+    </footer>
+  </form>
+}

@@ -1,0 +1,98 @@
+// The rooms and their lamps, which can be renamed, removed and put in walking order.
+import icons { Icon }
+import extra/sortable { Sortable }
+import ../job { Floor, Room }
+import ../state
+
+pub view RoomList() {
+  <Sortable
+    class="rooms"
+    items={state.job.rooms}
+    id={room => room.id}
+    name={room => room.name}
+    label="Rooms in walking order"
+    by_handle_only
+    on.move={state.change(job => value.apply(edit job.rooms, room => room.id))}
+  >
+    view row(room) { <RoomCard room={room}/> }
+  </Sortable>
+}
+
+view RoomCard(room: Room) {
+  var name = copy room.name
+
+  task follow_name {
+    restart on room.name
+
+    @name = room.name
+  }
+
+  // The name that's kept may not be the one that was typed, if that was blank or taken.
+  fn describe(floor: Floor) {
+    state.change(job => job.describe_room(room.id, @name, floor))
+    @name = state.job.rooms.first_where(it => it.id == room.id)?.name else ""
+  }
+
+  <div class="room">
+    <header>
+      <input aria-label="Name of {room.name}" value={edit @name} on.change={describe(room.floor)}/>
+      <select aria-label="Floor of {room.name}" value={room.floor} on.change={describe(value)}>
+        <FloorOptions/>
+      </select>
+      <button
+        class="ghost icon"
+        aria-label="Remove {room.name}"
+        on.click={state.change(job => job.remove_room(room.id))}
+      >
+        <Icon name={icons.trash_2}/>
+      </button>
+    </header>
+    if not room.lamps.is_empty() { <LampChips room={room}/> }
+    <MoreLamps room={room}/>
+  </div>
+}
+
+view LampChips(room: Room) {
+  <Sortable
+    class="lamps"
+    items={room.lamps}
+    id={lamp => lamp.id}
+    name={lamp => "{room.name}, {lamp.name}"}
+    label="Lamps of {room.name}"
+    flow={:across}
+    on.move={
+      state.change(job => if edit job.rooms.first_where(it => it.id == room.id) is some(found) {
+        value.apply(edit found.lamps, lamp => lamp.id)
+      })
+    }
+  >
+    view row(lamp) {
+      <span class="lamp-name">{lamp.name}</span>
+      <button
+        class="ghost icon small"
+        aria-label="Remove {room.name}, {lamp.name}"
+        on.click={state.change(job => job.remove_lamp(lamp.id))}
+      >
+        <Icon name={icons.x}/>
+      </button>
+    }
+  </Sortable>
+}
+
+view MoreLamps(room: Room) {
+  var typed = ""
+
+  fn add() {
+    state.change(job => job.add_lamps(room.id, @typed))
+    @typed = ""
+  }
+
+  <form class="more" on.submit={add()}>
+    <input aria-label="More lamps for {room.name}" placeholder="Add lamps…" value={edit @typed}/>
+    if not @typed.is_blank() { <button aria-label="Add to {room.name}">"Add"</button> }
+  </form>
+}
+
+pub view FloorOptions() {
+  for floor in Floor.all { <option value={floor.name}>{floor.label}</option> }
+}
