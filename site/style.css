@@ -5,6 +5,7 @@
 /* Lamplight, and the night behind it, look the same whether the page is light or dark. */
 :root {
   --radius: 0.7rem;
+  --font-size: 1rem;
   --font-heading: "Iowan Old Style", "Palatino Linotype", Palatino, Charter, Georgia, serif;
   --glow: #ffc94d;
   --glow-core: #fff3c9;
@@ -39,4 +40,20 @@
   }
 }
 
-h2 { font-size: 1.4rem }
+h2 { font: 700 1.45rem/1.2 var(--font-heading) }
+
+/* The work is on the left and the house is on the right, or under it on a narrow screen. */
+.workspace {
+  display: grid;
+  gap: 1.5rem 2.5rem;
+  align-items: start;
+  grid-template-columns: minmax(0, 1fr);
+
+  @media (width >= 56rem) {
+    grid-template-columns: minmax(0, 1fr) minmax(0, 1fr);
+
+    > aside { position: sticky; top: 1rem }
+  }
+
+  > aside { display: grid; gap: 0.75rem }
+}

@@ -2,6 +2,7 @@ import icons { Icon }
 import widgets/dialog
 import ./state
 import ./views/house_editor { HouseEditor }
+import ./views/house_picture { HousePicture }
 
 view Page() {
   <div class="app">
@@ -26,7 +27,10 @@ view Page() {
         <Icon name={icons.redo_2}/>
       </button>
     </header>
-    <main><HouseEditor/></main>
+    <main class="workspace">
+      <HouseEditor/>
+      <aside><HousePicture job={state.job} bulbs={Map()}/></aside>
+    </main>
     <dialog.ConfirmDialog/>
   </div>
 }

@@ -59,3 +59,13 @@ test "the number of rounds follows the number of channels, if that's one that ca
   expect tab.texts(summary)
     == ["96 channels take 13 rounds, of which 6 are spare ones that catch mistakes."]
 }
+
+test "the picture has the top floor first, and each floor's rooms in walking order" {
+  tab = open_tab("/")
+  expect tab.is_visible("Your rooms will appear here.")
+  add_room(tab, "Kitchen", "Ground floor", "Pendant, Spot x2")
+  add_room(tab, "Loft", "Attic", "Bulb")
+  add_room(tab, "Hall", "Ground floor", "")
+  expect tab.texts(css(".room-name")) == ["Loft", "Kitchen", "Hall"]
+  expect tab.count(css(".floor-ground .lamp")) == 3
+}

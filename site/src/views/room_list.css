@@ -21,7 +21,7 @@ header {
   box-shadow: none;
 }
 
-.lamps { gap: 0.35rem }
+.lamps { gap: 0.35rem; min-height: 0 }
 
 .lamps > :global(li) {
   gap: 0;
