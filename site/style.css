@@ -57,3 +57,14 @@ h2 { font: 700 1.45rem/1.2 var(--font-heading) }
 
   > aside { display: grid; gap: 0.75rem }
 }
+
+.steps { margin-bottom: 1.25rem }
+
+.card[tabindex="-1"]:focus-visible { outline: none }
+
+.caption {
+  margin: 0;
+  color: var(--muted-foreground);
+  font-size: 0.875rem;
+  text-align: center;
+}

@@ -1,36 +1,66 @@
 import icons { Icon }
 import widgets/dialog
+import widgets/tabs
+import ./commands
+import ./session { Step }
 import ./state
 import ./views/house_editor { HouseEditor }
 import ./views/house_picture { HousePicture }
+import ./views/rounds { Rounds, RoundsPicture }
 
 view Page() {
-  <div class="app">
+  <div class="app" on.keydown={commands.press(event)}>
     <header class="bar">
       <h1><Icon name={icons.lamp_ceiling}/><span>"Which Channel Is That Lamp"</span></h1>
-      <button
-        class="ghost icon"
-        aria-label="Undo"
-        title="Undo"
-        disabled={not state.can_undo}
-        on.click={state.step_back()}
-      >
-        <Icon name={icons.undo_2}/>
-      </button>
-      <button
-        class="ghost icon"
-        aria-label="Redo"
-        title="Redo"
-        disabled={not state.can_redo}
-        on.click={state.step_forward()}
-      >
-        <Icon name={icons.redo_2}/>
-      </button>
+      <UndoButtons/>
     </header>
-    <main class="workspace">
-      <HouseEditor/>
-      <aside><HousePicture job={state.job} bulbs={Map()}/></aside>
-    </main>
+    <main><Steps/></main>
     <dialog.ConfirmDialog/>
   </div>
+}
+
+view UndoButtons() {
+  <button
+    class="ghost icon"
+    aria-label="Undo"
+    title="Undo"
+    disabled={not state.can_undo}
+    on.click={session.undo()}
+  >
+    <Icon name={icons.undo_2}/>
+  </button>
+  <button
+    class="ghost icon"
+    aria-label="Redo"
+    title="Redo"
+    disabled={not state.can_redo}
+    on.click={session.redo()}
+  >
+    <Icon name={icons.redo_2}/>
+  </button>
+}
+
+view Steps() {
+  <tabs.Tabs
+    id="steps"
+    class="steps"
+    aria-label="Steps"
+    items={Step.all}
+    selected={session.step}
+    on.select={session.go_to(value)}
+  >
+    view label(step) { {step.label} }
+  </tabs.Tabs>
+  <tabs.Panel id="steps" class="workspace">
+    match session.step {
+      :house => {
+        <HouseEditor/>
+        <aside><HousePicture job={state.job} bulbs={Map()}/></aside>
+      }
+      :rounds => {
+        <Rounds/>
+        <aside><RoundsPicture/></aside>
+      }
+    }
+  </tabs.Panel>
 }

@@ -1,13 +1,7 @@
-import test_tabs { BrowserTab, css, open_tab }
+import test_tabs { css, open_tab }
+import ./page_helpers { add_room, open_cottage, press_keys, text_of }
 
 with test_tabs
-
-fn add_room(tab: BrowserTab, name: Str, floor: Str, lamps: Str) {
-  tab.type("Room", name)
-  tab.type("Floor", floor)
-  tab.type("Lamps", lamps)
-  tab.click("Add room")
-}
 
 test "rooms and lamps are listed, and are still there after a reload" {
   tab = open_tab("/")
@@ -68,4 +62,64 @@ test "the picture has the top floor first, and each floor's rooms in walking ord
   add_room(tab, "Hall", "Ground floor", "")
   expect tab.texts(css(".room-name")) == ["Loft", "Kitchen", "Hall"]
   expect tab.count(css(".floor-ground .lamp")) == 3
+}
+
+test "a round says which channels to switch on, and then asks about each lamp in walking order" {
+  tab = open_cottage()
+  expect text_of(tab, "#order") == "Switch on 1, 5, 6, and all the others off."
+  expect tab.texts(css(".dimmers .on")) == ["1", "5", "6"]
+  tab.click("The channels are set")
+  expect text_of(tab, "#position, #where, #asked, #next")
+    == "Lamp 1 of 3 | Ground floor · Kitchen | Pendant | Next: Kitchen, Spot"
+  tab.click("Lit")
+  tab.click("Dark")
+  expect text_of(tab, "#where, #asked, #reminder, #echo")
+    == "Attic · Loft | Bulb | Channels on: 1, 5, 6 | Kitchen, Spot was dark."
+  expect tab.is_visible("Kitchen, Pendant: lit") and tab.is_visible("Kitchen, Spot: dark")
+  expect tab.is_visible("Loft, Bulb: not answered") and tab.is_visible("Round 1: 2 of 3 answered")
+  tab.click("Dark")
+  expect text_of(tab, "h2, #order") == "Round 2 of 7 | Switch on 2, 6, 7, and all the others off."
+}
+
+test "no answer is taken until the channels have been set" {
+  tab = open_cottage()
+  press_keys(tab, "ld")
+  expect tab.is_visible("Round 1: 0 of 3 answered")
+  press_keys(tab, "cldldd")
+  expect tab.is_visible("Round 1: 3 of 3 answered") and tab.is_visible("Round 2: 0 of 3 answered")
+}
+
+test "an answer can be taken back, and the channels are set again if that's in another round" {
+  tab = open_cottage()
+  press_keys(tab, "cldl")
+  tab.click("Take that back")
+  expect text_of(tab, "h2, #asked") == "Round 1 of 7 | Bulb"
+  press_keys(tab, "dc")
+  tab.click("Undo")
+  expect text_of(tab, "h2, #order") == "Round 1 of 7 | Switch on 1, 5, 6, and all the others off."
+}
+
+test "a skipped lamp comes up again, and an answered one can be picked and corrected" {
+  tab = open_cottage()
+  press_keys(tab, "csll")
+  expect text_of(tab, "#asked") == "Pendant"
+  tab.click("Kitchen, Spot: lit")
+  expect tab.is_visible("You said that it was lit. A new answer replaces that.")
+  tab.click("Dark")
+  expect tab.is_visible("Kitchen, Spot: dark") and text_of(tab, "#asked") == "Pendant"
+}
+
+test "changing the number of channels asks before it erases the answers" {
+  tab = open_cottage()
+  press_keys(tab, "cl")
+  tab.click("House")
+  tab.type("Channels", "8")
+  tab.press("enter")
+  tab.click("Cancel")
+  expect tab.value("Channels") == "7"
+  tab.type("Channels", "8")
+  tab.press("enter")
+  tab.click("Erase answers")
+  tab.click("Go to the rounds")
+  expect tab.is_visible("Round 1: 0 of 3 answered") and tab.is_visible("The channels are set")
 }

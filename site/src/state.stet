@@ -3,6 +3,7 @@ import storage
 import extra/undo
 import ./job { Job }
 import ./plan { Plan }
+import ./walk
 
 var history = undo.History<Job>.new(max_steps: 200)
 
@@ -20,13 +21,24 @@ pub live job = @saved.value
 live channel_count = @job.channel_count
 pub live plan = Plan(@channel_count)
 
+pub live stops = walk.stops(@job)
+
 pub live can_undo = @history.can_undo()
 pub live can_redo = @history.can_redo()
 
 // Makes a change as one step that Undo can take back.
 pub fn change(make_change: fn(edit Job)) {
   var changed = copy @job
-  @history.change(edit changed, make_change)
+  make_change(edit changed)
+  if changed == @job { return }
+  @history.record(@job)
+  keep(changed)
+}
+
+// Changes the place in the walk, which isn't worth a step of Undo.
+pub fn move_about(make_change: fn(edit Job)) {
+  var changed = copy @job
+  make_change(edit changed)
   keep(changed)
 }
 

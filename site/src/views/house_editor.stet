@@ -3,6 +3,7 @@ import icons { Icon }
 import widgets/dialog
 import ../job { Floor }
 import ../plan { ChannelCount }
+import ../session
 import ../state
 import ./room_list { FloorOptions, RoomList }
 
@@ -35,6 +36,9 @@ pub view HouseEditor() {
       if not state.job.rooms.is_empty() { <RoomList/> }
       <NewRoom/>
     </section>
+    if not state.stops.is_empty() {
+      <button class="primary" on.click={session.go_to(:rounds)}>"Go to the rounds"</button>
+    }
   </div>
 }
 

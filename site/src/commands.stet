@@ -1,0 +1,45 @@
+// The keyboard's shortcuts. Only those that apply just now are listed.
+import widgets/shortcuts { Command }
+import ./session
+
+type Deed = undo | redo | confirm_dimmers | lit | dark | skip
+
+const always: List<Command<Deed>> = [
+  Command { id: :undo, label: "Undo", keys: "mod+z" },
+  Command { id: :redo, label: "Redo", keys: "mod+shift+z" },
+]
+
+const at_the_dimmers: List<Command<Deed>> = [
+  Command { id: :confirm_dimmers, label: "The channels are set", keys: "c" },
+]
+
+const at_a_lamp: List<Command<Deed>> = [
+  Command { id: :lit, label: "Lit", keys: "l" },
+  Command { id: :dark, label: "Dark", keys: "d" },
+  Command { id: :skip, label: "Skip", keys: "s" },
+]
+
+var listener = shortcuts.Listener()
+
+live commands = if session.question is none {
+  always
+} else if session.are_dimmers_set {
+  always + at_a_lamp
+} else {
+  always + at_the_dimmers
+}
+
+pub fn press(key: KeyEvent) {
+  deed = @listener.press(key, @commands) else return
+
+  // A key that's held down would answer for lamps that nobody has looked at.
+  if key.repeat { return }
+  match deed {
+    :undo => session.undo()
+    :redo => session.redo()
+    :confirm_dimmers => session.confirm_dimmers()
+    :lit => session.answer(true)
+    :dark => session.answer(false)
+    :skip => session.skip()
+  }
+}

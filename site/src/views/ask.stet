@@ -1,0 +1,72 @@
+// The two halves of any question: setting the dimmers, and saying whether a lamp is lit.
+import icons { Icon }
+import widgets/shortcuts { KeyCaps }
+import ../names { in_runs }
+import ../plan { Setting }
+import ../session { Question }
+import ../state
+
+pub view SetDimmers(on: Setting) {
+  <div class="stack">
+    <p class="order" id="order">{order(on)}</p>
+    <Dimmers on={on} channel_count={state.job.channel_count}/>
+    <button
+      class="primary go"
+      aria-label="The channels are set"
+      on.click={session.confirm_dimmers()}
+    >
+      "The channels are set"
+      <Key name="c"/>
+    </button>
+  </div>
+}
+
+pub fn order(on: Setting) -> Text {
+  if on.is_empty() { return "Switch every channel off." }
+  if on.size == state.job.channel_count { return "Switch every channel on." }
+  "Switch on {in_runs(on.keys())}, and all the others off."
+}
+
+// The order says the same in words, so screen readers aren't given this too.
+pub view Dimmers(on: Setting, channel_count: Int) {
+  <div class="dimmers" aria-hidden="true">
+    for channel in 1..=channel_count { <span class.on={on.has(channel)}>"{channel}"</span> }
+  </div>
+}
+
+pub view AskLamp(question: Question, children: view()) {
+  <div class="stack">
+    <div class="lamp" aria-live="polite">
+      <div>
+        <p class="where" id="where">"{question.stop.floor.label} · {question.stop.room}"</p>
+        <h3 id="asked">{question.stop.lamp.name}</h3>
+      </div>
+    </div>
+    <div class="answers">
+      <button class="lit" aria-label="Lit" on.click={session.answer(true)}>
+        <Icon name={icons.lightbulb}/>"Lit"<Key name="l"/>
+      </button>
+      <button class="dark-answer" aria-label="Dark" on.click={session.answer(false)}>
+        <Icon name={icons.lightbulb_off}/>"Dark"<Key name="d"/>
+      </button>
+    </div>
+    children()
+    <p class="muted reminder" id="reminder">
+      "Channels on: {if question.trial.on.is_empty() { "none" } else { in_runs(question.trial.on.keys()) }}"
+    </p>
+  </div>
+}
+
+pub view Key(name: shortcuts.Keys) {
+  <span class="key" aria-hidden="true"><KeyCaps keys={name}/></span>
+}
+
+// Reads the latest answer back, so that a slip of the thumb is seen and can be taken back.
+pub view Echo() {
+  <p class="echo" role="status">
+    if not session.echo.is_empty() {
+      <span id="echo">{session.echo}</span>
+      <button class="link" on.click={session.undo()}>"Take that back"</button>
+    }
+  </p>
+}

@@ -1,0 +1,96 @@
+// The second step, which is one walk through the house for each round.
+import ../session { Question }
+import ../state
+import ../walk
+import ./ask { AskLamp, Echo, Key, SetDimmers }
+import ./house_picture { Bulb, HousePicture, glow_of }
+
+pub view Rounds() {
+  <div class="stack">
+    if state.stops.is_empty() {
+      <div class="empty">
+        <h2>"There's nothing to walk yet"</h2>
+        <button class="primary" on.click={session.go_to(:house)}>"List the lamps"</button>
+      </div>
+    } else {
+      <RoundStrip/>
+      <section class="card stack" tabindex="-1">
+        if session.question is some(question) { <Round question={question}/> } else { <Finished/> }
+      </section>
+      <Echo/>
+    }
+  </div>
+}
+
+view RoundStrip() {
+  <nav class="strip" aria-label="Rounds">
+    for round in state.plan.round_indexes() {
+      answered = walk.answered_in(state.job, round)
+      <button
+        class="plain"
+        aria-label="Round {round + 1}: {answered} of {state.stops.size} answered"
+        aria-current={session.place?.round == round}
+        on.click={session.go_to_round(round)}
+      >
+        "{round + 1}"
+        <span class="track">
+          <span style.width="{100 * answered / max(state.stops.size, 1)}%"></span>
+        </span>
+      </button>
+    }
+  </nav>
+}
+
+view Round(question: Question) {
+  live position = state.stops.find_where(stop => stop.lamp.id == question.stop.lamp.id) else 0
+  live next = state.stops[min(@position + 1, state.stops.size)..].first_where(
+    stop => not stop.lamp.marks.has(question.trial.round)
+  )
+
+  <header>
+    <h2>"Round {question.trial.round + 1} of {state.plan.rounds.size}"</h2>
+    if session.are_dimmers_set {
+      <span class="muted" id="position">"Lamp {@position + 1} of {state.stops.size}"</span>
+    }
+  </header>
+  if session.are_dimmers_set {
+    <AskLamp question={question}>
+      if question.stop.lamp.marks.get(question.trial.round) is some(was_lit) {
+        <p class="alert">
+          "You said that it was {glow_of(was_lit).name}. A new answer replaces that."
+        </p>
+      }
+      <div class="onward">
+        <span id="next">
+          if @next is some(stop) { "Next: {stop.title()}" } else { "This is the last on the way." }
+        </span>
+        <button class="ghost" aria-label="Skip" on.click={session.skip()}>
+          "Skip"<Key name="s"/>
+        </button>
+      </div>
+    </AskLamp>
+  } else {
+    <SetDimmers on={question.trial.on}/>
+  }
+}
+
+view Finished() {
+  <h2>"Every round is answered"</h2>
+}
+
+// Shows the answers of the round that's open.
+pub view RoundsPicture() {
+  live bulbs = Map.of(state.stops, stop => {
+    glow =
+      glow_of(if session.place is some(place) { stop.lamp.marks.get(place.round) } else { none })
+    (stop.lamp.id, Bulb { glow, note: if glow == :unknown { "not answered" } else { glow.name } })
+  })
+
+  <HousePicture
+    job={state.job}
+    bulbs={@bulbs}
+    current={session.place?.lamp_id}
+    on.pick={session.go_to_lamp(value)}
+  />
+  <p class="caption">"Your answers in this round. Pick a lamp to go to it."</p>
+}
