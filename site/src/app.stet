@@ -6,6 +6,7 @@ import ./session { Step }
 import ./state
 import ./views/house_editor { HouseEditor }
 import ./views/house_picture { HousePicture }
+import ./views/retests { Retests, RetestsPicture }
 import ./views/rounds { Rounds, RoundsPicture }
 
 view Page() {
@@ -49,7 +50,12 @@ view Steps() {
     selected={session.step}
     on.select={session.go_to(value)}
   >
-    view label(step) { {step.label} }
+    view label(step) {
+      {step.label}
+      if step == :retests and not state.to_retest.is_empty() {
+        <span class="badge warning">"{state.to_retest.size}"</span>
+      }
+    }
   </tabs.Tabs>
   <tabs.Panel id="steps" class="workspace">
     match session.step {
@@ -60,6 +66,10 @@ view Steps() {
       :rounds => {
         <Rounds/>
         <aside><RoundsPicture/></aside>
+      }
+      :retests => {
+        <Retests/>
+        <aside><RetestsPicture/></aside>
       }
     }
   </tabs.Panel>

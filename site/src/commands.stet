@@ -16,17 +16,20 @@ const at_the_dimmers: List<Command<Deed>> = [
 const at_a_lamp: List<Command<Deed>> = [
   Command { id: :lit, label: "Lit", keys: "l" },
   Command { id: :dark, label: "Dark", keys: "d" },
-  Command { id: :skip, label: "Skip", keys: "s" },
 ]
+
+const in_a_round: List<Command<Deed>> = [Command { id: :skip, label: "Skip", keys: "s" }]
 
 var listener = shortcuts.Listener()
 
 live commands = if session.question is none {
   always
-} else if session.are_dimmers_set {
-  always + at_a_lamp
-} else {
+} else if not session.are_dimmers_set {
   always + at_the_dimmers
+} else if session.step == :rounds {
+  always + at_a_lamp + in_a_round
+} else {
+  always + at_a_lamp
 }
 
 pub fn press(key: KeyEvent) {

@@ -23,3 +23,23 @@ pub fn text_of(tab: BrowserTab, selector: Str) -> Text { tab.texts(css(selector)
 pub fn press_keys(tab: BrowserTab, keys: Str) {
   for key in keys.chars { tab.press("{key}") }
 }
+
+// Answers all seven of the cottage's rounds. Each lamp has a # for the rounds that it's lit in.
+pub fn walk_cottage(tab: BrowserTab, pendant: Str, spot: Str, bulb: Str) {
+  for round in 0..7 {
+    tab.press("c")
+    for lamp in [pendant, spot, bulb] {
+      tab.press(if lamp[round] == '#' { "l" } else { "d" })
+    }
+  }
+}
+
+// Reads back a row of dots in the same way.
+pub fn dots(tab: BrowserTab, row: Str, round_count: Int) -> Text {
+  List
+    .filled_by(round_count, round => {
+      is_lit = tab.count(css("{row}[data-glow=lit][aria-label^='Round {round + 1}:']")) == 1
+      if is_lit { "#" } else { "." }
+    })
+    .join("")
+}

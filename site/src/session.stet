@@ -1,16 +1,23 @@
 // What the installer is doing just now, and the question that's in front of her.
+import ./findings { headline }
 import ./job { Place }
 import ./plan { Setting }
+import ./retest { Aim, next_retest }
 import ./state
 import ./walk { Stop }
+import ./wiring { Answer }
 
 pub table Step | label: Str {
   house        | "House"
   rounds       | "Rounds"
+  retests      | "Retests"
 }
 
-// One setting of the dimmers. Rounds are told apart even if they have the same channels on.
-pub data Trial { on: Setting, round: Int }
+pub type TrialKind = round(Int) | retest(lamp_id: Int, number: Int, aim: Aim)
+
+// One setting of the dimmers. Two trials are told apart even if they have the same channels on, so
+// that a double tap can't answer both.
+pub data Trial { on: Setting, kind: TrialKind }
 
 pub data Question { trial: Trial, stop: Stop }
 
@@ -20,6 +27,9 @@ pub var step = Step.house
 // changed by the time that the page is opened again.
 var trial_on_dimmers: Trial? = none
 
+// The lamp that she chose to retest. Once that's settled, they go in walking order again.
+var lamp_to_retest: Int? = none
+
 // Her latest answer in this trial, which is read back to her.
 pub var echo = ""
 
@@ -28,6 +38,7 @@ pub live place = walk.current_place(state.job, state.plan)
 pub live question: Question? = match @step {
   :house => none
   :rounds => round_question(@place)
+  :retests => retest_question()
 }
 
 // No answer is taken until the dimmers are set for the question.
@@ -36,7 +47,15 @@ pub live are_dimmers_set = @question is some(asked) and @trial_on_dimmers == ask
 fn round_question(place: Place?) -> Question? {
   Place { round, lamp_id } = try place
   stop = try state.stops.first_where(stop => stop.lamp.id == lamp_id)
-  Question { trial: Trial { on: state.plan.rounds[round], round }, stop }
+  Question { trial: Trial { on: state.plan.rounds[round], kind: :round(round) }, stop }
+}
+
+fn retest_question() -> Question? {
+  first = try state.to_retest.first()
+  stop = (state.to_retest.first_where(it => it.stop.lamp.id == @lamp_to_retest) else first).stop
+  next = next_retest(state.plan, stop.lamp.marks, stop.lamp.retests)
+  kind = TrialKind.retest(stop.lamp.id, stop.lamp.retests.size, next.aim)
+  Question { trial: Trial { on: next.on, kind }, stop }
 }
 
 pub fn go_to(step: Step) {
@@ -50,11 +69,22 @@ pub fn confirm_dimmers() {
 }
 
 pub fn answer(is_lit: Bool) {
-  asked = @question else return
+  Question { trial, stop } = copy @question else return
   if not @are_dimmers_set { return }
-  answered = Place { round: asked.trial.round, lamp_id: asked.stop.lamp.id }
-  @echo = "{asked.stop.title()} was {if is_lit { "lit" } else { "dark" }}."
-  state.change(job => walk.answer(edit job, state.plan, answered, is_lit))
+  @echo = "{stop.title()} was {if is_lit { "lit" } else { "dark" }}."
+  match trial.kind {
+    :round(round) => {
+      answered = Place { round, lamp_id: stop.lamp.id }
+      state.change(job => walk.answer(edit job, state.plan, answered, is_lit))
+    }
+    :retest(lamp_id, _, _) => answer_retest(lamp_id, Answer { on: trial.on, is_lit })
+  }
+}
+
+fn answer_retest(lamp_id: Int, seen: Answer) {
+  state.change(job => job.change_lamp(lamp_id, lamp => lamp.retests.push(seen)))
+  finding = state.findings.first_where(it => it.stop.lamp.id == lamp_id) else return
+  if finding.verdict != :needs_retest { @echo += " That settles it. {headline(finding.verdict)}." }
 }
 
 pub fn skip() {
@@ -71,6 +101,10 @@ pub fn go_to_round(round: Int) {
 pub fn go_to_lamp(lamp_id: Int) {
   round = @place?.round else return
   state.move_about(job => job.place = Place { round, lamp_id })
+}
+
+pub fn go_to_retest(lamp_id: Int) {
+  if state.to_retest.any(finding => finding.stop.lamp.id == lamp_id) { @lamp_to_retest = lamp_id }
 }
 
 pub fn undo() {

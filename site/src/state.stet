@@ -1,6 +1,7 @@
 // The open job, which is saved after each change, and what follows from it.
 import storage
 import extra/undo
+import ./findings { find_all }
 import ./job { Job }
 import ./plan { Plan }
 import ./walk
@@ -22,6 +23,8 @@ live channel_count = @job.channel_count
 pub live plan = Plan(@channel_count)
 
 pub live stops = walk.stops(@job)
+pub live findings = find_all(@job, @plan)
+pub live to_retest = @findings.filter(finding => finding.verdict == :needs_retest)
 
 pub live can_undo = @history.can_undo()
 pub live can_redo = @history.can_redo()

@@ -15,7 +15,11 @@ pub view Rounds() {
     } else {
       <RoundStrip/>
       <section class="card stack" tabindex="-1">
-        if session.question is some(question) { <Round question={question}/> } else { <Finished/> }
+        if session.question is some(question) and question.trial.kind is :round(round) {
+          <Round question={question} round={round}/>
+        } else {
+          <Finished/>
+        }
       </section>
       <Echo/>
     }
@@ -41,21 +45,21 @@ view RoundStrip() {
   </nav>
 }
 
-view Round(question: Question) {
+view Round(question: Question, round: Int) {
   live position = state.stops.find_where(stop => stop.lamp.id == question.stop.lamp.id) else 0
   live next = state.stops[min(@position + 1, state.stops.size)..].first_where(
-    stop => not stop.lamp.marks.has(question.trial.round)
+    stop => not stop.lamp.marks.has(round)
   )
 
   <header>
-    <h2>"Round {question.trial.round + 1} of {state.plan.rounds.size}"</h2>
+    <h2>"Round {round + 1} of {state.plan.rounds.size}"</h2>
     if session.are_dimmers_set {
       <span class="muted" id="position">"Lamp {@position + 1} of {state.stops.size}"</span>
     }
   </header>
   if session.are_dimmers_set {
     <AskLamp question={question}>
-      if question.stop.lamp.marks.get(question.trial.round) is some(was_lit) {
+      if question.stop.lamp.marks.get(round) is some(was_lit) {
         <p class="alert">
           "You said that it was {glow_of(was_lit).name}. A new answer replaces that."
         </p>
@@ -76,6 +80,12 @@ view Round(question: Question) {
 
 view Finished() {
   <h2>"Every round is answered"</h2>
+  if state.to_retest.is_empty() {
+    <p>"No lamp needs a retest."</p>
+  } else {
+    <p id="outcome">"{state.to_retest.size.with_noun("lamp fits", "lamps fit")} no pattern."</p>
+    <button class="primary" on.click={session.go_to(:retests)}>"Go to the retests"</button>
+  }
 }
 
 // Shows the answers of the round that's open.

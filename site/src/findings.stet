@@ -1,0 +1,46 @@
+// Each lamp's verdict, and the words that the page has for it.
+import ./job { Job }
+import ./names { in_words }
+import ./plan { Plan }
+import ./retest { Aim, Hunch }
+import ./verdict { Verdict, judge }
+import ./walk { Stop }
+
+pub data Finding { stop: Stop, verdict: Verdict }
+
+// These are in walking order.
+pub fn find_all(job: Job, plan: Plan) -> List<Finding> {
+  walk.stops(job)
+    .map(stop => Finding { verdict: judge(plan, stop.lamp.marks, stop.lamp.retests), stop })
+}
+
+pub fn headline(verdict: Verdict) -> Text {
+  match verdict {
+    :unfinished => "Not finished"
+    :needs_retest => "Needs a retest"
+    :on_channel(channel) => "Channel {channel}"
+    :crossed(channels) => "Crossed: channels {in_words(channels)}"
+    :always_dark => "Always dark"
+    :always_lit => "Always lit"
+    :erratic => "Follows no channel"
+  }
+}
+
+pub fn hunch_in_words(hunch: Hunch) -> Text {
+  match hunch {
+    :one_slip(channel, round) => "It follows channel {channel} in every round but round {round + 1}, so that answer may be a slip."
+    :lit_once => "It was lit in just one round, so it may be a dead lamp and a slip."
+    :dark_once =>
+      "It was dark in just one round, so it may be always live, or fed by several channels."
+    :lit_too_often => "It was lit more often than any channel was on, so its wiring may be crossed."
+    :several_slips => "It's two or more answers away from every channel's pattern."
+  }
+}
+
+pub table aim_in_words(aim: Aim) -> Str {
+  :all_off     => "This shows whether it's live without the dimmers."
+  :all_on      => "This shows whether anything can light it."
+  :try_alone   => "This tries one suspect by itself."
+  :narrow_down => "This halves the suspects."
+  :rule_out    => "This should rule out the other suspects together."
+}

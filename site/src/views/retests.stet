@@ -1,0 +1,106 @@
+// The third step, which asks more about each lamp that fits no pattern.
+import ../findings { Finding, aim_in_words, headline, hunch_in_words }
+import ../retest { Aim }
+import ../session { Question }
+import ../state
+import ./ask { AskLamp, Echo, SetDimmers }
+import ./house_picture { Bulb, HousePicture }
+import ./pattern_strip { PatternStrip }
+
+pub view Retests() {
+  live listed = state.findings.filter(finding => {
+    finding.verdict == :needs_retest or not finding.stop.lamp.retests.is_empty()
+  })
+
+  <div class="stack">
+    <section class="card stack" tabindex="-1">
+      if session.question is some(question) and question.trial.kind is :retest(_, number, aim) {
+        <Retest question={question} number={number} aim={aim}/>
+      } else {
+        <NoneWaiting/>
+      }
+    </section>
+    <Echo/>
+    if not @listed.is_empty() {
+      <ul class="list" aria-label="Lamps that fit no pattern">
+        for finding in @listed key finding.stop.lamp.id { <QueueRow finding={finding}/> }
+      </ul>
+    }
+  </div>
+}
+
+view Retest(question: Question, number: Int, aim: Aim) {
+  live hunch = retest.hunch(state.plan, question.stop.lamp.marks)
+
+  <h2>"Retest {number + 1} of {question.stop.title()}"</h2>
+  if session.are_dimmers_set {
+    <AskLamp question={question}/>
+  } else {
+    if number == 0 {
+      <p id="hunch">{hunch_in_words(@hunch)}</p>
+      <PatternStrip
+        marks={question.stop.lamp.marks}
+        channel={if @hunch is :one_slip(channel, _) { channel } else { none }}
+      />
+    }
+    <p class="muted" id="aim">{aim_in_words(aim)}</p>
+    <SetDimmers on={question.trial.on}/>
+  }
+}
+
+view NoneWaiting() {
+  if state.stops.is_empty() or state.findings.any(finding => finding.verdict == :unfinished) {
+    <h2>"Nothing to retest yet"</h2>
+    <p>"Once a lamp has been through every round, it comes here if it fits no pattern."</p>
+    <button class="primary" on.click={session.go_to(:rounds)}>"Go to the rounds"</button>
+  } else {
+    <h2>"Nothing is left to retest"</h2>
+    <p>"Every lamp has a channel, or is reported as a fault."</p>
+  }
+}
+
+view QueueRow(finding: Finding) {
+  live lamp_id = finding.stop.lamp.id
+
+  <li class="queued">
+    <div>
+      {finding.stop.title()}
+      <small>{headline(finding.verdict)}</small>
+    </div>
+    if session.question?.stop.lamp.id == @lamp_id {
+      <span class="badge primary">"Now"</span>
+    } else if finding.verdict == :needs_retest {
+      <button
+        class="small"
+        aria-label="Retest {finding.stop.title()}"
+        on.click={session.go_to_retest(@lamp_id)}
+      >
+        "Retest"
+      </button>
+    } else {
+      <span class="badge">"Settled"</span>
+    }
+  </li>
+}
+
+pub view RetestsPicture() {
+  live bulbs = Map.of(state.findings, finding => {
+    is_waiting = finding.verdict == :needs_retest
+    (
+      finding.stop.lamp.id,
+      Bulb {
+        tag: if is_waiting { "?" } else { "" },
+        note: headline(finding.verdict),
+        is_trouble: is_waiting,
+      },
+    )
+  })
+
+  <HousePicture
+    job={state.job}
+    bulbs={@bulbs}
+    current={session.question?.stop.lamp.id}
+    on.pick={session.go_to_retest(value)}
+  />
+  <p class="caption">"A lamp with a question mark needs a retest."</p>
+}
