@@ -68,3 +68,39 @@ h2 { font: 700 1.45rem/1.2 var(--font-heading) }
   font-size: 0.875rem;
   text-align: center;
 }
+
+.channel-board {
+  display: grid;
+  grid-template-columns: repeat(10, minmax(0, 1fr));
+  gap: 0.3rem;
+  padding: 0.6rem;
+  border-radius: var(--radius);
+  background: var(--night);
+
+  > * {
+    display: block;
+    min-width: 0;
+    padding: 0.45rem 0;
+    border-radius: 0.35rem;
+    background: var(--night-raised);
+    color: var(--night-text);
+    font-size: clamp(0.7rem, 3vw, 0.9rem);
+    font-variant-numeric: tabular-nums;
+    text-align: center;
+    transition: background-color 0.25s, color 0.25s;
+  }
+
+  > :disabled { background: none; opacity: 0.45 }
+
+  > .on {
+    background: var(--glow);
+    box-shadow: 0 0 0.6rem #ffc94d70;
+    color: var(--glow-ink);
+    font-weight: 700;
+  }
+}
+
+@media print {
+  .bar, .steps, .workspace > aside, .screen-only { display: none }
+  .workspace { display: block }
+}

@@ -8,6 +8,8 @@ import ./views/house_editor { HouseEditor }
 import ./views/house_picture { HousePicture }
 import ./views/retests { Retests, RetestsPicture }
 import ./views/rounds { Rounds, RoundsPicture }
+import ./views/schedule_picture { SchedulePicture }
+import ./views/schedule_sheet { ScheduleSheet }
 
 view Page() {
   <div class="app" on.keydown={commands.press(event)}>
@@ -70,6 +72,10 @@ view Steps() {
       :retests => {
         <Retests/>
         <aside><RetestsPicture/></aside>
+      }
+      :schedule => {
+        <ScheduleSheet/>
+        <aside><SchedulePicture/></aside>
       }
     }
   </tabs.Panel>

@@ -67,7 +67,7 @@ test "the picture has the top floor first, and each floor's rooms in walking ord
 test "a round says which channels to switch on, and then asks about each lamp in walking order" {
   tab = open_cottage()
   expect text_of(tab, "#order") == "Switch on 1, 5, 6, and all the others off."
-  expect tab.texts(css(".dimmers .on")) == ["1", "5", "6"]
+  expect tab.texts(css(".channel-board .on")) == ["1", "5", "6"]
   tab.click("The channels are set")
   expect text_of(tab, "#position, #where, #asked, #next")
     == "Lamp 1 of 3 | Ground floor · Kitchen | Pendant | Next: Kitchen, Spot"
@@ -154,4 +154,32 @@ test "retests can be taken in any order, and a double tap answers only one" {
   expect text_of(tab, "h2") == "Retest 2 of Loft, Bulb"
   press_keys(tab, "clcdcd")
   expect tab.texts(css(".queued small")) == ["Always dark", "Always lit"]
+}
+
+test "the schedule goes by channel, and lamps can share one" {
+  tab = open_cottage()
+  walk_cottage(tab, "#...#.#", ".#.##..", "#...#.#")
+  tab.click("See the schedule")
+  expect tab.texts(css("td .channel")) == ["2", "5", "5"]
+  expect tab.texts(css("td .name")) == ["Spot", "Pendant", "Bulb"]
+  expect tab.texts(css("td .note")) == ["", "One of 2 lamps", "One of 2 lamps"]
+  expect tab.texts(css(".stats dd")) == ["3 of 3", "0", "0"]
+  expect text_of(tab, "#unused") == "No lamp was found on 1, 3, 4, 6, 7."
+  expect tab.texts(css(".lamp .tag")) == ["5", "5", "2"]
+  tab.click("Channel 2")
+  expect tab.texts(css(".lamp[data-glow=lit] .tag")) == ["2"]
+}
+
+test "faults are listed, and a schedule that isn't final says so" {
+  tab = open_cottage()
+  walk_cottage(tab, ".......", "#######", "#.#....")
+  tab.click("Schedule")
+  expect text_of(tab, ".faults strong, .faults .badge")
+    == "Kitchen, Pendant | Always dark | Kitchen, Spot | Always lit"
+  expect tab.texts(css(".stats dd")) == ["0 of 3", "2", "1"]
+  expect text_of(tab, "#incomplete")
+    == "This isn't final. It leaves out 1 lamp that's still to be tested."
+  expect tab.count(css("#unused")) == 0
+  tab.click("Download CSV")
+  expect tab.downloads().map(file => file.name) == ["Lighting channels.csv"]
 }

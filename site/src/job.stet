@@ -46,6 +46,10 @@ pub fn Job.read(text: Str) -> Job? {
   if Set.of(ids).size == ids.size { job } else { none }
 }
 
+pub fn Job.file_name(self, extension: Str) -> Text {
+  "{if @name.is_blank() { "Lighting channels" } else { @name }}.{extension}"
+}
+
 pub fn Job.lamps(self) -> List<Lamp> { @rooms.flat_map(room => room.lamps) }
 
 fn Job.ids(self) -> List<Int> { @rooms.map(room => room.id) + @lamps().map(lamp => lamp.id) }
@@ -90,21 +94,21 @@ pub fn Job.set_channel_count(edit self, count: ChannelCount) {
 // `lamps` is a list as someone would type it, such as "Pendant, Spot x3".
 pub fn Job.add_room(edit self, name: Str, floor: Floor, lamps: Str) {
   id = @unused_id()
-  @rooms.push(Room { id, name: unused_name(name, @room_names(floor, id)), floor })
+  @rooms.push(Room { id, name: unused_name(name, @other_room_names(id)), floor })
   @add_lamps(id, lamps)
 }
 
 // A blank name leaves the room with the one that it has.
 pub fn Job.describe_room(edit self, room_id: Int, name: Str, floor: Floor) {
-  taken = @room_names(floor, room_id)
+  taken = @other_room_names(room_id)
   if edit @rooms.first_where(room => room.id == room_id) is some(room) {
     room.name = unused_name(if name.is_blank() { room.name } else { name }, taken)
     room.floor = floor
   }
 }
 
-fn Job.room_names(self, floor: Floor, except_id: Int) -> List<Text> {
-  @rooms.filter(room => room.floor == floor and room.id != except_id).map(room => room.name)
+fn Job.other_room_names(self, room_id: Int) -> List<Text> {
+  @rooms.filter(room => room.id != room_id).map(room => room.name)
 }
 
 pub fn Job.remove_room(edit self, room_id: Int) { @rooms.retain(room => room.id != room_id) }

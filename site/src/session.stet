@@ -11,6 +11,7 @@ pub table Step | label: Str {
   house        | "House"
   rounds       | "Rounds"
   retests      | "Retests"
+  schedule     | "Schedule"
 }
 
 pub type TrialKind = round(Int) | retest(lamp_id: Int, number: Int, aim: Aim)
@@ -36,7 +37,7 @@ pub var echo = ""
 pub live place = walk.current_place(state.job, state.plan)
 
 pub live question: Question? = match @step {
-  :house => none
+  :house | :schedule => none
   :rounds => round_question(@place)
   :retests => retest_question()
 }

@@ -3,33 +3,6 @@
   font-weight: 600;
 }
 
-.dimmers {
-  display: grid;
-  grid-template-columns: repeat(10, minmax(0, 1fr));
-  gap: 0.3rem;
-  padding: 0.6rem;
-  border-radius: var(--radius);
-  background: var(--night);
-
-  span {
-    padding-block: 0.5rem;
-    border-radius: 0.35rem;
-    background: var(--night-raised);
-    color: #8e9bc2;
-    font-size: clamp(0.7rem, 3vw, 0.9rem);
-    font-variant-numeric: tabular-nums;
-    text-align: center;
-    transition: background-color 0.25s, color 0.25s;
-  }
-
-  .on {
-    background: var(--glow);
-    box-shadow: 0 0 0.6rem #ffc94d70;
-    color: var(--glow-ink);
-    font-weight: 700;
-  }
-}
-
 .go { min-height: 3.25rem; font-size: 1.05rem }
 
 .lamp {

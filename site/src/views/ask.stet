@@ -29,7 +29,7 @@ pub fn order(on: Setting) -> Text {
 
 // The order says the same in words, so screen readers aren't given this too.
 pub view Dimmers(on: Setting, channel_count: Int) {
-  <div class="dimmers" aria-hidden="true">
+  <div class="channel-board" aria-hidden="true">
     for channel in 1..=channel_count { <span class.on={on.has(channel)}>"{channel}"</span> }
   </div>
 }

@@ -56,6 +56,7 @@ view NoneWaiting() {
   } else {
     <h2>"Nothing is left to retest"</h2>
     <p>"Every lamp has a channel, or is reported as a fault."</p>
+    <button class="primary" on.click={session.go_to(:schedule)}>"See the schedule"</button>
   }
 }
 

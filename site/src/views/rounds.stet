@@ -82,6 +82,7 @@ view Finished() {
   <h2>"Every round is answered"</h2>
   if state.to_retest.is_empty() {
     <p>"No lamp needs a retest."</p>
+    <button class="primary" on.click={session.go_to(:schedule)}>"See the schedule"</button>
   } else {
     <p id="outcome">"{state.to_retest.size.with_noun("lamp fits", "lamps fit")} no pattern."</p>
     <button class="primary" on.click={session.go_to(:retests)}>"Go to the retests"</button>

@@ -1,0 +1,33 @@
+.sheet { --gap: 1.25rem }
+
+section { --gap: 0.5rem }
+
+header {
+  display: flex;
+  flex-wrap: wrap;
+  align-items: start;
+  justify-content: space-between;
+  gap: 0.75rem;
+}
+
+.stats { grid-template-columns: repeat(3, minmax(0, 1fr)) }
+
+.channel {
+  display: inline-block;
+  min-width: 2.2rem;
+  padding: 0.15rem 0.3rem;
+  border-radius: 0.35rem;
+  background: var(--glow);
+  color: var(--glow-ink);
+  font-weight: 700;
+  text-align: center;
+}
+
+.place { display: grid }
+
+.place small,
+.note { color: var(--muted-foreground); font-size: 0.8rem }
+
+.place,
+.name,
+.note { white-space: normal }

@@ -1,0 +1,104 @@
+// The last step, which shows the channel schedule and the faults.
+import browser
+import icons { Icon }
+import extra/data_table
+import ../findings { Finding, advice, headline }
+import ../names { in_runs }
+import ../schedule { is_fault, is_open }
+import ../state
+
+pub view ScheduleSheet() {
+  live faults = state.findings.filter(finding => is_fault(finding.verdict))
+  live open_count = state.findings.count(finding => is_open(finding.verdict))
+  live placed_count = state.findings.count(finding => finding.verdict is :on_channel(_))
+
+  <div class="stack sheet">
+    <header>
+      <hgroup>
+        <h2>"Channel schedule"</h2>
+        if not state.job.name.is_empty() { <p>{state.job.name}</p> }
+      </hgroup>
+      <div class="row screen-only">
+        <button on.click={download()}><Icon name={icons.download}/>"Download CSV"</button>
+        <button on.click={Window.print()}><Icon name={icons.printer}/>"Print"</button>
+      </div>
+    </header>
+    <dl class="stats">
+      <div><dt>"Lamps placed"</dt><dd>"{@placed_count} of {state.findings.size}"</dd></div>
+      <div><dt>"Faults"</dt><dd>"{@faults.size}"</dd></div>
+      <div><dt>"Still to test"</dt><dd>"{@open_count}"</dd></div>
+    </dl>
+    if @open_count > 0 {
+      <p class="alert warning" id="incomplete">
+        "This isn't final. It leaves out {@open_count.with_noun("lamp that's", "lamps that are")} still to be tested."
+      </p>
+    }
+    if not @faults.is_empty() { <Faults faults={@faults}/> }
+    <ChannelTable is_final={@open_count == 0 and not state.findings.is_empty()}/>
+  </div>
+}
+
+fn download() {
+  text = schedule.as_csv(state.findings, state.job.channel_count)
+  Files.download(File([text], state.job.file_name("csv")))
+}
+
+view Faults(faults: [Finding]) {
+  <section class="stack">
+    <h3>"Faults"</h3>
+    <ul class="list faults">
+      for fault in faults key fault.stop.lamp.id {
+        <li>
+          <div>
+            <span class="row">
+              <strong>{fault.stop.title()}</strong>
+              <span class="badge danger">{headline(fault.verdict)}</span>
+            </span>
+            <small>{advice(fault.verdict)}</small>
+          </div>
+        </li>
+      }
+    </ul>
+  </section>
+}
+
+view ChannelTable(is_final: Bool) {
+  live entries = schedule.entries(state.findings, state.job.channel_count)
+  live unused = schedule.unused_channels(state.findings, state.job.channel_count)
+  live columns = [
+    data_table.column("channel", "Channel"),
+    data_table.column("room", "Room", also_shows: ["floor"]),
+    data_table.column("lamp", "Lamp"),
+    data_table.column("note", "Note", sortable: false),
+  ]
+
+  live table = data_table.table(
+    @entries,
+    entry => "{entry.channel} {entry.lamp_id}",
+    @columns,
+    default_sort: "channel",
+    is_paged: false,
+  )
+
+  <section class="stack">
+    <h3>"Channels"</h3>
+    <data_table.Table
+      table={@table}
+      label="Channels"
+      cards={false}
+      empty="No lamp has a channel yet."
+    >
+      view cell(entry, field) {
+        match field {
+          "channel" => <span class="channel">"{entry.channel}"</span>
+          "room" => <span class="place">{entry.room}<small>{entry.floor}</small></span>
+          "note" => <span class="note">{entry.note}</span>
+          else => <span class="name">{entry.lamp}</span>
+        }
+      }
+    </data_table.Table>
+    if is_final and not @unused.is_empty() {
+      <p class="muted" id="unused">"No lamp was found on {in_runs(@unused)}."</p>
+    }
+  </section>
+}
