@@ -6,6 +6,7 @@ import ./session { Step }
 import ./state
 import ./views/house_editor { HouseEditor }
 import ./views/house_picture { HousePicture }
+import ./views/lamp_dialog { LampDialog }
 import ./views/retests { Retests, RetestsPicture }
 import ./views/rounds { Rounds, RoundsPicture }
 import ./views/schedule_picture { SchedulePicture }
@@ -18,6 +19,7 @@ view Page() {
       <UndoButtons/>
     </header>
     <main><Steps/></main>
+    if session.shown_finding is some(finding) { <LampDialog finding={finding}/> }
     <dialog.ConfirmDialog/>
   </div>
 }
@@ -63,7 +65,9 @@ view Steps() {
     match session.step {
       :house => {
         <HouseEditor/>
-        <aside><HousePicture job={state.job} bulbs={Map()}/></aside>
+        <aside>
+          <HousePicture job={state.job} bulbs={Map()} on.pick={session.show_lamp(value)}/>
+        </aside>
       }
       :rounds => {
         <Rounds/>

@@ -31,6 +31,10 @@ var trial_on_dimmers: Trial? = none
 // The lamp that she chose to retest. Once that's settled, they go in walking order again.
 var lamp_to_retest: Int? = none
 
+// The lamp whose details are open.
+var shown_lamp: Int? = none
+pub live shown_finding = state.findings.first_where(it => it.stop.lamp.id == @shown_lamp)
+
 // Her latest answer in this trial, which is read back to her.
 pub var echo = ""
 
@@ -104,8 +108,42 @@ pub fn go_to_lamp(lamp_id: Int) {
   state.move_about(job => job.place = Place { round, lamp_id })
 }
 
+// A lamp that needs no retest has its details shown instead.
 pub fn go_to_retest(lamp_id: Int) {
-  if state.to_retest.any(finding => finding.stop.lamp.id == lamp_id) { @lamp_to_retest = lamp_id }
+  if state.to_retest.any(finding => finding.stop.lamp.id == lamp_id) {
+    @lamp_to_retest = lamp_id
+  } else {
+    show_lamp(lamp_id)
+  }
+}
+
+pub fn show_lamp(lamp_id: Int) {
+  @shown_lamp = lamp_id
+  @echo = ""
+}
+
+pub fn close_lamp() { @shown_lamp = none }
+
+// This is for a lamp that has been mended, whose old answers no longer say anything about it.
+pub fn walk_again(lamp_id: Int) {
+  state.change(job => {
+    job.change_lamp(lamp_id, lamp => lamp.forget_answers())
+    job.place = Place { round: 0, lamp_id }
+  })
+
+  start_afresh(:rounds)
+}
+
+pub fn retest_again(lamp_id: Int) {
+  state.change(job => job.change_lamp(lamp_id, lamp => lamp.retests.clear()))
+  start_afresh(:retests)
+  @lamp_to_retest = lamp_id
+}
+
+// Goes to a step, and takes nothing for granted about the dimmers.
+fn start_afresh(step: Step) {
+  (@shown_lamp, @lamp_to_retest, @trial_on_dimmers) = (none, none, none)
+  go_to(step)
 }
 
 pub fn undo() {

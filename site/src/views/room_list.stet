@@ -2,6 +2,7 @@
 import icons { Icon }
 import extra/sortable { Sortable }
 import ../job { Floor, Room }
+import ../session
 import ../state
 
 pub view RoomList() {
@@ -67,7 +68,13 @@ view LampChips(room: Room) {
     }
   >
     view row(lamp) {
-      <span class="lamp-name">{lamp.name}</span>
+      <button
+        class="plain lamp-name"
+        aria-label="Rename {room.name}, {lamp.name}"
+        on.click={session.show_lamp(lamp.id)}
+      >
+        {lamp.name}
+      </button>
       <button
         class="ghost icon small"
         aria-label="Remove {room.name}, {lamp.name}"

@@ -1,6 +1,7 @@
 // The house with a channel's number under each lamp, and dimmers to try the schedule out on.
 import ../findings { headline }
 import ../schedule { channels_of, is_fault, is_open }
+import ../session
 import ../state
 import ../verdict { Verdict }
 import ./house_picture { Bulb, HousePicture, glow_of }
@@ -10,7 +11,7 @@ pub view SchedulePicture() {
   live bulbs = Map.of(state.findings, it => (it.stop.lamp.id, bulb(it.verdict, @tried)))
   live unused = schedule.unused_channels(state.findings, state.job.channel_count)
 
-  <HousePicture job={state.job} bulbs={@bulbs}/>
+  <HousePicture job={state.job} bulbs={@bulbs} on.pick={session.show_lamp(value)}/>
   <div class="channel-board" role="group" aria-label="Try a channel">
     for channel in 1..=state.job.channel_count {
       <button

@@ -5,6 +5,7 @@ import extra/data_table
 import ../findings { Finding, advice, headline }
 import ../names { in_runs }
 import ../schedule { is_fault, is_open }
+import ../session
 import ../state
 
 pub view ScheduleSheet() {
@@ -56,6 +57,13 @@ view Faults(faults: [Finding]) {
             </span>
             <small>{advice(fault.verdict)}</small>
           </div>
+          <button
+            class="small screen-only"
+            aria-label="Details of {fault.stop.title()}"
+            on.click={session.show_lamp(fault.stop.lamp.id)}
+          >
+            "Details"
+          </button>
         </li>
       }
     </ul>
