@@ -30,14 +30,18 @@
   padding-block: 0.75rem;
 
   h1 {
-    display: flex;
-    align-items: center;
-    gap: 0.5rem;
     margin: 0 auto 0 0;
-    font-size: clamp(0.95rem, 3.6vw, 1.3rem);
+    font-size: clamp(0.95rem, 4vw, 1.3rem);
 
+    button { display: flex; align-items: center; gap: 0.5rem; font: inherit }
     svg { color: var(--primary-text) }
   }
+}
+
+.practice-notice {
+  margin: 0 0 0.5rem;
+  color: var(--muted-foreground);
+  font-size: 0.875rem;
 }
 
 h2 { font: 700 1.45rem/1.2 var(--font-heading) }

@@ -9,16 +9,29 @@ import ./views/house_picture { HousePicture }
 import ./views/lamp_dialog { LampDialog }
 import ./views/retests { Retests, RetestsPicture }
 import ./views/rounds { Rounds, RoundsPicture }
-import ./views/schedule_picture { SchedulePicture }
 import ./views/schedule_sheet { ScheduleSheet }
+import ./views/verdict_picture { SchedulePicture }
+import ./views/welcome { Welcome }
 
 view Page() {
   <div class="app" on.keydown={commands.press(event)}>
     <header class="bar">
-      <h1><Icon name={icons.lamp_ceiling}/><span>"Which Channel Is That Lamp"</span></h1>
-      <UndoButtons/>
+      <h1>
+        <button class="plain" on.click={session.show_welcome()}>
+          <Icon name={icons.lamp_ceiling}/>"Which Channel Is That Lamp"
+        </button>
+      </h1>
+      if session.step is not none { <UndoButtons/> }
     </header>
-    <main><Steps/></main>
+    <main>
+      if state.is_practice {
+        <p class="practice-notice screen-only">
+          "This is the practice house, and nothing here is saved. "
+          <button class="link" on.click={session.open_own_job()}>"Go to my house"</button>
+        </p>
+      }
+      if session.step is some(step) { <Steps current={step}/> } else { <Welcome/> }
+    </main>
     if session.shown_finding is some(finding) { <LampDialog finding={finding}/> }
     <dialog.ConfirmDialog/>
   </div>
@@ -45,13 +58,13 @@ view UndoButtons() {
   </button>
 }
 
-view Steps() {
+view Steps(current: Step) {
   <tabs.Tabs
     id="steps"
     class="steps"
     aria-label="Steps"
     items={Step.all}
-    selected={session.step}
+    selected={current}
     on.select={session.go_to(value)}
   >
     view label(step) {
@@ -62,7 +75,7 @@ view Steps() {
     }
   </tabs.Tabs>
   <tabs.Panel id="steps" class="workspace">
-    match session.step {
+    match current {
       :house => {
         <HouseEditor/>
         <aside>

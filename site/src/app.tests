@@ -1,10 +1,12 @@
-import test_tabs { css, open_tab }
-import ./page_helpers { add_room, dots, open_cottage, press_keys, text_of, walk_cottage }
+import test_tabs { BrowserTab, css, open_tab, wait }
+import ./page_helpers {
+  add_room, dots, open_cottage, open_editor, press_keys, text_of, walk_cottage,
+}
 
 with test_tabs
 
 test "rooms and lamps are listed, and are still there after a reload" {
-  tab = open_tab("/")
+  tab = open_editor()
   expect tab.is_disabled("Add room")
   add_room(tab, "Kitchen", "Ground floor", "Pendant, Spot x2")
   add_room(tab, "Loft", "Attic", "")
@@ -17,7 +19,7 @@ test "rooms and lamps are listed, and are still there after a reload" {
 }
 
 test "a removed room comes back with Undo" {
-  tab = open_tab("/")
+  tab = open_editor()
   add_room(tab, "Kitchen", "Ground floor", "Pendant")
   tab.click("Remove Kitchen")
   expect tab.texts(css(".lamp-name")) == []
@@ -28,7 +30,7 @@ test "a removed room comes back with Undo" {
 }
 
 test "a room can be renamed, but not to nothing" {
-  tab = open_tab("/")
+  tab = open_editor()
   add_room(tab, "Kitchen", "Ground floor", "Pendant")
   tab.type("Name of Kitchen", " ")
   tab.press("enter")
@@ -41,7 +43,7 @@ test "a room can be renamed, but not to nothing" {
 }
 
 test "the number of rounds follows the number of channels, if that's one that can be used" {
-  tab = open_tab("/")
+  tab = open_editor()
   summary = css("#plan-summary")
   expect tab.texts(summary)
     == ["40 channels take 11 rounds, of which 5 are spare ones that catch mistakes."]
@@ -55,7 +57,7 @@ test "the number of rounds follows the number of channels, if that's one that ca
 }
 
 test "the picture has the top floor first, and each floor's rooms in walking order" {
-  tab = open_tab("/")
+  tab = open_editor()
   expect tab.is_visible("Your rooms will appear here.")
   add_room(tab, "Kitchen", "Ground floor", "Pendant, Spot x2")
   add_room(tab, "Loft", "Attic", "Bulb")
@@ -218,4 +220,57 @@ test "a lamp keeps its answers when it's renamed" {
   tab.click("Close")
   tab.click("Rounds")
   expect tab.is_visible("Kitchen, Old lantern: lit")
+}
+
+// Answers each question as someone would who looks at the practice house's lamp.
+fn answer_truly(tab: BrowserTab) {
+  while tab.is_visible("The channels are set") or tab.is_visible("Lit") {
+    tab.press("c")
+    tab.press(if tab.count(css(".glimpse .pendant-lit")) == 1 { "l" } else { "d" })
+  }
+}
+
+test "the welcome screen plays the rounds, and ends on the chandelier's channel" {
+  tab = open_tab("/")
+  expect text_of(tab, ".caption") == "Round 1 of 11. Watch the chandelier in the living room."
+  wait(14s)
+  expect text_of(tab, ".caption") == "Only channel 12 has the chandelier's pattern."
+  expect dots(tab, ".seen", 11) == "###..##...." and dots(tab, ".planned", 11) == "###..##...."
+}
+
+test "the practice house's wiring, faults and slips are all found" {
+  set_time_limit(120s)
+  tab = open_tab("/")
+  tab.click("Try the practice house")
+
+  // The lantern is on channel 17, which is on in the first round.
+  press_keys(tab, "c")
+  expect tab.is_visible("Hall, Lantern: really lit")
+  tab.click("Dark")
+  tab.click("Walk this round for me")
+  expect text_of(tab, "h2") == "Round 2 of 11"
+  tab.click("Walk every round for me")
+  tab.click("Go to the retests")
+  expect tab.texts(css(".queued strong"))
+    == ["Hall, Lantern", "Hall, Stair light", "Bedroom, Ceiling light"]
+  answer_truly(tab)
+  tab.click("See the schedule")
+  expect tab.texts(css(".stats dd")) == ["17 of 20", "3", "0"]
+  expect tab.texts(css(".faults .badge"))
+    == ["Crossed: channels 9 and 22", "Always dark", "Always lit"]
+  expect tab.texts(css(".lamp .tag")).join(" ")
+    == "40 14 23 38 ! 26 35 7 19 28 ! 17 ! 1 31 31 31 12 4 4"
+}
+
+test "practice leaves a job that's under way as it was, and a reload goes back to its place" {
+  tab = open_cottage()
+  press_keys(tab, "cldll")
+  tab.click("Which Channel Is That Lamp")
+  tab.click("Try the practice house")
+  expect tab.is_disabled("Undo")
+  press_keys(tab, "cll")
+  if each(true, false) { tab.reload() } else { tab.click("Go to my house") }
+  expect tab.is_disabled("Undo")
+  expect text_of(tab, "h2, #order") == "Round 2 of 7 | Switch on 2, 6, 7, and all the others off."
+  expect tab.is_visible("Round 1: 3 of 3 answered") and tab.is_visible("Round 2: 0 of 3 answered")
 }

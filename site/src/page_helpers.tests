@@ -7,9 +7,15 @@ pub fn add_room(tab: BrowserTab, name: Str, floor: Str, lamps: Str) {
   tab.click("Add room")
 }
 
+pub fn open_editor() -> BrowserTab {
+  tab = open_tab("/")
+  tab.click("Set up my house")
+  tab
+}
+
 // Opens the rounds of a house with seven channels and three lamps.
 pub fn open_cottage() -> BrowserTab {
-  tab = open_tab("/")
+  tab = open_editor()
   tab.type("Channels", "7")
   add_room(tab, "Kitchen", "Ground floor", "Pendant, Spot")
   add_room(tab, "Loft", "Attic", "Bulb")

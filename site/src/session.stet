@@ -1,7 +1,8 @@
 // What the installer is doing just now, and the question that's in front of her.
 import ./findings { headline }
-import ./job { Place }
+import ./job { Job, Place }
 import ./plan { Setting }
+import ./practice
 import ./retest { Aim, next_retest }
 import ./state
 import ./walk { Stop }
@@ -22,7 +23,8 @@ pub data Trial { on: Setting, kind: TrialKind }
 
 pub data Question { trial: Trial, stop: Stop }
 
-pub var step = Step.house
+// This is none on the welcome screen, which someone with a job under way goes straight past.
+pub var step: Step? = if state.job == Job() { none } else { step_due() }
 
 // The trial that she last said the dimmers were set for. It isn't saved, since they may have been
 // changed by the time that the page is opened again.
@@ -41,9 +43,9 @@ pub var echo = ""
 pub live place = walk.current_place(state.job, state.plan)
 
 pub live question: Question? = match @step {
-  :house | :schedule => none
-  :rounds => round_question(@place)
-  :retests => retest_question()
+  some(:rounds) => round_question(@place)
+  some(:retests) => retest_question()
+  else => none
 }
 
 // No answer is taken until the dimmers are set for the question.
@@ -61,6 +63,32 @@ fn retest_question() -> Question? {
   next = next_retest(state.plan, stop.lamp.marks, stop.lamp.retests)
   kind = TrialKind.retest(stop.lamp.id, stop.lamp.retests.size, next.aim)
   Question { trial: Trial { on: next.on, kind }, stop }
+}
+
+fn step_due() -> Step {
+  if not state.job.has_answers() { return :house }
+  if state.findings.any(finding => finding.verdict == :unfinished) { return :rounds }
+  if state.to_retest.is_empty() { :schedule } else { :retests }
+}
+
+pub fn open_own_job() {
+  state.set_practice(none)
+  start_afresh(step_due())
+}
+
+pub fn open_practice() {
+  state.set_practice(practice.practice_job())
+  start_afresh(:rounds)
+}
+
+pub fn show_welcome() {
+  state.set_practice(none)
+  @step = none
+}
+
+pub fn let_helper_walk(rounds: [Int]) {
+  @echo = ""
+  state.change(job => practice.fill_in(edit job, state.plan, rounds))
 }
 
 pub fn go_to(step: Step) {

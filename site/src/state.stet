@@ -16,7 +16,11 @@ live saved = storage.slot(
   on.outside_change: @history.clear(),
 )
 
-pub live job = @saved.value
+// While this is open it stands in for the saved job, which is left alone.
+var practice: Job? = none
+
+pub live is_practice = @practice is not none
+pub live job = @practice else @saved.value
 
 // This has its own name so that the plan isn't worked out again after every answer.
 live channel_count = @job.channel_count
@@ -55,4 +59,13 @@ pub fn step_forward() {
   if @history.redo(edit changed) { keep(changed) }
 }
 
-fn keep(changed: Job) { @saved.set(changed) }
+fn keep(changed: Job) {
+  if @is_practice { @practice = changed } else { @saved.set(changed) }
+}
+
+// Opens a practice job, or with none goes back to the saved one. Undo can't reach across this.
+pub fn set_practice(job: Job?) {
+  if job is none and not @is_practice { return }
+  @practice = job
+  @history.clear()
+}

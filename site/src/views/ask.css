@@ -61,3 +61,14 @@ h3 {
   min-height: 1.5rem;
   color: var(--muted-foreground);
 }
+
+.glimpse {
+  flex: none;
+  box-sizing: border-box;
+  width: 6rem;
+  height: 6rem;
+  padding-inline: 1rem;
+  overflow: hidden;
+  border-radius: var(--radius);
+  background: var(--night);
+}

@@ -5,6 +5,8 @@ import ../names { in_runs }
 import ../plan { Setting }
 import ../session { Question }
 import ../state
+import ./house_picture { Pendant }
+import ./practice_aids { true_glow }
 
 pub view SetDimmers(on: Setting) {
   <div class="stack">
@@ -41,6 +43,12 @@ pub view AskLamp(question: Question, children: view()) {
         <p class="where" id="where">"{question.stop.floor.label} · {question.stop.room}"</p>
         <h3 id="asked">{question.stop.lamp.name}</h3>
       </div>
+      if state.is_practice {
+        glow = true_glow(state.job, question.stop.lamp.id, question.trial.on)
+        <div class="glimpse" role="img" aria-label="The lamp is {glow.name}">
+          <Pendant glow={glow}/>
+        </div>
+      }
     </div>
     <div class="answers">
       <button class="lit" aria-label="Lit" on.click={session.answer(true)}>

@@ -22,6 +22,7 @@ pub view LampDialog(finding: Finding) {
         <span><strong>"{headline(finding.verdict)}. "</strong>{advice(finding.verdict)}</span>
       </p>
       <PatternStrip
+        plan={state.plan}
         marks={@lamp.marks}
         channel={if finding.verdict is :on_channel(channel) { channel } else { none }}
       />

@@ -1,22 +1,18 @@
 // A lamp's answers, or a channel's pattern, as a row with a dot for each round.
+import ../plan { Plan }
 import ../retest
-import ../state
 import ../verdict { Marks }
 import ./house_picture { glow_of }
 
 // `channel` is one to compare the answers with. Where they differ, the answer has a ring.
-pub view PatternStrip(marks: Marks, channel: Int?) {
-  live slips = if channel is some(number) {
-    retest.slipped_rounds(state.plan, marks, number)
-  } else {
-    []
-  }
+pub view PatternStrip(plan: Plan, marks: Marks, channel: Int?) {
+  live slips = if channel is some(number) { retest.slipped_rounds(plan, marks, number) } else { [] }
 
-  <div class="strip" style.--rounds="{state.plan.rounds.size}">
+  <div class="strip" style.--rounds="{plan.rounds.size}">
     <span class="label">"Round"</span>
-    for round in state.plan.round_indexes() { <span class="number-of-round">"{round + 1}"</span> }
+    for round in plan.round_indexes() { <span class="number-of-round">"{round + 1}"</span> }
     <span class="label">"This lamp"</span>
-    for round in state.plan.round_indexes() {
+    for round in plan.round_indexes() {
       glow = glow_of(marks.get(round))
       <span
         class="dot seen"
@@ -28,7 +24,7 @@ pub view PatternStrip(marks: Marks, channel: Int?) {
     }
     if channel is some(number) {
       <span class="label">"Channel {number}"</span>
-      for round, is_on in state.plan.pattern(number) key round {
+      for round, is_on in plan.pattern(number) key round {
         <span
           class="dot planned"
           data-glow={glow_of(is_on).name}

@@ -4,8 +4,9 @@ import ../retest { Aim }
 import ../session { Question }
 import ../state
 import ./ask { AskLamp, Echo, SetDimmers }
-import ./house_picture { Bulb, HousePicture }
 import ./pattern_strip { PatternStrip }
+import ./practice_aids { LivePicture }
+import ./verdict_picture { VerdictPicture, verdict_bulbs }
 
 pub view Retests() {
   live listed = state.findings.filter(finding => {
@@ -39,6 +40,7 @@ view Retest(question: Question, number: Int, aim: Aim) {
     if number == 0 {
       <p id="hunch">{hunch_in_words(@hunch)}</p>
       <PatternStrip
+        plan={state.plan}
         marks={question.stop.lamp.marks}
         channel={if @hunch is :one_slip(channel, _) { channel } else { none }}
       />
@@ -65,7 +67,7 @@ view QueueRow(finding: Finding) {
 
   <li class="queued">
     <div>
-      {finding.stop.title()}
+      <strong>{finding.stop.title()}</strong>
       <small>{headline(finding.verdict)}</small>
     </div>
     if session.question?.stop.lamp.id == @lamp_id {
@@ -85,23 +87,14 @@ view QueueRow(finding: Finding) {
 }
 
 pub view RetestsPicture() {
-  live bulbs = Map.of(state.findings, finding => {
-    is_waiting = finding.verdict == :needs_retest
-    (
-      finding.stop.lamp.id,
-      Bulb {
-        tag: if is_waiting { "?" } else { "" },
-        note: headline(finding.verdict),
-        is_trouble: is_waiting,
-      },
-    )
-  })
-
-  <HousePicture
-    job={state.job}
-    bulbs={@bulbs}
-    current={session.question?.stop.lamp.id}
-    on.pick={session.go_to_retest(value)}
-  />
-  <p class="caption">"A lamp with a question mark needs a retest."</p>
+  if state.is_practice and session.question is some(question) {
+    <LivePicture
+      setting={question.trial.on}
+      bulbs={verdict_bulbs(none)}
+      on.pick={session.go_to_retest(value)}
+    />
+  } else {
+    <VerdictPicture/>
+    <p class="caption">"A question mark needs a retest, and an exclamation mark is a fault."</p>
+  }
 }

@@ -4,6 +4,8 @@ import ../state
 import ../walk
 import ./ask { AskLamp, Echo, Key, SetDimmers }
 import ./house_picture { Bulb, HousePicture, glow_of }
+import ./practice_aids { Helper, LivePicture }
+import ./verdict_picture { VerdictPicture }
 
 pub view Rounds() {
   <div class="stack">
@@ -22,6 +24,7 @@ pub view Rounds() {
         }
       </section>
       <Echo/>
+      if state.is_practice and session.place is some(place) { <Helper round={place.round}/> }
     }
   </div>
 }
@@ -89,19 +92,26 @@ view Finished() {
   }
 }
 
-// Shows the answers of the round that's open.
 pub view RoundsPicture() {
-  live bulbs = Map.of(state.stops, stop => {
-    glow =
-      glow_of(if session.place is some(place) { stop.lamp.marks.get(place.round) } else { none })
-    (stop.lamp.id, Bulb { glow, note: if glow == :unknown { "not answered" } else { glow.name } })
-  })
+  if session.question is some(question) and question.trial.kind is :round(round) {
+    bulbs = Map.of(state.stops, stop => (stop.lamp.id, answered_bulb(stop.lamp.marks.get(round))))
+    if state.is_practice {
+      <LivePicture setting={question.trial.on} bulbs={bulbs} on.pick={session.go_to_lamp(value)}/>
+    } else {
+      <HousePicture
+        job={state.job}
+        bulbs={bulbs}
+        current={question.stop.lamp.id}
+        on.pick={session.go_to_lamp(value)}
+      />
+      <p class="caption">"Your answers in this round. Pick a lamp to go to it."</p>
+    }
+  } else {
+    <VerdictPicture/>
+  }
+}
 
-  <HousePicture
-    job={state.job}
-    bulbs={@bulbs}
-    current={session.place?.lamp_id}
-    on.pick={session.go_to_lamp(value)}
-  />
-  <p class="caption">"Your answers in this round. Pick a lamp to go to it."</p>
+fn answered_bulb(is_lit: Bool?) -> Bulb {
+  if is_lit is none { return Bulb { note: "not answered" } }
+  Bulb { glow: glow_of(is_lit), tag: "✓", note: glow_of(is_lit).name }
 }

@@ -6,12 +6,26 @@ import ../state
 import ../verdict { Verdict }
 import ./house_picture { Bulb, HousePicture, glow_of }
 
+pub view VerdictPicture(tried: Int? = none) {
+  <HousePicture
+    job={state.job}
+    bulbs={verdict_bulbs(tried)}
+    current={session.question?.stop.lamp.id}
+    on.pick={
+      if session.step == :retests { session.go_to_retest(value) } else { session.show_lamp(value) }
+    }
+  />
+}
+
+pub fn verdict_bulbs(tried: Int?) -> Map<Int, Bulb> {
+  Map.of(state.findings, finding => (finding.stop.lamp.id, bulb(finding.verdict, tried)))
+}
+
 pub view SchedulePicture() {
   var tried: Int? = none
-  live bulbs = Map.of(state.findings, it => (it.stop.lamp.id, bulb(it.verdict, @tried)))
   live unused = schedule.unused_channels(state.findings, state.job.channel_count)
 
-  <HousePicture job={state.job} bulbs={@bulbs} on.pick={session.show_lamp(value)}/>
+  <VerdictPicture tried={@tried}/>
   <div class="channel-board" role="group" aria-label="Try a channel">
     for channel in 1..=state.job.channel_count {
       <button

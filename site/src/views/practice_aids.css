@@ -1,0 +1,10 @@
+.helper {
+  display: grid;
+  gap: 0.6rem;
+  padding: 0.9rem 1rem;
+  border-radius: var(--radius);
+  background: var(--selected);
+  font-size: 0.9rem;
+
+  p { margin: 0 }
+}
