@@ -3,7 +3,7 @@
   font-weight: 600;
 }
 
-.go { min-height: 3.25rem; font-size: 1.05rem }
+.go { width: 100%; min-height: 3.25rem; font-size: 1.05rem }
 
 .lamp {
   display: flex;
@@ -49,7 +49,13 @@ h3 {
   margin-inline-start: 0.3rem;
   font-size: 0.8rem;
 
-  :global(kbd) { background: none; color: inherit; opacity: 0.85 }
+  :global(kbd) {
+    border-color: currentColor;
+    border-radius: 0.25rem;
+    background: none;
+    color: inherit;
+    opacity: 0.85;
+  }
 
   @media (hover: none), (width < 30rem) { display: none }
 }

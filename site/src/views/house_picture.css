@@ -57,12 +57,12 @@
   flex-direction: column;
   justify-content: space-between;
   min-width: 3.5rem;
-  min-height: 5.2rem;
+  min-height: 5.8rem;
   overflow: hidden;
   background-color: var(--night-raised);
   transition: background-color 0.35s;
 
-  &:has([data-glow="lit"]) { background-color: #493f3a }
+  &:has([data-glow="lit"]) { background-color: #54432f }
 }
 
 .ceiling {
@@ -74,7 +74,8 @@
 
 .room-name {
   padding: 0 0.4rem 0.25rem;
-  font-size: 0.72rem;
+  color: #d5dcf0;
+  font-size: 0.75rem;
   text-align: center;
   overflow-wrap: anywhere;
 }

@@ -18,7 +18,7 @@
     &:hover { background: var(--secondary) }
 
     &[aria-current="true"] {
-      background: var(--selected);
+      background: var(--card);
       box-shadow: inset 0 0 0 1.5px var(--ring);
       color: var(--foreground);
       font-weight: 700;

@@ -28,6 +28,7 @@ header {
 .place small,
 .note { color: var(--muted-foreground); font-size: 0.8rem }
 
+.faults small,
 .place,
 .name,
 .note { white-space: normal }

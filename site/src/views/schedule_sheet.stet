@@ -74,7 +74,7 @@ view ChannelTable(is_final: Bool) {
   live entries = schedule.entries(state.findings, state.job.channel_count)
   live unused = schedule.unused_channels(state.findings, state.job.channel_count)
   live columns = [
-    data_table.column("channel", "Channel"),
+    data_table.column("channel", "Channel", width: 96),
     data_table.column("room", "Room", also_shows: ["floor"]),
     data_table.column("lamp", "Lamp"),
     data_table.column("note", "Note", sortable: false),

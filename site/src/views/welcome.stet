@@ -18,7 +18,7 @@ pub view Welcome() {
     <div class="stack pitch">
       <h2>"Forty channels, no labels. " <em>"Eleven rounds."</em></h2>
       <p class="lead">
-        "Don't try the dimmers one by one. Switch on a handful at a time, and say which lamps are lit. Every channel blinks its own pattern, so each lamp gives itself away."
+        "Don't try the dimmers one by one. Switch them on in groups, and say which lamps are lit. Every channel blinks its own pattern, so each lamp gives itself away."
       </p>
       <div class="row">
         <button class="primary" on.click={session.open_own_job()}>
