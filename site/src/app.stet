@@ -1,6 +1,7 @@
 import icons { Icon }
 import widgets/dialog
 import widgets/tabs
+import widgets/toasts
 import ./commands
 import ./session { Step }
 import ./state
@@ -34,6 +35,7 @@ view Page() {
     </main>
     if session.shown_finding is some(finding) { <LampDialog finding={finding}/> }
     <dialog.ConfirmDialog/>
+    <toasts.ToastList/>
   </div>
 }
 

@@ -81,6 +81,11 @@ pub fn open_practice() {
   start_afresh(:rounds)
 }
 
+pub fn replace_job(other: Job) {
+  state.change(job => job = copy other)
+  start_afresh(step_due())
+}
+
 pub fn show_welcome() {
   state.set_practice(none)
   @step = none

@@ -5,6 +5,7 @@ import ../job { Floor }
 import ../plan { ChannelCount }
 import ../session
 import ../state
+import ./job_tools { JobTools }
 import ./room_list { FloorOptions, RoomList }
 
 pub view HouseEditor() {
@@ -39,6 +40,7 @@ pub view HouseEditor() {
     if not state.stops.is_empty() {
       <button class="primary" on.click={session.go_to(:rounds)}>"Go to the rounds"</button>
     }
+    if not state.is_practice { <JobTools/> }
   </div>
 }
 
