@@ -312,3 +312,15 @@ test "erasing the answers keeps the lamps, and can be undone" {
   tab.click("Undo")
   expect tab.is_visible("Round 1: 2 of 3 answered")
 }
+
+test "the round sheet lists every round's channels" {
+  tab = open_cottage()
+  tab.click("All the rounds on one sheet")
+  expect tab.count(css("dialog li")) == 7
+  expect text_of(tab, "dialog li:last-child p")
+    == "Round 7. Switch on 4, 5, 7, and all the others off."
+  expect text_of(tab, "dialog li:last-child .on") == "4 | 5 | 7"
+  press_keys(tab, "cl")
+  tab.click("Close")
+  expect tab.is_visible("The channels are set")
+}

@@ -5,6 +5,7 @@ import ../walk
 import ./ask { AskLamp, Echo, Key, SetDimmers }
 import ./house_picture { Bulb, HousePicture, glow_of }
 import ./practice_aids { Helper, LivePicture }
+import ./round_sheet { RoundSheet }
 import ./verdict_picture { VerdictPicture }
 
 pub view Rounds() {
@@ -25,6 +26,7 @@ pub view Rounds() {
       </section>
       <Echo/>
       if state.is_practice and session.place is some(place) { <Helper round={place.round}/> }
+      <RoundSheet/>
     }
   </div>
 }
