@@ -1,0 +1,80 @@
+import test_tabs { css }
+import ../page_helpers { add_room, open_cottage, open_editor, press_keys }
+
+with test_tabs
+
+test "rooms and lamps are listed, and are still there after a reload" {
+  tab = open_editor()
+  expect tab.is_disabled("Add room")
+  add_room(tab, "Kitchen", "Ground floor", "Pendant, Spot x2")
+  add_room(tab, "Loft", "Attic", "")
+  tab.type("More lamps for Loft", "Bulb")
+  tab.press("enter")
+  tab.click("Remove Kitchen, Spot 1")
+  tab.reload()
+  expect tab.texts(css(".lamp-name")) == ["Pendant", "Spot 2", "Bulb"]
+  expect tab.value("Floor of Loft") == "attic"
+}
+
+test "a removed room comes back with Undo" {
+  tab = open_editor()
+  add_room(tab, "Kitchen", "Ground floor", "Pendant")
+  tab.click("Remove Kitchen")
+  expect tab.texts(css(".lamp-name")) == []
+  tab.click("Undo")
+  expect tab.texts(css(".lamp-name")) == ["Pendant"]
+  tab.click("Redo")
+  expect tab.texts(css(".lamp-name")) == []
+}
+
+test "a room can be renamed, but not to nothing" {
+  tab = open_editor()
+  add_room(tab, "Kitchen", "Ground floor", "Pendant")
+  tab.type("Name of Kitchen", " ")
+  tab.press("enter")
+  expect tab.value("Name of Kitchen") == "Kitchen"
+  tab.type("Name of Kitchen", "Galley")
+  tab.press("enter")
+  expect tab.value("Name of Galley") == "Galley"
+  tab.click("Undo")
+  expect tab.value("Name of Kitchen") == "Kitchen"
+}
+
+test "the number of rounds follows the number of channels, if that's one that can be used" {
+  tab = open_editor()
+  summary = css("#plan-summary")
+  expect tab.texts(summary)
+    == ["40 channels take 11 rounds, of which 5 are spare ones that catch mistakes."]
+  tab.type("Channels", "96")
+  tab.press("enter")
+  tab.type("Channels", each("0", "151", "", "4.5"))
+  tab.press("enter")
+  expect tab.is_visible("Enter 1 to 150.")
+  expect tab.texts(summary)
+    == ["96 channels take 13 rounds, of which 6 are spare ones that catch mistakes."]
+}
+
+test "the picture has the top floor first, and each floor's rooms in walking order" {
+  tab = open_editor()
+  expect tab.is_visible("Your rooms will appear here.")
+  add_room(tab, "Kitchen", "Ground floor", "Pendant, Spot x2")
+  add_room(tab, "Loft", "Attic", "Bulb")
+  add_room(tab, "Hall", "Ground floor", "")
+  expect tab.texts(css(".room-name")) == ["Loft", "Kitchen", "Hall"]
+  expect tab.count(css(".floor-ground .lamp")) == 3
+}
+
+test "changing the number of channels asks before it erases the answers" {
+  tab = open_cottage()
+  press_keys(tab, "cl")
+  tab.click("House")
+  tab.type("Channels", "8")
+  tab.press("enter")
+  tab.click("Cancel")
+  expect tab.value("Channels") == "7"
+  tab.type("Channels", "8")
+  tab.press("enter")
+  tab.click("Erase answers")
+  tab.click("Go to the rounds")
+  expect tab.is_visible("Round 1: 0 of 3 answered") and tab.is_visible("The channels are set")
+}

@@ -1,0 +1,42 @@
+import test_tabs { css }
+import ../page_helpers { add_room, open_cottage, open_editor, press_keys, text_of }
+
+with test_tabs
+
+test "a job that's saved to a file can be opened after a new one was started" {
+  tab = open_cottage()
+  press_keys(tab, "cld")
+  tab.click("House")
+  tab.type("Job name", "Rose Cottage")
+  tab.click("Save to a file")
+  saved = tab.downloads()[0]
+  expect saved.name == "Rose Cottage.json"
+  tab.click("Start a new job")
+  tab.click("Start over")
+  expect tab.count(css(".lamp-name")) == 0 and tab.value("Channels") == "40"
+  tab.add_file("job.json", "application/json", saved.body)
+  tab.type(css("input[type=file]"), "job.json")
+  tab.click("The channels are set")
+  expect text_of(tab, "#asked") == "Bulb" and tab.is_visible("Kitchen, Spot: dark")
+}
+
+test "a file that isn't a job changes nothing" {
+  tab = open_editor()
+  add_room(tab, "Kitchen", "Ground floor", "Pendant")
+  tab.add_file("notes.json", "application/json", "[1, 2]")
+  tab.type(css("input[type=file]"), "notes.json")
+  expect tab.is_visible("That isn't a job that this page saved.")
+  expect tab.texts(css(".lamp-name")) == ["Pendant"]
+}
+
+test "erasing the answers keeps the lamps, and can be undone" {
+  tab = open_cottage()
+  press_keys(tab, "cld")
+  tab.click("House")
+  tab.click("Erase the answers")
+  tab.click("Erase answers")
+  tab.click("Rounds")
+  expect tab.is_visible("Round 1: 0 of 3 answered")
+  tab.click("Undo")
+  expect tab.is_visible("Round 1: 2 of 3 answered")
+}

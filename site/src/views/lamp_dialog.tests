@@ -1,0 +1,40 @@
+import test_tabs
+import ../page_helpers { dots, open_cottage, press_keys, text_of, walk_cottage }
+
+with test_tabs
+
+test "a lamp's details show its answers and its retests, which can be redone" {
+  tab = open_cottage()
+  walk_cottage(tab, "#.##...", ".#..#..", "...#.##")
+  tab.click("Go to the retests")
+  press_keys(tab, "cl")
+  tab.click("Kitchen, Spot: Channel 2")
+  expect dots(tab, "dialog .seen", 7) == ".#..#.." and dots(tab, "dialog .planned", 7) == ".#.##.."
+  expect text_of(tab, ".retest-log li") == "With 2 on, it was lit."
+  tab.click("Redo its retests")
+  expect text_of(tab, "h2") == "Retest 1 of Kitchen, Spot"
+    and tab.is_visible("The channels are set")
+}
+
+test "a mended lamp goes through the rounds again by itself" {
+  tab = open_cottage()
+  walk_cottage(tab, "#.##...", ".......", "...#.##")
+  tab.click("See the schedule")
+  tab.click("Details of Kitchen, Spot")
+  tab.click("Test it from the start")
+  press_keys(tab, "cdcdclcdclclcd")
+  tab.click("See the schedule")
+  expect text_of(tab, "td .channel, td .name") == "1 | Pendant | 3 | Spot | 4 | Bulb"
+}
+
+test "a lamp keeps its answers when it's renamed" {
+  tab = open_cottage()
+  press_keys(tab, "cl")
+  tab.click("House")
+  tab.click("Rename Kitchen, Pendant")
+  tab.type("Name", "Old lantern")
+  tab.click("Rename")
+  tab.click("Close")
+  tab.click("Rounds")
+  expect tab.is_visible("Kitchen, Old lantern: lit")
+}

@@ -1,0 +1,36 @@
+import test_tabs { css }
+import ../page_helpers { dots, open_cottage, press_keys, text_of, walk_cottage }
+
+with test_tabs
+
+// With seven channels, the first has the pattern #.##... and each later one is a round behind.
+test "a lamp with a slip is retested on the channel that it nearly fits" {
+  tab = open_cottage()
+  walk_cottage(tab, "#.##...", ".#..#..", "...#.##")
+  expect text_of(tab, "#outcome") == "1 lamp fits no pattern."
+  tab.click("Go to the retests")
+  expect text_of(tab, "h2, #order")
+    == "Retest 1 of Kitchen, Spot | Switch on 2, and all the others off."
+  expect text_of(tab, "#hunch")
+    == "It follows channel 2 in every round but round 4, so that answer may be a slip."
+  expect dots(tab, ".seen", 7) == ".#..#.." and dots(tab, ".planned", 7) == ".#.##.."
+  expect tab.attribute(css(".slip"), "aria-label") == "Round 4: dark"
+  press_keys(tab, "cl")
+  expect text_of(tab, "#echo") == "Kitchen, Spot was lit. That settles it. Channel 2."
+  expect text_of(tab, "h2") == "Nothing is left to retest"
+  tab.click("Take that back")
+  expect text_of(tab, "#asked") == "Spot"
+}
+
+test "retests can be taken in any order, and a double tap answers only one" {
+  tab = open_cottage()
+  walk_cottage(tab, "#.##...", "....#..", "######.")
+  tab.click("Go to the retests")
+  expect text_of(tab, "#order") == "Switch every channel on."
+  tab.click("Retest Loft, Bulb")
+  expect text_of(tab, "#order") == "Switch every channel off."
+  press_keys(tab, "cll")
+  expect text_of(tab, "h2") == "Retest 2 of Loft, Bulb"
+  press_keys(tab, "clcdcd")
+  expect tab.texts(css(".queued small")) == ["Always dark", "Always lit"]
+}

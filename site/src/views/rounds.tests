@@ -1,0 +1,61 @@
+import test_tabs { css }
+import ../page_helpers { open_cottage, press_keys, text_of }
+
+with test_tabs
+
+test "a round says which channels to switch on, and then asks about each lamp in walking order" {
+  tab = open_cottage()
+  expect text_of(tab, "#order") == "Switch on 1, 5, 6, and all the others off."
+  expect tab.texts(css(".channel-board .on")) == ["1", "5", "6"]
+  tab.click("The channels are set")
+  expect text_of(tab, "#position, #where, #asked, #next")
+    == "Lamp 1 of 3 | Ground floor · Kitchen | Pendant | Next: Kitchen, Spot"
+  tab.click("Lit")
+  tab.click("Dark")
+  expect text_of(tab, "#where, #asked, #reminder, #echo")
+    == "Attic · Loft | Bulb | Channels on: 1, 5, 6 | Kitchen, Spot was dark."
+  expect tab.is_visible("Kitchen, Pendant: lit") and tab.is_visible("Kitchen, Spot: dark")
+  expect tab.is_visible("Loft, Bulb: not answered") and tab.is_visible("Round 1: 2 of 3 answered")
+  tab.click("Dark")
+  expect text_of(tab, "h2, #order") == "Round 2 of 7 | Switch on 2, 6, 7, and all the others off."
+}
+
+test "no answer is taken until the channels have been set" {
+  tab = open_cottage()
+  press_keys(tab, "ld")
+  expect tab.is_visible("Round 1: 0 of 3 answered")
+  press_keys(tab, "cldldd")
+  expect tab.is_visible("Round 1: 3 of 3 answered") and tab.is_visible("Round 2: 0 of 3 answered")
+}
+
+test "an answer can be taken back, and the channels are set again if that's in another round" {
+  tab = open_cottage()
+  press_keys(tab, "cldl")
+  tab.click("Take that back")
+  expect text_of(tab, "h2, #asked") == "Round 1 of 7 | Bulb"
+  press_keys(tab, "dc")
+  tab.click("Undo")
+  expect text_of(tab, "h2, #order") == "Round 1 of 7 | Switch on 1, 5, 6, and all the others off."
+}
+
+test "a skipped lamp comes up again, and an answered one can be picked and corrected" {
+  tab = open_cottage()
+  press_keys(tab, "csll")
+  expect text_of(tab, "#asked") == "Pendant"
+  tab.click("Kitchen, Spot: lit")
+  expect tab.is_visible("You said that it was lit. A new answer replaces that.")
+  tab.click("Dark")
+  expect tab.is_visible("Kitchen, Spot: dark") and text_of(tab, "#asked") == "Pendant"
+}
+
+test "the round sheet lists every round's channels" {
+  tab = open_cottage()
+  tab.click("All the rounds on one sheet")
+  expect tab.count(css("dialog li")) == 7
+  expect text_of(tab, "dialog li:last-child p")
+    == "Round 7. Switch on 4, 5, 7, and all the others off."
+  expect text_of(tab, "dialog li:last-child .on") == "4 | 5 | 7"
+  press_keys(tab, "cl")
+  tab.click("Close")
+  expect tab.is_visible("The channels are set")
+}

@@ -1,0 +1,32 @@
+import test_tabs { css }
+import ../page_helpers { open_cottage, text_of, walk_cottage }
+
+with test_tabs
+
+test "the schedule goes by channel, and lamps can share one" {
+  tab = open_cottage()
+  walk_cottage(tab, "#...#.#", ".#.##..", "#...#.#")
+  tab.click("See the schedule")
+  expect tab.texts(css("td .channel")) == ["2", "5", "5"]
+  expect tab.texts(css("td .name")) == ["Spot", "Pendant", "Bulb"]
+  expect tab.texts(css("td .note")) == ["", "One of 2 lamps", "One of 2 lamps"]
+  expect tab.texts(css(".stats dd")) == ["3 of 3", "0", "0"]
+  expect text_of(tab, "#unused") == "No lamp was found on 1, 3, 4, 6, 7."
+  expect tab.texts(css(".lamp .tag")) == ["5", "5", "2"]
+  tab.click("Channel 2")
+  expect tab.texts(css(".lamp[data-glow=lit] .tag")) == ["2"]
+}
+
+test "faults are listed, and a schedule that isn't final says so" {
+  tab = open_cottage()
+  walk_cottage(tab, ".......", "#######", "#.#....")
+  tab.click("Schedule")
+  expect text_of(tab, ".faults strong, .faults .badge")
+    == "Kitchen, Pendant | Always dark | Kitchen, Spot | Always lit"
+  expect tab.texts(css(".stats dd")) == ["0 of 3", "2", "1"]
+  expect text_of(tab, "#incomplete")
+    == "This isn't final. It leaves out 1 lamp that's still to be tested."
+  expect tab.count(css("#unused")) == 0
+  tab.click("Download CSV")
+  expect tab.downloads().map(file => file.name) == ["Lighting channels.csv"]
+}
