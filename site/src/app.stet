@@ -14,6 +14,19 @@ import ./views/schedule_sheet { ScheduleSheet }
 import ./views/verdict_picture { SchedulePicture }
 import ./views/welcome { Welcome }
 
+// On a phone, the button that leads on is often a long way below what it leads to.
+task start_at_the_top {
+  restart on session.step
+
+  Window.scroll("html", 0, 0)
+}
+
+task keep_question_in_view {
+  restart on session.question?.trial, session.are_dimmers_set
+
+  Window.scroll_into_view("question-title")
+}
+
 view Page() {
   <div class="app" on.keydown={commands.press(event)}>
     <header class="bar">
@@ -70,7 +83,7 @@ view Steps(current: Step) {
     on.select={session.go_to(value)}
   >
     view label(step) {
-      {step.label}
+      <span class="step-{step.name}">{step.label}</span>
       if step == :retests and not state.to_retest.is_empty() {
         <span class="badge warning">"{state.to_retest.size}"</span>
       }

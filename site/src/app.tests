@@ -55,3 +55,41 @@ test "practice leaves a job that's under way as it was, and a reload goes back t
   expect text_of(tab, "h2, #order") == "Round 2 of 7 | Switch on 2, 6, 7, and all the others off."
   expect tab.is_visible("Round 1: 3 of 3 answered") and tab.is_visible("Round 2: 0 of 3 answered")
 }
+
+test "two tabs share a job, and neither can undo the other's answers" {
+  first = open_cottage()
+  press_keys(first, "cl")
+  second = open_tab("/")
+  press_keys(second, "cd")
+  expect text_of(first, "#asked") == "Bulb" and first.is_visible("Kitchen, Spot: dark")
+  expect first.is_disabled("Undo") and not first.is_visible("Take that back")
+  first.click("Lit")
+  expect second.is_visible("Round 1: 3 of 3 answered") and second.is_visible("The channels are set")
+}
+
+test "every screen fits a phone, and the question stays in view with the most channels" {
+  set_time_limit(120s)
+  tab = open_tab("/")
+  tab.resize(360, 640)
+  expect not tab.overflows_horizontally(css("html"))
+  tab.click("Try the practice house")
+  tab.click("House")
+  tab.type("Channels", "150")
+  tab.click("Go to the rounds")
+  expect tab.bounding_box(css("#order")).y >= 0.0
+  tab.click("The channels are set")
+  expect tab.bounding_box(css("#where")).y >= 0.0
+  tab.click("Walk every round for me")
+  for step in ["house", "rounds", "retests", "schedule"] {
+    tab.click(css("[role=tab] .step-{step}"))
+    expect not tab.overflows_horizontally(css("html"))
+  }
+}
+
+test "nothing that's pressed at random breaks the page" {
+  set_time_limit(120s)
+  tab = open_tab("/")
+  tab.click("Try the practice house")
+  if each(true, false) { tab.click("Walk every round for me") }
+  tab.run_random_steps(80)
+}

@@ -72,7 +72,7 @@ pub view Key(name: shortcuts.Keys) {
 // Reads the latest answer back, so that a slip of the thumb is seen and can be taken back.
 pub view Echo() {
   <p class="echo" role="status">
-    if not session.echo.is_empty() {
+    if not session.echo.is_empty() and state.can_undo {
       <span id="echo">{session.echo}</span>
       <button class="link" on.click={session.undo()}>"Take that back"</button>
     }

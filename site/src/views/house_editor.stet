@@ -8,6 +8,11 @@ import ../state
 import ./job_tools { JobTools }
 import ./room_list { FloorOptions, RoomList }
 
+// The room that's being typed in is kept here, so that it outlasts a look at another step.
+var new_name = ""
+var new_floor = Floor.ground
+var new_lamps = ""
+
 pub view HouseEditor() {
   <div class="stack editor">
     <section class="stack">
@@ -38,7 +43,7 @@ pub view HouseEditor() {
       <NewRoom/>
     </section>
     if not state.stops.is_empty() {
-      <button class="primary" on.click={session.go_to(:rounds)}>"Go to the rounds"</button>
+      <button class="primary" on.click={go_to_rounds()}>"Go to the rounds"</button>
     }
     if not state.is_practice { <JobTools/> }
   </div>
@@ -85,30 +90,38 @@ fn is_sure() -> Bool {
   )
 }
 
-view NewRoom() {
-  var name = ""
-  var floor = state.job.rooms.last()?.floor else Floor.ground
-  var lamps = ""
+fn add_typed_room() {
+  if @new_name.is_blank() { return }
+  state.change(job => job.add_room(@new_name, @new_floor, @new_lamps))
+  (@new_name, @new_lamps) = ("", "")
+}
 
+// A room that has been typed in was meant to be walked, even if Add wasn't pressed.
+fn go_to_rounds() {
+  add_typed_room()
+  session.go_to(:rounds)
+}
+
+view NewRoom() {
   fn add() {
-    if @name.is_blank() { return }
-    state.change(job => job.add_room(@name, @floor, @lamps))
-    (@name, @lamps) = ("", "")
+    add_typed_room()
     Window.focus("new-room")
   }
 
   <form class="card new-room" aria-label="New room" on.submit={add()}>
     <div class="fields">
-      <label>"Room" <input id="new-room" placeholder="Kitchen" value={edit @name}/></label>
-      <label>"Floor" <select aria-label="Floor" value={edit @floor}><FloorOptions/></select></label>
+      <label>"Room" <input id="new-room" placeholder="Kitchen" value={edit @new_name}/></label>
+      <label>
+        "Floor" <select aria-label="Floor" value={edit @new_floor}><FloorOptions/></select>
+      </label>
     </div>
     <label>
       "Lamps"
-      <input aria-label="Lamps" placeholder="Island pendant, Spot x4" value={edit @lamps}/>
+      <input aria-label="Lamps" placeholder="Island pendant, Spot x4" value={edit @new_lamps}/>
       <small>"Put commas between them. “Spot x4” makes Spot 1 to Spot 4."</small>
     </label>
     <footer>
-      <button disabled={@name.is_blank()}><Icon name={icons.plus}/>"Add room"</button>
+      <button disabled={@new_name.is_blank()}><Icon name={icons.plus}/>"Add room"</button>
     </footer>
   </form>
 }

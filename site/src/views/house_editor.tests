@@ -1,5 +1,5 @@
 import test_tabs { css }
-import ../page_helpers { add_room, open_cottage, open_editor, press_keys }
+import ../page_helpers { add_room, open_cottage, open_editor, press_keys, text_of }
 
 with test_tabs
 
@@ -77,4 +77,30 @@ test "changing the number of channels asks before it erases the answers" {
   tab.click("Erase answers")
   tab.click("Go to the rounds")
   expect tab.is_visible("Round 1: 0 of 3 answered") and tab.is_visible("The channels are set")
+}
+
+test "lamps that were typed but not added aren't lost on the way to the rounds" {
+  tab = open_editor()
+  add_room(tab, "Kitchen", "Ground floor", "Pendant")
+  tab.type("More lamps for Kitchen", "Spot")
+  tab.type("Room", "Loft")
+  tab.type("Lamps", "Bulb x2")
+  tab.click("Schedule")
+  tab.click("House")
+  tab.click("Go to the rounds")
+  expect tab.is_visible("Round 1: 0 of 4 answered")
+}
+
+test "the walk follows the order that rooms and lamps are put in" {
+  tab = open_cottage()
+  tab.click("House")
+  for (handle, key) in [("Move Kitchen, Spot", "left"), ("Move Loft", "up")] {
+    tab.press_in(handle, "space")
+    tab.press(key)
+    tab.press("space")
+  }
+
+  tab.click("Go to the rounds")
+  tab.press("c")
+  expect text_of(tab, "#asked, #next") == "Bulb | Next: Kitchen, Spot"
 }

@@ -33,7 +33,7 @@ pub view Retests() {
 view Retest(question: Question, number: Int, aim: Aim) {
   live hunch = retest.hunch(state.plan, question.stop.lamp.marks)
 
-  <h2>"Retest {number + 1} of {question.stop.title()}"</h2>
+  <h2 id="question-title">"Retest {number + 1} of {question.stop.title()}"</h2>
   if session.are_dimmers_set {
     <AskLamp question={question}/>
   } else {

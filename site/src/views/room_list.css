@@ -32,11 +32,3 @@ header {
 }
 
 .lamp-name { overflow-wrap: anywhere }
-
-.more {
-  display: flex;
-  flex-direction: row;
-  gap: 0.4rem;
-
-  input { flex: 1; min-width: 0 }
-}

@@ -86,6 +86,7 @@ view LampChips(room: Room) {
   </Sortable>
 }
 
+// Lamps are added on Enter or on leaving the field, so that none is left typed in but not listed.
 view MoreLamps(room: Room) {
   var typed = ""
 
@@ -94,10 +95,13 @@ view MoreLamps(room: Room) {
     @typed = ""
   }
 
-  <form class="more" on.submit={add()}>
-    <input aria-label="More lamps for {room.name}" placeholder="Add lamps…" value={edit @typed}/>
-    if not @typed.is_blank() { <button aria-label="Add to {room.name}">"Add"</button> }
-  </form>
+  <input
+    aria-label="More lamps for {room.name}"
+    placeholder="Add lamps…"
+    enterkeyhint="done"
+    value={edit @typed}
+    on.change={add()}
+  />
 }
 
 pub view FloorOptions() {

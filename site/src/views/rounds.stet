@@ -57,7 +57,7 @@ view Round(question: Question, round: Int) {
   )
 
   <header>
-    <h2>"Round {round + 1} of {state.plan.rounds.size}"</h2>
+    <h2 id="question-title">"Round {round + 1} of {state.plan.rounds.size}"</h2>
     if session.are_dimmers_set {
       <span class="muted" id="position">"Lamp {@position + 1} of {state.stops.size}"</span>
     }
