@@ -1,4 +1,5 @@
 .night {
+  --lamp-width: clamp(1.5rem, 6.5vw, 2rem);
   --wall: #0a0f1c;
   --star: radial-gradient(circle, #dfe6ff 0 1px, transparent 1.6px) no-repeat;
   overflow: hidden;
@@ -86,14 +87,14 @@
   align-content: start;
   gap: 0;
   width: auto;
-  min-width: 2rem;
+  min-width: var(--lamp-width);
   min-height: 3.6rem;
   padding: 0;
   border-radius: 0 0 0.6rem 0.6rem;
   background: none;
   color: white;
 
-  .pendant { width: 2rem }
+  .pendant { width: var(--lamp-width) }
   &:hover { background: #ffffff18 }
   &:focus-visible { outline: 2px solid white; outline-offset: -2px }
   &[aria-current="true"] { background: #7cc4ff30; box-shadow: inset 0 0 0 2px #7cc4ff }

@@ -1,4 +1,4 @@
-.sheet { width: 52rem; max-width: calc(100vw - 1.5rem) }
+.round-sheet { width: 52rem; max-width: calc(100vw - 1.5rem) }
 
 header {
   display: flex;

@@ -11,7 +11,7 @@ pub view RoundSheet() {
     <Icon name={icons.clipboard_list}/>"All the rounds on one sheet"
   </button>
   if @is_open {
-    <dialog.Dialog class="sheet" aria-label="Round sheet" on.close={@is_open = false}>
+    <dialog.Dialog class="round-sheet" aria-label="Round sheet" on.close={@is_open = false}>
       <header>
         <h2>"Round sheet"</h2>
         <div class="row screen-only">

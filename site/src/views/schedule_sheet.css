@@ -10,7 +10,9 @@ header {
   gap: 0.75rem;
 }
 
-.stats { grid-template-columns: repeat(3, minmax(0, 1fr)) }
+.stats { grid-template-columns: repeat(3, minmax(0, 1fr)); gap: 1rem }
+
+.stats dd { font-size: clamp(1.3rem, 5.5vw, 2rem) }
 
 .channel {
   display: inline-block;
@@ -23,12 +25,11 @@ header {
   text-align: center;
 }
 
-.place { display: grid }
+.two-lines {
+  display: grid;
 
-.place small,
-.note { color: var(--muted-foreground); font-size: 0.8rem }
+  small { color: var(--muted-foreground); font-size: 0.8rem }
+}
 
-.faults small,
-.place,
-.name,
-.note { white-space: normal }
+.two-lines,
+.faults small { white-space: normal }

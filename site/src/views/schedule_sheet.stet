@@ -25,7 +25,7 @@ pub view ScheduleSheet() {
       </div>
     </header>
     <dl class="stats">
-      <div><dt>"Lamps placed"</dt><dd>"{@placed_count} of {state.findings.size}"</dd></div>
+      <div><dt>"Placed"</dt><dd>"{@placed_count} of {state.findings.size}"</dd></div>
       <div><dt>"Faults"</dt><dd>"{@faults.size}"</dd></div>
       <div><dt>"Still to test"</dt><dd>"{@open_count}"</dd></div>
     </dl>
@@ -76,8 +76,7 @@ view ChannelTable(is_final: Bool) {
   live columns = [
     data_table.column("channel", "Channel", width: 96),
     data_table.column("room", "Room", also_shows: ["floor"]),
-    data_table.column("lamp", "Lamp"),
-    data_table.column("note", "Note", sortable: false),
+    data_table.column("lamp", "Lamp", also_shows: ["note"]),
   ]
 
   live table = data_table.table(
@@ -99,9 +98,11 @@ view ChannelTable(is_final: Bool) {
       view cell(entry, field) {
         match field {
           "channel" => <span class="channel">"{entry.channel}"</span>
-          "room" => <span class="place">{entry.room}<small>{entry.floor}</small></span>
-          "note" => <span class="note">{entry.note}</span>
-          else => <span class="name">{entry.lamp}</span>
+          "room" => <span class="two-lines">{entry.room}<small>{entry.floor}</small></span>
+          else => <span class="two-lines">
+            <span class="name">{entry.lamp}</span>
+            <small class="note">{entry.note}</small>
+          </span>
         }
       }
     </data_table.Table>

@@ -1,4 +1,12 @@
-.welcome { padding-top: clamp(0rem, 2vw, 1.5rem) }
+.welcome {
+  padding-top: clamp(0rem, 2vw, 1.5rem);
+
+  @media (width >= 56rem) {
+    grid-template-rows: auto 1fr;
+
+    aside { grid-area: 1 / 2 / span 2 }
+  }
+}
 
 .pitch { --gap: 1.5rem; padding-top: clamp(0.5rem, 3vw, 2.5rem) }
 
@@ -14,7 +22,11 @@ h2 {
 
 .row { --gap: 0.6rem }
 
-button { min-height: 3rem; padding-inline: 1.25rem; font-size: 1.05rem }
+button {
+  min-height: 3rem;
+  padding-inline: clamp(0.7rem, 3vw, 1.25rem);
+  font-size: clamp(0.95rem, 3vw, 1.05rem);
+}
 
 ol {
   display: grid;

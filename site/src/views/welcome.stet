@@ -26,6 +26,9 @@ pub view Welcome() {
         </button>
         <button on.click={session.open_practice()}>"Try the practice house"</button>
       </div>
+    </div>
+    <aside><Show/></aside>
+    <div class="stack">
       <ol>
         <li><strong>"List the lamps"</strong>" by room, in the order that you'll walk."</li>
         <li>
@@ -39,7 +42,6 @@ pub view Welcome() {
       </ol>
       <p class="muted">"Your job is kept in this browser, and is sent nowhere."</p>
     </div>
-    <aside><Show/></aside>
   </div>
 }
 
