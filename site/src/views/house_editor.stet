@@ -26,7 +26,7 @@ pub view HouseEditor() {
             on.change={state.change(job => job.name = value.trim())}
           />
         </label>
-        <ChannelCountField key={state.job.channel_count}/>
+        <ChannelCountField/>
       </div>
       <p class="muted" id="plan-summary">
         "{state.job.channel_count.with_noun("channel takes", "channels take")} "
@@ -52,6 +52,12 @@ pub view HouseEditor() {
 view ChannelCountField() {
   var typed = "{state.job.channel_count}"
   live count = read_count(@typed)
+
+  task follow_count {
+    restart on state.job.channel_count
+
+    @typed = "{state.job.channel_count}"
+  }
 
   action apply() {
     skip if running

@@ -104,3 +104,17 @@ test "the walk follows the order that rooms and lamps are put in" {
   tab.press("c")
   expect text_of(tab, "#asked, #next") == "Bulb | Next: Kitchen, Spot"
 }
+
+test "the channels field stays put when it's changed, and follows Undo" {
+  tab = open_editor()
+  tab.type("Channels", "24")
+  tab.press("enter")
+  expect tab.is_focused("Channels")
+  tab.type("Room", "Hall")
+  tab.type("Channels", "12")
+  tab.click("Rounds")
+  tab.click("House")
+  expect not tab.screen().contains("may not have been saved")
+  tab.click("Undo")
+  expect tab.value("Channels") == "24"
+}

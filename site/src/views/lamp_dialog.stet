@@ -27,7 +27,7 @@ pub view LampDialog(finding: Finding) {
         channel={if finding.verdict is :on_channel(channel) { channel } else { none }}
       />
       if not @lamp.retests.is_empty() { <RetestLog lamp={@lamp}/> }
-      <NameField key={@lamp.name} lamp={@lamp}/>
+      <NameField key={@lamp.id} lamp={@lamp}/>
       <div class="row">
         if @lamp.has_answers() {
           <button on.click={session.walk_again(@lamp.id)}>"Test it from the start"</button>
@@ -53,7 +53,13 @@ view RetestLog(lamp: Lamp) {
 view NameField(lamp: Lamp) {
   var name = copy lamp.name
 
-  <form on.submit={state.change(job => job.rename_lamp(lamp.id, @name))}>
+  // The name that's kept has a number after it if the one that was typed was taken.
+  fn rename() {
+    state.change(job => job.rename_lamp(lamp.id, @name))
+    @name = session.shown_finding?.stop.lamp.name else ""
+  }
+
+  <form on.submit={rename()}>
     <label>
       "Name"
       <span class="input">
