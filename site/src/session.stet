@@ -136,6 +136,11 @@ pub fn go_to_round(round: Int) {
   state.move_about(job => walk.go_to_round(edit job, round))
 }
 
+pub fn restart_round(round: Int) {
+  state.change(job => walk.restart_round(edit job, round))
+  start_afresh(:rounds)
+}
+
 pub fn go_to_lamp(lamp_id: Int) {
   round = @place?.round else return
   state.move_about(job => job.place = Place { round, lamp_id })

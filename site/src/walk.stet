@@ -55,6 +55,15 @@ pub fn go_to_round(edit job: Job, round: Int) {
   job.place = first_open(lamps, round) else Place { round, lamp_id: first.id }
 }
 
+// Forgets a round's answers, as when its channels turn out to have been set wrongly.
+pub fn restart_round(edit job: Job, round: Int) {
+  for edit room in job.rooms {
+    for edit lamp in room.lamps { _ = lamp.marks.swap_remove(round) }
+  }
+
+  go_to_round(edit job, round)
+}
+
 fn later_in_round(lamps: [Lamp], place: Place) -> Place? {
   position = try lamps.find_where(lamp => lamp.id == place.lamp_id)
   first_open(lamps[position + 1..], place.round)

@@ -1,4 +1,5 @@
 // The second step, which is one walk through the house for each round.
+import icons { Icon }
 import ../session { Question }
 import ../state
 import ../walk
@@ -26,7 +27,14 @@ pub view Rounds() {
       </section>
       <Echo/>
       if state.is_practice and session.place is some(place) { <Helper round={place.round}/> }
-      <RoundSheet/>
+      <div class="row">
+        <RoundSheet/>
+        if session.place is some(place) and walk.answered_in(state.job, place.round) > 0 {
+          <button class="ghost" on.click={session.restart_round(place.round)}>
+            <Icon name={icons.rotate_ccw}/>"Start this round again"
+          </button>
+        }
+      </div>
     }
   </div>
 }
@@ -71,7 +79,11 @@ view Round(question: Question, round: Int) {
       }
       <div class="onward">
         <span id="next">
-          if @next is some(stop) { "Next: {stop.title()}" } else { "This is the last on the way." }
+          if @next is some(stop) {
+            "Next: {stop.title()}"
+          } else {
+            "No lamp after this one is waiting."
+          }
         </span>
         <button class="ghost" aria-label="Skip" on.click={session.skip()}>
           "Skip"<Key name="s"/>

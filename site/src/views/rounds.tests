@@ -59,3 +59,22 @@ test "the round sheet lists every round's channels" {
   tab.click("Close")
   expect tab.is_visible("The channels are set")
 }
+
+test "a round can be started again, which leaves the others as they were" {
+  tab = open_cottage()
+  press_keys(tab, "cldlcdd")
+  tab.click("Round 1: 3 of 3 answered")
+  tab.press("c")
+  tab.click("Start this round again")
+  expect tab.is_visible("Round 1: 0 of 3 answered") and tab.is_visible("Round 2: 2 of 3 answered")
+  expect tab.is_visible("The channels are set") and not tab.is_visible("Start this round again")
+}
+
+test "a key that's held down answers once" {
+  tab = open_cottage()
+  tab.press("c")
+  tab.key_down("l")
+  tab.key_repeat("l")
+  tab.key_up("l")
+  expect tab.is_visible("Round 1: 1 of 3 answered")
+}
