@@ -4,7 +4,7 @@ import ./session
 
 type Deed = undo | redo | confirm_dimmers | lit | dark | skip
 
-const always: List<Command<Deed>> = [
+const at_any_step: List<Command<Deed>> = [
   Command { id: :undo, label: "Undo", keys: "mod+z" },
   Command { id: :redo, label: "Redo", keys: "mod+shift+z" },
 ]
@@ -22,14 +22,16 @@ const in_a_round: List<Command<Deed>> = [Command { id: :skip, label: "Skip", key
 
 var listener = shortcuts.Listener()
 
-live commands = if session.question is none {
-  always
+live commands: List<Command<Deed>> = if session.step is none {
+  []
+} else if session.question is none {
+  at_any_step
 } else if not session.are_dimmers_set {
-  always + at_the_dimmers
+  at_any_step + at_the_dimmers
 } else if session.step == :rounds {
-  always + at_a_lamp + in_a_round
+  at_any_step + at_a_lamp + in_a_round
 } else {
-  always + at_a_lamp
+  at_any_step + at_a_lamp
 }
 
 pub fn press(key: KeyEvent) {

@@ -37,7 +37,7 @@ var lamp_to_retest: Int? = none
 var shown_lamp: Int? = none
 pub live shown_finding = state.findings.first_where(it => it.stop.lamp.id == @shown_lamp)
 
-// Her latest answer in this trial, which is read back to her.
+// Her latest answer, which is read back to her.
 pub var echo = ""
 
 pub live place = walk.current_place(state.job, state.plan)
@@ -50,6 +50,13 @@ pub live question: Question? = match @step {
 
 // No answer is taken until the dimmers are set for the question.
 pub live are_dimmers_set = @question is some(asked) and @trial_on_dimmers == asked.trial
+
+// Once she has been shown another trial, she may have changed the dimmers without saying so.
+task doubt_the_dimmers {
+  restart on @question?.trial
+
+  if not @are_dimmers_set { @trial_on_dimmers = none }
+}
 
 fn round_question(place: Place?) -> Question? {
   Place { round, lamp_id } = try place

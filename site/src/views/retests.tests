@@ -19,6 +19,7 @@ test "a lamp with a slip is retested on the channel that it nearly fits" {
   expect text_of(tab, "#echo") == "Kitchen, Spot was lit. That settles it. Channel 2."
   expect text_of(tab, "h2") == "Nothing is left to retest"
   tab.click("Take that back")
+  tab.click("The channels are set")
   expect text_of(tab, "#asked") == "Spot"
 }
 

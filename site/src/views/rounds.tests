@@ -30,12 +30,14 @@ test "no answer is taken until the channels have been set" {
 
 test "an answer can be taken back, and the channels are set again if that's in another round" {
   tab = open_cottage()
-  press_keys(tab, "cldl")
+  press_keys(tab, "cld")
   tab.click("Take that back")
-  expect text_of(tab, "h2, #asked") == "Round 1 of 7 | Bulb"
-  press_keys(tab, "dc")
+  expect text_of(tab, "h2, #asked") == "Round 1 of 7 | Spot"
+  press_keys(tab, if each(true, false) { "dl" } else { "dlc" })
   tab.click("Undo")
   expect text_of(tab, "h2, #order") == "Round 1 of 7 | Switch on 1, 5, 6, and all the others off."
+  tab.press("c")
+  expect text_of(tab, "#asked") == "Bulb"
 }
 
 test "a skipped lamp comes up again, and an answered one can be picked and corrected" {
