@@ -35,3 +35,14 @@ test "retests can be taken in any order, and a double tap answers only one" {
   press_keys(tab, "clcdcd")
   expect tab.texts(css(".queued small")) == ["Always dark", "Always lit"]
 }
+
+test "the retests are counted, and a reload goes back to them until they're done" {
+  tab = open_cottage()
+  walk_cottage(tab, "#.##...", ".#..#..", "...#.##")
+  tab.reload()
+  expect text_of(tab, "[role=tab] .badge, h2") == "1 | Retest 1 of Kitchen, Spot"
+  press_keys(tab, "cl")
+  tab.reload()
+  expect text_of(tab, "[role=tab] .badge, h2") == "Channel schedule"
+  expect tab.texts(css("td .note")) == ["", "Retested", ""]
+}

@@ -80,3 +80,12 @@ test "a key that's held down answers once" {
   tab.key_up("l")
   expect tab.is_visible("Round 1: 1 of 3 answered")
 }
+
+test "the picture and the bars show the round so far" {
+  tab = open_cottage()
+  press_keys(tab, "cld")
+  expect tab.attribute(css(".lamp[aria-current=true]"), "aria-label") == "Loft, Bulb: not answered"
+  expect tab.attribute(css(".lamp:has(.pendant-lit)"), "aria-label") == "Kitchen, Pendant: lit"
+  expect tab.attribute(css(".lamp:has(.pendant-dark)"), "aria-label") == "Kitchen, Spot: dark"
+  expect (tab.attribute(css("[aria-current=true] .track span"), "style") else "").contains("66%")
+}

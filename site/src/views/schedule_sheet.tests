@@ -27,6 +27,23 @@ test "faults are listed, and a schedule that isn't final says so" {
   expect text_of(tab, "#incomplete")
     == "This isn't final. It leaves out 1 lamp that's still to be tested."
   expect tab.count(css("#unused")) == 0
+  expect tab.attribute(css(".lamp:has(.pendant-lit)"), "aria-label") == "Kitchen, Spot: Always lit"
   tab.click("Download CSV")
   expect tab.downloads().map(file => file.name) == ["Lighting channels.csv"]
+  expect tab.downloads()[0].text().replace(`"`, "").lines()[7..] == [
+    "7,,,,No lamp found",
+    ",Ground floor,Kitchen,Pendant,Always dark",
+    ",Ground floor,Kitchen,Spot,Always lit",
+    ",Attic,Loft,Bulb,Needs a retest",
+  ]
+}
+
+test "a printed schedule has its rows, and no buttons" {
+  tab = open_cottage()
+  walk_cottage(tab, "#...#.#", ".#.##..", "#...#.#")
+  tab.click("See the schedule")
+  expect tab.is_visible("Download CSV") and tab.is_visible("Undo")
+  tab.set_printing(true)
+  expect tab.texts(css("td .name")) == ["Spot", "Pendant", "Bulb"]
+  expect not tab.is_visible("Download CSV") and not tab.is_visible("Undo")
 }
