@@ -26,14 +26,15 @@ that's always live. Pick a lamp in the schedule's picture to see its answers or 
 Each channel is on in its own pattern of rounds, and any two patterns differ in at least four.
 Nothing is believed until it has been seen twice. A channel is ruled out when the lamp has been dark
 twice with that channel on. It's a feed when the lamp has been lit twice with no other suspect on.
+If every channel gets ruled out, each is given one more chance before the lamp is called a fault.
 
 | Channels | 1–7 | 8 | 9 | 10–30 | 31–66 | 67–72 | 73–150 |
 |-|-|-|-|-|-|-|-|
 | Rounds | 7 | 8 | 9 | 10 | 11 | 12 | 13 |
 
 Eight rounds would catch one slip among forty channels, but a slip about a crossed lamp could then
-spell a third channel's pattern. The extra rounds keep the rule for every lamp. With under a dozen
-channels, they make this no quicker than trying each in turn, though it's still checked.
+spell a third channel's pattern. The extra rounds keep the rule for every lamp. With ten channels
+or fewer, they make this no quicker than trying each in turn, though it's still checked.
 
 ## The rules that it keeps
 

@@ -64,26 +64,23 @@ proof fn twice_seen_is_true(wiring: Wiring, answers: [Answer], count: ChannelCou
   require every channel in found { is_shown_to_feed(answers, channel, found) }
   claim wiring.is_fed_by_just(found)
 
-  one_is_right(wiring, answers, answer => not answer.is_lit)
+  // One of the dark answers is right, so the lamp isn't always live.
   prove not wiring.is_always_live
-  prove every channel in wiring.feeds { found.has(channel) } by {
-    if not found.has(channel) {
-      one_is_right(wiring, answers, answer => not answer.is_lit and answer.on.has(channel))
-    }
-  }
 
+  // One of any two strikes is right, so no real feed has been ruled out.
+  prove every channel in wiring.feeds { found.has(channel) }
+
+  // One of the lit answers that point at a suspect is right, and nothing else could have lit it.
   prove every channel in found { wiring.feeds.has(channel) } by {
     one_is_right(wiring, answers, answer => points_at(answer, channel, found))
   }
 }
 
 // Of any two answers, at least one is right.
-pub proof fn one_is_right(wiring: Wiring, answers: [Answer], is_picked: fn(Answer) -> Bool) {
+proof fn one_is_right(wiring: Wiring, answers: [Answer], is_picked: fn(Answer) -> Bool) {
   require answers.count(answer => answer.is_lit != wiring.is_lit_by(answer.on)) <= 1
   require answers.count(is_picked) >= 2
   claim any answer in answers {
     is_picked(answer) and answer.is_lit == wiring.is_lit_by(answer.on)
   }
-
-  counts_overlap(answers, is_picked, answer => answer.is_lit == wiring.is_lit_by(answer.on))
 }

@@ -85,8 +85,6 @@ pub proof fn patterns_are_distinct(plan: Plan, a: Int, b: Int) {
   prove stands_apart(plan.rounds, a, plan.channel_count)
 
   prove times_on_without(plan.rounds, a, b) >= 2
-
-  count_range(plan.rounds, setting => setting.has(a) and not setting.has(b))
 }
 
 // Whether the channel is on, for each round.

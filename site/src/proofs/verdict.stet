@@ -36,8 +36,6 @@ proof fn slip_is_no_fault(
   claim looks_sound(plan, marks, retests, answers, channel)
 
   rounds = answers[..plan.rounds.size]
-  prove identical(answers, rounds + retests)
-  count_join(rounds, retests, answer => is_slip(answer, channel))
   rounds_show_no_fault(plan, marks, rounds, channel)
   retests_show_no_fault(plan, retests, channel)
   strikes_are_slips(answers, channel)
