@@ -1,6 +1,6 @@
 // What a lamp's answers show about the channels that feed it. Any one answer may be wrong, so
 // nothing is believed until it has been seen twice.
-import ./plan { ChannelCount, channels_up_to }
+import ./plan { ChannelCount, are_channels_in_order, channels_up_to }
 import ./wiring { Answer, Wiring }
 
 pub fn times_lit(answers: [Answer]) -> Int { answers.count(answer => answer.is_lit) }
@@ -43,6 +43,8 @@ pub fn known_feeds(answers: [Answer], channel_count: ChannelCount) -> List<Int>?
       if wiring.explains(answers, channel_count) { wiring.is_fed_by_just(feeds) }
     }
   }
+
+  claim if result is some(feeds) { are_channels_in_order(feeds, channel_count) }
 
   // Until it has been dark twice, the lamp may be live whatever the dimmers do.
   if times_dark(answers) < 2 { return none }

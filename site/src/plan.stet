@@ -7,6 +7,12 @@ pub type ChannelCount = Int where 1 <= it <= max_channels, "Enter a number from 
 // The channels that are on, which are numbered from 1. All the others are off.
 pub type Setting = Set<Int>
 
+// Whether these are all real channels, from the lowest to the highest, with none repeated.
+pub spec fn are_channels_in_order(channels: [Int], channel_count: ChannelCount) -> Bool {
+  (every channel in channels { 1 <= channel <= channel_count })
+    and (every i in 1..channels.size { channels[i - 1] < channels[i] })
+}
+
 pub type Plan { pub readonly channel_count: ChannelCount, pub readonly rounds: List<Setting> }
   // Any channel is on at least twice while any other is off. So their patterns are distinct, and
   // one wrong answer can't hide the difference.

@@ -2,7 +2,9 @@
 import ./evidence {
   is_shown_to_feed, known_feeds, points_at, strikes, suspects, times_dark, times_lit,
 }
-import ./plan { Plan, is_varied, stands_apart, times_on_without }
+import ./plan {
+  ChannelCount, Plan, are_channels_in_order, is_varied, stands_apart, times_on_without,
+}
 import ./wiring { Answer, Wiring }
 
 part proofs/verdict
@@ -32,8 +34,14 @@ pub fn judge(plan: Plan, marks: Marks, retests: [Answer]) -> Verdict {
   // Nor does one wrong answer get a sound lamp reported as a fault.
   claim every channel in 1..=plan.channel_count {
     if is_one_slip_from(all_answers(plan, marks, retests), channel) {
-      result is not (:always_dark | :always_lit | :erratic)
+      result is :unfinished | :needs_retest or result == :on_channel(channel)
     }
+  }
+
+  // Whatever the answers, a verdict names real channels, and a crossed lamp has at least two.
+  claim if result is :on_channel(channel) { 1 <= channel <= plan.channel_count }
+  claim if result is :crossed(channels) {
+    channels.size >= 2 and are_channels_in_order(channels, plan.channel_count)
   }
 
   // A lamp that's always dark or always lit is a fault.
@@ -74,6 +82,12 @@ pub fn judge(plan: Plan, marks: Marks, retests: [Answer]) -> Verdict {
 
   if times_lit(answers) < 2 { return :needs_retest }
   feeds = known_feeds(answers, plan.channel_count) else return :needs_retest
+  prove every channel in 1..=plan.channel_count {
+    if is_one_slip_from(answers, channel) { feeds.size == 1 and feeds[0] == channel }
+  } by {
+    slip_adds_no_feed(answers, plan.channel_count, feeds, channel)
+  }
+
   if feeds.any(channel => not fits(plan, marks, channel) and not was_lit_alone(retests, channel)) {
     return :needs_retest
   }

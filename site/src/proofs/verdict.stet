@@ -72,6 +72,23 @@ proof fn strikes_are_slips(answers: [Answer], channel: Int) {
   claim strikes(answers, channel) <= answers.count(answer => is_slip(answer, channel))
 }
 
+// A lamp on one channel is one of the wirings that `known_feeds` is right about.
+proof fn slip_adds_no_feed(answers: [Answer], count: ChannelCount, feeds: [Int], channel: Int) {
+  require 1 <= channel <= count and is_one_slip_from(answers, channel)
+  require are_channels_in_order(feeds, count)
+  require every wiring: Wiring {
+    if wiring.explains(answers, count) { wiring.is_fed_by_just(feeds) }
+  }
+
+  claim feeds.size == 1 and feeds[0] == channel
+
+  sound = Wiring { feeds: [channel] }
+  count_same(answers, it => is_slip(it, channel), it => it.is_lit != sound.is_lit_by(it.on))
+  prove sound.explains(answers, count)
+  prove sound.is_fed_by_just(feeds)
+  prove if feeds.size > 1 { feeds[0] < feeds[1] }
+}
+
 // The answers rule out every channel but this one, and show twice that it feeds the lamp.
 spec fn singles_out(plan: Plan, answers: [Answer], channel: Int) -> Bool {
   found = suspects(answers, plan.channel_count)
