@@ -46,6 +46,12 @@ pub fn known_feeds(answers: [Answer], channel_count: ChannelCount) -> List<Int>?
 
   claim if result is some(feeds) { are_channels_in_order(feeds, channel_count) }
 
+  // It holds back only while something is in doubt.
+  spec left = suspects(answers, channel_count)
+  claim (result is none)
+    == (times_dark(answers) < 2
+      or any channel in left { not is_shown_to_feed(answers, channel, left) })
+
   // Until it has been dark twice, the lamp may be live whatever the dimmers do.
   if times_dark(answers) < 2 { return none }
   found = suspects(answers, channel_count)

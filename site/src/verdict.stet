@@ -38,6 +38,16 @@ pub fn judge(plan: Plan, marks: Marks, retests: [Answer]) -> Verdict {
     }
   }
 
+  // Nor does it change the kind of fault. A dead lamp and an always live one each get their own.
+  claim every wiring: Wiring {
+    if wiring.explains(all_answers(plan, marks, retests), plan.channel_count) {
+      is_its_own_fault(result, wiring, plan, marks)
+    }
+  }
+
+  // A lamp has no channel and no fault until every round is answered, and then it isn't unfinished.
+  claim (result == :unfinished) == any round in 0..plan.rounds.size { marks.get(round) is none }
+
   // Whatever the answers, a verdict names real channels, and a crossed lamp has at least two.
   claim if result is :on_channel(channel) { 1 <= channel <= plan.channel_count }
   claim if result is :crossed(channels) {
@@ -75,6 +85,14 @@ pub fn judge(plan: Plan, marks: Marks, retests: [Answer]) -> Verdict {
     pattern_is_enough(plan, marks, answers, channel)
   }
 
+  prove every wiring: Wiring {
+    if wiring.explains(answers, plan.channel_count) {
+      shows_no_other_fault(plan, marks, retests, answers, wiring)
+    }
+  } by {
+    slip_is_no_other_fault(plan, marks, retests, answers, wiring)
+  }
+
   if is_always(plan, marks, false) { return :always_dark }
   if is_always(plan, marks, true) { return :always_lit }
   if times_dark_with_all_on(plan, retests) >= 2 { return :always_dark }
@@ -99,6 +117,15 @@ pub fn judge(plan: Plan, marks: Marks, retests: [Answer]) -> Verdict {
   }
 }
 
+// A crossed lamp that was lit in every round can't be told from an always live one.
+pub spec fn is_its_own_fault(verdict: Verdict, wiring: Wiring, plan: Plan, marks: Marks) -> Bool {
+  if verdict is :unfinished | :needs_retest { return true }
+  if wiring.is_always_live { return verdict == :always_lit }
+  if wiring.feeds.is_empty() { return verdict == :always_dark }
+  verdict is :on_channel(_) | :crossed(_)
+    or (verdict == :always_lit and every round in 0..plan.rounds.size { marks.get(round) == true })
+}
+
 spec fn is_one_slip_from(answers: [Answer], channel: Int) -> Bool {
   answers.count(answer => is_slip(answer, channel)) <= 1
 }
@@ -115,10 +142,14 @@ fn is_always(plan: Plan, marks: Marks, is_lit: Bool) -> Bool {
 
 // Whether the lamp was lit in just the rounds that this channel was on in.
 pub fn fits(plan: Plan, marks: Marks, channel: Int) -> Bool {
+  claim result == not any round, setting in plan.rounds { marks.get(round) != setting.has(channel) }
+
   every round in 0..plan.rounds.size { marks.get(round) == plan.rounds[round].has(channel) }
 }
 
 pub fn was_lit_alone(retests: [Answer], channel: Int) -> Bool {
+  claim result == any answer in retests { answer.is_lit and answer.on.keys() == [channel] }
+
   retests.any(answer => answer.is_lit and answer.on.size == 1 and answer.on.has(channel))
 }
 

@@ -72,6 +72,90 @@ proof fn strikes_are_slips(answers: [Answer], channel: Int) {
   claim strikes(answers, channel) <= answers.count(answer => is_slip(answer, channel))
 }
 
+spec fn is_wrong(answer: Answer, wiring: Wiring) -> Bool {
+  answer.is_lit != wiring.is_lit_by(answer.on)
+}
+
+// Each test for a fault is met only by a lamp that has it.
+spec fn shows_no_other_fault(
+  plan: Plan,
+  marks: Marks,
+  retests: [Answer],
+  answers: [Answer],
+  wiring: Wiring,
+) -> Bool {
+  is_dead = not wiring.is_always_live and wiring.feeds.is_empty()
+  (if is_always(plan, marks, false) or times_dark_with_all_on(plan, retests) >= 2 { is_dead })
+    and (if is_always(plan, marks, true) or times_lit(answers) >= 2 { not is_dead })
+    and (if times_lit_with_all_off(retests) >= 2 { wiring.is_always_live })
+}
+
+// Each of those tests takes two answers, and one of them is right.
+proof fn slip_is_no_other_fault(
+  plan: Plan,
+  marks: Marks,
+  retests: [Answer],
+  answers: [Answer],
+  wiring: Wiring,
+) {
+  require wiring.explains(answers, plan.channel_count)
+  require answers.size >= plan.rounds.size and are_rounds(answers[..plan.rounds.size], plan, marks)
+  require identical(answers[plan.rounds.size..], retests)
+  claim shows_no_other_fault(plan, marks, retests, answers, wiring)
+
+  rounds = answers[..plan.rounds.size]
+  prove rounds.count(it => is_wrong(it, wiring)) <= 1
+  prove retests.count(it => is_wrong(it, wiring)) <= 1
+  rounds_show_no_other_fault(plan, marks, rounds, wiring)
+  retests_show_no_other_fault(plan, retests, wiring)
+  if not wiring.is_always_live and wiring.feeds.is_empty() {
+    counts_no_more(answers, answers, it => it.is_lit, it => is_wrong(it, wiring))
+  }
+}
+
+proof fn rounds_show_no_other_fault(plan: Plan, marks: Marks, rounds: [Answer], wiring: Wiring) {
+  require are_rounds(rounds, plan, marks) and rounds.count(it => is_wrong(it, wiring)) <= 1
+  require every channel in wiring.feeds { 1 <= channel <= plan.channel_count }
+  claim if is_always(plan, marks, false) { not wiring.is_always_live and wiring.feeds.is_empty() }
+  claim if is_always(plan, marks, true) { wiring.is_always_live or not wiring.feeds.is_empty() }
+
+  channel = wiring.feeds.first() else 1
+  prove is_varied(plan.rounds, channel)
+  is_dead = not wiring.is_always_live and wiring.feeds.is_empty()
+  if is_always(plan, marks, is_dead) {
+    counts_no_more(plan.rounds, rounds, on => on.has(channel), it => is_wrong(it, wiring))
+  }
+}
+
+proof fn retests_show_no_other_fault(plan: Plan, retests: [Answer], wiring: Wiring) {
+  require retests.count(it => is_wrong(it, wiring)) <= 1
+  require every channel in wiring.feeds { 1 <= channel <= plan.channel_count }
+  claim if times_dark_with_all_on(plan, retests) >= 2 {
+    not wiring.is_always_live and wiring.feeds.is_empty()
+  }
+
+  claim if times_lit_with_all_off(retests) >= 2 { wiring.is_always_live }
+
+  if wiring.is_always_live or not wiring.feeds.is_empty() {
+    prove if not wiring.is_always_live { 1 <= wiring.feeds[0] <= plan.channel_count }
+    counts_no_more(
+      retests,
+      retests,
+      it => not it.is_lit and plan.is_all_on(it.on),
+      it => is_wrong(it, wiring),
+    )
+  }
+
+  if not wiring.is_always_live {
+    counts_no_more(
+      retests,
+      retests,
+      it => it.is_lit and it.on.is_empty(),
+      it => is_wrong(it, wiring),
+    )
+  }
+}
+
 // A lamp on one channel is one of the wirings that `known_feeds` is right about.
 proof fn slip_adds_no_feed(answers: [Answer], count: ChannelCount, feeds: [Int], channel: Int) {
   require 1 <= channel <= count and is_one_slip_from(answers, channel)
