@@ -39,6 +39,7 @@ pub fn is_varied(rounds: [Setting], channel: Int) -> Bool {
 // on in. These are constant-weight codes of distance 4, which were found by a search. Each is on
 // for less than half of the rounds, so a lamp that two channels feed is still dark in one.
 // Saved answers refer to these patterns, so a change here would give them another meaning.
+// golden/patterns.txt pins every one.
 const seed_sets: List<List<Text>> = [
   ["#.##..."],
   ["#.##...."],

@@ -44,3 +44,20 @@ test "forty channels keep the patterns that saved answers refer to" {
   expect drawn(plan.pattern(40)) == "#.#...##.#."
   expect plan.spare_rounds() == 5
 }
+
+// This has a paragraph for each number of rounds, which lists the patterns from channel 1 up.
+// Saved jobs hold only lit or dark for each round, so never change it to suit the code.
+const saved_patterns: [u8] = embed "golden/patterns.txt"
+
+test "every number of channels keeps the patterns that saved answers refer to" {
+  set_time_limit(120s)
+  paragraphs = saved_patterns.utf8_lossy()
+    .split_text("\n\n")
+    .list()
+    .map(paragraph => paragraph.words().list().map(word => Text(word)))
+  for count in 1..=max_channels {
+    expected = paragraphs.first_where(patterns => patterns.size >= count) else panic("too few")
+    plan = Plan(count)
+    expect channels_up_to(count).map(channel => drawn(plan.pattern(channel))) == expected[..count]
+  }
+}
