@@ -2,15 +2,22 @@
 // `judge` that decides, so a poor choice here costs time, and can't misplace a lamp.
 import ./evidence { is_shown_to_feed, strikes, suspects, times_dark, times_lit }
 import ./plan { Plan, Setting, channels_up_to }
-import ./verdict { Marks, all_answers, was_lit_alone }
+import ./verdict { Marks, all_answers, judge, was_lit_alone }
 import ./wiring { Answer }
 
 pub type Aim = all_off | all_on | try_alone | narrow_down | rule_out
 
 pub data Retest { on: Setting, aim: Aim }
 
-// The lamp's verdict has to be `needs_retest`.
-pub fn next_retest(plan: Plan, marks: Marks, retests: [Answer]) -> Retest {
+pub fn next_retest(plan: Plan, marks: Marks, retests: [Answer]) -> Retest? {
+  // There's a question for every lamp that needs one, and for no other.
+  claim (result is not none) == (judge(plan, marks, retests) == :needs_retest)
+  claim never panics
+  claim if result is some(retest) {
+    every channel in retest.on { 1 <= channel <= plan.channel_count }
+  }
+
+  if judge(plan, marks, retests) != :needs_retest { return none }
   answers = all_answers(plan, marks, retests)
   if times_dark(answers) < 2 { return Retest { on: Set(), aim: :all_off } }
   if times_lit(answers) < 2 {
@@ -25,20 +32,31 @@ pub fn next_retest(plan: Plan, marks: Marks, retests: [Answer]) -> Retest {
   }
 
   if not untried.is_empty() { return trying(untried, :rule_out) }
+  prove every channel in found { was_lit_alone(retests, channel) }
   seen_once = confirmed.first_where(channel => not is_shown_to_feed(answers, channel, found))
     else panic("a lamp with nothing left in doubt needs no retest")
   trying([seen_once], :try_alone)
 }
 
 fn trying(channels: [Int], aim: Aim) -> Retest {
+  claim every channel: Int { result.on.has(channel) == channels.has(channel) }
+
   Retest { on: Set.of(channels), aim: if channels.size == 1 { :try_alone } else { aim } }
 }
 
 // A lead is a group of channels that were on when the lamp was lit and no confirmed feed was on.
 // One of them should be a feed, so halving the smallest group finds it soonest.
 fn best_lead(answers: [Answer], round_count: Int, confirmed: [Int], untried: [Int]) -> List<Int>? {
+  claim if result is some(lead) {
+    not lead.is_empty() and every channel in lead { untried.has(channel) }
+  }
+
   var leads = List<List<Int>>()
   for index, answer in answers {
+    invariant every lead in leads {
+      every channel in lead { untried.has(channel) }
+    }
+
     if not answer.is_lit or confirmed.any(channel => answer.on.has(channel)) { continue }
     on = untried.filter(channel => answer.on.has(channel))
     spotless = on.filter(channel => strikes(answers, channel) == 0)

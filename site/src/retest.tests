@@ -1,5 +1,5 @@
 import ./helpers { flipped, true_marks }
-import ./verdict { Verdict, judge }
+import ./verdict { Verdict }
 import ./wiring { Wiring }
 
 // Answers the rounds and then the retests, truly but for those whose positions are in `slips`.
@@ -10,9 +10,9 @@ fn play(plan: Plan, wiring: Wiring, slips: [Int]) -> (Verdict, Int) {
     if slips.has(round) { marks = flipped(marks, round) }
   }
 
-  while judge(plan, marks, retests) == :needs_retest {
+  while next_retest(plan, marks, retests) is some(retest) {
     if retests.size > 12 * plan.channel_count { panic("the retests go on and on") }
-    on = next_retest(plan, marks, retests).on
+    on = retest.on
     is_slip = slips.has(plan.rounds.size + retests.size)
     retests.push(Answer { is_lit: wiring.is_lit_by(on) != is_slip, on })
   }

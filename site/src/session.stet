@@ -67,7 +67,7 @@ fn round_question(place: Place?) -> Question? {
 fn retest_question() -> Question? {
   first = try state.to_retest.first()
   stop = (state.to_retest.first_where(it => it.stop.lamp.id == @lamp_to_retest) else first).stop
-  next = next_retest(state.plan, stop.lamp.marks, stop.lamp.retests)
+  next = try next_retest(state.plan, stop.lamp.marks, stop.lamp.retests)
   kind = TrialKind.retest(stop.lamp.id, stop.lamp.retests.size, next.aim)
   Question { trial: Trial { on: next.on, kind }, stop }
 }

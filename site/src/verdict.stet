@@ -71,6 +71,11 @@ pub fn judge(plan: Plan, marks: Marks, retests: [Answer]) -> Verdict {
     fits(plan, marks, channel) or was_lit_alone(retests, channel)
   }
 
+  // It asks for a retest only while something is in doubt.
+  claim if result == :needs_retest {
+    is_in_doubt(plan, all_answers(plan, marks, retests), retests)
+  }
+
   if not is_finished(plan, marks) { return :unfinished }
   answers = all_answers(plan, marks, retests)
   prove every channel in 1..=plan.channel_count {
@@ -124,6 +129,15 @@ pub spec fn is_its_own_fault(verdict: Verdict, wiring: Wiring, plan: Plan, marks
   if wiring.feeds.is_empty() { return verdict == :always_dark }
   verdict is :on_channel(_) | :crossed(_)
     or (verdict == :always_lit and every round in 0..plan.rounds.size { marks.get(round) == true })
+}
+
+pub spec fn is_in_doubt(plan: Plan, answers: [Answer], retests: [Answer]) -> Bool {
+  found = suspects(answers, plan.channel_count)
+  times_dark_with_all_on(plan, retests) < 2
+    and times_lit_with_all_off(retests) < 2
+    and (times_lit(answers) < 2 or times_dark(answers) < 2 or any channel in found {
+      not was_lit_alone(retests, channel) or not is_shown_to_feed(answers, channel, found)
+    })
 }
 
 spec fn is_one_slip_from(answers: [Answer], channel: Int) -> Bool {
