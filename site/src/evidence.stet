@@ -22,9 +22,18 @@ pub fn suspects(answers: [Answer], channel_count: ChannelCount) -> List<Int> {
     every channel in result { strikes(answers, channel) < 2 }
   }
 
+  claim every channel: Int {
+    result.has(channel) == is_suspect(answers, channel_count, channel)
+  }
+
   channels = channels_up_to(channel_count)
   likely = channels.filter(channel => strikes(answers, channel) < 2)
   if likely.is_empty() { channels.filter(channel => strikes(answers, channel) < 3) } else { likely }
+}
+
+pub spec fn is_suspect(answers: [Answer], channel_count: ChannelCount, channel: Int) -> Bool {
+  has_last_chance = every other in 1..=channel_count { strikes(answers, other) >= 2 }
+  1 <= channel <= channel_count and strikes(answers, channel) < if has_last_chance { 3 } else { 2 }
 }
 
 // Whether the lamp was lit twice when no suspect but this one could have lit it.

@@ -101,6 +101,12 @@ pub fn Plan.pattern(self, channel: Int) -> List<Bool> {
 
 pub fn Plan.round_indexes(self) -> List<Int> { List.filled_by(@rounds.size, round => round) }
 
+pub fn Plan.all_on(self) -> Setting {
+  claim every channel: Int { result.has(channel) == (1 <= channel <= @channel_count) }
+
+  Set.of(channels_up_to(@channel_count))
+}
+
 pub fn Plan.is_all_on(self, setting: Setting) -> Bool {
   every channel in 1..=@channel_count { setting.has(channel) }
 }

@@ -1,9 +1,15 @@
 // Chooses what to ask next about a lamp that fits no pattern. This only proposes questions. It's
 // `judge` that decides, so a poor choice here costs time, and can't misplace a lamp.
-import ./evidence { is_shown_to_feed, strikes, suspects, times_dark, times_lit }
-import ./plan { Plan, Setting, channels_up_to }
-import ./verdict { Marks, all_answers, judge, was_lit_alone }
+import ./evidence {
+  is_shown_to_feed, is_suspect, points_at, strikes, suspects, times_dark, times_lit,
+}
+import ./plan { ChannelCount, Plan, Setting }
+import ./verdict {
+  Marks, all_answers, judge, times_dark_with_all_on, times_lit_with_all_off, was_lit_alone,
+}
 import ./wiring { Answer }
+
+part proofs/retest
 
 pub type Aim = all_off | all_on | try_alone | narrow_down | rule_out
 
@@ -17,29 +23,60 @@ pub fn next_retest(plan: Plan, marks: Marks, retests: [Answer]) -> Retest? {
     every channel in retest.on { 1 <= channel <= plan.channel_count }
   }
 
+  // Either answer to it will tell us something, which is why the retests end.
+  claim if result is some(retest) {
+    is_worth_asking(plan, all_answers(plan, marks, retests), retests, retest.on)
+  }
+
   if judge(plan, marks, retests) != :needs_retest { return none }
   answers = all_answers(plan, marks, retests)
+  proof extremes_are_worth_asking(plan, answers, retests)
   if times_dark(answers) < 2 { return Retest { on: Set(), aim: :all_off } }
-  if times_lit(answers) < 2 {
-    return Retest { on: Set.of(channels_up_to(plan.channel_count)), aim: :all_on }
-  }
+  if times_lit(answers) < 2 { return Retest { on: plan.all_on(), aim: :all_on } }
 
   found = suspects(answers, plan.channel_count)
   confirmed = found.filter(channel => was_lit_alone(retests, channel))
   untried = found.filter(channel => not confirmed.has(channel))
+  proof untried_are_listed(plan, answers, retests, found, untried)
+  proof last_group_is_a_lead(plan, answers, retests, confirmed, untried)
   if best_lead(answers, plan.rounds.size, confirmed, untried) is some(lead) {
+    proof group_is_worth_asking(plan, answers, retests, lead[..max(lead.size / 2, 1)])
     return trying(lead[..max(lead.size / 2, 1)], :narrow_down)
   }
 
-  if not untried.is_empty() { return trying(untried, :rule_out) }
+  if not untried.is_empty() {
+    proof group_is_worth_asking(plan, answers, retests, untried)
+    return trying(untried, :rule_out)
+  }
+
   prove every channel in found { was_lit_alone(retests, channel) }
   seen_once = confirmed.first_where(channel => not is_shown_to_feed(answers, channel, found))
     else panic("a lamp with nothing left in doubt needs no retest")
+  proof second_look_is_worth_asking(plan, answers, retests, found, seen_once)
   trying([seen_once], :try_alone)
 }
 
+// Whether each retest had the setting that `next_retest` asked for. It may have got any answer.
+pub spec fn are_as_asked(plan: Plan, marks: Marks, retests: [Answer]) -> Bool {
+  every i in 0..retests.size {
+    next_retest(plan, marks, retests[..i]) returns _
+      and next_retest(plan, marks, retests[..i]) is some(asked)
+      and identical(asked.on, retests[i].on)
+  }
+}
+
+// The retests of a lamp come to an end, whatever is answered. This limit is far above any that's
+// been seen, and the tests have the real figures.
+pub proof fn retests_end(plan: Plan, marks: Marks, retests: [Answer]) {
+  require are_as_asked(plan, marks, retests)
+  require all_answers(plan, marks, retests) returns _
+  claim retests.size < 151 * (5 * plan.channel_count + 9)
+
+  progress_counts_retests(plan, marks, all_answers(plan, marks, retests), retests)
+}
+
 fn trying(channels: [Int], aim: Aim) -> Retest {
-  claim every channel: Int { result.on.has(channel) == channels.has(channel) }
+  claim holds_just(result.on, channels)
 
   Retest { on: Set.of(channels), aim: if channels.size == 1 { :try_alone } else { aim } }
 }
@@ -51,10 +88,27 @@ fn best_lead(answers: [Answer], round_count: Int, confirmed: [Int], untried: [In
     not lead.is_empty() and every channel in lead { untried.has(channel) }
   }
 
+  claim if result is some(lead) { lead.size <= untried.size }
+  claim if answers.size > round_count
+      and answers.last() is some(last)
+      and is_lead(last, confirmed, untried) {
+    result is some(lead) and lead.size <= untried.count(channel => last.on.has(channel))
+  }
+
   var leads = List<List<Int>>()
   for index, answer in answers {
     invariant every lead in leads {
       every channel in lead { untried.has(channel) }
+    }
+
+    invariant every lead in leads { lead.size <= untried.size }
+    invariant if index > round_count
+        and index > 0
+        and is_lead(answers[index - 1], confirmed, untried) {
+      leads.size > 0
+        and 1
+          <= leads[leads.size - 1].size
+          <= untried.count(channel => answers[index - 1].on.has(channel))
     }
 
     if not answer.is_lit or confirmed.any(channel => answer.on.has(channel)) { continue }

@@ -167,11 +167,11 @@ pub fn was_lit_alone(retests: [Answer], channel: Int) -> Bool {
   retests.any(answer => answer.is_lit and answer.on.size == 1 and answer.on.has(channel))
 }
 
-fn times_dark_with_all_on(plan: Plan, retests: [Answer]) -> Int {
+pub fn times_dark_with_all_on(plan: Plan, retests: [Answer]) -> Int {
   retests.count(answer => not answer.is_lit and plan.is_all_on(answer.on))
 }
 
-fn times_lit_with_all_off(retests: [Answer]) -> Int {
+pub fn times_lit_with_all_off(retests: [Answer]) -> Int {
   retests.count(answer => answer.is_lit and answer.on.is_empty())
 }
 
