@@ -22,7 +22,7 @@ fn play(plan: Plan, wiring: Wiring, slips: [Int]) -> (Verdict, Int) {
 
 test "one slip is put right in at most two retests" {
   set_time_limit(120s)
-  plan = Plan(each(1, 7, 24, 40))
+  plan = Plan(each(1, 7, 8, 9, 24, 30, 40, 66, 72, 150))
   for channel in 1..=plan.channel_count {
     for round in plan.round_indexes() {
       (verdict, retests) = play(plan, Wiring { feeds: [channel] }, [round])
@@ -32,7 +32,7 @@ test "one slip is put right in at most two retests" {
 }
 
 test "a dead or an always live lamp is still a fault after a slip" {
-  plan = Plan(each(7, 40))
+  plan = Plan(each(1, 7, 8, 9, 30, 40, 72, 150))
   for round in plan.round_indexes() {
     expect play(plan, Wiring {}, [round]) == (:always_dark, 2)
     expect play(plan, Wiring { is_always_live: true }, [round]) == (:always_lit, 2)
@@ -68,6 +68,69 @@ test "crossed feeds are found despite a slip" (a: Channel, b: Channel, c: Channe
   }
 
   expect play(plan, wiring, [slip]).0 == expected
+}
+
+// What has to be found. A lamp that was lit in every round is always lit, whatever the reason.
+fn true_verdict(plan: Plan, feeds: [Int], slips: [Int]) -> Verdict {
+  is_lit_throughout = every round, setting in plan.rounds {
+    feeds.any(channel => setting.has(channel)) != slips.has(round)
+  }
+
+  if is_lit_throughout { return :always_lit }
+  match Set.of(feeds).keys().sorted() {
+    [] => :always_dark
+    [only] => :on_channel(only)
+    several => :crossed(several)
+  }
+}
+
+test "every wiring of up to seven channels is found, wherever the slip falls" {
+  set_time_limit(120s)
+  plan = Plan(each(1..=7))
+  for choice in 0..1 << plan.channel_count {
+    feeds = plan.all_on().keys().filter(channel => ((choice >> (channel - 1)) & 1) == 1)
+    (verdict, retests) = play(plan, Wiring { feeds }, [])
+    expect verdict == true_verdict(plan, feeds, [])
+    for slip in 0..plan.rounds.size + retests {
+      expect play(plan, Wiring { feeds }, [slip]).0 == true_verdict(plan, feeds, [slip])
+    }
+  }
+}
+
+test "a lamp on two channels is found with any number of channels, in at most sixteen retests" {
+  set_time_limit(120s)
+  for count in 2..=150 {
+    plan = Plan(count)
+    for feeds in [[1, count], [count / 2, count / 2 + 1], [count / 3 + 1, count]] {
+      (verdict, retests) = play(plan, Wiring { feeds }, [])
+      expect verdict == :crossed(feeds) and retests <= 16
+    }
+  }
+}
+
+test "any two channels are found in the fullest plan of each number of rounds" {
+  set_time_limit(120s)
+  (count, most) = each((7, 3), (8, 3), (9, 4), (30, 9), (66, 11), (72, 11), (150, 16))
+  plan = Plan(ChannelCount(count))
+  for b in 1..=count {
+    for a in 1..b {
+      (verdict, retests) = play(plan, Wiring { feeds: [a, b] }, [])
+      expect verdict == :crossed([a, b]) and retests <= most
+    }
+  }
+}
+
+type Picks = List<u8> where it.size <= 4
+
+test "any wiring is found despite a slip, with any number of channels" (
+  count: ChannelCount,
+  picks: Picks,
+  slip: Position,
+) {
+  set_time_limit(120s)
+  plan = Plan(count)
+  feeds = picks.map(pick => Int(pick) % count + 1)
+  expect play(plan, Wiring { feeds }, [slip]).0 == true_verdict(plan, feeds, [slip])
 }
 
 test "two slips in the rounds are put right too" (channel: Channel) {
