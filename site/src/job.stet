@@ -93,6 +93,7 @@ pub fn Job.set_channel_count(edit self, count: ChannelCount) {
 
 // `lamps` is a list as someone would type it, such as "Pendant, Spot x3".
 pub fn Job.add_room(edit self, name: Str, floor: Floor, lamps: Str) {
+  if name.is_blank() { return }
   id = @unused_id()
   @rooms.push(Room { id, name: unused_name(name, @other_room_names(id)), floor })
   @add_lamps(id, lamps)

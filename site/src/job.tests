@@ -22,6 +22,7 @@ test "a new name is never blank or taken" {
   job.rename_lamp(3, "Spot 1")
   job.rename_lamp(4, "Pendant")
   expect lamp_list(job) == ["2 Pendant", "3 Spot 1", "4 Pendant 2", "6 Pendant"]
+  job.add_room("\u{200b}", :ground, "Spot")
   job.describe_room(1, "", :ground)
   job.describe_room(5, "Kitchen", each<Floor>(:ground, :attic))
   expect job.rooms.map(room => room.name) == ["Kitchen", "Kitchen 2"]

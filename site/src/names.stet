@@ -7,7 +7,7 @@ const max_repeats = 50
 // Splits a list at its commas, and turns "Spot x3" into "Spot 1", "Spot 2" and "Spot 3".
 pub fn lamp_names(text: Str) -> List<Text> {
   entries = text.split(',').list().map(entry => Text(unicode.trim(entry)))
-  entries.filter(entry => not entry.is_empty()).flat_map(entry => repeated(entry))
+  entries.filter(entry => not entry.is_blank()).flat_map(entry => repeated(entry))
 }
 
 fn repeated(entry: Str) -> List<Text> {
@@ -30,6 +30,8 @@ fn split_count(entry: Str, sign: Str) -> (Text, Int)? {
 
 // Two lamps with one name in one room would get each other's answers, so the later is numbered.
 pub fn unused_name(wanted: Str, taken: [Text]) -> Text {
+  claim every other in taken { unicode.name_key(other) != unicode.name_key(result) }
+
   keys = Set.of(taken.map(name => unicode.name_key(name)))
   var name = Text(unicode.trim(wanted))
   (stem, last_number) = without_number(name)

@@ -7,6 +7,9 @@ expect lamp_names("Panel 60 x 60, Box, x3, Spot x0") == ["Panel 60 x 60", "Box",
 expect lamp_names("Big Xmas star x2") == ["Big Xmas star 1", "Big Xmas star 2"]
 expect lamp_names(" , ") == []
 
+// Text that's pasted can have a zero-width space in it, which `unicode.trim` leaves.
+expect lamp_names("Spot,\u{200b}, \u{2060} ") == ["Spot"]
+
 expect unused_name(" Spot ", []) == "Spot"
 expect unused_name("spot", ["Spot", "Spot 2"]) == "spot 3"
 expect unused_name("Spot 1", ["Spot 1", "Spot 2"]) == "Spot 3"
