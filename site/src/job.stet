@@ -54,7 +54,22 @@ pub fn Job.lamps(self) -> List<Lamp> { @rooms.flat_map(room => room.lamps) }
 
 fn Job.ids(self) -> List<Int> { @rooms.map(room => room.id) + @lamps().map(lamp => lamp.id) }
 
-fn Job.unused_id(self) -> Int { (@ids().max() else 0) + 1 }
+// A file can have any ids, so there may be none above the highest.
+fn unused_id(taken: [Int]) -> Int {
+  claim not taken.has(result)
+  claim never panics
+
+  highest = taken.max() else 0
+  if highest < Int.max_value() { return highest + 1 }
+  for id in 0..=taken.size {
+    invariant every lower in 0..id { taken.has(lower) }
+
+    if not taken.has(id) { return id }
+  }
+
+  proof pigeonhole(range_list(0, taken.size + 1), id => id, taken)
+  panic("one of these ids has to be free")
+}
 
 pub fn Job.has_answers(self) -> Bool { @lamps().any(lamp => lamp.has_answers()) }
 
@@ -94,7 +109,7 @@ pub fn Job.set_channel_count(edit self, count: ChannelCount) {
 // `lamps` is a list as someone would type it, such as "Pendant, Spot x3".
 pub fn Job.add_room(edit self, name: Str, floor: Floor, lamps: Str) {
   if name.is_blank() { return }
-  id = @unused_id()
+  id = unused_id(@ids())
   @rooms.push(Room { id, name: unused_name(name, @other_room_names(id)), floor })
   @add_lamps(id, lamps)
 }
@@ -115,11 +130,13 @@ fn Job.other_room_names(self, room_id: Int) -> List<Text> {
 pub fn Job.remove_room(edit self, room_id: Int) { @rooms.retain(room => room.id != room_id) }
 
 pub fn Job.add_lamps(edit self, room_id: Int, lamps: Str) {
-  first_id = @unused_id()
+  var ids = @ids()
   if edit @rooms.first_where(room => room.id == room_id) is some(room) {
-    for index, name in lamp_names(lamps) {
+    for name in lamp_names(lamps) {
+      id = unused_id(ids)
+      ids.push(id)
       taken = room.lamps.map(lamp => lamp.name)
-      room.lamps.push(Lamp { id: first_id + index, name: unused_name(name, taken) })
+      room.lamps.push(Lamp { id, name: unused_name(name, taken) })
     }
   }
 }

@@ -47,3 +47,14 @@ test "a saved job reads back, unless it's damaged" {
   expect Job.read(text.replace(`"channel_count":40`, `"channel_count":400`)) is none
   expect Job.read("\{}") is none
 }
+
+test "rooms and lamps can be added to a file that has the highest id that there is" {
+  highest = Int.max_value() - each(0, 1, 2)
+  text = json.encode(cottage()).replace(each(`"id":1,`, `"id":6,`), "\"id\":{highest},")
+  var job = Job.read(text) else panic("its ids are distinct")
+  expect job.ids().has(highest)
+  job.add_room("Loft", :attic, "Bulb x3")
+  job.add_lamps(5, "Spot x2")
+  expect job.lamps().size == 9 and Set.of(job.ids()).size == 12
+  expect Job.read(json.encode(job)) == job
+}

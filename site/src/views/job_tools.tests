@@ -40,3 +40,14 @@ test "erasing the answers keeps the lamps, and can be undone" {
   tab.click("Undo")
   expect tab.is_visible("Round 1: 2 of 3 answered")
 }
+
+test "a room can be added to a file whose room has the highest id that there is" {
+  tab = open_editor()
+  room = `{"id":9223372036854775807,"name":"Hall","floor":"ground"}`
+  tab.add_file("job.json", "application/json", `{"channel_count":7,"rooms":[` + room + "]}")
+  tab.type(css("input[type=file]"), "job.json")
+  add_room(tab, "Loft", "Attic", "Bulb x2")
+  tab.reload()
+  expect tab.texts(css(".room-name")) == ["Loft", "Hall"]
+  expect tab.texts(css(".lamp-name")) == ["Bulb 1", "Bulb 2"]
+}
