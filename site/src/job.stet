@@ -1,7 +1,8 @@
 // One house: its channels, its rooms in walking order, and what's been seen of each lamp.
 import json { Json }
-import ./names { lamp_names, unused_name }
-import ./plan { ChannelCount }
+import unicode
+import ./names { are_own_names, lamp_names, unused_name }
+import ./plan { ChannelCount, rounds_needed }
 import ./verdict { Marks }
 import ./wiring { Answer }
 
@@ -39,11 +40,81 @@ Job is Json
 
 pub fn Job.new() -> Job { Job { channel_count: 40, rooms: [] } }
 
-// Reads a saved job, which may have been damaged or written by hand.
+// Reads a job's file, which may have been damaged or written by hand.
 pub fn Job.read(text: Str) -> Job? {
+  claim if result is some(job) { keeps_the_rules(job) }
+  claim if json.try_decode<Job>(text) is some(job) and keeps_the_rules(job) {
+    result is some(opened) and identical(opened, job)
+  }
+
   job = try json.try_decode<Job>(text)
-  ids = job.ids()
-  if Set.of(ids).size == ids.size { job } else { none }
+  if job.is_in_order() { job } else { none }
+}
+
+// No two rooms or lamps can be mistaken for each other, and every answer is about a round and
+// channels that the job has.
+pub spec fn keeps_the_rules(job: Job) -> Bool {
+  job.ids().all_distinct(id => id)
+    and job.rooms.all_distinct(room => unicode.name_key(room.name))
+    and every room in job.rooms {
+      not room.name.is_blank()
+        and room.lamps.all_distinct(lamp => unicode.name_key(lamp.name))
+        and every lamp in room.lamps {
+          not lamp.name.is_blank()
+            and (every round, _ in lamp.marks { 0 <= round < rounds_needed(job.channel_count) })
+            and every seen in lamp.retests {
+              every channel in seen.on { 1 <= channel <= job.channel_count }
+            }
+        }
+    }
+}
+
+fn Job.is_in_order(self) -> Bool {
+  claim result == keeps_the_rules(self)
+
+  ids = @ids()
+  Set.of(ids).size == ids.size
+    and are_own_names(@rooms.map(room => room.name))
+    and @rooms.all(room => room.is_in_order(@channel_count))
+}
+
+fn Room.is_in_order(self, count: ChannelCount) -> Bool {
+  are_own_names(@lamps.map(lamp => lamp.name)) and @lamps.all(lamp => lamp.has_answers_for(count))
+}
+
+fn Lamp.has_answers_for(self, count: ChannelCount) -> Bool {
+  round_count = rounds_needed(count)
+  @marks.all((round, _) => 0 <= round < round_count)
+    and @retests.all(seen => seen.on.all(channel => 1 <= channel <= count))
+}
+
+// Reads the job that the browser keeps. An earlier version of the page may have left one that
+// breaks the rules, and to refuse that would lose the day's answers, so it's mended.
+pub fn Job.recover(text: Str) -> Job? {
+  job = try json.try_decode<Job>(text)
+  if job.is_in_order() { return job }
+
+  var mended = Job { name: job.name, channel_count: job.channel_count, rooms: [] }
+  for room in job.rooms {
+    mended.add_room(if room.name.is_blank() { "Room" } else { room.name }, room.floor, "")
+    var ids = mended.ids()
+    edit added = mended.rooms[mended.rooms.size - 1]
+    for lamp in room.lamps {
+      id = unused_id(ids)
+      ids.push(id)
+      wanted = if lamp.name.is_blank() { "Lamp" } else { lamp.name }
+      name = unused_name(wanted, added.lamps.map(other => other.name))
+      added.lamps.push(
+        if lamp.has_answers_for(job.channel_count) {
+          Lamp { ..lamp, id, name }
+        } else {
+          Lamp { id, name }
+        }
+      )
+    }
+  }
+
+  mended
 }
 
 pub fn Job.file_name(self, extension: Str) -> Text {

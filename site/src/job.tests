@@ -58,3 +58,54 @@ test "rooms and lamps can be added to a file that has the highest id that there 
   expect job.lamps().size == 9 and Set.of(job.ids()).size == 12
   expect Job.read(json.encode(job)) == job
 }
+
+// The cottage's file, with its first round answered and one retest of the hall's lamp.
+fn answered_file() -> Text {
+  var job = cottage()
+  job.change_lamp(3, lamp => lamp.marks[0] = true)
+  job.change_lamp(6, lamp => lamp.marks[10] = false)
+  job.change_lamp(6, lamp => lamp.retests.push(Answer { on: Set.of([1, 40]), is_lit: true }))
+  json.encode(job)
+}
+
+test "a file that breaks a rule is refused, and the browser's own copy is mended" {
+  (before, after) = each<(Str, Str)>(
+    (`"Spot 2"`, `"Spot 1"`),
+    (`"Spot 2"`, `" SPOT 1"`),
+    (`"Spot 2"`, `""`),
+    (`"Spot 2"`, "\"\u{200b}\""),
+    (`"Hall"`, `"kitchen"`),
+    (`"Hall"`, `" "`),
+    (`"id":6`, `"id":5`),
+    ("[10,false]", "[11,false]"),
+    ("[10,false]", "[-1,false]"),
+    ("[1,40]", "[1,41]"),
+    ("[1,40]", "[0,40]"),
+    (`"channel_count":40`, `"channel_count":39`),
+  )
+  text = answered_file().replace(before, after)
+  expect Job.read(answered_file()) is not none and Job.read(text) is none
+  mended = Job.recover(text) else panic("it has the shape of a job")
+  expect Job.read(json.encode(mended)) == mended
+  expect mended.lamps().size == 4 and mended.lamps()[1].marks.get(0) == true
+}
+
+test "mending names what's blank, numbers a repeat, and drops only answers that fit no plan" {
+  text = answered_file()
+    .replace(`"Spot 2"`, `"Spot 1"`)
+    .replace(`"Hall"`, `""`)
+    .replace(`"Pendant"`, `""`)
+  mended = Job.recover(text) else panic("it has the shape of a job")
+  expect mended.rooms.map(room => room.name) == ["Kitchen", "Room"]
+  expect lamp_list(mended) == ["2 Lamp", "3 Spot 1", "4 Spot 2", "6 Lamp"]
+  expect mended.lamps().map(lamp => lamp.has_answers()) == [false, true, false, true]
+  strayed = Job.recover(text.replace("[1,40]", "[1,41]")) else panic("it has the shape of a job")
+  expect strayed.lamps().map(lamp => lamp.has_answers()) == [false, true, false, false]
+}
+
+test "any job is recovered with all of its lamps, and then keeps the rules" (job: Job) {
+  mended = Job.recover(json.encode(job)) else panic("it has the shape of a job")
+  expect Job.read(json.encode(mended)) == mended
+  expect mended.rooms.map(room => room.lamps.size) == job.rooms.map(room => room.lamps.size)
+  if Job.read(json.encode(job)) is not none { expect mended == job }
+}

@@ -28,6 +28,16 @@ fn split_count(entry: Str, sign: Str) -> (Text, Int)? {
   (name.trim(), count)
 }
 
+// Whether each of these says something, and can be told from the others.
+pub fn are_own_names(names: [Text]) -> Bool {
+  claim result
+    == (names.all_distinct(name => unicode.name_key(name))
+      and every name in names { not name.is_blank() })
+
+  keys = names.map(name => unicode.name_key(name))
+  Set.of(keys).size == keys.size and not names.any(name => name.is_blank())
+}
+
 // Two lamps with one name in one room would get each other's answers, so the later is numbered.
 pub fn unused_name(wanted: Str, taken: [Text]) -> Text {
   claim every other in taken { unicode.name_key(other) != unicode.name_key(result) }

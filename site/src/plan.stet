@@ -67,10 +67,16 @@ pub fn Plan.new(channel_count: ChannelCount) -> Plan {
   Plan { channel_count, rounds }
 }
 
-fn proposed_rounds(channel_count: ChannelCount) -> List<Setting> {
-  seeds = seed_sets.first_where(seeds => seeds.size * seeds[0].size >= channel_count)
+fn seeds_for(channel_count: ChannelCount) -> List<Text> {
+  seed_sets.first_where(seeds => seeds.size * seeds[0].size >= channel_count)
     else panic("the last seeds are enough for max_channels")
-  round_count = seeds[0].size
+}
+
+pub fn rounds_needed(channel_count: ChannelCount) -> Int { seeds_for(channel_count)[0].size }
+
+fn proposed_rounds(channel_count: ChannelCount) -> List<Setting> {
+  seeds = seeds_for(channel_count)
+  round_count = rounds_needed(channel_count)
 
   List.filled_by(round_count, round => Set.of(channels_up_to(channel_count).filter(channel => {
     seed = seeds[(channel - 1) / round_count]

@@ -15,7 +15,7 @@ test "every number of channels has a plan, in as many rounds as the README says"
     }
 
     plan = Plan(count)
-    expect plan.rounds.size == expected
+    expect plan.rounds.size == expected and rounds_needed(count) == expected
     expect plan.rounds.all(setting => setting.all(channel => 1 <= channel <= count))
   }
 }

@@ -11,7 +11,7 @@ var history = undo.History<Job>.new(max_steps: 200)
 live saved = storage.slot(
   "job",
   Job(),
-  from_text: Job.read,
+  from_text: Job.recover,
   area: :unsent,
   on.outside_change: @history.clear(),
 )

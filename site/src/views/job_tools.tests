@@ -51,3 +51,17 @@ test "a room can be added to a file whose room has the highest id that there is"
   expect tab.texts(css(".room-name")) == ["Loft", "Hall"]
   expect tab.texts(css(".lamp-name")) == ["Bulb 1", "Bulb 2"]
 }
+
+test "a job with two lamps of one name isn't opened from a file, but isn't lost from the browser" {
+  lamps = `[{"id":2,"name":"Spot","marks":[[0,true]]},{"id":3,"name":"Spot"}]`
+  text =
+    `{"channel_count":7,"rooms":[{"id":1,"name":"Hall","floor":"ground","lamps":` + lamps + "}]}"
+  tab = open_editor()
+  tab.add_file("job.json", "application/json", text)
+  tab.type(css("input[type=file]"), "job.json")
+  expect tab.is_visible("That isn't a job that this page saved.")
+  expect tab.count(css(".lamp-name")) == 0
+  tab.store(:unsent, "job", text)
+  tab.reload()
+  expect tab.is_visible("Hall, Spot: lit") and tab.is_visible("Hall, Spot 2: not answered")
+}
