@@ -109,3 +109,49 @@ test "any job is recovered with all of its lamps, and then keeps the rules" (job
   expect mended.rooms.map(room => room.lamps.size) == job.rooms.map(room => room.lamps.size)
   if Job.read(json.encode(job)) is not none { expect mended == job }
 }
+
+// There are few names and ids, so that edits often clash.
+table Word  | text: Str {
+  spot      | "Spot"
+  shouted   | " SPOT "
+  numbered  | "Spot 2"
+  repeated  | "Spot x2, spot"
+  empty     | ""
+  invisible | "\u{200b}"
+  composed  | "Caf\u{e9}"
+  accented  | "Cafe\u{301}"
+}
+
+type Id = Int where 0 <= it <= 9
+
+type Edit =
+  | add_room(Word, Word)
+  | describe_room(Id, Word)
+  | remove_room(Id)
+  | add_lamps(Id, Word)
+  | rename_lamp(Id, Word)
+  | remove_lamp(Id)
+  | answer_last_round(Id)
+  | set_channel_count(ChannelCount)
+
+test "whatever is done to a job, its file can be opened again" (edits: List<Edit>, typed: Text) {
+  var job = cottage()
+  job.add_room(typed, :attic, typed)
+  for change in edits {
+    match change {
+      :add_room(name, lamps) => job.add_room(name.text, :ground, lamps.text)
+      :describe_room(id, name) => job.describe_room(id, name.text, :first)
+      :remove_room(id) => job.remove_room(id)
+      :add_lamps(id, lamps) => job.add_lamps(id, lamps.text)
+      :rename_lamp(id, name) => job.rename_lamp(id, name.text)
+      :remove_lamp(id) => job.remove_lamp(id)
+      :answer_last_round(id) => {
+        round = rounds_needed(job.channel_count) - 1
+        job.change_lamp(id, lamp => lamp.marks[round] = true)
+      }
+      :set_channel_count(count) => job.set_channel_count(count)
+    }
+
+    expect Job.read(json.encode(job)) == job
+  }
+}

@@ -1,4 +1,6 @@
-import ./job { Lamp }
+import ./findings { find_all }
+import ./job { Job, Lamp }
+import ./plan { Plan }
 import ./walk { Stop }
 
 fn finding(name: Str, verdict: Verdict) -> Finding {
@@ -35,3 +37,13 @@ test "the file has every channel and every lamp" {
 
 expect unused_channels(hall(), 5) == [2, 5]
 expect entries([], 5) == []
+
+// This is in the form that the first release saved. Never change it to suit the code.
+const first_release: [u8] = embed "golden/cottage.json"
+
+test "a job in the first release's form still gives its schedule" {
+  job = Job.read(first_release.utf8_lossy()) else panic("it keeps the rules")
+  expect find_all(job, Plan(job.channel_count))
+      .map(it => "{it.stop.title()}: {headline(it.verdict)}")
+    == ["Kitchen, Pendant: Channel 12", "Kitchen, Spot: Channel 1", "Loft, Bulb: Always dark"]
+}
