@@ -2,7 +2,7 @@
 import json { Json }
 import unicode
 import ./names { are_own_names, lamp_names, unused_name }
-import ./plan { ChannelCount, rounds_needed }
+import ./plan { ChannelCount, Setting, rounds_needed }
 import ./verdict { Marks }
 import ./wiring { Answer }
 
@@ -146,6 +146,33 @@ pub fn Job.has_answers(self) -> Bool { @lamps().any(lamp => lamp.has_answers()) 
 
 pub fn Lamp.has_answers(self) -> Bool { not @marks.is_empty() or not @retests.is_empty() }
 
+pub fn Lamp.mark(edit self, round: Int, is_lit: Bool) {
+  claim is_marked(old self, self, round, some(is_lit))
+
+  @marks[round] = is_lit
+}
+
+// Whether a lamp has this mark for the round, and all else as it was.
+pub spec fn is_marked(before: Lamp, after: Lamp, round: Int, mark: Bool?) -> Bool {
+  identical(after, Lamp { ..before, marks: after.marks })
+    and after.marks.get(round) == mark
+    and every other: Int {
+      other == round or after.marks.get(other) == before.marks.get(other)
+    }
+}
+
+pub fn Lamp.add_retest(edit self, seen: Answer) {
+  claim is_retested(old self, self, seen.on, seen.is_lit)
+
+  @retests.push(seen)
+}
+
+// Whether a lamp has this answer after its earlier retests, and all else as it was.
+pub spec fn is_retested(before: Lamp, after: Lamp, on: Setting, is_lit: Bool) -> Bool {
+  identical(after, Lamp { ..before, retests: after.retests })
+    and identical(after.retests, before.retests + [Answer { on, is_lit }])
+}
+
 pub fn Lamp.forget_answers(edit self) { self = Lamp { id: @id, name: @name } }
 
 pub fn Job.forget_answers(edit self) {
@@ -224,7 +251,36 @@ pub fn Job.remove_lamp(edit self, lamp_id: Int) {
 }
 
 pub fn Job.change_lamp(edit self, lamp_id: Int, change: fn(edit Lamp)) {
-  for edit room in @rooms {
-    if edit room.lamps.first_where(lamp => lamp.id == lamp_id) is some(lamp) { change(edit lamp) }
+  claim identical(self, Job { ..old self, rooms: @rooms }) and @rooms.size == old @rooms.size
+  claim every r, room in old @rooms {
+    identical(@rooms[r], Room { ..room, lamps: @rooms[r].lamps })
+      and @rooms[r].lamps.size == room.lamps.size
+      and every l, lamp in room.lamps {
+        identical(@rooms[r].lamps[l], if lamp.id == lamp_id { changed(lamp, change) } else { lamp })
+      }
   }
+
+  @rooms = @rooms.map(room => Room {
+    ..room,
+    lamps: room.lamps.map(lamp => if lamp.id == lamp_id { changed(lamp, change) } else { lamp }),
+  })
+}
+
+fn changed(take lamp: Lamp, change: fn(edit Lamp)) -> Lamp {
+  change(edit lamp)
+  lamp
+}
+
+// Whether two jobs differ in nothing but their answers and the place in the walk.
+pub spec fn Job.has_same_house_as(self, other: Job) -> Bool {
+  @name == other.name
+    and @channel_count == other.channel_count
+    and @rooms.size == other.rooms.size
+    and every r, room in other.rooms {
+      identical(@rooms[r], Room { ..room, lamps: @rooms[r].lamps })
+        and @rooms[r].lamps.size == room.lamps.size
+        and every l, lamp in room.lamps {
+          @rooms[r].lamps[l].id == lamp.id and @rooms[r].lamps[l].name == lamp.name
+        }
+    }
 }

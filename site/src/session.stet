@@ -1,12 +1,10 @@
 // What the installer is doing just now, and the question that's in front of her.
 import ./findings { headline }
 import ./job { Job, Place }
-import ./plan { Setting }
 import ./practice
-import ./retest { Aim, next_retest }
+import ./question { Question, Trial, file_answer, retest_question, round_question }
 import ./state
-import ./walk { Stop }
-import ./wiring { Answer }
+import ./walk
 
 pub table Step | label: Str {
   house        | "House"
@@ -14,14 +12,6 @@ pub table Step | label: Str {
   retests      | "Retests"
   schedule     | "Schedule"
 }
-
-pub type TrialKind = round(Int) | retest(lamp_id: Int, number: Int, aim: Aim)
-
-// One setting of the dimmers. Two trials are told apart even if they have the same channels on, so
-// that a double tap can't answer both.
-pub data Trial { on: Setting, kind: TrialKind }
-
-pub data Question { trial: Trial, stop: Stop }
 
 // This is none on the welcome screen, which someone with a job under way goes straight past.
 pub var step: Step? = if state.job == Job() { none } else { step_due() }
@@ -43,8 +33,12 @@ pub var echo = ""
 pub live place = walk.current_place(state.job, state.plan)
 
 pub live question: Question? = match @step {
-  some(:rounds) => round_question(@place)
-  some(:retests) => retest_question()
+  some(:rounds) => if @place is some(at) {
+    round_question(state.stops, state.plan, at)
+  } else {
+    none
+  }
+  some(:retests) => retest_question(state.to_retest, state.plan, @lamp_to_retest)
   else => none
 }
 
@@ -56,20 +50,6 @@ task doubt_the_dimmers {
   restart on @question?.trial
 
   if not @are_dimmers_set { @trial_on_dimmers = none }
-}
-
-fn round_question(place: Place?) -> Question? {
-  Place { round, lamp_id } = try place
-  stop = try state.stops.first_where(stop => stop.lamp.id == lamp_id)
-  Question { trial: Trial { on: state.plan.rounds[round], kind: :round(round) }, stop }
-}
-
-fn retest_question() -> Question? {
-  first = try state.to_retest.first()
-  stop = (state.to_retest.first_where(it => it.stop.lamp.id == @lamp_to_retest) else first).stop
-  next = try next_retest(state.plan, stop.lamp.marks, stop.lamp.retests)
-  kind = TrialKind.retest(stop.lamp.id, stop.lamp.retests.size, next.aim)
-  Question { trial: Trial { on: next.on, kind }, stop }
 }
 
 fn step_due() -> Step {
@@ -114,20 +94,14 @@ pub fn confirm_dimmers() {
 }
 
 pub fn answer(is_lit: Bool) {
-  Question { trial, stop } = copy @question else return
+  asked = copy @question else return
   if not @are_dimmers_set { return }
-  @echo = "{stop.title()} was {if is_lit { "lit" } else { "dark" }}."
-  match trial.kind {
-    :round(round) => {
-      answered = Place { round, lamp_id: stop.lamp.id }
-      state.change(job => walk.answer(edit job, state.plan, answered, is_lit))
-    }
-    :retest(lamp_id, _, _) => answer_retest(lamp_id, Answer { on: trial.on, is_lit })
-  }
+  @echo = "{asked.stop.title()} was {if is_lit { "lit" } else { "dark" }}."
+  state.change(job => file_answer(edit job, state.plan, asked, is_lit))
+  if asked.trial.kind is :retest(lamp_id, _, _) { echo_if_settled(lamp_id) }
 }
 
-fn answer_retest(lamp_id: Int, seen: Answer) {
-  state.change(job => job.change_lamp(lamp_id, lamp => lamp.retests.push(seen)))
+fn echo_if_settled(lamp_id: Int) {
   finding = state.findings.first_where(it => it.stop.lamp.id == lamp_id) else return
   if finding.verdict != :needs_retest { @echo += " That settles it. {headline(finding.verdict)}." }
 }

@@ -1,5 +1,5 @@
 // The order in which the questions are asked: round by round, and room by room within a round.
-import ./job { Floor, Job, Lamp, Place }
+import ./job { Floor, Job, Lamp, Place, is_marked }
 import ./plan { Plan }
 
 // A lamp, with where to find it.
@@ -28,7 +28,18 @@ pub fn current_place(job: Job, plan: Plan) -> Place? {
 // Records an answer and moves on. Lamps that were skipped in this round come up again before the
 // channels have to be changed.
 pub fn answer(edit job: Job, plan: Plan, place: Place, is_lit: Bool) {
-  job.change_lamp(place.lamp_id, lamp => lamp.marks[place.round] = is_lit)
+  claim job.has_same_house_as(old job)
+  claim every r, room in old job.rooms {
+    every l, before in room.lamps {
+      if before.id == place.lamp_id {
+        is_marked(before, job.rooms[r].lamps[l], place.round, some(is_lit))
+      } else {
+        identical(job.rooms[r].lamps[l], before)
+      }
+    }
+  }
+
+  job.change_lamp(place.lamp_id, lamp => lamp.mark(place.round, is_lit))
   lamps = job.lamps()
   job.place = if later_in_round(lamps, place) is some(next) {
     next

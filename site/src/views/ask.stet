@@ -3,7 +3,8 @@ import icons { Icon }
 import widgets/shortcuts { KeyCaps }
 import ../names { in_runs }
 import ../plan { Setting }
-import ../session { Question }
+import ../question { Question }
+import ../session
 import ../state
 import ./house_picture { Pendant }
 import ./practice_aids { true_glow }

@@ -1,7 +1,8 @@
 // The third step, which asks more about each lamp that fits no pattern.
 import ../findings { Finding, aim_in_words, headline, hunch_in_words }
+import ../question { Question }
 import ../retest { Aim }
-import ../session { Question }
+import ../session
 import ../state
 import ./ask { AskLamp, Echo, SetDimmers }
 import ./pattern_strip { PatternStrip }

@@ -1,6 +1,7 @@
 // The second step, which is one walk through the house for each round.
 import icons { Icon }
-import ../session { Question }
+import ../question { Question }
+import ../session
 import ../state
 import ../walk
 import ./ask { AskLamp, Echo, Key, SetDimmers }

@@ -1,0 +1,39 @@
+import ./findings { find_all }
+import ./practice { practice_job, wiring_of }
+import ./verdict { Verdict }
+
+// Puts every question to someone who looks only at the lamp and the setting that are shown, and who
+// is wrong about the answer at position `slip`.
+fn walk_through(edit job: Job, slip: Int) {
+  plan = Plan(job.channel_count)
+  var position = 0
+  loop {
+    next = if walk.current_place(job, plan) is some(place) {
+      round_question(walk.stops(job), plan, place)
+    } else {
+      retest_question(find_all(job, plan).filter(it => it.verdict == :needs_retest), plan, none)
+    }
+
+    asked = next else return
+    is_lit = wiring_of(asked.stop.lamp.id, job.channel_count).is_lit_by(asked.trial.on)
+    file_answer(edit job, plan, asked, is_lit != (position == slip))
+    position += 1
+  }
+}
+
+test "the practice house's questions find its wiring, wherever a slip falls" {
+  set_time_limit(120s)
+  for slip in 0..240 {
+    var job = practice_job()
+    walk_through(edit job, slip)
+    found = find_all(job, Plan(40)).map(it => it.verdict)
+    expected = job.lamps().map(lamp => match wiring_of(lamp.id, 40).feeds {
+      [] if lamp.name == "Cupboard bulb" => Verdict.always_lit
+      [] => :always_dark
+      [only] => :on_channel(only)
+      several => :crossed(several)
+    })
+
+    expect found == expected
+  }
+}
