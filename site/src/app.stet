@@ -3,6 +3,7 @@ import widgets/dialog
 import widgets/tabs
 import widgets/toasts
 import ./commands
+import ./job { Lamp }
 import ./session { Step }
 import ./state
 import ./views/house_editor { HouseEditor }
@@ -13,6 +14,10 @@ import ./views/rounds { Rounds, RoundsPicture }
 import ./views/schedule_sheet { ScheduleSheet }
 import ./views/verdict_picture { SchedulePicture }
 import ./views/welcome { Welcome }
+
+// Every answer of the installer's is taken in one place, which checks that the dimmers are set.
+claim never uses Lamp.mark except [session.answer]
+claim never uses Lamp.add_retest except [session.answer]
 
 // On a phone, the button that leads on is often a long way below what it leads to.
 task start_at_the_top {

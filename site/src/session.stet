@@ -94,11 +94,19 @@ pub fn confirm_dimmers() {
 }
 
 pub fn answer(is_lit: Bool) {
+  claim before keep_answer(filed, was_lit) {
+    was_lit == is_lit and @trial_on_dimmers == filed.trial
+  }
+
   asked = copy @question else return
   if not @are_dimmers_set { return }
   @echo = "{asked.stop.title()} was {if is_lit { "lit" } else { "dark" }}."
-  state.change(job => file_answer(edit job, state.plan, asked, is_lit))
+  keep_answer(asked, is_lit)
   if asked.trial.kind is :retest(lamp_id, _, _) { echo_if_settled(lamp_id) }
+}
+
+fn keep_answer(asked: Question, is_lit: Bool) {
+  state.change(job => file_answer(edit job, state.plan, asked, is_lit))
 }
 
 fn echo_if_settled(lamp_id: Int) {
