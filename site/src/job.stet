@@ -152,6 +152,13 @@ pub fn Lamp.mark(edit self, round: Int, is_lit: Bool) {
   @marks[round] = is_lit
 }
 
+pub fn Lamp.without_mark(take self, round: Int) -> Lamp {
+  claim is_marked(old self, result, round, none)
+
+  _ = @marks.swap_remove(round)
+  self
+}
+
 // Whether a lamp has this mark for the round, and all else as it was.
 pub spec fn is_marked(before: Lamp, after: Lamp, round: Int, mark: Bool?) -> Bool {
   identical(after, Lamp { ..before, marks: after.marks })

@@ -1,5 +1,5 @@
 // The order in which the questions are asked: round by round, and room by room within a round.
-import ./job { Floor, Job, Lamp, Place, is_marked }
+import ./job { Floor, Job, Lamp, Place, Room, is_marked }
 import ./plan { Plan }
 
 // A lamp, with where to find it.
@@ -8,6 +8,16 @@ pub data Stop { lamp: Lamp, room_id: Int, room: Text, floor: Floor }
 pub fn Stop.title(self) -> Text { "{@room}, {@lamp.name}" }
 
 pub fn stops(job: Job) -> List<Stop> {
+  // Every lamp is here, in walking order, with its own room's name and floor.
+  claim identical(result.map(stop => stop.lamp), job.lamps())
+  claim every stop in result {
+    any room in job.rooms {
+      room.name == stop.room
+        and room.floor == stop.floor
+        and any lamp in room.lamps { identical(lamp, stop.lamp) }
+    }
+  }
+
   job.rooms.flat_map(room => room.lamps.map(lamp => {
     Stop { lamp, room_id: room.id, room: room.name, floor: room.floor }
   }))
@@ -15,6 +25,13 @@ pub fn stops(job: Job) -> List<Stop> {
 
 // The question to ask now, or none if every one has been answered.
 pub fn current_place(job: Job, plan: Plan) -> Place? {
+  claim if result is some(place) {
+    0 <= place.round < plan.rounds.size and any lamp in job.lamps() { lamp.id == place.lamp_id }
+  }
+
+  // The walk never ends with a question unanswered.
+  claim if result is none { are_answered(job.lamps(), plan) }
+
   lamps = job.lamps()
   if job.place is some(place)
       and 0 <= place.round < plan.rounds.size
@@ -23,6 +40,12 @@ pub fn current_place(job: Job, plan: Plan) -> Place? {
   }
 
   first_open_from(lamps, plan, 0)
+}
+
+pub spec fn are_answered(lamps: [Lamp], plan: Plan) -> Bool {
+  every round in 0..plan.rounds.size {
+    every lamp in lamps { lamp.marks.has(round) }
+  }
 }
 
 // Records an answer and moves on. Lamps that were skipped in this round come up again before the
@@ -51,6 +74,8 @@ pub fn answer(edit job: Job, plan: Plan, place: Place, is_lit: Bool) {
 // Moves on without an answer. From the end of a round it goes to the next, so that a locked room
 // doesn't hold up the others.
 pub fn skip(edit job: Job, plan: Plan, place: Place) {
+  claim identical(job, Job { ..old job, place: job.place })
+
   lamps = job.lamps()
   job.place = if later_in_round(lamps, place) is some(next) {
     next
@@ -61,6 +86,8 @@ pub fn skip(edit job: Job, plan: Plan, place: Place) {
 
 // Goes to a round's first open question, or to its first lamp if it's finished.
 pub fn go_to_round(edit job: Job, round: Int) {
+  claim identical(job, Job { ..old job, place: job.place })
+
   lamps = job.lamps()
   first = lamps.first() else return
   job.place = first_open(lamps, round) else Place { round, lamp_id: first.id }
@@ -68,9 +95,13 @@ pub fn go_to_round(edit job: Job, round: Int) {
 
 // Forgets a round's answers, as when its channels turn out to have been set wrongly.
 pub fn restart_round(edit job: Job, round: Int) {
-  for edit room in job.rooms {
-    for edit lamp in room.lamps { _ = lamp.marks.swap_remove(round) }
+  claim job.has_same_house_as(old job)
+  claim every r, room in old job.rooms {
+    every l, before in room.lamps { is_marked(before, job.rooms[r].lamps[l], round, none) }
   }
+
+  job.rooms =
+    job.rooms.map(room => Room { ..room, lamps: room.lamps.map(lamp => lamp.without_mark(round)) })
 
   go_to_round(edit job, round)
 }
