@@ -61,24 +61,48 @@ fn without_number(name: Str) -> (Text, Int) {
   if last_word.size > 4 { (name, 1) } else { (stem, number) }
 }
 
+// The numbers from `first` to `last`, with both of those.
+pub data Run { first: Int, last: Int }
+
 // Writes numbers in order, with runs of three or more joined up, as in "1, 2, 5–8".
-pub fn in_runs(numbers: [Int]) -> Text {
-  var runs = List<(Int, Int)>()
-  for number in numbers.sorted() {
-    if runs.last() is some((first, last)) and last + 1 == number {
-      runs[runs.size - 1] = (first, number)
+pub fn in_runs(numbers: [Int]) -> Text { runs_of(numbers).map(run => run.text()).join(", ") }
+
+pub fn runs_of(numbers: [Int]) -> List<Run> {
+  // The runs take in every one of the numbers, and no other.
+  claim every number: Int { is_in_a_run(result, number) == numbers.has(number) }
+  claim every run in result { run.first <= run.last }
+
+  var runs = List<Run>()
+  in_order = numbers.sorted()
+  for index, number in in_order {
+    invariant every other: Int { is_in_a_run(runs, other) == in_order[..index].has(other) }
+    invariant every run in runs { run.first <= run.last }
+
+    if runs.last() is some(run) and run.last + 1 == number {
+      runs[runs.size - 1].last = number
     } else {
-      runs.push((number, number))
+      runs.push(Run { first: number, last: number })
     }
   }
 
   runs
-    .map(((first, last)) => match last - first {
-      0 => "{first}"
-      1 => "{first}, {last}"
-      else => "{first}–{last}"
-    })
-    .join(", ")
+}
+
+pub spec fn is_in_a_run(runs: [Run], number: Int) -> Bool {
+  any run in runs { run.first <= number <= run.last }
+}
+
+pub fn Run.text(self) -> Text {
+  // It's written as a range, or else with each of its numbers.
+  claim result == "{@first}–{@last}"
+    or (result == "{@first}, {@last}" and @last == @first + 1)
+    or (result == "{@first}" and @last == @first)
+
+  match @last - @first {
+    0 => "{@first}"
+    1 => "{@first}, {@last}"
+    else => "{@first}–{@last}"
+  }
 }
 
 // Writes numbers for a sentence, as in "3, 7 and 12".

@@ -1,6 +1,7 @@
 // The question that's put to the installer, and where her answer to it is filed.
 import ./findings { Finding }
 import ./job { Job, Lamp, Place, is_marked, is_retested }
+import ./names { in_runs }
 import ./plan { Plan, Setting }
 import ./retest { Aim, next_retest }
 import ./walk { Stop }
@@ -43,6 +44,18 @@ pub fn retest_question(waiting: [Finding], plan: Plan, chosen: Int?) -> Question
   next = try next_retest(plan, stop.lamp.marks, stop.lamp.retests)
   kind = TrialKind.retest(stop.lamp.id, stop.lamp.retests.size, next.aim)
   Question { trial: Trial { on: next.on, kind }, stop }
+}
+
+// What to do at the dimmers, in words.
+pub fn order(on: Setting, plan: Plan) -> Text {
+  claim result == "Switch on {in_runs(on.keys())}, and all the others off."
+    or (result == "Switch every channel off." and every channel: Int { not on.has(channel) })
+    or (result == "Switch every channel on."
+      and every channel in 1..=plan.channel_count { on.has(channel) })
+
+  if on.is_empty() { return "Switch every channel off." }
+  if plan.is_all_on(on) { return "Switch every channel on." }
+  "Switch on {in_runs(on.keys())}, and all the others off."
 }
 
 pub fn file_answer(edit job: Job, plan: Plan, asked: Question, is_lit: Bool) {

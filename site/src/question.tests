@@ -37,3 +37,36 @@ test "the practice house's questions find its wiring, wherever a slip falls" {
     expect found == expected
   }
 }
+
+// Does what an order says, as someone at the dimmers would, and gives the channels that are on.
+fn obeyed(words: Str, channel_count: Int) -> List<Int> {
+  if words == "Switch every channel off." { return [] }
+  if words == "Switch every channel on." {
+    return List.filled_by(channel_count, index => index + 1)
+  }
+
+  list = words.strip_prefix("Switch on ")?.strip_suffix(", and all the others off.")
+    else panic("it has to be one of the three orders")
+  list.split_text(", ").list().flat_map(part => {
+    ends = part.split_text("–").list().map(end => end.to_int() else panic("it has to be a number"))
+    List.filled_by(ends[ends.size - 1] - ends[0] + 1, index => ends[0] + index)
+  })
+}
+
+test "the order of every round of every plan switches on just its channels" {
+  set_time_limit(120s)
+  for count in 1..=150 {
+    plan = Plan(count)
+    for setting in plan.rounds {
+      expect obeyed(order(setting, plan), count) == setting.keys().sorted()
+    }
+  }
+}
+
+test "the order of any setting of twelve channels switches on just those" {
+  plan = Plan(12)
+  for choice in 0..1 << 12 {
+    channels = plan.all_on().keys().filter(channel => ((choice >> (channel - 1)) & 1) == 1)
+    expect obeyed(order(Set.of(channels.reversed()), plan), 12) == channels
+  }
+}

@@ -3,7 +3,7 @@ import icons { Icon }
 import widgets/shortcuts { KeyCaps }
 import ../names { in_runs }
 import ../plan { Setting }
-import ../question { Question }
+import ../question { Question, order }
 import ../session
 import ../state
 import ./house_picture { Pendant }
@@ -11,7 +11,7 @@ import ./practice_aids { true_glow }
 
 pub view SetDimmers(on: Setting) {
   <div class="stack">
-    <p class="order" id="order">{order(on)}</p>
+    <p class="order" id="order">{order(on, state.plan)}</p>
     <Dimmers on={on} channel_count={state.job.channel_count}/>
     <button
       class="primary go"
@@ -22,12 +22,6 @@ pub view SetDimmers(on: Setting) {
       <Key name="c"/>
     </button>
   </div>
-}
-
-pub fn order(on: Setting) -> Text {
-  if on.is_empty() { return "Switch every channel off." }
-  if on.size == state.job.channel_count { return "Switch every channel on." }
-  "Switch on {in_runs(on.keys())}, and all the others off."
 }
 
 // The order says the same in words, so screen readers aren't given this too.

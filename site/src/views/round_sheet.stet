@@ -1,8 +1,9 @@
 // Every round's channels on one sheet, for someone who stays at the dimmers.
 import icons { Icon }
 import widgets/dialog
+import ../question { order }
 import ../state
-import ./ask { Dimmers, order }
+import ./ask { Dimmers }
 
 pub view RoundSheet() {
   var is_open = false
@@ -22,7 +23,7 @@ pub view RoundSheet() {
       <ol>
         for round, setting in state.plan.rounds key round {
           <li>
-            <p><strong>"Round {round + 1}. "</strong>{order(setting)}</p>
+            <p><strong>"Round {round + 1}. "</strong>{order(setting, state.plan)}</p>
             <Dimmers on={setting} channel_count={state.job.channel_count}/>
           </li>
         }
