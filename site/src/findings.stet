@@ -10,6 +10,12 @@ pub data Finding { stop: Stop, verdict: Verdict }
 
 // These are in walking order.
 pub fn find_all(job: Job, plan: Plan) -> List<Finding> {
+  // Every lamp is here, and is judged by its own answers.
+  claim identical(result.map(finding => finding.stop), walk.stops(job))
+  claim every finding in result {
+    finding.verdict == judge(plan, finding.stop.lamp.marks, finding.stop.lamp.retests)
+  }
+
   walk.stops(job)
     .map(stop => Finding { verdict: judge(plan, stop.lamp.marks, stop.lamp.retests), stop })
 }

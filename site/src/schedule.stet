@@ -1,16 +1,24 @@
 // The channel schedule, and the list of faults that goes with it.
 import csv
 import fields
-import ./findings { Finding, headline }
+import ./findings { Finding, find_all, headline }
+import ./job { Job }
 import ./names { in_words }
-import ./plan { ChannelCount, channels_up_to }
-import ./verdict { Verdict }
+import ./plan { ChannelCount, Plan, channels_up_to }
+import ./verdict { Verdict, all_answers }
+import ./wiring { Wiring }
 
 // One lamp on one channel. A crossed lamp has an entry under each of its channels.
 pub data Entry { channel: Int, lamp_id: Int, room: Text, floor: Text, lamp: Text, note: Text }
 pub Entry is fields.Fields
 
+pub spec fn is_on(verdict: Verdict, channel: Int) -> Bool {
+  verdict == :on_channel(channel) or (verdict is :crossed(channels) and channels.has(channel))
+}
+
 pub fn channels_of(verdict: Verdict) -> List<Int> {
+  claim every channel: Int { result.has(channel) == is_on(verdict, channel) }
+
   match verdict {
     :on_channel(channel) => [channel]
     :crossed(channels) => channels
@@ -24,22 +32,77 @@ pub fn is_fault(verdict: Verdict) -> Bool {
 
 pub fn is_open(verdict: Verdict) -> Bool { verdict is :unfinished | :needs_retest }
 
+// Each lamp is counted once: as placed, as a fault, or as still to test.
+pub proof fn verdicts_fall_into_three(verdict: Verdict) {
+  claim Int(verdict is :on_channel(_)) + Int(is_fault(verdict)) + Int(is_open(verdict)) == 1
+  claim is_open(verdict) == (verdict == :unfinished or verdict == :needs_retest)
+}
+
 pub fn lamps_on(findings: [Finding], channel: Int) -> List<Finding> {
+  claim identical(result, findings.filter(finding => is_on(finding.verdict, channel)))
+
   findings.filter(finding => channels_of(finding.verdict).has(channel))
 }
 
 // These go by channel, and then in walking order.
 pub fn entries(findings: [Finding], channel_count: ChannelCount) -> List<Entry> {
-  channels_up_to(channel_count).flat_map(channel => {
-    lamps = lamps_on(findings, channel)
-    lamps.map(finding => Entry {
-      channel,
-      lamp_id: finding.stop.lamp.id,
-      room: finding.stop.room,
-      floor: finding.stop.floor.label,
-      lamp: finding.stop.lamp.name,
-      note: note(finding, channel, lamps.size),
-    })
+  // Each lamp is listed under every channel of its verdict, and under no other.
+  claim every finding in findings {
+    every channel in 1..=channel_count {
+      if is_on(finding.verdict, channel) {
+        any entry in result { entry.channel == channel and entry.is_about(finding) }
+      }
+    }
+  }
+
+  claim every entry in result {
+    any finding in findings {
+      entry.is_about(finding) and is_on(finding.verdict, entry.channel)
+    }
+  }
+
+  // Nothing is listed twice.
+  claim result.size == range_list(1, channel_count + 1)
+    .sum(channel => findings.count(it => is_on(it.verdict, channel)))
+
+  channels_up_to(channel_count).flat_map(channel => entries_under(findings, channel))
+}
+
+pub spec fn Entry.is_about(self, finding: Finding) -> Bool {
+  stop = finding.stop
+  @lamp_id == stop.lamp.id
+    and @lamp == stop.lamp.name
+    and @room == stop.room
+    and @floor == stop.floor.label
+}
+
+// What must never happen: the schedule sends someone to a dimmer that doesn't feed the lamp.
+pub proof fn no_entry_misleads(job: Job, plan: Plan) {
+  require find_all(job, plan) returns _
+  claim every entry in entries(find_all(job, plan), plan.channel_count) {
+    any lamp in job.lamps() {
+      lamp.id == entry.lamp_id and every wiring: Wiring {
+        if wiring.explains(all_answers(plan, lamp.marks, lamp.retests), plan.channel_count) {
+          wiring.feeds.has(entry.channel)
+        }
+      }
+    }
+  }
+}
+
+fn entries_under(findings: [Finding], channel: Int) -> List<Entry> {
+  spec listed = findings.filter(finding => is_on(finding.verdict, channel))
+  claim result.size == listed.size
+  claim every i, entry in result { entry.channel == channel and entry.is_about(listed[i]) }
+
+  lamps = lamps_on(findings, channel)
+  lamps.map(finding => Entry {
+    channel,
+    lamp_id: finding.stop.lamp.id,
+    room: finding.stop.room,
+    floor: finding.stop.floor.label,
+    lamp: finding.stop.lamp.name,
+    note: note(finding, channel, lamps.size),
   })
 }
 
@@ -57,6 +120,12 @@ fn note(finding: Finding, channel: Int, lamp_count: Int) -> Text {
 }
 
 pub fn unused_channels(findings: [Finding], channel_count: ChannelCount) -> List<Int> {
+  claim every channel: Int {
+    result.has(channel)
+      == (1 <= channel <= channel_count
+        and not any finding in findings { is_on(finding.verdict, channel) })
+  }
+
   channels_up_to(channel_count).filter(channel => lamps_on(findings, channel).is_empty())
 }
 
