@@ -129,23 +129,125 @@ pub fn unused_channels(findings: [Finding], channel_count: ChannelCount) -> List
   channels_up_to(channel_count).filter(channel => lamps_on(findings, channel).is_empty())
 }
 
-// Every channel and every lamp is in the file, with those lamps that have no channel at the end.
-pub fn as_csv(findings: [Finding], channel_count: ChannelCount) -> Text {
-  var writer = csv.Writer.for_people(',', [:general, :words, :words, :words, :words])
-  writer.write_row(["Channel", "Floor", "Room", "Lamp", "Note"])
-  all_entries = entries(findings, channel_count)
-  for channel in 1..=channel_count {
-    found = all_entries.filter(entry => entry.channel == channel)
-    if found.is_empty() { writer.write_row(["{channel}", "", "", "", "No lamp found"]) }
-    for entry in found {
-      writer.write_row(["{channel}", entry.floor, entry.room, entry.lamp, entry.note])
+// A row of the CSV file.
+pub type Cells = List<Text>
+
+// These go by channel, with those lamps that have no channel at the end.
+pub fn rows(findings: [Finding], channel_count: ChannelCount) -> List<Cells> {
+  // Every lamp is in the file, under each of its channels, or else with the reason that it has
+  // none.
+  claim every finding in findings {
+    every channel in 1..=channel_count {
+      if is_on(finding.verdict, channel) {
+        any row in result { places(row, finding, channel) }
+      }
     }
   }
 
-  for finding in findings.filter(finding => channels_of(finding.verdict).is_empty()) {
-    stop = finding.stop
-    writer.write_row(["", stop.floor.label, stop.room, stop.lamp.name, headline(finding.verdict)])
+  claim every finding in findings {
+    if has_no_channel(finding) {
+      any row in result { leaves_unplaced(row, finding) }
+    }
   }
+
+  // So is every channel.
+  claim every channel in 1..=channel_count {
+    if has_no_lamp(findings, channel) {
+      any row in result { is_vacant(row, channel) }
+    }
+  }
+
+  // And no row says anything else.
+  claim every row in result {
+    (any channel in 1..=channel_count { is_true_of(row, findings, channel) })
+      or any finding in findings { leaves_unplaced(row, finding) and has_no_channel(finding) }
+  }
+
+  channels_up_to(channel_count).flat_map(channel => rows_under(findings, channel))
+    + unplaced_rows(findings)
+}
+
+pub spec fn has_no_lamp(findings: [Finding], channel: Int) -> Bool {
+  every finding in findings { not is_on(finding.verdict, channel) }
+}
+
+pub spec fn has_no_channel(finding: Finding) -> Bool {
+  every channel: Int { not is_on(finding.verdict, channel) }
+}
+
+pub spec fn is_row_of(row: Cells, finding: Finding) -> Bool {
+  stop = finding.stop
+  row.size == 5 and row[1] == stop.floor.label and row[2] == stop.room and row[3] == stop.lamp.name
+}
+
+pub spec fn places(row: Cells, finding: Finding, channel: Int) -> Bool {
+  is_row_of(row, finding) and row[0] == "{channel}"
+}
+
+pub spec fn leaves_unplaced(row: Cells, finding: Finding) -> Bool {
+  is_row_of(row, finding) and row[0] == "" and row[4] == headline(finding.verdict)
+}
+
+pub spec fn is_vacant(row: Cells, channel: Int) -> Bool {
+  row.size == 5 and row[0] == "{channel}" and row[3] == "" and row[4] == "No lamp found"
+}
+
+pub spec fn is_true_of(row: Cells, findings: [Finding], channel: Int) -> Bool {
+  (is_vacant(row, channel) and has_no_lamp(findings, channel)) or any finding in findings {
+    places(row, finding, channel) and is_on(finding.verdict, channel)
+  }
+}
+
+fn rows_under(findings: [Finding], channel: Int) -> List<Cells> {
+  claim every finding in findings {
+    if is_on(finding.verdict, channel) {
+      any row in result { places(row, finding, channel) }
+    }
+  }
+
+  claim if has_no_lamp(findings, channel) { result.size == 1 and is_vacant(result[0], channel) }
+  claim every row in result { is_true_of(row, findings, channel) }
+
+  found = entries_under(findings, channel)
+  if found.is_empty() { return [["{channel}", "", "", "", "No lamp found"]] }
+  found.map(entry => ["{channel}", entry.floor, entry.room, entry.lamp, entry.note])
+}
+
+fn unplaced_rows(findings: [Finding]) -> List<Cells> {
+  claim every finding in findings {
+    if has_no_channel(finding) {
+      any row in result { leaves_unplaced(row, finding) }
+    }
+  }
+
+  claim every row in result {
+    any finding in findings { leaves_unplaced(row, finding) and has_no_channel(finding) }
+  }
+
+  prove every finding in findings {
+    has_no_channel(finding) == channels_of(finding.verdict).is_empty()
+  } by {
+    prove if channels_of(finding.verdict).first() is some(channel) {
+      is_on(finding.verdict, channel)
+    }
+  }
+
+  findings
+    .filter(finding => channels_of(finding.verdict).is_empty())
+    .map(finding => unplaced_row(finding))
+}
+
+fn unplaced_row(finding: Finding) -> Cells {
+  claim leaves_unplaced(result, finding)
+
+  stop = finding.stop
+  ["", stop.floor.label, stop.room, stop.lamp.name, headline(finding.verdict)]
+}
+
+pub fn as_csv(findings: [Finding], channel_count: ChannelCount) -> Text {
+  var writer = csv.Writer.for_people(',', [:general, :words, :words, :words, :words])
+  writer.write_row(["Channel", "Floor", "Room", "Lamp", "Note"])
+  for row in rows(findings, channel_count) { writer.write_row(row) }
 
   // Excel needs this mark to know that the text is UTF-8.
   "\u{feff}{writer.take_text()}"

@@ -47,3 +47,15 @@ test "a job in the first release's form still gives its schedule" {
       .map(it => "{it.stop.title()}: {headline(it.verdict)}")
     == ["Kitchen, Pendant: Channel 12", "Kitchen, Spot: Channel 1", "Loft, Bulb: Always dark"]
 }
+
+test "the file reads back as its rows, whatever a lamp is called" (typed: Text) {
+  name = each<Text>(typed, `6" spot, left`, "Two\nlines", "=1+1", "007", "'Tis")
+  found = [finding(name, :crossed([1, 2])), finding(name, :erratic)]
+  read = csv.rows(as_csv(found, 3), ',').map(row => row.map(cell => csv.unescape_formula(cell)))
+  expect read[1..] == [
+    ["1", "Ground floor", "Hall", name, "Crossed with 2"],
+    ["2", "Ground floor", "Hall", name, "Crossed with 1"],
+    ["3", "", "", "", "No lamp found"],
+    ["", "Ground floor", "Hall", name, "Follows no channel"],
+  ]
+}
