@@ -89,6 +89,7 @@ proof fn twice_seen_is_true(wiring: Wiring, answers: [Answer], count: ChannelCou
 
   // One of the lit answers that point at a suspect is right, and nothing else could have lit it.
   prove every channel in found { wiring.feeds.has(channel) } by {
+    // Two answers point at it, and at most one of them is wrong.
     one_is_right(wiring, answers, answer => points_at(answer, channel, found))
   }
 }

@@ -133,8 +133,6 @@ fn unused_id(taken: [Int]) -> Int {
   highest = taken.max() else 0
   if highest < Int.max_value() { return highest + 1 }
   for id in 0..=taken.size {
-    invariant every lower in 0..id { taken.has(lower) }
-
     if not taken.has(id) { return id }
   }
 

@@ -30,7 +30,6 @@ pub fn next_retest(plan: Plan, marks: Marks, retests: [Answer]) -> Retest? {
 
   if judge(plan, marks, retests) != :needs_retest { return none }
   answers = all_answers(plan, marks, retests)
-  proof extremes_are_worth_asking(plan, answers, retests)
   if times_dark(answers) < 2 { return Retest { on: Set(), aim: :all_off } }
   if times_lit(answers) < 2 { return Retest { on: plan.all_on(), aim: :all_on } }
 
@@ -49,7 +48,6 @@ pub fn next_retest(plan: Plan, marks: Marks, retests: [Answer]) -> Retest? {
     return trying(untried, :rule_out)
   }
 
-  prove every channel in found { was_lit_alone(retests, channel) }
   seen_once = confirmed.first_where(channel => not is_shown_to_feed(answers, channel, found))
     else panic("a lamp with nothing left in doubt needs no retest")
   proof second_look_is_worth_asking(plan, answers, retests, found, seen_once)

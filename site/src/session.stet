@@ -99,7 +99,7 @@ pub fn answer(is_lit: Bool) {
   }
 
   asked = copy @question else return
-  if not @are_dimmers_set { return }
+  if @trial_on_dimmers != asked.trial { return }
   @echo = "{asked.stop.title()} was {if is_lit { "lit" } else { "dark" }}."
   keep_answer(asked, is_lit)
   if asked.trial.kind is :retest(lamp_id, _, _) { echo_if_settled(lamp_id) }

@@ -25,6 +25,7 @@ spec fn group_size(plan: Plan, answers: [Answer], retests: [Answer]) -> Int {
   if last.is_lit and is_untried_group(plan, answers, retests, last.on) { last.on.size } else { 151 }
 }
 
+// The four kinds of retest: all off, all on, one channel alone, and a smaller group than the last.
 spec fn is_worth_asking(plan: Plan, answers: [Answer], retests: [Answer], on: Setting) -> Bool {
   opaque
 
@@ -56,16 +57,6 @@ spec fn ends_with_retests(answers: [Answer], retests: [Answer]) -> Bool {
     and identical(answers[answers.size - retests.size..], retests)
 }
 
-proof fn extremes_are_worth_asking(plan: Plan, answers: [Answer], retests: [Answer]) {
-  require times_lit_with_all_off(retests) < 2 and times_dark_with_all_on(plan, retests) < 2
-  claim every on: Setting {
-    if (times_dark(answers) < 2 and on.is_empty())
-        or (times_lit(answers) < 2 and plan.is_all_on(on)) {
-      is_worth_asking(plan, answers, retests, on)
-    }
-  }
-}
-
 proof fn untried_are_listed(
   plan: Plan,
   answers: [Answer],
@@ -88,15 +79,10 @@ proof fn untried_are_listed(
 
   claim untried.size <= 150
 
-  prove every channel: Int {
-    was_lit_alone(retests, channel) == (times_lit_alone(retests, channel) > 0)
-  } by {
-    count_range(retests, answer => answer.is_lit and is_just(answer.on, channel))
-  }
-
   pigeonhole_in_range(untried, channel => channel, 1, 151)
 }
 
+// A group that has just lit the lamp is a lead, so half of the best lead is a smaller group.
 proof fn last_group_is_a_lead(
   plan: Plan,
   answers: [Answer],
@@ -119,7 +105,6 @@ proof fn last_group_is_a_lead(
 
   if group_size(plan, answers, retests) <= 150 {
     last = retests[retests.size - 1]
-    prove identical(last, answers[answers.size - 1])
     prove untried.has(last.on.keys()[0])
     pigeonhole(untried.filter(channel => last.on.has(channel)), channel => channel, last.on.keys())
   }
@@ -131,15 +116,6 @@ proof fn group_is_worth_asking(plan: Plan, answers: [Answer], retests: [Answer],
   require every channel in group { is_untried(plan, answers, retests, channel) }
   claim every on: Setting {
     if holds_just(on, group) { is_worth_asking(plan, answers, retests, on) }
-  }
-
-  prove every on: Setting {
-    if holds_just(on, group) { is_worth_asking(plan, answers, retests, on) }
-  } by {
-    prove on.has(group[0]) and is_untried(plan, answers, retests, group[0])
-    prove on.size >= 1
-    prove if on.size == 1 { is_just(on, group[0]) }
-    prove is_untried_group(plan, answers, retests, on)
   }
 }
 
@@ -157,13 +133,8 @@ proof fn second_look_is_worth_asking(
     if is_just(on, channel) { is_worth_asking(plan, answers, retests, on) }
   }
 
-  prove every answer in retests {
-    if answer.is_lit and is_just(answer.on, channel) { points_at(answer, channel, found) }
-  }
-
   prove times_lit_alone(retests, channel)
     <= retests.count(answer => points_at(answer, channel, found))
-  prove times_lit_alone(retests, channel) < 2
 }
 
 spec fn channel_tally(answers: [Answer], retests: [Answer], channel: Int) -> Int {
@@ -186,6 +157,7 @@ spec fn tallies(plan: Plan, answers: [Answer], retests: [Answer]) -> Int {
     + min(times_dark_with_all_on(plan, retests), 2)
 }
 
+// One more in a tally outweighs any change in the size of the group.
 spec fn progress(plan: Plan, answers: [Answer], retests: [Answer]) -> Int {
   claim 0 <= result < 151 * (5 * plan.channel_count + 9)
 
@@ -194,6 +166,7 @@ spec fn progress(plan: Plan, answers: [Answer], retests: [Answer]) -> Int {
 
 spec fn but_last(answers: [Answer]) -> [Answer] { answers[..max(answers.size - 1, 0)] }
 
+// The latest answer is a retest's.
 spec fn end_alike(answers: [Answer], retests: [Answer]) -> Bool {
   1 <= retests.size <= answers.size <= 1 << 48
     and identical(answers[answers.size - 1], retests[retests.size - 1])
@@ -210,10 +183,7 @@ proof fn tallies_never_fall(answers: [Answer], retests: [Answer], count: Int, ch
       < channel_tallies(answers, retests, count)
   }
 
-  if count > 0 {
-    tallies_never_fall(answers, retests, count - 1, channel)
-    last_answer_counts(answers, retests, count)
-  }
+  if count > 0 { tallies_never_fall(answers, retests, count - 1, channel) }
 }
 
 proof fn last_answer_counts(answers: [Answer], retests: [Answer], channel: Int) {
@@ -263,11 +233,10 @@ proof fn lit_group_stays_untried(plan: Plan, answers: [Answer], retests: [Answer
   prove every channel in 1..=plan.channel_count {
     strikes(answers, channel) == strikes(but_last(answers), channel)
       and times_lit_alone(retests, channel) == times_lit_alone(but_last(retests), channel)
-  } by {
-    last_answer_counts(answers, retests, channel)
   }
 }
 
+// Each retest adds at least one to the progress, which has a limit.
 proof fn progress_counts_retests(plan: Plan, marks: Marks, answers: [Answer], retests: [Answer]) {
   require are_as_asked(plan, marks, retests)
   require all_answers(plan, marks, retests) returns _
@@ -277,10 +246,6 @@ proof fn progress_counts_retests(plan: Plan, marks: Marks, answers: [Answer], re
 
   if retests.size > 0 {
     earlier_retests = retests[..retests.size - 1]
-    prove next_retest(plan, marks, earlier_retests) is some(asked)
-      and identical(asked.on, retests[retests.size - 1].on)
-    prove identical(all_answers(plan, marks, earlier_retests), but_last(answers))
-    prove every i in 0..earlier_retests.size { identical(earlier_retests[..i], retests[..i]) }
     progress_counts_retests(plan, marks, but_last(answers), earlier_retests)
     answer_makes_progress(plan, answers, retests)
   }

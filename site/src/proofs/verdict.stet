@@ -104,8 +104,6 @@ proof fn slip_is_no_other_fault(
   claim shows_no_other_fault(plan, marks, retests, answers, wiring)
 
   rounds = answers[..plan.rounds.size]
-  prove rounds.count(it => is_wrong(it, wiring)) <= 1
-  prove retests.count(it => is_wrong(it, wiring)) <= 1
   rounds_show_no_other_fault(plan, marks, rounds, wiring)
   retests_show_no_other_fault(plan, retests, wiring)
   if not wiring.is_always_live and wiring.feeds.is_empty() {
@@ -138,21 +136,6 @@ proof fn retests_show_no_other_fault(plan: Plan, retests: [Answer], wiring: Wiri
 
   if wiring.is_always_live or not wiring.feeds.is_empty() {
     prove if not wiring.is_always_live { 1 <= wiring.feeds[0] <= plan.channel_count }
-    counts_no_more(
-      retests,
-      retests,
-      it => not it.is_lit and plan.is_all_on(it.on),
-      it => is_wrong(it, wiring),
-    )
-  }
-
-  if not wiring.is_always_live {
-    counts_no_more(
-      retests,
-      retests,
-      it => it.is_lit and it.on.is_empty(),
-      it => is_wrong(it, wiring),
-    )
   }
 }
 
