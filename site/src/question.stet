@@ -4,6 +4,7 @@ import ./job { Job, Lamp, Place, is_marked, is_retested }
 import ./names { in_runs }
 import ./plan { Plan, Setting }
 import ./retest { Aim, next_retest }
+import ./verdict { judge }
 import ./walk { Stop }
 import ./wiring { Answer }
 
@@ -32,6 +33,12 @@ pub fn round_question(stops: [Stop], plan: Plan, place: Place) -> Question? {
 
 // This asks about the lamp whose id is `chosen` if that's waiting, or else about the first.
 pub fn retest_question(waiting: [Finding], plan: Plan, chosen: Int?) -> Question? {
+  claim if every finding in waiting {
+    judge(plan, finding.stop.lamp.marks, finding.stop.lamp.retests) == :needs_retest
+  } {
+    (result is none) == waiting.is_empty()
+  }
+
   claim if result is some(asked) {
     (any finding in waiting { identical(finding.stop, asked.stop) })
       and asked.trial.kind is :retest(_, _, _)
