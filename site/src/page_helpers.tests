@@ -49,3 +49,11 @@ pub fn dots(tab: BrowserTab, row: Str, round_count: Int) -> Text {
     })
     .join("")
 }
+
+// Opens the cottage's retests, with the kitchen's spot fed by both 1 and 2.
+pub fn open_crossed_cottage() -> BrowserTab {
+  tab = open_cottage()
+  walk_cottage(tab, "#.##...", "#####..", "...#.##")
+  tab.click("Go to the retests")
+  tab
+}

@@ -1,5 +1,7 @@
 import test_tabs
-import ../page_helpers { dots, open_cottage, press_keys, text_of, walk_cottage }
+import ../page_helpers {
+  dots, open_cottage, open_crossed_cottage, press_keys, text_of, walk_cottage,
+}
 
 with test_tabs
 
@@ -37,4 +39,27 @@ test "a lamp keeps its answers when it's renamed" {
   tab.click("Close")
   tab.click("Rounds")
   expect tab.is_visible("Kitchen, Old lantern: lit")
+}
+
+test "a retest's channels are the same in the order, beside the question and in the lamp's details" {
+  tab = open_cottage()
+  walk_cottage(tab, "#.##...", "....#..", "...#.##")
+  tab.click("Go to the retests")
+  expect text_of(tab, "#order") == "Switch every channel on."
+  tab.press("c")
+  expect text_of(tab, "#reminder") == "Channels on: 1–7"
+  press_keys(tab, "dcd")
+  tab.click("Kitchen, Spot: Always dark")
+  expect text_of(tab, ".retest-log li") == "With 1–7 on, it was dark. | With 1–7 on, it was dark."
+}
+
+test "a lamp that's tested from the start isn't judged by the retests of its old wiring" {
+  tab = open_crossed_cottage()
+  press_keys(tab, "clclcd")
+  tab.click("Kitchen, Spot: Crossed: channels 1 and 2")
+  tab.click("Test it from the start")
+  press_keys(tab, "cdclcdclclcdcd")
+  tab.click("See the schedule")
+  expect text_of(tab, "td .channel, td .name") == "1 | Pendant | 2 | Spot | 4 | Bulb"
+  expect text_of(tab, "td .note") == " |  | "
 }

@@ -1,5 +1,5 @@
 import test_tabs { css }
-import ../page_helpers { open_cottage, text_of, walk_cottage }
+import ../page_helpers { open_cottage, open_crossed_cottage, press_keys, text_of, walk_cottage }
 
 with test_tabs
 
@@ -46,4 +46,22 @@ test "a printed schedule has its rows, and no buttons" {
   tab.set_printing(true)
   expect tab.texts(css("td .name")) == ["Spot", "Pendant", "Bulb"]
   expect not tab.is_visible("Download CSV") and not tab.is_visible("Undo")
+}
+
+test "a crossed lamp is a fault, and is under both of its channels on the page and in the file" {
+  tab = open_crossed_cottage()
+  press_keys(tab, "clclcd")
+  tab.click("See the schedule")
+  expect text_of(tab, ".faults strong, .faults .badge")
+    == "Kitchen, Spot | Crossed: channels 1 and 2"
+  expect text_of(tab, "td .channel, td .name") == "1 | Pendant | 1 | Spot | 2 | Spot | 4 | Bulb"
+  expect text_of(tab, "#unused") == "No lamp was found on 3, 5–7."
+  tab.click("Download CSV")
+  expect tab.downloads()[0].text().replace(`"`, "").lines()[1..6] == [
+    "1,Ground floor,Kitchen,Pendant,One of 2 lamps",
+    "1,Ground floor,Kitchen,Spot,Crossed with 2. One of 2 lamps",
+    "2,Ground floor,Kitchen,Spot,Crossed with 1",
+    "3,,,,No lamp found",
+    "4,Attic,Loft,Bulb,",
+  ]
 }
