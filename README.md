@@ -38,48 +38,95 @@ or fewer, they make this no quicker than trying each in turn, though it's still 
 
 ## The rules that it keeps
 
-**Proved,** of the verdict that `judge` in site/src/verdict.stet gives for any answers:
+### Proved
+
+**The verdict** (verdict.stet), for any number of channels. These take it that a lamp is lit just
+when one of its feeds is on. A wrongly set dimmer counts as a wrong answer about each lamp that it
+affects. Two wrong answers about one lamp are usually put right, but that isn't promised.
 
 - One wrong answer about a lamp, in a round or a retest, never puts it on the wrong channel. If the
   verdict names a channel, or several crossed ones, those are exactly the ones that feed it. That
   holds whether the lamp is really dead, always live, or fed by any number of channels.
-- One wrong answer never gets a lamp that's on one channel reported as a fault.
+- One wrong answer never gets a lamp that's on one channel reported as crossed, or as any other
+  fault.
+- Nor does it change the kind of fault. A dead lamp can only end as always dark, and an always live
+  one as always lit. A crossed lamp ends as crossed, unless it was said to be lit in every round.
 - A lamp that was dark in every round, or lit in every round, is reported as that fault.
+- A lamp with a round unanswered gets no channel and no fault.
 - A lamp that follows a channel's pattern, and hasn't been retested, is put on that channel. Each
   lamp is judged by its own answers, so several may share a channel.
 - Any other lamp is put on a channel only after a retest has shown it lit by that channel alone.
 
-It's also proved that `Job.set_channel_count` erases the answers when the number changes.
+**The retests** (retest.stet). A lamp that needs one always gets a question, and choosing that can't
+panic. They come to an end, whatever is answered, so with one wrong answer at most they end in the
+verdict above. The proved limit is in the thousands, so that they end soon is only tested.
 
-These take it that a lamp is lit just when one of its feeds is on. A wrongly set dimmer counts as a
-wrong answer about each lamp that it affects. Two wrong answers about one lamp are usually put
-right, but that isn't promised.
+**The answers** (question.stet, walk.stet and session.stet).
 
-**Checked whenever a plan is made,** and tested for every number of channels from 1 to 150: every
-channel has a distinct pattern, and is on at least twice while any other is off. It's proved that no
-plan can exist without passing that check.
+- A round's question has the setting that its answer will be judged against.
+- An answer is filed under the lamp of its question, and under that question's round or retest
+  setting. No other lamp or answer changes. Lamps are told apart by id, and that the ids stay
+  distinct is only tested.
+- A Lit or a Dark is taken only if the dimmers were last said to be set for that question's round or
+  retest. This proof rests on Stet's experimental model of a page.
+- The walk doesn't end while a question is unanswered. Skipping or going to a round loses no answer,
+  and starting a round again erases only that round's.
+- `Job.set_channel_count` erases the answers when the number changes.
+- "Switch every channel on" and "off" are said only when they're true. Any other order is written
+  from runs, such as 5–8, that take in just the setting's channels. Joining those into the sentence
+  is only tested.
 
-**Only tested:**
+**The schedule** (findings.stet and schedule.stet).
 
-- That the retests come to an end, and soon. With forty channels, one slip about a sound lamp takes
-  at most two, and a lamp on two channels takes at most twelve if the answers are right.
-- That each answer is filed under the right lamp and round, in walking order, and that none is taken
-  until the channels are said to be set.
-- The schedule, its CSV file, the pictures, saving, Undo, and everything else that the page draws.
+- Its entries list each lamp, by its own room and name, under just the channels of its verdict. So
+  with one wrong answer at most, no entry names a channel that doesn't feed the lamp.
+- The CSV's rows do the same. They also have each lamp that has no channel, and each channel that
+  has no lamp. The order of the rows, their notes, and writing them as text are only tested.
+
+**A file** (job.stet) that has the shape of a job is read just when it keeps the job's rules. No id
+is repeated, no name of a room or a lamp is blank or repeated, and every answer is about a round and
+channels that the job has. Picking a new id can't panic, and never picks one from the list of those
+that are taken.
+
+The proofs stop at the views. None says what's drawn, or that a view passes on the right values.
+
+### Checked whenever a plan is made
+
+Every channel has a distinct pattern, and is on at least twice while any other is off. It's proved
+that no plan can exist without passing that check, and tested that every number of channels from 1
+to 150 passes it.
+
+### Only tested
+
+- That the patterns never change, since saved answers refer to them. site/src/golden has every
+  pattern for every number of channels, and a saved job. Don't edit those to suit the code.
+- That the retests end soon. One slip about a sound lamp takes at most two. With right answers, a
+  lamp on two channels takes at most twelve among forty channels, and sixteen among 150.
+- That an order's words switch on just its channels. They're read back for every round of every
+  plan, and for every setting of twelve channels.
+- That editing the house keeps the job's rules, and that mending a job restores them.
+- That the questions come in walking order, and that the dimmers have to be set again after another
+  setting has been shown.
+- The pictures, saving, Undo, the practice house, and everything else that the page draws.
 
 ## Choices that the brief left open
 
 - Channels are numbered from 1, and there can be up to 150.
 - A crossed lamp is a fault, and is also listed under each of its channels.
+- A crossed lamp that's lit in every round is reported as always lit, with no retest. That takes
+  three feeds or more, or two and a slip.
 - A lamp that's sometimes lit, but that no channel accounts for, is a fault too.
 - A room's name has to be its own in the house, and a lamp's in its room, so a repeat is numbered.
 - The browser keeps one job. Save it to a file to keep more, or to move it to another device.
+- A file that breaks the job's rules is refused. If the browser's own job does, as an earlier version
+  allowed, it's mended so that the work isn't lost. A blank name becomes "Room" or "Lamp", a repeat
+  is numbered, and a lamp with an answer about a round or a channel that isn't there starts again.
 
 ## The code
 
 In site/src, the rules are in plan, wiring, evidence, verdict and retest, with lemmas in proofs/.
-The house and the walk are in job, names, walk, findings, schedule and practice. None of those has a
-var or a view. The page's state is in state and session, and its screens are in views/.
+The house and the walk are in job, names, walk, question, findings, schedule and practice. None of
+those has a var or a view. The page's state is in state and session, and its screens are in views/.
 
 It uses Stet's look, data table, sortable lists, undo, tabs, dialogs, toasts, shortcuts, icons and
 file button. It leaves out widgets/menus, since its few commands fit on the page as buttons. The rows
