@@ -65,3 +65,20 @@ test "a crossed lamp is a fault, and is under both of its channels on the page a
     "4,Attic,Loft,Bulb,",
   ]
 }
+
+test "neither the page nor the file says that a channel has no lamp, until every lamp is settled" {
+  tab = open_cottage()
+  walk_cottage(tab, "#.##...", ".#..#..", "...#.##")
+  tab.click("Schedule")
+  tab.click("Download CSV")
+  expect tab.count(css("#unused")) == 0
+  expect tab.downloads()[0].text().lines()[2..4]
+    == ["2,,,,No lamp found yet", "3,,,,No lamp found yet"]
+  tab.click(css("[role=tab] .step-retests"))
+  press_keys(tab, "cl")
+  tab.click("See the schedule")
+  tab.click("Download CSV")
+  expect text_of(tab, "#unused") == "No lamp was found on 3, 5–7."
+  expect tab.downloads()[1].text().lines()[2..4]
+    == ["2,Ground floor,Kitchen,Spot,Retested", "3,,,,No lamp found"]
+}
