@@ -2,7 +2,7 @@
 import csv
 import fields
 import ./findings { Finding, find_all, headline }
-import ./job { Job }
+import ./job { Job, Lamp }
 import ./names { in_words }
 import ./plan { ChannelCount, Plan, channels_up_to }
 import ./verdict { Verdict, all_answers }
@@ -165,6 +165,45 @@ pub fn rows(findings: [Finding], channel_count: ChannelCount) -> List<Cells> {
 
   channels_up_to(channel_count).flat_map(channel => rows_under(findings, channel))
     + unplaced_rows(findings)
+}
+
+// What must never happen: a channel that feeds a lamp is taken for a spare. The one way for it to
+// be is that the lamp is reported as always lit, which hides its feeds.
+pub proof fn no_vacancy_misleads(job: Job, plan: Plan, row: Cells) {
+  require find_all(job, plan) returns _
+  require rows(find_all(job, plan), plan.channel_count).has(row)
+  require row[1] == "" and row[4] == "No lamp found"
+  claim any channel in 1..=plan.channel_count {
+    row[0] == "{channel}" and every finding in find_all(job, plan) {
+      finding.verdict == :always_lit or cannot_feed(plan, channel, finding.stop.lamp)
+    }
+  }
+
+  // A verdict that's settled names all of the lamp's feeds.
+  findings = find_all(job, plan)
+  prove every finding in findings {
+    every channel in 1..=plan.channel_count {
+      is_open(finding.verdict)
+        or is_on(finding.verdict, channel)
+        or finding.verdict == :always_lit
+        or cannot_feed(plan, channel, finding.stop.lamp)
+    }
+  }
+
+  prove any channel in 1..=plan.channel_count {
+    row[0] == "{channel}" and has_no_lamp(findings, channel)
+  }
+
+  prove every finding in findings { not is_open(finding.verdict) }
+}
+
+// Whether the lamp's answers rule this channel out, with one of them wrong at most.
+pub spec fn cannot_feed(plan: Plan, channel: Int, lamp: Lamp) -> Bool {
+  every wiring: Wiring {
+    if wiring.explains(all_answers(plan, lamp.marks, lamp.retests), plan.channel_count) {
+      not wiring.feeds.has(channel)
+    }
+  }
 }
 
 pub spec fn has_no_lamp(findings: [Finding], channel: Int) -> Bool {
