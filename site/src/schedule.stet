@@ -32,6 +32,11 @@ pub fn is_fault(verdict: Verdict) -> Bool {
 
 pub fn is_open(verdict: Verdict) -> Bool { verdict is :unfinished | :needs_retest }
 
+// Until this is so, a channel that has no lamp may still turn out to feed one.
+pub fn is_final(findings: [Finding]) -> Bool {
+  not findings.is_empty() and findings.all(finding => not is_open(finding.verdict))
+}
+
 // Each lamp is counted once: as placed, as a fault, or as still to test.
 pub proof fn verdicts_fall_into_three(verdict: Verdict) {
   claim Int(verdict is :on_channel(_)) + Int(is_fault(verdict)) + Int(is_open(verdict)) == 1
@@ -153,7 +158,7 @@ pub fn rows(findings: [Finding], channel_count: ChannelCount) -> List<Cells> {
   // So is every channel.
   claim every channel in 1..=channel_count {
     if has_no_lamp(findings, channel) {
-      any row in result { is_vacant(row, channel) }
+      any row in result { is_vacant(row, findings, channel) }
     }
   }
 
@@ -227,14 +232,15 @@ pub spec fn leaves_unplaced(row: Cells, finding: Finding) -> Bool {
   is_row_of(row, finding) and row[0] == "" and row[4] == headline(finding.verdict)
 }
 
-pub spec fn is_vacant(row: Cells, channel: Int) -> Bool {
-  row.size == 5 and row[0] == "{channel}" and row[3] == "" and row[4] == "No lamp found"
+pub spec fn is_vacant(row: Cells, findings: [Finding], channel: Int) -> Bool {
+  row.size == 5 and row[0] == "{channel}" and row[3] == "" and row[4] == vacancy_note(findings)
 }
 
 pub spec fn is_true_of(row: Cells, findings: [Finding], channel: Int) -> Bool {
-  (is_vacant(row, channel) and has_no_lamp(findings, channel)) or any finding in findings {
-    places(row, finding, channel) and is_on(finding.verdict, channel)
-  }
+  (is_vacant(row, findings, channel) and has_no_lamp(findings, channel))
+    or any finding in findings {
+      places(row, finding, channel) and is_on(finding.verdict, channel)
+    }
 }
 
 fn rows_under(findings: [Finding], channel: Int) -> List<Cells> {
@@ -244,12 +250,19 @@ fn rows_under(findings: [Finding], channel: Int) -> List<Cells> {
     }
   }
 
-  claim if has_no_lamp(findings, channel) { result.size == 1 and is_vacant(result[0], channel) }
+  claim if has_no_lamp(findings, channel) {
+    result.size == 1 and is_vacant(result[0], findings, channel)
+  }
+
   claim every row in result { is_true_of(row, findings, channel) }
 
   found = entries_under(findings, channel)
-  if found.is_empty() { return [["{channel}", "", "", "", "No lamp found"]] }
+  if found.is_empty() { return [["{channel}", "", "", "", vacancy_note(findings)]] }
   found.map(entry => ["{channel}", entry.floor, entry.room, entry.lamp, entry.note])
+}
+
+pub fn vacancy_note(findings: [Finding]) -> Text {
+  if is_final(findings) { "No lamp found" } else { "No lamp found yet" }
 }
 
 fn unplaced_rows(findings: [Finding]) -> List<Cells> {

@@ -24,11 +24,11 @@ test "the file has every channel and every lamp" {
   expect as_csv(hall(), 5).replace("\u{feff}", "").replace(`"`, "").lines() == [
     "Channel,Floor,Room,Lamp,Note",
     "1,Ground floor,Hall,Stairs,Crossed with 4",
-    "2,,,,No lamp found",
+    "2,,,,No lamp found yet",
     "3,Ground floor,Hall,Porch, outer,",
     "4,Ground floor,Hall,Lantern,One of 2 lamps",
     "4,Ground floor,Hall,Stairs,Crossed with 1. One of 2 lamps",
-    "5,,,,No lamp found",
+    "5,,,,No lamp found yet",
     ",Ground floor,Hall,Blown,Always dark",
     ",Ground floor,Hall,Waiting,Needs a retest",
   ]
@@ -58,4 +58,8 @@ test "the file reads back as its rows, whatever a lamp is called" (typed: Text) 
     ["3", "", "", "", "No lamp found"],
     ["", "Ground floor", "Hall", name, "Follows no channel"],
   ]
+}
+
+test "a job with no lamps hasn't shown any channel to be empty" {
+  expect rows([], 1) == [["1", "", "", "", "No lamp found yet"]]
 }

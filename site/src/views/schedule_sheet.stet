@@ -35,7 +35,7 @@ pub view ScheduleSheet() {
       </p>
     }
     if not @faults.is_empty() { <Faults faults={@faults}/> }
-    <ChannelTable is_final={@open_count == 0 and not state.findings.is_empty()}/>
+    <ChannelTable/>
   </div>
 }
 
@@ -70,7 +70,7 @@ view Faults(faults: [Finding]) {
   </section>
 }
 
-view ChannelTable(is_final: Bool) {
+view ChannelTable() {
   live entries = schedule.entries(state.findings, state.job.channel_count)
   live unused = schedule.unused_channels(state.findings, state.job.channel_count)
   live columns = [
@@ -106,7 +106,7 @@ view ChannelTable(is_final: Bool) {
         }
       }
     </data_table.Table>
-    if is_final and not @unused.is_empty() {
+    if schedule.is_final(state.findings) and not @unused.is_empty() {
       <p class="muted" id="unused">"No lamp was found on {in_runs(@unused)}."</p>
     }
   </section>

@@ -31,7 +31,7 @@ test "faults are listed, and a schedule that isn't final says so" {
   tab.click("Download CSV")
   expect tab.downloads().map(file => file.name) == ["Lighting channels.csv"]
   expect tab.downloads()[0].text().replace(`"`, "").lines()[7..] == [
-    "7,,,,No lamp found",
+    "7,,,,No lamp found yet",
     ",Ground floor,Kitchen,Pendant,Always dark",
     ",Ground floor,Kitchen,Spot,Always lit",
     ",Attic,Loft,Bulb,Needs a retest",
