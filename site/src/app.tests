@@ -67,6 +67,25 @@ test "two tabs share a job, and neither can undo the other's answers" {
   expect second.is_visible("Round 1: 3 of 3 answered") and second.is_visible("The channels are set")
 }
 
+// Gives a tab that has answered for one lamp, and has missed another tab's five further answers.
+fn open_outdated_cottage() -> BrowserTab {
+  tab = open_cottage()
+  press_keys(tab, "cl")
+  earlier = tab.stored(:unsent, "job")
+  press_keys(tab, "dlcldl")
+  later = tab.stored(:unsent, "job")
+  tab.store(:unsent, "job", earlier)
+  tab.store(:unsent, "job", later, is_heard: false)
+  tab
+}
+
+test "a tab that has missed another's answers doesn't erase them" {
+  tab = open_outdated_cottage()
+  tab.click("Round 3: 0 of 3 answered")
+  tab.reload()
+  expect tab.is_visible("Round 1: 3 of 3 answered") and tab.is_visible("Round 2: 3 of 3 answered")
+}
+
 test "every screen fits a phone, and the question stays in view with the most channels" {
   set_time_limit(120s)
   tab = open_tab("/")
