@@ -86,6 +86,62 @@ test "a tab that has missed another's answers doesn't erase them" {
   expect tab.is_visible("Round 1: 3 of 3 answered") and tab.is_visible("Round 2: 3 of 3 answered")
 }
 
+test "whatever is done in an outdated tab, it's refused, and the tab catches up" {
+  set_time_limit(120s)
+  tab = open_outdated_cottage()
+  newest = tab.stored(:unsent, "job")
+  presses = each<List<Text>>(
+    ["The channels are set", "Lit"],
+    ["The channels are set", "Skip"],
+    ["Loft, Bulb: not answered"],
+    ["Start this round again"],
+    ["House", "Remove Loft"],
+    ["House", "Rename Kitchen, Pendant", "Test it from the start"],
+    ["House", "Erase the answers", "Erase answers"],
+    ["House", "Start a new job", "Start over"],
+  )
+  for target in presses { tab.click(target) }
+  expect tab.stored(:unsent, "job") == newest and tab.is_disabled("Undo")
+  expect tab.is_visible(
+    "The job had changed in another tab, so that wasn't done. It's up to date now."
+  )
+  tab.click("Rounds")
+  press_keys(tab, "cl")
+  expect tab.is_visible("Round 2: 3 of 3 answered") and tab.is_visible("Round 3: 1 of 3 answered")
+}
+
+test "an outdated tab's Undo takes back nothing of another's" {
+  tab = open_cottage()
+  press_keys(tab, "cl")
+  newest = tab.stored(:unsent, "job")?.replace("Pendant", "Lantern")
+  tab.store(:unsent, "job", newest, is_heard: false)
+  tab.click("Undo")
+  expect tab.is_visible("Kitchen, Lantern: lit") and tab.is_disabled("Redo")
+}
+
+test "lamps that an outdated tab couldn't add are still in their field" {
+  tab = open_outdated_cottage()
+  tab.click("House")
+  field = each("Lamps", "More lamps for Loft")
+  tab.type("Room", "Porch")
+  tab.type(field, "Lantern")
+  tab.press("enter")
+  expect tab.value(field) == "Lantern" and tab.count(css(".lamp-name")) == 3
+  tab.press("enter")
+  expect tab.value(field) == "" and tab.count(css(".lamp-name")) == 4
+}
+
+test "answers add up while the browser's storage is full, and are saved once there's room" {
+  tab = open_cottage()
+  tab.set_storage_full(true)
+  press_keys(tab, "cld")
+  expect tab.is_visible("Your changes couldn't be saved on this device.")
+  tab.set_storage_full(false)
+  tab.press("l")
+  tab.reload()
+  expect tab.is_visible("Round 1: 3 of 3 answered")
+}
+
 test "every screen fits a phone, and the question stays in view with the most channels" {
   set_time_limit(120s)
   tab = open_tab("/")
