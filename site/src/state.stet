@@ -1,6 +1,7 @@
 // The open job, which is saved after each change, and what follows from it.
 import storage
 import extra/undo
+import widgets/toasts
 import ./findings { find_all }
 import ./job { Job }
 import ./plan { Plan }
@@ -33,11 +34,11 @@ pub live to_retest = @findings.filter(finding => finding.verdict == :needs_retes
 pub live can_undo = @history.can_undo()
 pub live can_redo = @history.can_redo()
 
-// Makes a change as one step that Undo can take back.
-pub fn change(make_change: fn(edit Job)) {
+// Makes a change as one step that Undo can take back. Returns false if it was refused.
+pub fn change(make_change: fn(edit Job)) -> ignorable Bool {
   var changed = copy @job
   make_change(edit changed)
-  if changed == @job { return }
+  if changed == @job { return true }
   @history.record(@job)
   keep(changed)
 }
@@ -59,8 +60,30 @@ pub fn step_forward() {
   if @history.redo(edit changed) { keep(changed) }
 }
 
-fn keep(changed: Job) {
-  if @is_practice { @practice = changed } else { @saved.set(changed) }
+// A change is meant for the job that's on the screen, so it's refused if another tab has saved a
+// newer one that this tab hasn't heard of.
+fn keep(changed: Job) -> ignorable Bool {
+  if @is_practice {
+    @practice = changed
+    return true
+  }
+
+  shown = copy @job
+  is_kept = @saved.change(newest => {
+    if newest != shown { return false }
+    newest = copy changed
+    true
+  })
+
+  if not is_kept {
+    @history.clear()
+    toasts.show(
+      "The job had changed in another tab, so that wasn't done. It's up to date now.",
+      kind: :warning,
+    )
+  }
+
+  is_kept
 }
 
 // Opens a practice job, or with none goes back to the saved one. Undo can't reach across this.

@@ -98,8 +98,9 @@ fn is_sure() -> Bool {
 
 fn add_typed_room() {
   if @new_name.is_blank() { return }
-  state.change(job => job.add_room(@new_name, @new_floor, @new_lamps))
-  (@new_name, @new_lamps) = ("", "")
+  if state.change(job => job.add_room(@new_name, @new_floor, @new_lamps)) {
+    (@new_name, @new_lamps) = ("", "")
+  }
 }
 
 // A room that has been typed in was meant to be walked, even if Add wasn't pressed.

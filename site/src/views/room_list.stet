@@ -91,8 +91,7 @@ view MoreLamps(room: Room) {
   var typed = ""
 
   fn add() {
-    state.change(job => job.add_lamps(room.id, @typed))
-    @typed = ""
+    if state.change(job => job.add_lamps(room.id, @typed)) { @typed = "" }
   }
 
   <input
@@ -100,6 +99,7 @@ view MoreLamps(room: Room) {
     placeholder="Add lamps…"
     enterkeyhint="done"
     value={edit @typed}
+    on.keydown.enter.prevent={add()}
     on.change={add()}
   />
 }
