@@ -118,3 +118,16 @@ test "the channels field stays put when it's changed, and follows Undo" {
   tab.click("Undo")
   expect tab.value("Channels") == "24"
 }
+
+test "a room that's typed in for her own house isn't lost to the practice house" {
+  tab = open_editor()
+  tab.type("Room", "Loft")
+  tab.type("Lamps", "Bulb x2")
+  tab.click("Which Channel Is That Lamp")
+  tab.click("Try the practice house")
+  tab.click("House")
+  tab.click("Go to the rounds")
+  expect tab.is_visible("Round 1: 0 of 20 answered")
+  tab.click("Go to my house")
+  expect tab.value("Room") == "Loft" and tab.value("Lamps") == "Bulb x2"
+}
