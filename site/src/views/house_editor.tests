@@ -131,3 +131,25 @@ test "a room that's typed in for her own house isn't lost to the practice house"
   tab.click("Go to my house")
   expect tab.value("Room") == "Loft" and tab.value("Lamps") == "Bulb x2"
 }
+
+test "her own House step is as she left it, whatever is typed in the practice house's" {
+  tab = open_cottage()
+  tab.click("House")
+  tab.type("Room", "Porch")
+  tab.type("Lamps", "Lantern")
+  own = tab.screen()
+  tab.click("Which Channel Is That Lamp")
+  tab.click("Try the practice house")
+  tab.click("House")
+  for field in ["Job name", "Name of Study", "More lamps for Hall", "Room", "Lamps"] {
+    tab.type(field, "Toy")
+  }
+
+  tab.type("Floor", "Outside")
+  tab.type("Channels", each("9", "none"))
+  if each(true, false) { tab.click("Add room") }
+  tab.click("Go to my house")
+
+  // Undo doesn't reach across a visit to the practice house.
+  expect tab.screen() == own.replace("[Undo]", "[Undo, disabled]")
+}
