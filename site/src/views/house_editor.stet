@@ -8,12 +8,35 @@ import ../state
 import ./job_tools { JobTools }
 import ./room_list { FloorOptions, RoomList }
 
-// The room that's being typed in is kept here, so that it outlasts a look at another step.
-var new_name = ""
-var new_floor = Floor.ground
-var new_lamps = ""
+data Draft { name: Text = "", floor: Floor = :ground, lamps: Text = "" }
+
+// The room that's being typed in is kept here, so that it outlasts a look at another step. Each
+// house has its own, so that nothing that's typed for one ends up in the other.
+var own_draft = Draft {}
+var practice_draft = Draft {}
 
 pub view HouseEditor() {
+  if state.is_practice {
+    <Editor draft={edit @practice_draft}/>
+  } else {
+    <Editor draft={edit @own_draft}/>
+  }
+}
+
+view Editor(edit draft: Draft) {
+  fn add_typed_room() {
+    if @draft.name.is_blank() { return }
+    if state.change(job => job.add_room(@draft.name, @draft.floor, @draft.lamps)) {
+      @draft = Draft { floor: @draft.floor }
+    }
+  }
+
+  // A room that has been typed in was meant to be walked, even if Add wasn't pressed.
+  fn go_to_rounds() {
+    add_typed_room()
+    session.go_to(:rounds)
+  }
+
   <div class="stack editor">
     <section class="stack">
       <h2>"The dimmers"</h2>
@@ -40,7 +63,7 @@ pub view HouseEditor() {
         <p>"List the rooms in the order that you'll walk them. Drag to change the order."</p>
       </hgroup>
       if not state.job.rooms.is_empty() { <RoomList/> }
-      <NewRoom/>
+      <NewRoom draft={edit @draft} on.add={add_typed_room()}/>
     </section>
     if not state.stops.is_empty() {
       <button class="primary" on.click={go_to_rounds()}>"Go to the rounds"</button>
@@ -96,39 +119,26 @@ fn is_sure() -> Bool {
   )
 }
 
-fn add_typed_room() {
-  if @new_name.is_blank() { return }
-  if state.change(job => job.add_room(@new_name, @new_floor, @new_lamps)) {
-    (@new_name, @new_lamps) = ("", "")
-  }
-}
-
-// A room that has been typed in was meant to be walked, even if Add wasn't pressed.
-fn go_to_rounds() {
-  add_typed_room()
-  session.go_to(:rounds)
-}
-
-view NewRoom() {
+view NewRoom(edit draft: Draft, on.add) {
   fn add() {
-    add_typed_room()
+    on.add()
     Window.focus("new-room")
   }
 
   <form class="card new-room" aria-label="New room" on.submit={add()}>
     <div class="fields">
-      <label>"Room" <input id="new-room" placeholder="Kitchen" value={edit @new_name}/></label>
+      <label>"Room" <input id="new-room" placeholder="Kitchen" value={edit @draft.name}/></label>
       <label>
-        "Floor" <select aria-label="Floor" value={edit @new_floor}><FloorOptions/></select>
+        "Floor" <select aria-label="Floor" value={edit @draft.floor}><FloorOptions/></select>
       </label>
     </div>
     <label>
       "Lamps"
-      <input aria-label="Lamps" placeholder="Island pendant, Spot x4" value={edit @new_lamps}/>
+      <input aria-label="Lamps" placeholder="Island pendant, Spot x4" value={edit @draft.lamps}/>
       <small>"Put commas between them. “Spot x4” makes Spot 1 to Spot 4."</small>
     </label>
     <footer>
-      <button disabled={@new_name.is_blank()}><Icon name={icons.plus}/>"Add room"</button>
+      <button disabled={@draft.name.is_blank()}><Icon name={icons.plus}/>"Add room"</button>
     </footer>
   </form>
 }
