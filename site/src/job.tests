@@ -103,6 +103,12 @@ test "mending names what's blank, numbers a repeat, and drops only answers that 
   expect strayed.lamps().map(lamp => lamp.has_answers()) == [false, true, false, false]
 }
 
+test "mending doesn't give one lamp's name to another" {
+  text = answered_file().replace(`"id":2,"name":"Pendant"`, `"id":2,"name":"Spot 1"`)
+  mended = Job.recover(text) else panic("it has the shape of a job")
+  expect lamp_list(mended) == ["2 Spot 1", "3 Spot 3", "4 Spot 2", "6 Pendant"]
+}
+
 test "any job is recovered with all of its lamps, and then keeps the rules" (job: Job) {
   mended = Job.recover(json.encode(job)) else panic("it has the shape of a job")
   expect Job.read(json.encode(mended)) == mended
