@@ -161,3 +161,20 @@ test "whatever is done to a job, its file can be opened again" (edits: List<Edit
     expect Job.read(json.encode(job)) == job
   }
 }
+
+type Words = List<Word> where it.size <= 6
+
+test "mending renames only a room or a lamp whose name is blank or repeats an earlier one" (
+  words: Words,
+) {
+  names = words.map(word => Text(word.text)) + ["Room", "Lamp"]
+  lamps = List.filled_by(names.size, id => Lamp { id, name: names[id] })
+  rooms = List.filled_by(names.size, id => Room { id, name: names[id], floor: :ground, lamps })
+  mended = Job.recover(json.encode(Job { channel_count: 7, rooms })) else panic("it's a job")
+  expect Job.read(json.encode(mended)) == mended
+  keys = names.map(name => unicode.name_key(name))
+  for i, name in names {
+    if name.is_blank() or keys[..i].has(keys[i]) { continue }
+    expect mended.rooms[i].name == name.trim() and mended.rooms[0].lamps[i].name == name.trim()
+  }
+}
