@@ -1,7 +1,7 @@
 // One house: its channels, its rooms in walking order, and what's been seen of each lamp.
 import json { Json }
 import unicode
-import ./names { are_own_names, lamp_names, unused_name }
+import ./names { are_own_names, lamp_names, mended_names, unused_name }
 import ./plan { ChannelCount, Setting, rounds_needed }
 import ./verdict { Marks }
 import ./wiring { Answer }
@@ -95,15 +95,16 @@ pub fn Job.recover(text: Str) -> Job? {
   if job.is_in_order() { return job }
 
   var mended = Job { name: job.name, channel_count: job.channel_count, rooms: [] }
-  for room in job.rooms {
-    mended.add_room(if room.name.is_blank() { "Room" } else { room.name }, room.floor, "")
+  room_names = mended_names(job.rooms.map(room => room.name), "Room")
+  for r, room in job.rooms {
+    mended.add_room(room_names[r], room.floor, "")
+    names = mended_names(room.lamps.map(lamp => lamp.name), "Lamp")
     var ids = mended.ids()
     edit added = mended.rooms[mended.rooms.size - 1]
-    for lamp in room.lamps {
+    for l, lamp in room.lamps {
       id = unused_id(ids)
       ids.push(id)
-      wanted = if lamp.name.is_blank() { "Lamp" } else { lamp.name }
-      name = unused_name(wanted, added.lamps.map(other => other.name))
+      name = names[l]
       added.lamps.push(
         if lamp.has_answers_for(job.channel_count) {
           Lamp { ..lamp, id, name }

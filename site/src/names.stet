@@ -54,6 +54,19 @@ pub fn unused_name(wanted: Str, taken: [Text]) -> Text {
   name
 }
 
+// Numbers each repeat, and calls a blank name `stand_in`. A new name is never one that's later in
+// the list, since answers would then be read as another lamp's.
+pub fn mended_names(names: [Text], stand_in: Str) -> List<Text> {
+  var mended = List<Text>()
+  for name in names {
+    is_sound = are_own_names(mended + [name])
+    wanted = if name.is_blank() { stand_in } else { name }
+    mended.push(unused_name(wanted, if is_sound { mended } else { mended + names }))
+  }
+
+  mended
+}
+
 // A name with no number counts as the first.
 fn without_number(name: Str) -> (Text, Int) {
   (stem, some(last_word)) = name.cut_last(' ') else return (name, 1)
