@@ -4,6 +4,7 @@ import widgets/tabs
 import widgets/toasts
 import ./commands
 import ./job { Lamp }
+import ./practice
 import ./session { Step }
 import ./state
 import ./views/house_editor { HouseEditor }
@@ -18,6 +19,9 @@ import ./views/welcome { Welcome }
 // Every answer of the installer's is taken in one place, which checks that the dimmers are set.
 claim never uses Lamp.mark except [session.answer]
 claim never uses Lamp.add_retest except [session.answer]
+
+// The helper's answers are made up, so they must never get into a real job.
+claim never uses practice.fill_in except [session.let_helper_walk]
 
 // On a phone, the button that leads on is often a long way below what it leads to.
 task start_at_the_top {

@@ -79,6 +79,7 @@ pub fn show_welcome() {
 }
 
 pub fn let_helper_walk(rounds: [Int]) {
+  if not state.is_practice { panic("only the practice house has a helper") }
   @echo = ""
   state.change(job => practice.fill_in(edit job, state.plan, rounds))
 }

@@ -89,3 +89,14 @@ test "the picture and the bars show the round so far" {
   expect tab.attribute(css(".lamp:has(.pendant-dark)"), "aria-label") == "Kitchen, Spot: dark"
   expect (tab.attribute(css("[aria-current=true] .track span"), "style") else "").contains("66%")
 }
+
+test "only the practice house has a helper, and lamps that light by themselves" {
+  tab = open_cottage()
+  tab.press("c")
+  aids = css(".helper, .glimpse, .pendant-lit")
+  expect tab.count(aids) == 0
+  tab.click("Which Channel Is That Lamp")
+  tab.click("Try the practice house")
+  tab.press("c")
+  expect tab.count(css(".helper, .glimpse")) == 2 and tab.count(aids) > 2
+}
