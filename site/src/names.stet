@@ -57,11 +57,17 @@ pub fn unused_name(wanted: Str, taken: [Text]) -> Text {
 // Numbers each repeat, and calls a blank name `stand_in`. A new name is never one that's later in
 // the list, since answers would then be read as another lamp's.
 pub fn mended_names(names: [Text], stand_in: Str) -> List<Text> {
-  var mended = List<Text>()
+  var mended = List<Text>(), taken = List<Text>(), seen = Set<Text>()
+  taken.extend(names)
   for name in names {
-    is_sound = are_own_names(mended + [name])
-    wanted = if name.is_blank() { stand_in } else { name }
-    mended.push(unused_name(wanted, if is_sound { mended } else { mended + names }))
+    is_first = seen.add(unicode.name_key(name))
+    if is_first and not name.is_blank() {
+      mended.push(unicode.trim(name))
+    } else {
+      fresh = unused_name(if name.is_blank() { stand_in } else { name }, taken)
+      taken.push(fresh)
+      mended.push(fresh)
+    }
   }
 
   mended
