@@ -95,19 +95,20 @@ pub fn confirm_dimmers() {
 }
 
 pub fn answer(is_lit: Bool) {
-  claim before keep_answer(filed, was_lit) {
-    was_lit == is_lit and @trial_on_dimmers == filed.trial
-  }
-
   asked = copy @question else return
   if @trial_on_dimmers != asked.trial { return }
   @echo = "{asked.stop.title()} was {if is_lit { "lit" } else { "dark" }}."
-  keep_answer(asked, is_lit)
+  state.change(job => keep_answer(edit job, asked, is_lit))
   if asked.trial.kind is :retest(lamp_id, _, _) { echo_if_settled(lamp_id) }
 }
 
-fn keep_answer(asked: Question, is_lit: Bool) {
-  state.change(job => file_answer(edit job, state.plan, asked, is_lit))
+fn keep_answer(edit job: Job, asked: Question, is_lit: Bool) {
+  proved require @trial_on_dimmers == asked.trial
+  claim before file_answer(_, _, filed, was_lit) {
+    was_lit == is_lit and filed.trial == asked.trial
+  }
+
+  file_answer(edit job, state.plan, asked, is_lit)
 }
 
 fn echo_if_settled(lamp_id: Int) {
