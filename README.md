@@ -5,6 +5,29 @@ take eleven rounds of "lit or dark?", and a mistaken answer or crossed wiring ge
 no server, and the job is kept in the browser. It's written in Stet, whose pages are experimental,
 and it has been tried only in Chromium.
 
+## Open questions for the owner
+
+1. **Should a lamp that's lit in every round get a retest with every channel off?** It's reported as
+   always lit with none, as the brief says. But it may be crossed, and then the schedule says that
+   no lamp was found on its channels. That's so for 8% of the ways to cross three of forty channels,
+   and from 73 channels up, for a few pairs with one slip. Telling them apart would cost each
+   always live lamp two retests.
+2. **Should many contrary answers make a lamp a fault?** A lamp that lights at random, as on a
+   sensor, is beyond the promise about one wrong answer. Of 1,000 among forty channels, 376 were put
+   on one channel, 363 were called crossed, and 256 were said to follow none. One that's mostly lit
+   took 138 retests among 150 channels, and there's no way to give up on a lamp but to remove it.
+3. **Should changing a round's answer erase that lamp's retests?** They're kept, which is right
+   after a slip. After a repair, a lamp that its retests showed as always dark stays so, even if its
+   rounds now fit a channel, until "Test it from the start" or "Redo its retests" is pressed.
+4. **Should a file with a blank name be mended, as the browser's own job is?** The first version
+   could save one, if a zero-width space was pasted as a lamp. It's refused.
+5. **Should she be told when the browser's own job is damaged?** It's mended without a word, which
+   can drop a lamp's answers. If it can't be read at all, the page starts empty, and the old text is
+   set aside under the key "job.unread". The page itself saves no such job.
+6. **Should a room that's typed in but not added be saved?** "Go to the rounds" adds it, the Rounds
+   tab leaves it in its field, and a reload loses it.
+7. **Is "Panel 60 x 30" one lamp?** A last number up to 50 after an x is a count, so it makes thirty.
+
 ## Using it
 
 1. **House.** Give the number of channels, and list the lamps by room, in walking order.
@@ -58,8 +81,9 @@ affects. Two wrong answers about one lamp are usually put right, but that isn't 
 - Any other lamp is put on a channel only after a retest has shown it lit by that channel alone.
 
 **The retests** (retest.stet). A lamp that needs one always gets a question, and choosing that can't
-panic. They come to an end, whatever is answered, so with one wrong answer at most they end in the
-verdict above. The proved limit is in the thousands, so that they end soon is only tested.
+panic. While its rounds' answers stay as they are, they come to an end, whatever is answered, so with
+one wrong answer at most they end in the verdict above. The proved limit is in the thousands, so that
+they end soon is only tested.
 
 **The answers** (question.stet, walk.stet and session.stet).
 
@@ -81,20 +105,26 @@ verdict above. The proved limit is in the thousands, so that they end soon is on
 - Its entries list each lamp, by its own room and name, under just the channels of its verdict. So
   with one wrong answer at most, no entry names a channel that doesn't feed the lamp.
 - The CSV's rows do the same. They also have each lamp that has no channel, and each channel that
-  has no lamp. The order of the rows, their notes, and writing them as text are only tested.
+  has no lamp. The order of the rows, the lamps' notes, and writing them as text are only tested.
+- With one wrong answer about each lamp at most, a channel whose row says "No lamp found" feeds no
+  listed lamp, unless that lamp is reported as always lit. While any lamp is still to be tested, the
+  row says "No lamp found yet".
 
 **A file** (job.stet) that has the shape of a job is read just when it keeps the job's rules. No id
 is repeated, no name of a room or a lamp is blank or repeated, and every answer is about a round and
 channels that the job has. Picking a new id can't panic, and never picks one from the list of those
 that are taken.
 
-The proofs stop at the views. None says what's drawn, or that a view passes on the right values.
+The proofs stop at the views and the page's state. None says what's drawn or saved, or that a view,
+state.stet or session.stet passes on the right values, apart from the rule about the dimmers.
 
-### Checked whenever a plan is made
+### Checked as the page runs
 
 Every channel has a distinct pattern, and is on at least twice while any other is off. It's proved
 that no plan can exist without passing that check, and tested that every number of channels from 1
 to 150 passes it.
+
+The helper's made-up answers go only into the practice house. That's checked on every call.
 
 ### Only tested
 
@@ -104,7 +134,10 @@ to 150 passes it.
   lamp on two channels takes at most twelve among forty channels, and sixteen among 150.
 - That an order's words switch on just its channels. They're read back for every round of every
   plan, and for every setting of twelve channels.
-- That editing the house keeps the job's rules, and that mending a job restores them.
+- That editing the house keeps the job's rules, and that mending a job restores them, and renames
+  only what's blank or repeated.
+- That a tab which has missed another's changes can't save over them, and that nothing that's typed
+  in the practice house reaches the real one.
 - That the questions come in walking order, and that the dimmers have to be set again after another
   setting has been shown.
 - The pictures, saving, Undo, the practice house, and everything else that the page draws.
@@ -118,6 +151,8 @@ to 150 passes it.
 - A lamp that's sometimes lit, but that no channel accounts for, is a fault too.
 - A room's name has to be its own in the house, and a lamp's in its room, so a repeat is numbered.
 - The browser keeps one job. Save it to a file to keep more, or to move it to another device.
+- Tabs share that job. If one has missed another's changes, its next change is refused with a notice,
+  and it catches up.
 - A file that breaks the job's rules is refused. If the browser's own job does, as an earlier version
   allowed, it's mended so that the work isn't lost. A blank name becomes "Room" or "Lamp", a repeat
   is numbered, and a lamp with an answer about a round or a channel that isn't there starts again.
