@@ -107,8 +107,8 @@ they end soon is only tested.
 - The CSV's rows do the same. They also have each lamp that has no channel, and each channel that
   has no lamp. The order of the rows, the lamps' notes, and writing them as text are only tested.
 - With one wrong answer about each lamp at most, a channel whose row says "No lamp found" feeds no
-  listed lamp, unless that lamp is reported as always lit. While any lamp is still to be tested, the
-  row says "No lamp found yet".
+  listed lamp, unless that lamp is reported as always lit. That the row says "No lamp found yet"
+  until every lamp is settled is only tested.
 
 **A file** (job.stet) that has the shape of a job is read just when it keeps the job's rules. No id
 is repeated, no name of a room or a lamp is blank or repeated, and every answer is about a round and
