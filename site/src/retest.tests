@@ -152,6 +152,13 @@ test "a lamp that lights with no regard to the channels is erratic" {
   expect play(Plan(40), Wiring {}, [0, 1, 2]).0 == :erratic
 }
 
+// Channel 1 is off in rounds 7, 8 and 9, whose positions are 6, 7 and 8.
+test "a lamp keeps its channel against two of its answers, but not against three" {
+  on_first = Wiring { feeds: [1] }
+  expect play(Plan(40), on_first, [6, 7]).0 == :on_channel(1)
+  expect play(Plan(40), on_first, [6, 7, 8]).0 == :erratic
+}
+
 test "the hunch says what's odd about the rounds" {
   plan = Plan(40)
   on_first = true_marks(plan, Wiring { feeds: [1] })
