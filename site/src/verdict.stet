@@ -54,6 +54,15 @@ pub fn judge(plan: Plan, marks: Marks, retests: [Answer]) -> Verdict {
     channels.size >= 2 and are_channels_in_order(channels, plan.channel_count)
   }
 
+  // Nor does it ever name channels against three or more of the lamp's answers.
+  claim if result is :on_channel(channel) {
+    Wiring { feeds: [channel] }.contrary_answers(all_answers(plan, marks, retests)) <= 2
+  }
+
+  claim if result is :crossed(channels) {
+    Wiring { feeds: channels }.contrary_answers(all_answers(plan, marks, retests)) <= 2
+  }
+
   // A lamp that's always dark or always lit is a fault.
   claim if every round in 0..plan.rounds.size { marks.get(round) == false } {
     result == :always_dark

@@ -20,6 +20,11 @@ pub spec fn Wiring.explains(self, answers: [Answer], channel_count: ChannelCount
     and answers.count(answer => answer.is_lit != @is_lit_by(answer.on)) <= 1
 }
 
+// How many of these answers a lamp that's wired this way wouldn't give.
+pub spec fn Wiring.contrary_answers(self, answers: [Answer]) -> Int {
+  answers.count(answer => answer.is_lit != @is_lit_by(answer.on))
+}
+
 // Whether these channels feed the lamp, and nothing else does.
 pub spec fn Wiring.is_fed_by_just(self, channels: [Int]) -> Bool {
   not @is_always_live
