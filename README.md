@@ -12,10 +12,6 @@ and it has been tried only in Chromium.
    no lamp was found on its channels. That's so for 8% of the ways to cross three of forty channels,
    and from 73 channels up, for a few pairs with one slip. Telling them apart would cost each
    always live lamp two retests.
-2. **Should many contrary answers make a lamp a fault?** A lamp that lights at random, as on a
-   sensor, is beyond the promise about one wrong answer. Of 1,000 among forty channels, 376 were put
-   on one channel, 363 were called crossed, and 256 were said to follow none. One that's mostly lit
-   took 138 retests among 150 channels, and there's no way to give up on a lamp but to remove it.
 3. **Should changing a round's answer erase that lamp's retests?** They're kept, which is right
    after a slip. After a repair, a lamp that its retests showed as always dark stays so, even if its
    rounds now fit a channel, until "Test it from the start" or "Redo its retests" is pressed.
@@ -51,6 +47,12 @@ Nothing is believed until it has been seen twice. A channel is ruled out when th
 twice with that channel on. It's a feed when the lamp has been lit twice with no other suspect on.
 If every channel gets ruled out, each is given one more chance before the lamp is called a fault.
 
+When the retests end on a channel, or on crossed ones, the page counts the lamp's answers, in rounds
+and retests, that this wiring wouldn't give. With three or more, the lamp "Follows no channel". That
+doesn't catch every lamp that lights at random, as on a sensor. Of 1,000 among forty channels, about
+210 still get a channel, and about 165 are called crossed. Such a lamp can also take many retests.
+One that was mostly lit took 138 among 150 channels.
+
 | Channels | 1–7 | 8 | 9 | 10–30 | 31–66 | 67–72 | 73–150 |
 |-|-|-|-|-|-|-|-|
 | Rounds | 7 | 8 | 9 | 10 | 11 | 12 | 13 |
@@ -75,6 +77,8 @@ affects. Two wrong answers about one lamp are usually put right, but that isn't 
 - Nor does it change the kind of fault. A dead lamp can only end as always dark, and an always live
   one as always lit. A crossed lamp ends as crossed, unless it was said to be lit in every round.
 - A lamp that was dark in every round, or lit in every round, is reported as that fault.
+- However many answers are wrong, no verdict names channels against three or more of the lamp's
+  answers. Channels that its retests end on aren't set aside for two or fewer.
 - A lamp with a round unanswered gets no channel and no fault.
 - A lamp that follows a channel's pattern, and hasn't been retested, is put on that channel. Each
   lamp is judged by its own answers, so several may share a channel.
@@ -149,6 +153,7 @@ The helper's made-up answers go only into the practice house. That's checked on 
 - A crossed lamp that's lit in every round is reported as always lit, with no retest. That takes
   three feeds or more, or two and a slip.
 - A lamp that's sometimes lit, but that no channel accounts for, is a fault too.
+- Retests have no cap, so the only way to give up on a lamp is to remove it.
 - A room's name has to be its own in the house, and a lamp's in its room, so a repeat is numbered.
 - The browser keeps one job. Save it to a file to keep more, or to move it to another device.
 - Tabs share that job. If one has missed another's changes, its next change is refused with a notice,

@@ -12,6 +12,11 @@ pub fn strikes(answers: [Answer], channel: Int) -> Int {
   answers.count(answer => not answer.is_lit and answer.on.has(channel))
 }
 
+// How often the lamp was dark with one of these channels on, or lit with all of them off.
+pub fn times_contradicted(answers: [Answer], feeds: [Int]) -> Int {
+  answers.count(answer => answer.is_lit != feeds.any(channel => answer.on.has(channel)))
+}
+
 // The channels that may still feed the lamp. Two strikes rule a channel out. If that rules out
 // every one, then two answers were wrong or nothing feeds the lamp, so each gets one more chance.
 pub fn suspects(answers: [Answer], channel_count: ChannelCount) -> List<Int> {

@@ -1,4 +1,6 @@
+import random
 import ./helpers { flipped, true_marks }
+import ./schedule { channels_of }
 import ./verdict { Verdict }
 import ./wiring { Wiring }
 
@@ -157,6 +159,37 @@ test "a lamp keeps its channel against two of its answers, but not against three
   on_first = Wiring { feeds: [1] }
   expect play(Plan(40), on_first, [6, 7]).0 == :on_channel(1)
   expect play(Plan(40), on_first, [6, 7, 8]).0 == :erratic
+}
+
+test "crossed channels stand against two answers, but not against three" {
+  plan = Plan(40)
+  crossed = Wiring { feeds: [9, 22] }
+  dark_rounds = plan.round_indexes().filter(round => not crossed.is_lit_by(plan.rounds[round]))
+  expect play(plan, crossed, dark_rounds[..2]).0 == :crossed([9, 22])
+  expect play(plan, crossed, dark_rounds[..3]).0 == :erratic
+}
+
+// Each answer is the toss of a coin, as with a lamp on a sensor.
+test "a lamp that lights at random can get channels, but never against three answers" {
+  set_time_limit(120s)
+  plan = Plan(40)
+  var rng = random.new(1), placed = 0, crossed = 0
+  for _ in 0..1000 {
+    marks = Map.of(plan.round_indexes(), round => (round, rng.below(2) == 1))
+    var retests = List<Answer>()
+    while next_retest(plan, marks, retests) is some(retest) {
+      retests.push(Answer { on: retest.on, is_lit: rng.below(2) == 1 })
+    }
+
+    feeds = channels_of(judge(plan, marks, retests))
+    if feeds.is_empty() { continue }
+    if feeds.size == 1 { placed += 1 } else { crossed += 1 }
+    expect all_answers(plan, marks, retests)
+        .count(answer => answer.is_lit != Wiring { feeds }.is_lit_by(answer.on))
+      <= 2
+  }
+
+  expect placed > 0 and crossed > 0
 }
 
 test "the hunch says what's odd about the rounds" {

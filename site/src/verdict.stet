@@ -1,6 +1,7 @@
 // What the page says of a lamp, given its answers.
 import ./evidence {
-  is_shown_to_feed, known_feeds, points_at, strikes, suspects, times_dark, times_lit,
+  is_shown_to_feed, known_feeds, points_at, strikes, suspects, times_contradicted, times_dark,
+  times_lit,
 }
 import ./plan {
   ChannelCount, Plan, are_channels_in_order, is_varied, stands_apart, times_on_without,
@@ -19,7 +20,7 @@ pub type Verdict =
   | crossed(List<Int>)
   | always_dark
   | always_lit
-  // It's sometimes lit, but every channel has been ruled out.
+  // It's sometimes lit, but every channel has been ruled out, or too many answers contradict them.
   | erratic
 
 pub fn judge(plan: Plan, marks: Marks, retests: [Answer]) -> Verdict {
@@ -61,6 +62,13 @@ pub fn judge(plan: Plan, marks: Marks, retests: [Answer]) -> Verdict {
 
   claim if result is :crossed(channels) {
     Wiring { feeds: channels }.contrary_answers(all_answers(plan, marks, retests)) <= 2
+  }
+
+  // With two or fewer against them, the channels that were found stand.
+  claim if result == :erratic {
+    known_feeds(all_answers(plan, marks, retests), plan.channel_count) is some(found)
+      and (found.is_empty()
+        or Wiring { feeds: found }.contrary_answers(all_answers(plan, marks, retests)) >= 3)
   }
 
   // A lamp that's always dark or always lit is a fault.
@@ -115,15 +123,24 @@ pub fn judge(plan: Plan, marks: Marks, retests: [Answer]) -> Verdict {
   if times_lit(answers) < 2 { return :needs_retest }
   feeds = known_feeds(answers, plan.channel_count) else return :needs_retest
   prove every channel in 1..=plan.channel_count {
-    if is_one_slip_from(answers, channel) { feeds.size == 1 and feeds[0] == channel }
+    if is_one_slip_from(answers, channel) {
+      feeds.size == 1 and feeds[0] == channel and times_contradicted(answers, feeds) <= 1
+    }
   } by {
     slip_adds_no_feed(answers, plan.channel_count, feeds, channel)
+  }
+
+  prove every wiring: Wiring {
+    if wiring.explains(answers, plan.channel_count) { times_contradicted(answers, feeds) <= 1 }
+  } by {
+    only_slips_contradict(wiring, answers, plan.channel_count, feeds)
   }
 
   if feeds.any(channel => not fits(plan, marks, channel) and not was_lit_alone(retests, channel)) {
     return :needs_retest
   }
 
+  if times_contradicted(answers, feeds) >= 3 { return :erratic }
   match feeds {
     [] => :erratic
     [channel] => :on_channel(channel)

@@ -147,13 +147,31 @@ proof fn slip_adds_no_feed(answers: [Answer], count: ChannelCount, feeds: [Int],
     if wiring.explains(answers, count) { wiring.is_fed_by_just(feeds) }
   }
 
-  claim feeds.size == 1 and feeds[0] == channel
+  claim feeds.size == 1 and feeds[0] == channel and times_contradicted(answers, feeds) <= 1
 
   sound = Wiring { feeds: [channel] }
   count_same(answers, it => is_slip(it, channel), it => it.is_lit != sound.is_lit_by(it.on))
   prove sound.explains(answers, count)
   prove sound.is_fed_by_just(feeds)
   prove if feeds.size > 1 { feeds[0] < feeds[1] }
+  only_slips_contradict(sound, answers, count, feeds)
+}
+
+// A right answer never contradicts the channels that really feed the lamp.
+proof fn only_slips_contradict(
+  wiring: Wiring,
+  answers: [Answer],
+  count: ChannelCount,
+  feeds: [Int],
+) {
+  require wiring.explains(answers, count) and wiring.is_fed_by_just(feeds)
+  claim times_contradicted(answers, feeds) <= 1
+
+  count_same(
+    answers,
+    it => it.is_lit != feeds.any(channel => it.on.has(channel)),
+    it => it.is_lit != wiring.is_lit_by(it.on),
+  )
 }
 
 // The answers rule out every channel but this one, and show twice that it feeds the lamp.
