@@ -1,4 +1,5 @@
 import test_tabs { BrowserTab, css, open_tab }
+import ./wiring { Wiring }
 
 pub fn add_room(tab: BrowserTab, name: Str, floor: Str, lamps: Str) {
   tab.type("Room", name)
@@ -56,4 +57,21 @@ pub fn open_crossed_cottage() -> BrowserTab {
   walk_cottage(tab, "#.##...", "#####..", "...#.##")
   tab.click("Go to the retests")
   tab
+}
+
+// Opens the rounds of a house with forty channels, and these lamps in its hall.
+pub fn open_hall(lamps: Str) -> BrowserTab {
+  tab = open_editor()
+  add_room(tab, "Hall", "Ground floor", lamps)
+  tab.click("Go to the rounds")
+  tab
+}
+
+// Sets the dimmers as they're shown, and answers for a lamp that's wired this way, until the step
+// has no more questions.
+pub fn answer_as(tab: BrowserTab, wiring: Wiring) {
+  while tab.is_visible("The channels are set") {
+    on = Set.of(tab.texts(css(".card .channel-board .on")).filter_map(text => text.to_int()))
+    press_keys(tab, if wiring.is_lit_by(on) { "cl" } else { "cd" })
+  }
 }

@@ -52,6 +52,10 @@ test "both channels of any crossed lamp are found, in at most twelve retests" {
   }
 }
 
+test "a slip that leaves a crossed lamp lit in every round doesn't hide its channels" {
+  expect play(Plan(150), Wiring { feeds: [27, 136] }, [11]).0 == :crossed([27, 136])
+}
+
 type Channel = Int where 1 <= it <= 40
 type Position = Int where 0 <= it < 24
 

@@ -1,5 +1,8 @@
 import test_tabs { css }
-import ../page_helpers { dots, open_cottage, press_keys, text_of, walk_cottage }
+import ../page_helpers {
+  answer_as, dots, open_cottage, open_hall, press_keys, text_of, walk_cottage,
+}
+import ../wiring { Wiring }
 
 with test_tabs
 
@@ -45,4 +48,29 @@ test "the retests are counted, and a reload goes back to them until they're done
   tab.reload()
   expect text_of(tab, "[role=tab] .badge, h2") == "Channel schedule"
   expect tab.texts(css("td .note")) == ["", "Retested", ""]
+}
+
+test "a crossed lamp that's lit in every round is retested, and listed under its channels" {
+  set_time_limit(120s)
+  tab = open_hall("Lantern")
+  crossed = Wiring { feeds: [1, 2, 6] }
+  answer_as(tab, crossed)
+  expect tab.is_visible("Hall, Lantern: Needs a retest")
+  tab.click("Go to the retests")
+  expect dots(tab, ".seen", 11) == "###########"
+  expect text_of(tab, "#hunch")
+    == "It was lit in every round, so it may be always live, or fed by several channels."
+  expect text_of(tab, "#order") == "Switch every channel off."
+  answer_as(tab, crossed)
+  tab.click("See the schedule")
+  expect text_of(tab, ".faults .badge") == "Crossed: channels 1, 2 and 6"
+  tab.click("Download CSV")
+  expect tab.downloads()[0].text().replace(`"`, "").lines()[1..7] == [
+    "1,Ground floor,Hall,Lantern,Crossed with 2 and 6",
+    "2,Ground floor,Hall,Lantern,Crossed with 1 and 6",
+    "3,,,,No lamp found",
+    "4,,,,No lamp found",
+    "5,,,,No lamp found",
+    "6,Ground floor,Hall,Lantern,Crossed with 1 and 2",
+  ]
 }
