@@ -63,26 +63,11 @@ test "crossed feeds are found despite a slip" (a: Channel, b: Channel, c: Channe
   set_time_limit(120s)
   plan = Plan(40)
   feeds = Set.of<Int>([a, b, c]).keys().sorted()
-  wiring = Wiring { feeds }
-  marks = flipped(true_marks(plan, wiring), slip)
-  expected: Verdict = if plan.round_indexes().all(round => marks.get(round) == true) {
-    :always_lit
-  } else if feeds is [only] {
-    :on_channel(only)
-  } else {
-    :crossed(feeds)
-  }
-
-  expect play(plan, wiring, [slip]).0 == expected
+  expect play(plan, Wiring { feeds }, [slip]).0 == true_verdict(feeds)
 }
 
-// What has to be found. A lamp that was lit in every round is always lit, whatever the reason.
-fn true_verdict(plan: Plan, feeds: [Int], slips: [Int]) -> Verdict {
-  is_lit_throughout = every round, setting in plan.rounds {
-    feeds.any(channel => setting.has(channel)) != slips.has(round)
-  }
-
-  if is_lit_throughout { return :always_lit }
+// What has to be found, wherever a slip falls.
+fn true_verdict(feeds: [Int]) -> Verdict {
   match Set.of(feeds).keys().sorted() {
     [] => :always_dark
     [only] => :on_channel(only)
@@ -96,9 +81,9 @@ test "every wiring of up to seven channels is found, wherever the slip falls" {
   for choice in 0..1 << plan.channel_count {
     feeds = plan.all_on().keys().filter(channel => ((choice >> (channel - 1)) & 1) == 1)
     (verdict, retests) = play(plan, Wiring { feeds }, [])
-    expect verdict == true_verdict(plan, feeds, [])
+    expect verdict == true_verdict(feeds)
     for slip in 0..plan.rounds.size + retests {
-      expect play(plan, Wiring { feeds }, [slip]).0 == true_verdict(plan, feeds, [slip])
+      expect play(plan, Wiring { feeds }, [slip]).0 == true_verdict(feeds)
     }
   }
 }
@@ -136,7 +121,7 @@ test "any wiring is found despite a slip, with any number of channels" (
   set_time_limit(120s)
   plan = Plan(count)
   feeds = picks.map(pick => Int(pick) % count + 1)
-  expect play(plan, Wiring { feeds }, [slip]).0 == true_verdict(plan, feeds, [slip])
+  expect play(plan, Wiring { feeds }, [slip]).0 == true_verdict(feeds)
 }
 
 test "two slips in the rounds are put right too" (channel: Channel) {

@@ -172,15 +172,15 @@ pub fn rows(findings: [Finding], channel_count: ChannelCount) -> List<Cells> {
     + unplaced_rows(findings)
 }
 
-// What must never happen: a channel that feeds a lamp is taken for a spare. The one way for it to
-// be is that the lamp is reported as always lit, which hides its feeds.
+// What must never happen: a channel that feeds a lamp is taken for a spare. Only a lamp
+// that's really lit with every channel off can hide its feeds.
 pub proof fn no_vacancy_misleads(job: Job, plan: Plan, row: Cells) {
   require find_all(job, plan) returns _
   require rows(find_all(job, plan), plan.channel_count).has(row)
   require row[1] == "" and row[4] == "No lamp found"
   claim any channel in 1..=plan.channel_count {
     row[0] == "{channel}" and every finding in find_all(job, plan) {
-      finding.verdict == :always_lit or cannot_feed(plan, channel, finding.stop.lamp)
+      is_truly_always_lit(plan, finding) or cannot_feed(plan, channel, finding.stop.lamp)
     }
   }
 
@@ -190,7 +190,7 @@ pub proof fn no_vacancy_misleads(job: Job, plan: Plan, row: Cells) {
     every channel in 1..=plan.channel_count {
       is_open(finding.verdict)
         or is_on(finding.verdict, channel)
-        or finding.verdict == :always_lit
+        or is_truly_always_lit(plan, finding)
         or cannot_feed(plan, channel, finding.stop.lamp)
     }
   }
@@ -207,6 +207,16 @@ pub spec fn cannot_feed(plan: Plan, channel: Int, lamp: Lamp) -> Bool {
   every wiring: Wiring {
     if wiring.explains(all_answers(plan, lamp.marks, lamp.retests), plan.channel_count) {
       not wiring.feeds.has(channel)
+    }
+  }
+}
+
+// Whether the lamp is reported as always lit, and has to be so if one answer at most is wrong.
+pub spec fn is_truly_always_lit(plan: Plan, finding: Finding) -> Bool {
+  lamp = finding.stop.lamp
+  finding.verdict == :always_lit and every wiring: Wiring {
+    if wiring.explains(all_answers(plan, lamp.marks, lamp.retests), plan.channel_count) {
+      wiring.is_always_live
     }
   }
 }

@@ -39,10 +39,10 @@ pub fn judge(plan: Plan, marks: Marks, retests: [Answer]) -> Verdict {
     }
   }
 
-  // Nor does it change the kind of fault. A dead lamp and an always live one each get their own.
+  // Nor does it change the kind of fault. A dead, an always live and a crossed lamp each get their own.
   claim every wiring: Wiring {
     if wiring.explains(all_answers(plan, marks, retests), plan.channel_count) {
-      is_its_own_fault(result, wiring, plan, marks)
+      is_its_own_fault(result, wiring)
     }
   }
 
@@ -77,6 +77,11 @@ pub fn judge(plan: Plan, marks: Marks, retests: [Answer]) -> Verdict {
   }
 
   claim if every round in 0..plan.rounds.size { marks.get(round) == true } { result == :always_lit }
+
+  // It's always lit only once two retests have shown it lit with every channel off.
+  claim if result == :always_lit {
+    retests.count(answer => answer.is_lit and answer.on.size == 0) >= 2
+  }
 
   // A lamp that follows a channel's pattern is put on that channel, with no retest.
   claim every channel in 1..=plan.channel_count {
@@ -148,13 +153,11 @@ pub fn judge(plan: Plan, marks: Marks, retests: [Answer]) -> Verdict {
   }
 }
 
-// A crossed lamp that was lit in every round can't be told from an always live one.
-pub spec fn is_its_own_fault(verdict: Verdict, wiring: Wiring, plan: Plan, marks: Marks) -> Bool {
+pub spec fn is_its_own_fault(verdict: Verdict, wiring: Wiring) -> Bool {
   if verdict is :unfinished | :needs_retest { return true }
   if wiring.is_always_live { return verdict == :always_lit }
   if wiring.feeds.is_empty() { return verdict == :always_dark }
   verdict is :on_channel(_) | :crossed(_)
-    or (verdict == :always_lit and every round in 0..plan.rounds.size { marks.get(round) == true })
 }
 
 pub spec fn is_in_doubt(plan: Plan, answers: [Answer], retests: [Answer]) -> Bool {
