@@ -7,11 +7,6 @@ and it has been tried only in Chromium.
 
 ## Open questions for the owner
 
-1. **Should a lamp that's lit in every round get a retest with every channel off?** It's reported as
-   always lit with none, as the brief says. But it may be crossed, and then the schedule says that
-   no lamp was found on its channels. That's so for 8% of the ways to cross three of forty channels,
-   and from 73 channels up, for a few pairs with one slip. Telling them apart would cost each
-   always live lamp two retests.
 3. **Should changing a round's answer erase that lamp's retests?** They're kept, which is right
    after a slip. After a repair, a lamp that its retests showed as always dark stays so, even if its
    rounds now fit a channel, until "Test it from the start" or "Redo its retests" is pressed.
@@ -47,6 +42,10 @@ Nothing is believed until it has been seen twice. A channel is ruled out when th
 twice with that channel on. It's a feed when the lamp has been lit twice with no other suspect on.
 If every channel gets ruled out, each is given one more chance before the lamp is called a fault.
 
+A lamp that was lit in every round may be always live, or crossed on channels that cover every round
+between them. So it's retested with every channel off, until two of those retests agree. If it was
+lit, it's "Always lit", and if it was dark, its feeds are tracked down.
+
 When the retests end on a channel, or on crossed ones, the page counts the lamp's answers, in rounds
 and retests, that this wiring wouldn't give. With three or more, the lamp "Follows no channel". That
 doesn't catch every lamp that lights at random, as on a sensor. Of 1,000 among forty channels, about
@@ -75,8 +74,11 @@ affects. Two wrong answers about one lamp are usually put right, but that isn't 
 - One wrong answer never gets a lamp that's on one channel reported as crossed, or as any other
   fault.
 - Nor does it change the kind of fault. A dead lamp can only end as always dark, and an always live
-  one as always lit. A crossed lamp ends as crossed, unless it was said to be lit in every round.
-- A lamp that was dark in every round, or lit in every round, is reported as that fault.
+  one as always lit. A crossed lamp can only end as crossed.
+- A lamp that was dark in every round is reported as always dark, with no retest.
+- A lamp that was lit in every round is never put on one channel, whatever its retests say. It waits
+  until two retests with every channel off agree. No lamp is reported as always lit until two of
+  those have shown it lit.
 - However many answers are wrong, no verdict names channels against three or more of the lamp's
   answers. Channels that its retests end on aren't set aside for two or fewer.
 - A lamp with a round unanswered gets no channel and no fault.
@@ -111,8 +113,8 @@ they end soon is only tested.
 - The CSV's rows do the same. They also have each lamp that has no channel, and each channel that
   has no lamp. The order of the rows, the lamps' notes, and writing them as text are only tested.
 - With one wrong answer about each lamp at most, a channel whose row says "No lamp found" feeds no
-  listed lamp, unless that lamp is reported as always lit. That the row says "No lamp found yet"
-  until every lamp is settled is only tested.
+  listed lamp, unless that lamp really is always live, and is reported so. That the row says
+  "No lamp found yet" until every lamp is settled is only tested.
 
 **A file** (job.stet) that has the shape of a job is read just when it keeps the job's rules. No id
 is repeated, no name of a room or a lamp is blank or repeated, and every answer is about a round and
@@ -124,9 +126,9 @@ state.stet or session.stet passes on the right values, apart from the rule about
 
 ### Checked as the page runs
 
-Every channel has a distinct pattern, and is on at least twice while any other is off. It's proved
-that no plan can exist without passing that check, and tested that every number of channels from 1
-to 150 passes it.
+Every channel has a distinct pattern, is on at least twice while any other is off, and is off in three
+rounds or more. It's proved that no plan can exist without passing that check, and tested that every
+number of channels from 1 to 150 passes it.
 
 The helper's made-up answers go only into the practice house. That's checked on every call.
 
@@ -150,8 +152,6 @@ The helper's made-up answers go only into the practice house. That's checked on 
 
 - Channels are numbered from 1, and there can be up to 150.
 - A crossed lamp is a fault, and is also listed under each of its channels.
-- A crossed lamp that's lit in every round is reported as always lit, with no retest. That takes
-  three feeds or more, or two and a slip.
 - A lamp that's sometimes lit, but that no channel accounts for, is a fault too.
 - Retests have no cap, so the only way to give up on a lamp is to remove it.
 - A room's name has to be its own in the house, and a lamp's in its room, so a repeat is numbered.

@@ -33,7 +33,7 @@ test "the practice house's wiring, faults and slips are all found" {
   tab.click("Walk every round for me")
   tab.click("Go to the retests")
   expect tab.texts(css(".queued strong"))
-    == ["Hall, Lantern", "Hall, Stair light", "Bedroom, Ceiling light"]
+    == ["Hall, Lantern", "Hall, Stair light", "Bedroom, Ceiling light", "Playroom, Cupboard bulb"]
   answer_truly(tab)
   tab.click("See the schedule")
   expect tab.texts(css(".stats dd")) == ["17 of 20", "3", "0"]

@@ -14,6 +14,9 @@ pub fn strikes(answers: [Answer], channel: Int) -> Int {
 
 // How often the lamp was dark with one of these channels on, or lit with all of them off.
 pub fn times_contradicted(answers: [Answer], feeds: [Int]) -> Int {
+  claim result == Wiring { feeds }.contrary_answers(answers)
+  claim if feeds is [only] { result == Wiring { feeds: [only] }.contrary_answers(answers) }
+
   answers.count(answer => answer.is_lit != feeds.any(channel => answer.on.has(channel)))
 }
 
@@ -62,6 +65,7 @@ pub fn known_feeds(answers: [Answer], channel_count: ChannelCount) -> List<Int>?
 
   // It holds back only while something is in doubt.
   spec left = suspects(answers, channel_count)
+  claim if result is some(feeds) { feeds == left }
   claim (result is none)
     == (times_dark(answers) < 2
       or any channel in left { not is_shown_to_feed(answers, channel, left) })

@@ -38,7 +38,7 @@ pub table advice(verdict: Verdict) -> Str {
   :on_channel(_) => "Every other channel was on at least twice while it stayed dark."
   :crossed(_)    => "Each of these lights it alone. Look for a joint that ties their outputs together."
   :always_dark   => "Check the bulb, any wall switch and the breaker. It may not be on these dimmers."
-  :always_lit    => "It may bypass the dimmers, or be on one that's stuck on, or be fed by several."
+  :always_lit    => "It may bypass the dimmers, or be on one that's stuck on."
   :erratic       => "Look for a sensor, a timer, a wall switch or a loose joint, and test it again."
 }
 
@@ -48,6 +48,8 @@ pub fn hunch_in_words(hunch: Hunch) -> Text {
     :lit_once => "It was lit in just one round, so it may be a dead lamp and a slip."
     :dark_once =>
       "It was dark in just one round, so it may be always live, or fed by several channels."
+    :never_dark =>
+      "It was lit in every round, so it may be always live, or fed by several channels."
     :lit_too_often => "It was lit more often than any channel was on, so its wiring may be crossed."
     :several_slips => "It's two or more answers away from every channel's pattern."
   }

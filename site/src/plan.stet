@@ -17,7 +17,7 @@ pub type Plan { pub readonly channel_count: ChannelCount, pub readonly rounds: L
   // Any channel is on at least twice while any other is off. So their patterns are distinct, and
   // one wrong answer can't hide the difference.
   claim every channel in 1..=@channel_count { stands_apart(@rounds, channel, @channel_count) }
-  // No pattern is within one answer of always dark or always lit.
+  // No pattern is within one answer of always dark, or within two of always lit.
   claim every channel in 1..=@channel_count { is_varied(@rounds, channel) }
 
 pub fn stands_apart(rounds: [Setting], channel: Int, channel_count: ChannelCount) -> Bool {
@@ -32,7 +32,7 @@ pub fn times_on_without(rounds: [Setting], channel: Int, other: Int) -> Int {
 
 pub fn is_varied(rounds: [Setting], channel: Int) -> Bool {
   rounds.count(setting => setting.has(channel)) >= 2
-    and rounds.count(setting => not setting.has(channel)) >= 2
+    and rounds.count(setting => not setting.has(channel)) >= 3
 }
 
 // The patterns of a plan are the rotations of a few seeds, where # is a round that the channel is

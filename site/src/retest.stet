@@ -5,7 +5,8 @@ import ./evidence {
 }
 import ./plan { ChannelCount, Plan, Setting }
 import ./verdict {
-  Marks, all_answers, judge, times_dark_with_all_on, times_lit_with_all_off, was_lit_alone,
+  Marks, all_answers, judge, may_be_always_live, times_dark_with_all_off, times_dark_with_all_on,
+  times_lit_with_all_off, was_lit_alone,
 }
 import ./wiring { Answer }
 
@@ -23,6 +24,12 @@ pub fn next_retest(plan: Plan, marks: Marks, retests: [Answer]) -> Retest? {
     every channel in retest.on { 1 <= channel <= plan.channel_count }
   }
 
+  // A lamp that was lit in every round is tried with every channel off, until that leaves it dark
+  // twice.
+  claim if result is some(retest) and may_be_always_live(plan, marks, retests) {
+    retest.on.is_empty()
+  }
+
   // Either answer to it will tell us something, which is why the retests end.
   claim if result is some(retest) {
     is_worth_asking(plan, all_answers(plan, marks, retests), retests, retest.on)
@@ -30,7 +37,10 @@ pub fn next_retest(plan: Plan, marks: Marks, retests: [Answer]) -> Retest? {
 
   if judge(plan, marks, retests) != :needs_retest { return none }
   answers = all_answers(plan, marks, retests)
-  if times_dark(answers) < 2 { return Retest { on: Set(), aim: :all_off } }
+  if times_dark(answers) < 2 or may_be_always_live(plan, marks, retests) {
+    return Retest { on: Set(), aim: :all_off }
+  }
+
   if times_lit(answers) < 2 { return Retest { on: plan.all_on(), aim: :all_on } }
 
   found = suspects(answers, plan.channel_count)
@@ -126,6 +136,7 @@ pub type Hunch =
   | one_slip(channel: Int, round: Int)
   | lit_once
   | dark_once
+  | never_dark
   | lit_too_often
   | several_slips
 
@@ -138,6 +149,7 @@ pub fn hunch(plan: Plan, marks: Marks) -> Hunch {
   pattern_size = plan.rounds.count(setting => setting.has(1))
   if lit_rounds == 1 { return :lit_once }
   if lit_rounds == plan.rounds.size - 1 { return :dark_once }
+  if lit_rounds == plan.rounds.size { return :never_dark }
   if lit_rounds > pattern_size { :lit_too_often } else { :several_slips }
 }
 

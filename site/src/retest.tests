@@ -41,6 +41,31 @@ test "a dead or an always live lamp is still a fault after a slip" {
   }
 }
 
+test "an always live lamp takes two retests, or three if one is wrong" {
+  plan = Plan(40)
+  always_live = Wiring { is_always_live: true }
+  expect play(plan, always_live, []) == (:always_lit, 2)
+  expect play(plan, always_live, [each(11, 12)]) == (:always_lit, 3)
+}
+
+test "a lamp that was lit in every round ends as a fault, even if its retests follow one channel" {
+  plan = Plan(each(1, 7, 40, 150))
+  dark_rounds = plan.round_indexes().filter(round => not plan.rounds[round].has(1))
+  expect play(plan, Wiring { feeds: [1] }, dark_rounds).0 == :erratic
+}
+
+test "a lamp that was lit in every round is tried with all off, whatever retests it had before" {
+  plan = Plan(40)
+  marks = true_marks(plan, Wiring { is_always_live: true })
+  var retests = List.filled(2, Answer { on: each(plan.all_on(), Set.of([9])), is_lit: false })
+  for _ in 0..2 {
+    expect next_retest(plan, marks, retests) == Retest { on: Set(), aim: :all_off }
+    retests.push(Answer { on: Set(), is_lit: true })
+  }
+
+  expect judge(plan, marks, retests) == :always_lit
+}
+
 test "both channels of any crossed lamp are found, in at most twelve retests" {
   set_time_limit(120s)
   plan = Plan(40)
@@ -189,4 +214,5 @@ test "the hunch says what's odd about the rounds" {
   expect hunch(plan, true_marks(plan, Wiring { feeds: [1, 2] })) == :lit_too_often
   expect hunch(plan, flipped(true_marks(plan, Wiring {}), 4)) == :lit_once
   expect hunch(plan, flipped(true_marks(plan, Wiring { is_always_live: true }), 4)) == :dark_once
+  expect hunch(plan, true_marks(plan, Wiring { feeds: [1, 2, 6] })) == :never_dark
 }

@@ -39,7 +39,8 @@ pub fn judge(plan: Plan, marks: Marks, retests: [Answer]) -> Verdict {
     }
   }
 
-  // Nor does it change the kind of fault. A dead, an always live and a crossed lamp each get their own.
+  // Nor does it change the kind of fault. A dead, an always live and a crossed lamp each get their
+  // own.
   claim every wiring: Wiring {
     if wiring.explains(all_answers(plan, marks, retests), plan.channel_count) {
       is_its_own_fault(result, wiring)
@@ -71,14 +72,21 @@ pub fn judge(plan: Plan, marks: Marks, retests: [Answer]) -> Verdict {
         or Wiring { feeds: found }.contrary_answers(all_answers(plan, marks, retests)) >= 3)
   }
 
-  // A lamp that's always dark or always lit is a fault.
+  // A lamp that was dark in every round is a fault, with no retest.
   claim if every round in 0..plan.rounds.size { marks.get(round) == false } {
     result == :always_dark
   }
 
-  claim if every round in 0..plan.rounds.size { marks.get(round) == true } { result == :always_lit }
+  // One that was lit in every round is never put on one channel, whatever its retests say. It waits
+  // until two retests with every channel off agree, and is always lit if they showed it lit.
+  claim if every round in 0..plan.rounds.size { marks.get(round) == true } {
+    result is not :on_channel(_)
+      and if times_dark_with_all_off(retests) < 2 {
+        result == if times_lit_with_all_off(retests) < 2 { :needs_retest } else { :always_lit }
+      }
+  }
 
-  // It's always lit only once two retests have shown it lit with every channel off.
+  // Any lamp is always lit only once two retests have shown it lit with every channel off.
   claim if result == :always_lit {
     retests.count(answer => answer.is_lit and answer.on.size == 0) >= 2
   }
@@ -96,6 +104,7 @@ pub fn judge(plan: Plan, marks: Marks, retests: [Answer]) -> Verdict {
   // It asks for a retest only while something is in doubt.
   claim if result == :needs_retest {
     is_in_doubt(plan, all_answers(plan, marks, retests), retests)
+      or (may_be_always_live(plan, marks, retests) and times_lit_with_all_off(retests) < 2)
   }
 
   if not is_finished(plan, marks) { return :unfinished }
@@ -121,7 +130,10 @@ pub fn judge(plan: Plan, marks: Marks, retests: [Answer]) -> Verdict {
   }
 
   if is_always(plan, marks, false) { return :always_dark }
-  if is_always(plan, marks, true) { return :always_lit }
+  if may_be_always_live(plan, marks, retests) {
+    return if times_lit_with_all_off(retests) >= 2 { :always_lit } else { :needs_retest }
+  }
+
   if times_dark_with_all_on(plan, retests) >= 2 { return :always_dark }
   if times_lit_with_all_off(retests) >= 2 { return :always_lit }
 
@@ -142,9 +154,12 @@ pub fn judge(plan: Plan, marks: Marks, retests: [Answer]) -> Verdict {
   }
 
   if feeds.any(channel => not fits(plan, marks, channel) and not was_lit_alone(retests, channel)) {
+    prove any channel in feeds { not was_lit_alone(retests, channel) }
+    prove is_in_doubt(plan, answers, retests)
     return :needs_retest
   }
 
+  proof no_channel_is_always_on(plan, marks, answers, feeds)
   if times_contradicted(answers, feeds) >= 3 { return :erratic }
   match feeds {
     [] => :erratic
@@ -176,11 +191,20 @@ spec fn is_one_slip_from(answers: [Answer], channel: Int) -> Bool {
 spec fn is_slip(answer: Answer, channel: Int) -> Bool { answer.is_lit != answer.on.has(channel) }
 
 pub fn is_finished(plan: Plan, marks: Marks) -> Bool {
+  claim result == not any round in 0..plan.rounds.size { marks.get(round) is none }
+
   every round in 0..plan.rounds.size { marks.has(round) }
 }
 
 fn is_always(plan: Plan, marks: Marks, is_lit: Bool) -> Bool {
   every round in 0..plan.rounds.size { marks.get(round) == is_lit }
+}
+
+// Only switching every channel off tells an always live lamp from one whose feeds cover every
+// round. Other retests don't count here, since they may be from before its rounds were answered
+// again.
+pub fn may_be_always_live(plan: Plan, marks: Marks, retests: [Answer]) -> Bool {
+  is_always(plan, marks, true) and times_dark_with_all_off(retests) < 2
 }
 
 // Whether the lamp was lit in just the rounds that this channel was on in.
@@ -202,6 +226,10 @@ pub fn times_dark_with_all_on(plan: Plan, retests: [Answer]) -> Int {
 
 pub fn times_lit_with_all_off(retests: [Answer]) -> Int {
   retests.count(answer => answer.is_lit and answer.on.is_empty())
+}
+
+pub fn times_dark_with_all_off(retests: [Answer]) -> Int {
+  retests.count(answer => not answer.is_lit and answer.on.is_empty())
 }
 
 // The answers of a lamp that has finished its rounds, and then those of its retests.

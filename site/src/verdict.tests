@@ -14,10 +14,13 @@ test "a lamp has no verdict until every round is answered" {
   expect judge(plan, marks, []) == :unfinished
 }
 
-test "always dark and always lit are faults" {
+test "always dark is a fault at once, and always lit is one after two retests" {
   plan = Plan(each(1, 40, 150))
   expect judge(plan, true_marks(plan, Wiring {}), []) == :always_dark
-  expect judge(plan, true_marks(plan, Wiring { is_always_live: true }), []) == :always_lit
+  marks = true_marks(plan, Wiring { is_always_live: true })
+  lit = Answer { on: Set(), is_lit: true }
+  expect judge(plan, marks, []) == :needs_retest and judge(plan, marks, [lit]) == :needs_retest
+  expect judge(plan, marks, [lit, lit]) == :always_lit
 }
 
 test "any one slip sends a lamp for a retest" {

@@ -29,7 +29,7 @@ spec fn group_size(plan: Plan, answers: [Answer], retests: [Answer]) -> Int {
 spec fn is_worth_asking(plan: Plan, answers: [Answer], retests: [Answer], on: Setting) -> Bool {
   opaque
 
-  (on.is_empty() and times_dark(answers) < 2 and times_lit_with_all_off(retests) < 2)
+  (on.is_empty() and times_dark_with_all_off(retests) < 2 and times_lit_with_all_off(retests) < 2)
     or (plan.is_all_on(on) and times_lit(answers) < 2 and times_dark_with_all_on(plan, retests) < 2)
     or (any channel in 1..=plan.channel_count {
       is_just(on, channel)
@@ -151,7 +151,7 @@ spec fn channel_tallies(answers: [Answer], retests: [Answer], count: Int) -> Int
 
 spec fn tallies(plan: Plan, answers: [Answer], retests: [Answer]) -> Int {
   channel_tallies(answers, retests, plan.channel_count)
-    + min(times_dark(answers), 2)
+    + min(times_dark_with_all_off(retests), 2)
     + min(times_lit(answers), 2)
     + min(times_lit_with_all_off(retests), 2)
     + min(times_dark_with_all_on(plan, retests), 2)
@@ -203,7 +203,8 @@ proof fn answer_makes_progress(plan: Plan, answers: [Answer], retests: [Answer])
 
   last = retests[retests.size - 1]
   (earlier, earlier_retests) = (but_last(answers), but_last(retests))
-  prove times_dark(answers) == times_dark(earlier) + Int(not last.is_lit)
+  prove times_dark_with_all_off(retests)
+    == times_dark_with_all_off(earlier_retests) + Int(not last.is_lit and last.on.is_empty())
   prove times_lit(answers) == times_lit(earlier) + Int(last.is_lit)
   prove times_lit_with_all_off(retests)
     == times_lit_with_all_off(earlier_retests) + Int(last.is_lit and last.on.is_empty())

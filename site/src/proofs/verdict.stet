@@ -174,6 +174,26 @@ proof fn only_slips_contradict(
   )
 }
 
+// Any one channel is off in three rounds, so being lit in all of them contradicts it three times.
+proof fn no_channel_is_always_on(plan: Plan, marks: Marks, answers: [Answer], feeds: [Int]) {
+  require answers.size >= plan.rounds.size and are_rounds(answers[..plan.rounds.size], plan, marks)
+  require are_channels_in_order(feeds, plan.channel_count)
+  claim if is_always(plan, marks, true) and feeds.size == 1 {
+    times_contradicted(answers, feeds) >= 3
+  }
+
+  if is_always(plan, marks, true) and feeds.size == 1 {
+    only = feeds[0]
+    prove is_varied(plan.rounds, only)
+    counts_no_more(
+      plan.rounds,
+      answers[..plan.rounds.size],
+      on => not on.has(only),
+      it => it.is_lit != feeds.any(channel => it.on.has(channel)),
+    )
+  }
+}
+
 // The answers rule out every channel but this one, and show twice that it feeds the lamp.
 spec fn singles_out(plan: Plan, answers: [Answer], channel: Int) -> Bool {
   found = suspects(answers, plan.channel_count)

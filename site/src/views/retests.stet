@@ -38,7 +38,7 @@ view Retest(question: Question, number: Int, aim: Aim) {
   if session.are_dimmers_set {
     <AskLamp question={question}/>
   } else {
-    if number == 0 {
+    if number == 0 or (@hunch == :never_dark and aim == :all_off) {
       <p id="hunch">{hunch_in_words(@hunch)}</p>
       <PatternStrip
         plan={state.plan}

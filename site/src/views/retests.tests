@@ -1,4 +1,4 @@
-import test_tabs { css }
+import test_tabs { css, open_tab }
 import ../page_helpers {
   answer_as, dots, open_cottage, open_hall, press_keys, text_of, walk_cottage,
 }
@@ -73,4 +73,21 @@ test "a crossed lamp that's lit in every round is retested, and listed under its
     "5,,,,No lamp found",
     "6,Ground floor,Hall,Lantern,Crossed with 1 and 2",
   ]
+}
+
+test "a lamp that an earlier version called always lit opens needing two retests with all off" {
+  marks = List.filled_by(11, round => "[{round},true]").join(",")
+  lamp = `{"id":2,"name":"Lantern","marks":[` + marks + `],"retests":[]}`
+  room = `{"id":1,"name":"Hall","floor":"ground","lamps":[` + lamp + "]}"
+  tab = open_tab("/")
+  tab.store(:unsent, "job", `{"name":"","channel_count":40,"rooms":[` + room + "]}")
+  tab.reload()
+  for number in 1..=2 {
+    expect text_of(tab, "h2, #order, .queued small")
+      == "Retest {number} of Hall, Lantern | Switch every channel off. | Needs a retest"
+    expect text_of(tab, "#hunch").starts_with("It was lit in every round")
+    press_keys(tab, "cl")
+  }
+
+  expect text_of(tab, "#echo") == "Hall, Lantern was lit. That settles it. Always lit."
 }

@@ -20,6 +20,8 @@ test "the schedule goes by channel, and lamps can share one" {
 test "faults are listed, and a schedule that isn't final says so" {
   tab = open_cottage()
   walk_cottage(tab, ".......", "#######", "#.#....")
+  tab.click("Go to the retests")
+  press_keys(tab, "clcl")
   tab.click("Schedule")
   expect text_of(tab, ".faults strong, .faults .badge")
     == "Kitchen, Pendant | Always dark | Kitchen, Spot | Always lit"
