@@ -1,5 +1,5 @@
-import test_tabs { css }
-import ../page_helpers { open_cottage, press_keys, text_of }
+import test_tabs { BrowserTab, css }
+import ../page_helpers { open_cottage, open_hall, press_keys, text_of }
 
 with test_tabs
 
@@ -99,4 +99,34 @@ test "only the practice house has a helper, and lamps that light by themselves" 
   tab.click("Try the practice house")
   tab.press("c")
   expect tab.count(css(".helper, .glimpse")) == 2 and tab.count(aids) > 2
+}
+
+// The lantern is called lit in the first round alone, and dark in both of its retests.
+fn open_dead_lantern() -> BrowserTab {
+  tab = open_hall("Lantern")
+  press_keys(tab, "cl" + "cd".repeat(10))
+  tab.click("Go to the retests")
+  press_keys(tab, "cdcd")
+  tab.click("Rounds")
+  tab
+}
+
+fn answer_again(tab: BrowserTab, round: Int, key: Str) {
+  tab.click("Round {round}: 1 of 1 answered")
+  press_keys(tab, "c{key}")
+}
+
+// Reads the lantern's verdict and the number of its retests from its details.
+fn lantern_details(tab: BrowserTab) -> (Text, Int) {
+  tab.click(css("aside .lamp"))
+  details = (text_of(tab, "#verdict strong").trim(), tab.count(css(".retest-log li")))
+  tab.click("Close")
+  details
+}
+
+test "a repaired lamp gets its channel when its rounds are answered again" {
+  tab = open_dead_lantern()
+  expect lantern_details(tab) == ("Always dark.", 2)
+  for round in 3..=6 { answer_again(tab, round, "l") }
+  expect lantern_details(tab) == ("Channel 1.", 0)
 }
