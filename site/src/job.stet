@@ -2,8 +2,8 @@
 import json { Json }
 import unicode
 import ./names { are_own_names, lamp_names, mended_names, unused_name }
-import ./plan { ChannelCount, Setting, rounds_needed }
-import ./verdict { Marks }
+import ./plan { ChannelCount, Plan, Setting, rounds_needed }
+import ./verdict { Marks, fits }
 import ./wiring { Answer }
 
 // These go from the lowest to the highest.
@@ -164,6 +164,20 @@ pub spec fn is_marked(before: Lamp, after: Lamp, round: Int, mark: Bool?) -> Boo
     and after.marks.get(round) == mark
     and every other: Int {
       other == round or after.marks.get(other) == before.marks.get(other)
+    }
+}
+
+// Whether a lamp has this answer for the round, has lost its retests just if the answer makes them
+// out of date, and has all else as it was.
+pub spec fn is_answered(before: Lamp, after: Lamp, plan: Plan, round: Int, is_lit: Bool) -> Bool {
+  is_reversed = before.marks.get(round) == not is_lit
+  completes_a_pattern = before.marks.get(round) is none
+    and any channel in 1..=plan.channel_count { fits(plan, after.marks, channel) }
+  is_marked(Lamp { ..before, retests: after.retests }, after, round, some(is_lit))
+    and if is_reversed or completes_a_pattern {
+      after.retests.is_empty()
+    } else {
+      identical(after.retests, before.retests)
     }
 }
 

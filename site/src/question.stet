@@ -1,6 +1,6 @@
 // The question that's put to the installer, and where her answer to it is filed.
 import ./findings { Finding }
-import ./job { Job, Lamp, Place, is_marked, is_retested }
+import ./job { Job, Lamp, Place, is_answered, is_retested }
 import ./names { in_runs }
 import ./plan { Plan, Setting }
 import ./retest { Aim, next_retest }
@@ -71,7 +71,7 @@ pub fn file_answer(edit job: Job, plan: Plan, asked: Question, is_lit: Bool) {
   claim every r, room in old job.rooms {
     every l, before in room.lamps {
       if before.id == asked.stop.lamp.id {
-        gained_answer(before, job.rooms[r].lamps[l], asked.trial, is_lit)
+        gained_answer(before, job.rooms[r].lamps[l], plan, asked.trial, is_lit)
       } else {
         identical(job.rooms[r].lamps[l], before)
       }
@@ -88,10 +88,17 @@ pub fn file_answer(edit job: Job, plan: Plan, asked: Question, is_lit: Bool) {
   }
 }
 
-// Whether a lamp has this answer under the setting that was shown, and its others as they were.
-pub spec fn gained_answer(before: Lamp, after: Lamp, trial: Trial, is_lit: Bool) -> Bool {
+// Whether a lamp has this answer under the setting that was shown, and its others as they were,
+// but for retests that it makes out of date.
+pub spec fn gained_answer(
+  before: Lamp,
+  after: Lamp,
+  plan: Plan,
+  trial: Trial,
+  is_lit: Bool,
+) -> Bool {
   match trial.kind {
-    :round(round) => is_marked(before, after, round, some(is_lit))
+    :round(round) => is_answered(before, after, plan, round, is_lit)
     :retest(_, _, _) => is_retested(before, after, trial.on, is_lit)
   }
 }

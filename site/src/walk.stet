@@ -1,5 +1,5 @@
 // The order in which the questions are asked: round by round, and room by room within a round.
-import ./job { Floor, Job, Lamp, Place, Room, is_marked }
+import ./job { Floor, Job, Lamp, Place, Room, is_answered, is_marked }
 import ./plan { Plan }
 
 // A lamp, with where to find it.
@@ -55,7 +55,7 @@ pub fn answer(edit job: Job, plan: Plan, place: Place, is_lit: Bool) {
   claim every r, room in old job.rooms {
     every l, before in room.lamps {
       if before.id == place.lamp_id {
-        is_marked(before, job.rooms[r].lamps[l], place.round, some(is_lit))
+        is_answered(before, job.rooms[r].lamps[l], plan, place.round, is_lit)
       } else {
         identical(job.rooms[r].lamps[l], before)
       }
