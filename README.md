@@ -7,9 +7,6 @@ and it has been tried only in Chromium.
 
 ## Open questions for the owner
 
-3. **Should changing a round's answer erase that lamp's retests?** They're kept, which is right
-   after a slip. After a repair, a lamp that its retests showed as always dark stays so, even if its
-   rounds now fit a channel, until "Test it from the start" or "Redo its retests" is pressed.
 4. **Should a file with a blank name be mended, as the browser's own job is?** The first version
    could save one, if a zero-width space was pasted as a lamp. It's refused.
 5. **Should she be told when the browser's own job is damaged?** It's mended without a word, which
@@ -26,6 +23,10 @@ and it has been tried only in Chromium.
    C when the channels are set, L for lit, D for dark, and S to skip a lamp until later.
 3. **Retests.** A lamp that fits no channel's pattern gets a few questions of its own.
 4. **Schedule.** Print the channels and the faults, or download them as CSV.
+
+After a repair, answer the lamp's rounds again. An answer erases that lamp's retests if it reverses
+the one that it replaces, or if it fills an unanswered round and the lamp's rounds then fit a channel
+exactly. The page says so, and one Undo takes back both the answer and the erasing.
 
 To try it without a ladder, open the practice house, which has a crossed lamp, a dead one and one
 that's always live. Pick a lamp in the schedule's picture to see its answers or to test it again.
@@ -95,8 +96,9 @@ they end soon is only tested.
 
 - A round's question has the setting that its answer will be judged against.
 - An answer is filed under the lamp of its question, and under that question's round or retest
-  setting. No other lamp or answer changes. Lamps are told apart by id, and that the ids stay
-  distinct is only tested.
+  setting. Lamps are told apart by id, and that the ids stay distinct is only tested.
+- A round's answer erases its lamp's retests just when it reverses an answer, or fills a round so
+  that the lamp fits a channel exactly. No other lamp or answer changes.
 - A Lit or a Dark is taken only if the dimmers were last said to be set for that question's round or
   retest. This proof rests on Stet's experimental model of a page.
 - The walk doesn't end while a question is unanswered. Skipping or going to a round loses no answer,

@@ -17,7 +17,7 @@ import ./views/verdict_picture { SchedulePicture }
 import ./views/welcome { Welcome }
 
 // Every answer of the installer's is taken in one place, which checks that the dimmers are set.
-claim never uses Lamp.mark except [session.answer]
+claim never uses Lamp.mark except [session.answer, practice.fill_in]
 claim never uses Lamp.add_retest except [session.answer]
 
 // The helper's answers are made up, so they must never get into a real job.

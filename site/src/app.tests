@@ -43,6 +43,25 @@ test "the practice house's wiring, faults and slips are all found" {
     == "40 14 23 38 ! 26 35 7 19 28 ! 17 ! 1 31 31 31 12 4 4"
 }
 
+test "the helper's answers erase retests as hers do, and the page says so" {
+  set_time_limit(120s)
+  tab = open_tab("/")
+  tab.click("Try the practice house")
+  press_keys(tab, "cd")
+  tab.click("Walk every round for me")
+  expect tab.count(css("#echo")) == 0
+  tab.click("Go to the retests")
+  answer_truly(tab)
+  tab.click("Rounds")
+  tab.click("Round 1: 20 of 20 answered")
+  tab.click("Start this round again")
+  tab.click("Walk this round for me")
+  expect text_of(tab, "#echo") == "The retests of 1 lamp were erased."
+  tab.click("Retests")
+  expect tab.texts(css(".queued strong"))
+    == ["Hall, Stair light", "Bedroom, Ceiling light", "Playroom, Cupboard bulb"]
+}
+
 test "practice leaves a job that's under way as it was, and a reload goes back to its place" {
   tab = open_cottage()
   press_keys(tab, "cldll")

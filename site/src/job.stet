@@ -145,10 +145,19 @@ pub fn Job.has_answers(self) -> Bool { @lamps().any(lamp => lamp.has_answers()) 
 
 pub fn Lamp.has_answers(self) -> Bool { not @marks.is_empty() or not @retests.is_empty() }
 
-pub fn Lamp.mark(edit self, round: Int, is_lit: Bool) {
-  claim is_marked(old self, self, round, some(is_lit))
+// The lamp may have been repaired, and then its old retests would overrule its new answers. A round
+// that was started again has no answer to compare with, so there the sign is an exact fit.
+pub fn Lamp.mark(edit self, plan: Plan, round: Int, is_lit: Bool) {
+  claim is_answered(old self, self, plan, round, is_lit)
 
+  replaced = @marks.get(round)
   @marks[round] = is_lit
+  are_retests_stale = match replaced {
+    some(was_lit) => was_lit != is_lit
+    none => any channel in 1..=plan.channel_count { fits(plan, @marks, channel) }
+  }
+
+  if are_retests_stale { @retests.clear() }
 }
 
 pub fn Lamp.without_mark(take self, round: Int) -> Lamp {

@@ -70,7 +70,7 @@ pub fn fill_in(edit job: Job, plan: Plan, rounds: [Int]) {
       for round in rounds {
         is_slip = lamp.id == slipped_lamp and round == slipped_round
         if not lamp.marks.has(round) {
-          lamp.marks[round] = wiring.is_lit_by(plan.rounds[round]) != is_slip
+          lamp.mark(plan, round, wiring.is_lit_by(plan.rounds[round]) != is_slip)
         }
       }
     }

@@ -80,8 +80,14 @@ pub fn show_welcome() {
 
 pub fn let_helper_walk(rounds: [Int]) {
   if not state.is_practice { panic("only the practice house has a helper") }
-  @echo = ""
+  retested = retested_count()
   state.change(job => practice.fill_in(edit job, state.plan, rounds))
+  erased = retested - retested_count()
+  @echo = if erased > 0 {
+    "The retests of {erased.with_noun("lamp", "lamps")} were erased."
+  } else {
+    ""
+  }
 }
 
 pub fn go_to(step: Step) {
@@ -98,7 +104,9 @@ pub fn answer(is_lit: Bool) {
   asked = copy @question else return
   if @trial_on_dimmers != asked.trial { return }
   @echo = "{asked.stop.title()} was {if is_lit { "lit" } else { "dark" }}."
+  retested = retested_count()
   state.change(job => keep_answer(edit job, asked, is_lit))
+  if retested_count() < retested { @echo += " Its retests were erased." }
   if asked.trial.kind is :retest(lamp_id, _, _) { echo_if_settled(lamp_id) }
 }
 
@@ -110,6 +118,8 @@ fn keep_answer(edit job: Job, asked: Question, is_lit: Bool) {
 
   file_answer(edit job, state.plan, asked, is_lit)
 }
+
+fn retested_count() -> Int { state.stops.count(stop => not stop.lamp.retests.is_empty()) }
 
 fn echo_if_settled(lamp_id: Int) {
   finding = state.findings.first_where(it => it.stop.lamp.id == lamp_id) else return

@@ -62,7 +62,7 @@ pub fn answer(edit job: Job, plan: Plan, place: Place, is_lit: Bool) {
     }
   }
 
-  job.change_lamp(place.lamp_id, lamp => lamp.mark(place.round, is_lit))
+  job.change_lamp(place.lamp_id, lamp => lamp.mark(plan, place.round, is_lit))
   lamps = job.lamps()
   job.place = if later_in_round(lamps, place) is some(next) {
     next

@@ -124,6 +124,27 @@ fn lantern_details(tab: BrowserTab) -> (Text, Int) {
   details
 }
 
+test "a repeated answer keeps the retests, and a reversed one erases them until it's undone" {
+  tab = open_dead_lantern()
+  answer_again(tab, 2, "d")
+  expect text_of(tab, "#echo") == "Hall, Lantern was dark."
+  expect lantern_details(tab) == ("Always dark.", 2)
+  answer_again(tab, 3, "l")
+  expect text_of(tab, "#echo") == "Hall, Lantern was lit. Its retests were erased."
+  expect lantern_details(tab) == ("Follows no channel.", 0)
+  tab.click("Undo")
+  expect tab.is_visible("Hall, Lantern: dark") and text_of(tab, "h2") == "Round 3 of 11"
+  tab.click("Schedule")
+  expect lantern_details(tab) == ("Always dark.", 2)
+}
+
+test "the page says that retests were erased only if there were some" {
+  tab = open_dead_lantern()
+  answer_again(tab, 3, "l")
+  answer_again(tab, 4, "l")
+  expect text_of(tab, "#echo") == "Hall, Lantern was lit."
+}
+
 test "a repaired lamp gets its channel when its rounds are answered again" {
   tab = open_dead_lantern()
   expect lantern_details(tab) == ("Always dark.", 2)
