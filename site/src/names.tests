@@ -7,12 +7,19 @@ expect lamp_names("Panel 60 x 60, Box, x3, Spot x0") == ["Panel 60 x 60", "Box",
 expect lamp_names("Big Xmas star x2") == ["Big Xmas star 1", "Big Xmas star 2"]
 expect lamp_names(" , ") == []
 
+expect lamp_names("Panel 60 x 30, Panel 60×30") == ["Panel 60 x 30", "Panel 60×30"]
+expect lamp_names("Panel 60 x 30 x2") == ["Panel 60 x 30 1", "Panel 60 x 30 2"]
+
+expect lamp_names("PAR 38 x2, GU10 x 2, Spot×2")
+  == ["PAR 38 1", "PAR 38 2", "GU10 1", "GU10 2", "Spot 1", "Spot 2"]
+
 // Text that's pasted can have a zero-width space in it, which `unicode.trim` leaves.
 expect lamp_names("Spot,\u{200b}, \u{2060} ") == ["Spot"]
 
 expect unused_name(" Spot ", []) == "Spot"
 expect unused_name("spot", ["Spot", "Spot 2"]) == "spot 3"
 expect unused_name("Spot 1", ["Spot 1", "Spot 2"]) == "Spot 3"
+expect unused_name("Panel 60 x 60", ["Panel 60 x 60"]) == "Panel 60 x 60 2"
 
 expect in_runs([8, 1, 2, 5, 6, 7, 10]) == "1, 2, 5–8, 10"
 expect in_runs([]) == ""
