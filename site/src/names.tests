@@ -29,3 +29,30 @@ expect in_words([3, 7, 12]) == "3, 7 and 12"
 test "any text gives names that aren't blank" (text: Text) {
   expect lamp_names(text).all(name => not name.is_blank())
 }
+
+type Number = Int where 1 <= it <= 60
+
+test "a size stays whole in a name, whether the lamp is listed, counted or repeated" (
+  width: u16,
+  height: Number,
+) {
+  gap = each("", " ", "\u{a0}")
+  size = "{width}{each("", ".5")}{gap}{each("x", "X", "×")}{gap}{height}"
+  name = each<Text>(size, "Panel {size}", "Box 20{gap}×{gap}{size}")
+  expect lamp_names(name) == [name]
+  expect lamp_names("{name} x2") == ["{name} 1", "{name} 2"]
+  expect unused_name(name, [name]) == "{name} 2"
+}
+
+test "a last number up to 50 is a count, if it isn't part of a size" (count: Number) {
+  (name, sign) = each<(Str, Str)>(
+    ("PAR 38", each(" x", " X", " ×", "× ")),
+    (each("Spot", "GU10", "MR-16", "Tube 60cm", "Box 2."), each(" x", " x ", " X ", "×", " × ")),
+  )
+  entry = "{name}{sign}{count}"
+  expect lamp_names(entry) == match count {
+    1 => [name]
+    2..=50 => List.filled_by(count, index => "{name} {index + 1}")
+    else => [entry]
+  }
+}
