@@ -14,7 +14,6 @@ and it has been tried only in Chromium.
    set aside under the key "job.unread". The page itself saves no such job.
 6. **Should a room that's typed in but not added be saved?** "Go to the rounds" adds it, the Rounds
    tab leaves it in its field, and a reload loses it.
-7. **Is "Panel 60 x 30" one lamp?** A last number up to 50 after an x is a count, so it makes thirty.
 
 ## Using it
 
@@ -23,6 +22,11 @@ and it has been tried only in Chromium.
    C when the channels are set, L for lit, D for dark, and S to skip a lamp until later.
 3. **Retests.** A lamp that fits no channel's pattern gets a few questions of its own.
 4. **Schedule.** Print the channels and the faults, or download them as CSV.
+
+Put commas between lamps. A last number after an x is a count, up to a limit of 50, so "Spot x4" makes
+Spot 1 to Spot 4. A larger number stays in the name, and so does a size. That's an x, X or × between
+two plain numbers, with a space on both sides or on neither. So "Panel 60 x 30" and "Panel 60×30" are
+one lamp each, while "Panel 60 x 30 x2", "PAR 38 x2" and "GU10 x 2" are two.
 
 After a repair, answer the lamp's rounds again. An answer erases that lamp's retests if it reverses
 the one that it replaces, or if it fills an unanswered round and the lamp's rounds then fit a channel
@@ -157,6 +161,9 @@ The helper's made-up answers go only into the practice house. That's checked on 
 - A lamp that's sometimes lit, but that no channel accounts for, is a fault too.
 - Retests have no cap, so the only way to give up on a lamp is to remove it.
 - A room's name has to be its own in the house, and a lamp's in its room, so a repeat is numbered.
+  Its size is left alone, so a second "Panel 60 x 30" is "Panel 60 x 30 2".
+- "60" and "1.5" are plain numbers. "GU10", "60cm" and "60×30" aren't, so "Panel 60×30 x 2" is two
+  lamps. "Box 60×30×20" is one.
 - The browser keeps one job. Save it to a file to keep more, or to move it to another device.
 - Tabs share that job. If one has missed another's changes, its next change is refused with a notice,
   and it catches up.

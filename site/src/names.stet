@@ -1,7 +1,7 @@
 // Reads the names that people type, and writes lists of channels as they'd say them.
 import unicode
 
-// A larger number after an x is more likely a size, as in "Panel 60 x 60", than a count.
+// A larger number after an x is more likely part of the name, as in "Strip x100", than a count.
 const max_repeats = 50
 
 // Splits a list at its commas, and turns "Spot x3" into "Spot 1", "Spot 2" and "Spot 3".
@@ -11,6 +11,7 @@ pub fn lamp_names(text: Str) -> List<Text> {
 }
 
 fn repeated(entry: Str) -> List<Text> {
+  if ends_with_size(entry) { return [entry] }
   for sign in [" x", " X", "×"] {
     (name, count) = split_count(entry, sign) else continue
     if count == 1 { return [name] }
@@ -18,6 +19,22 @@ fn repeated(entry: Str) -> List<Text> {
   }
 
   [entry]
+}
+
+// A size is an x between two plain numbers, with a space on both sides or on neither.
+fn ends_with_size(name: Str) -> Bool {
+  with_one_sign = name.replace("X", "x").replace("×", "x")
+  match unicode.words(with_one_sign) {
+    [.., width, "x", height] if is_plain_number(width) and is_plain_number(height) => true
+    [.., last] => last.has('x') and last.split('x').list().all(part => is_plain_number(part))
+    [] => false
+  }
+}
+
+// "60" and "1.5" are plain numbers, and "GU10" isn't.
+fn is_plain_number(word: Str) -> Bool {
+  (whole, fraction) = word.cut('.')
+  [whole, fraction else "0"].all(part => not part.is_empty() and part.bytes.all(c => c.is_digit()))
 }
 
 fn split_count(entry: Str, sign: Str) -> (Text, Int)? {
@@ -73,8 +90,9 @@ pub fn mended_names(names: [Text], stand_in: Str) -> List<Text> {
   mended
 }
 
-// A name with no number counts as the first.
+// A name with no number counts as the first, and so does one that ends with a size.
 fn without_number(name: Str) -> (Text, Int) {
+  if ends_with_size(name) { return (name, 1) }
   (stem, some(last_word)) = name.cut_last(' ') else return (name, 1)
   number = last_word.parse_digits(10) else return (name, 1)
   if last_word.size > 4 { (name, 1) } else { (stem, number) }

@@ -9,6 +9,7 @@ expect lamp_names(" , ") == []
 
 expect lamp_names("Panel 60 x 30, Panel 60×30") == ["Panel 60 x 30", "Panel 60×30"]
 expect lamp_names("Panel 60 x 30 x2") == ["Panel 60 x 30 1", "Panel 60 x 30 2"]
+expect lamp_names("Panel 60×30 x 2") == ["Panel 60×30 1", "Panel 60×30 2"]
 
 expect lamp_names("PAR 38 x2, GU10 x 2, Spot×2")
   == ["PAR 38 1", "PAR 38 2", "GU10 1", "GU10 2", "Spot 1", "Spot 2"]
