@@ -153,3 +153,13 @@ test "her own House step is as she left it, whatever is typed in the practice ho
   // Undo doesn't reach across a visit to the practice house.
   expect tab.screen() == own.replace("[Undo]", "[Undo, disabled]")
 }
+
+test "a long name leaves its Remove button on a phone's screen" {
+  name = "Wohnzimmerdeckenbeleuchtungsanlagenschalterlinks"
+  tab = open_editor()
+  tab.resize(390, 800)
+  add_room(tab, "Hall", "Ground floor", name)
+  expect not tab.overflows_horizontally(css("html"))
+  button = tab.bounding_box("Remove Hall, {name}")
+  expect button.x >= 0.0 and button.x + button.width <= 390.0
+}
