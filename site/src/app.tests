@@ -1,5 +1,7 @@
 import test_tabs { BrowserTab, css, open_tab, wait }
-import ./page_helpers { dots, open_cottage, press_keys, text_of }
+import ./page_helpers {
+  add_room, dots, open_cottage, open_editor, press_keys, text_of, walk_cottage,
+}
 
 with test_tabs
 
@@ -178,6 +180,40 @@ test "every screen fits a phone, and the question stays in view with the most ch
     tab.click(css("[role=tab] .step-{step}"))
     expect not tab.overflows_horizontally(css("html"))
   }
+}
+
+// Whether the page, or any box on it that holds names, has to be scrolled sideways or cuts one off.
+fn spills(tab: BrowserTab) -> Bool {
+  tab.overflows_horizontally(css("html, .card, .list, .room, dialog, :has(> table), td"))
+}
+
+test "every screen fits a phone, however long the job's, a room's and a lamp's names are" {
+  set_time_limit(120s)
+  long = "Wohnzimmerdeckenbeleuchtungsanlagenschalterlinks".repeat(each(1, 4))
+  tab = open_editor()
+  tab.resize(390, 800)
+  var spilled = List<Text>()
+  tab.type("Job name", long)
+  tab.type("Channels", "7")
+  add_room(tab, long, "Ground floor", "{long}A, {long}B, {long}C")
+  if spills(tab) { spilled.push("house") }
+  tab.click("Go to the rounds")
+  press_keys(tab, "cl")
+  if spills(tab) { spilled.push("round") }
+  tab.click("Start this round again")
+  walk_cottage(tab, "#.##...", "#####..", ".#..#..")
+  if spills(tab) { spilled.push("last round") }
+  tab.click("Go to the retests")
+  if spills(tab) { spilled.push("retest's order") }
+  press_keys(tab, "clc")
+  if spills(tab) { spilled.push("retest's question") }
+  press_keys(tab, "lcd")
+  if spills(tab) { spilled.push("settled retest") }
+  tab.click("Schedule")
+  if spills(tab) { spilled.push("schedule") }
+  tab.click("Details of {long}, {long}B")
+  if spills(tab) { spilled.push("details") }
+  expect spilled == []
 }
 
 test "nothing that's pressed at random breaks the page" {
