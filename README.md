@@ -152,6 +152,7 @@ The helper's made-up answers go only into the practice house. That's checked on 
   in the practice house reaches the real one.
 - That the questions come in walking order, and that the dimmers have to be set again after another
   setting has been shown.
+- That no step scrolls sideways at 390 pixels wide, even with long names that have no spaces.
 - The pictures, saving, Undo, the practice house, and everything else that the page draws.
 
 ## Choices that the brief left open

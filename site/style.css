@@ -23,6 +23,9 @@
   padding: 0 clamp(0.75rem, 3vw, 2rem) 3rem;
 }
 
+/* A name may have no spaces to wrap at. */
+:is(h2, h3, p, strong) { overflow-wrap: anywhere }
+
 .bar {
   display: flex;
   align-items: center;

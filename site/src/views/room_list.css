@@ -25,10 +25,11 @@ header {
 
 .lamps > :global(li) {
   gap: 0;
+  max-width: 100%;
   padding: 0 0.15rem;
   border-radius: 1rem;
   background: var(--muted);
   font-size: 0.875rem;
 }
 
-.lamp-name { overflow-wrap: anywhere }
+.lamp-name { flex: 0 1 auto; min-width: 0; white-space: normal; overflow-wrap: anywhere }

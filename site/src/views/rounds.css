@@ -48,3 +48,5 @@ header,
   justify-content: space-between;
   gap: 1rem;
 }
+
+.onward span { overflow-wrap: anywhere }

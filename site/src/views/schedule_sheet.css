@@ -31,5 +31,11 @@ header {
   small { color: var(--muted-foreground); font-size: 0.8rem }
 }
 
+/* On a phone, a word as short as "Bedroom" needs its cell's padding to stay whole. */
+:global(td:not(:last-child)) .two-lines { margin-inline-end: -0.75rem }
+
 .two-lines,
-.faults small { white-space: normal }
+.faults :is(small, .badge) { white-space: normal; overflow-wrap: anywhere }
+
+.faults .row { flex-wrap: wrap; row-gap: 0 }
+.faults .badge { max-width: 100% }
