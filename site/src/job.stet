@@ -233,8 +233,31 @@ pub fn Job.set_channel_count(edit self, count: ChannelCount) {
   @channel_count = count
 }
 
+// What no edit of the house may break: each lamp is still there with just the answers that it had,
+// and they're about the same channels.
+pub spec fn keeps_answers(before: Job, after: Job) -> Bool {
+  keeps_other_answers(before, after, none)
+}
+
+// The same, but for the room or the lamp that has this id.
+pub spec fn keeps_other_answers(before: Job, after: Job, removed_id: Int?) -> Bool {
+  after.channel_count == before.channel_count and every room in before.rooms {
+    every lamp in room.lamps {
+      room.id == removed_id
+        or lamp.id == removed_id
+        or any kept in after.rooms { kept.has_answers_of(lamp) }
+    }
+  }
+}
+
+pub spec fn Room.has_answers_of(self, lamp: Lamp) -> Bool {
+  any kept in @lamps { identical(kept, Lamp { ..lamp, name: kept.name }) }
+}
+
 // `lamps` is a list as someone would type it, such as "Pendant, Spot x3".
 pub fn Job.add_room(edit self, name: Str, floor: Floor, lamps: Str) {
+  claim keeps_answers(old self, self)
+
   if name.is_blank() { return }
   id = unused_id(@ids())
   @rooms.push(Room { id, name: unused_name(name, @other_room_names(id)), floor })
@@ -243,6 +266,8 @@ pub fn Job.add_room(edit self, name: Str, floor: Floor, lamps: Str) {
 
 // A blank name leaves the room with the one that it has.
 pub fn Job.describe_room(edit self, room_id: Int, name: Str, floor: Floor) {
+  claim keeps_answers(old self, self)
+
   taken = @other_room_names(room_id)
   if edit @rooms.first_where(room => room.id == room_id) is some(room) {
     room.name = unused_name(if name.is_blank() { room.name } else { name }, taken)
@@ -254,9 +279,15 @@ fn Job.other_room_names(self, room_id: Int) -> List<Text> {
   @rooms.filter(room => room.id != room_id).map(room => room.name)
 }
 
-pub fn Job.remove_room(edit self, room_id: Int) { @rooms.retain(room => room.id != room_id) }
+pub fn Job.remove_room(edit self, room_id: Int) {
+  claim keeps_other_answers(old self, self, room_id)
+
+  @rooms.retain(room => room.id != room_id)
+}
 
 pub fn Job.add_lamps(edit self, room_id: Int, lamps: Str) {
+  claim keeps_answers(old self, self)
+
   var ids = @ids()
   if edit @rooms.first_where(room => room.id == room_id) is some(room) {
     for name in lamp_names(lamps) {
@@ -269,6 +300,8 @@ pub fn Job.add_lamps(edit self, room_id: Int, lamps: Str) {
 }
 
 pub fn Job.rename_lamp(edit self, lamp_id: Int, name: Str) {
+  claim keeps_answers(old self, self)
+
   if name.is_blank() { return }
   room = @rooms.first_where(room => room.lamps.any(lamp => lamp.id == lamp_id)) else return
   taken = room.lamps.filter(lamp => lamp.id != lamp_id).map(lamp => lamp.name)
@@ -276,6 +309,8 @@ pub fn Job.rename_lamp(edit self, lamp_id: Int, name: Str) {
 }
 
 pub fn Job.remove_lamp(edit self, lamp_id: Int) {
+  claim keeps_other_answers(old self, self, lamp_id)
+
   for edit room in @rooms { room.lamps.retain(lamp => lamp.id != lamp_id) }
 }
 

@@ -1,3 +1,5 @@
+import ./verdict { judge }
+
 // The kitchen has id 1 and its lamps 2 to 4. The hall has id 5 and its lamp 6.
 fn cottage() -> Job {
   var job = Job()
@@ -26,6 +28,16 @@ test "a new name is never blank or taken" {
   job.describe_room(1, "", :ground)
   job.describe_room(5, "Kitchen", each<Floor>(:ground, :attic))
   expect job.rooms.map(room => room.name) == ["Kitchen", "Kitchen 2"]
+}
+
+test "a lamp that's renamed has the same eleven answers, and is still on its channel" {
+  var job = cottage()
+  marks = Map.of(Plan(40).round_indexes(), round => (round, [1, 3, 4, 5, 6].has(round + 1)))
+  job.change_lamp(2, lamp => lamp.marks = copy marks)
+  job.rename_lamp(2, "Lantern")
+  lamp = job.lamps()[0]
+  expect lamp == Lamp { id: 2, name: "Lantern", marks }
+  expect judge(Plan(40), lamp.marks, lamp.retests) == :on_channel(1)
 }
 
 test "answers are forgotten when the number of channels changes, and only then" {
