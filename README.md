@@ -96,7 +96,7 @@ panic. While its rounds' answers stay as they are, they come to an end, whatever
 one wrong answer at most they end in the verdict above. The proved limit is in the thousands, so that
 they end soon is only tested.
 
-**The answers** (question.stet, walk.stet and session.stet).
+**The answers** (job.stet, question.stet, walk.stet and session.stet).
 
 - A round's question has the setting that its answer will be judged against.
 - An answer is filed under the lamp of its question, and under that question's round or retest
@@ -107,6 +107,8 @@ they end soon is only tested.
   retest. This proof rests on Stet's experimental model of a page.
 - The walk doesn't end while a question is unanswered. Skipping or going to a round loses no answer,
   and starting a round again erases only that round's.
+- Adding, renaming, moving or removing a room or a lamp changes no answer of any lamp that isn't
+  removed. That the House step's controls do nothing more than those edits is only tested.
 - `Job.set_channel_count` erases the answers when the number changes.
 - "Switch every channel on" and "off" are said only when they're true. Any other order is written
   from runs, such as 5–8, that take in just the setting's channels. Joining those into the sentence
@@ -146,8 +148,9 @@ The helper's made-up answers go only into the practice house. That's checked on 
   lamp on two channels takes at most twelve among forty channels, and sixteen among 150.
 - That an order's words switch on just its channels. They're read back for every round of every
   plan, and for every setting of twelve channels.
-- That editing the house keeps the job's rules, and that mending a job restores them, and renames
-  only what's blank or repeated.
+- That editing the house keeps the job's rules, and that mending a job restores them, renames only
+  what's blank or repeated, and keeps the answers of a lamp that it renames.
+- That a size stays in a lamp's name, and that any other count makes that many lamps.
 - That a tab which has missed another's changes can't save over them, and that nothing that's typed
   in the practice house reaches the real one.
 - That the questions come in walking order, and that the dimmers have to be set again after another

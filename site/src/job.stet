@@ -1,6 +1,7 @@
 // One house: its channels, its rooms in walking order, and what's been seen of each lamp.
 import json { Json }
 import unicode
+import extra/sortable/moves { Move }
 import ./names { are_own_names, lamp_names, mended_names, unused_name }
 import ./plan { ChannelCount, Plan, Setting, rounds_needed }
 import ./verdict { Marks, fits }
@@ -279,6 +280,12 @@ fn Job.other_room_names(self, room_id: Int) -> List<Text> {
   @rooms.filter(room => room.id != room_id).map(room => room.name)
 }
 
+pub fn Job.move_room(edit self, move: Move<Int>) {
+  claim keeps_answers(old self, self)
+
+  move.apply(edit @rooms, room => room.id)
+}
+
 pub fn Job.remove_room(edit self, room_id: Int) {
   claim keeps_other_answers(old self, self, room_id)
 
@@ -306,6 +313,14 @@ pub fn Job.rename_lamp(edit self, lamp_id: Int, name: Str) {
   room = @rooms.first_where(room => room.lamps.any(lamp => lamp.id == lamp_id)) else return
   taken = room.lamps.filter(lamp => lamp.id != lamp_id).map(lamp => lamp.name)
   @change_lamp(lamp_id, lamp => lamp.name = unused_name(name, taken))
+}
+
+pub fn Job.move_lamp(edit self, room_id: Int, move: Move<Int>) {
+  claim keeps_answers(old self, self)
+
+  if edit @rooms.first_where(room => room.id == room_id) is some(room) {
+    move.apply(edit room.lamps, lamp => lamp.id)
+  }
 }
 
 pub fn Job.remove_lamp(edit self, lamp_id: Int) {

@@ -174,6 +174,16 @@ test "whatever is done to a job, its file can be opened again" (edits: List<Edit
   }
 }
 
+test "mending a name changes none of the lamp's answers" (lit: List<Bool>, seen: List<Bool>) {
+  marks = Map.of(Plan(150).round_indexes(), round => (round, lit.get(round) else false))
+  retests = seen.map(is_lit => Answer { on: Set.of([150]), is_lit })
+  lamps = List.filled(2, Lamp { id: 1, name: "", marks, retests })
+  room = Room { id: 1, name: "", floor: :ground, lamps }
+  mended =
+    Job.recover(json.encode(Job { channel_count: 150, rooms: [room] })) else panic("it's a job")
+  expect mended.lamps().map(lamp => (lamp.marks, lamp.retests)) == List.filled(2, (marks, retests))
+}
+
 type Words = List<Word> where it.size <= 6
 
 test "mending renames only a room or a lamp whose name is blank or repeats an earlier one" (

@@ -1,5 +1,9 @@
-import test_tabs { css }
+import json
+import test_tabs { BrowserTab, css }
+import ../job { Job, Lamp }
 import ../page_helpers { add_room, open_cottage, open_editor, press_keys, text_of }
+import ../plan { Plan }
+import ../wiring { Answer }
 
 with test_tabs
 
@@ -162,4 +166,60 @@ test "a long name leaves its Remove button on a phone's screen" {
   expect not tab.overflows_horizontally(css("html"))
   button = tab.bounding_box("Remove Hall, {name}")
   expect button.x >= 0.0 and button.x + button.width <= 390.0
+}
+
+// Checks that the saved job has these lamps, and that each has the answers that it had in `before`.
+fn expect_answers_kept(tab: BrowserTab, before: Job, names: [Text]) {
+  saved = Job.read(tab.stored(:unsent, "job") else "") else panic("it keeps the rules")
+  expect saved.lamps().map(lamp => lamp.name) == names
+  expect saved.channel_count == before.channel_count
+  for lamp in saved.lamps() {
+    was = before.lamps().first_where(it => it.id == lamp.id) else Lamp { id: lamp.id, name: "" }
+    expect lamp == Lamp { ..was, name: lamp.name }
+  }
+}
+
+test "no edit that the House step offers changes an answer" {
+  set_time_limit(120s)
+  var job = Job { channel_count: 150, rooms: [] }
+  job.add_room("Hall", :ground, "A, B, C")
+  job.add_room("Loft", :attic, "D")
+
+  // Between the runs, every lamp has each round lit, dark and unanswered.
+  shift = each(0..3)
+  for lamp in copy job.lamps() {
+    rounds = Plan(150).round_indexes().filter(round => (lamp.id + round + shift) % 3 != 0)
+    marks = Map.of(rounds, round => (round, (lamp.id + round + shift) % 3 == 1))
+    retests = [true, false].map(is_lit => Answer { on: Set.of([lamp.id]), is_lit })
+    job.change_lamp(lamp.id, it => it = Lamp { ..lamp, marks, retests })
+  }
+
+  tab = open_editor()
+  tab.store(:unsent, "job", json.encode(job))
+  add_room(tab, "Porch", "Outside", "E")
+  for (field, text) in [
+    ("More lamps for Hall", "F"),
+    ("Job name", "Mill"),
+    ("Name of Loft", "Den"),
+  ] {
+    tab.type(field, text)
+    tab.press("enter")
+  }
+
+  tab.type("Floor of Hall", "Basement")
+  expect_answers_kept(tab, job, ["A", "B", "C", "F", "D", "E"])
+  tab.click("Rename Hall, A")
+  tab.type("Name", "G")
+  tab.click("Rename")
+  tab.click("Close")
+  for (handle, key) in [("Move Hall, B", "left"), ("Move Den", "up")] {
+    tab.press_in(handle, "space")
+    tab.press(key)
+    tab.press("space")
+  }
+
+  expect_answers_kept(tab, job, ["D", "B", "G", "C", "F", "E"])
+  tab.click("Remove Hall, C")
+  tab.click("Remove Den")
+  expect_answers_kept(tab, job, ["B", "G", "F", "E"])
 }

@@ -13,7 +13,7 @@ pub view RoomList() {
     name={room => room.name}
     label="Rooms in walking order"
     by_handle_only
-    on.move={state.change(job => value.apply(edit job.rooms, room => room.id))}
+    on.move={state.change(job => job.move_room(value))}
   >
     view row(room) { <RoomCard room={room}/> }
   </Sortable>
@@ -61,11 +61,7 @@ view LampChips(room: Room) {
     name={lamp => "{room.name}, {lamp.name}"}
     label="Lamps of {room.name}"
     flow={:across}
-    on.move={
-      state.change(job => if edit job.rooms.first_where(it => it.id == room.id) is some(found) {
-        value.apply(edit found.lamps, lamp => lamp.id)
-      })
-    }
+    on.move={state.change(job => job.move_lamp(room.id, value))}
   >
     view row(lamp) {
       <button
