@@ -5,16 +5,6 @@ take eleven rounds of "lit or dark?", and a mistaken answer or crossed wiring ge
 no server, and the job is kept in the browser. It's written in Stet, whose pages are experimental,
 and it has been tried only in Chromium.
 
-## Open questions for the owner
-
-4. **Should a file with a blank name be mended, as the browser's own job is?** The first version
-   could save one, if a zero-width space was pasted as a lamp. It's refused.
-5. **Should she be told when the browser's own job is damaged?** It's mended without a word, which
-   can drop a lamp's answers. If it can't be read at all, the page starts empty, and the old text is
-   set aside under the key "job.unread". The page itself saves no such job.
-6. **Should a room that's typed in but not added be saved?** "Go to the rounds" adds it, the Rounds
-   tab leaves it in its field, and a reload loses it.
-
 ## Using it
 
 1. **House.** Give the number of channels, and list the lamps by room, in walking order.
@@ -23,14 +13,14 @@ and it has been tried only in Chromium.
 3. **Retests.** A lamp that fits no channel's pattern gets a few questions of its own.
 4. **Schedule.** Print the channels and the faults, or download them as CSV.
 
-Put commas between lamps. A last number after an x is a count, up to a limit of 50, so "Spot x4" makes
-Spot 1 to Spot 4. A larger number stays in the name, and so does a size. That's an x, X or × between
-two plain numbers, with a space on both sides or on neither. So "Panel 60 x 30" and "Panel 60×30" are
-one lamp each, while "Panel 60 x 30 x2", "PAR 38 x2" and "GU10 x 2" are two.
+Put commas between lamps. A last number after an x is a count, up to a limit of 50, so "Spot x4"
+makes Spot 1 to Spot 4. A larger number stays in the name, and so does a size. That's an x, X or ×
+between two plain numbers, with a space on both sides or on neither. So "Panel 60 x 30" and "Panel
+60×30" are one lamp each, while "Panel 60 x 30 x2", "PAR 38 x2" and "GU10 x 2" are two.
 
 After a repair, answer the lamp's rounds again. An answer erases that lamp's retests if it reverses
-the one that it replaces, or if it fills an unanswered round and the lamp's rounds then fit a channel
-exactly. The page says so, and one Undo takes back both the answer and the erasing.
+the one that it replaces, or if it fills an unanswered round and the lamp's rounds then fit a
+channel exactly. The page says so, and one Undo takes back both the answer and the erasing.
 
 To try it without a ladder, open the practice house, which has a crossed lamp, a dead one and one
 that's always live. Pick a lamp in the schedule's picture to see its answers or to test it again.
@@ -92,9 +82,9 @@ affects. Two wrong answers about one lamp are usually put right, but that isn't 
 - Any other lamp is put on a channel only after a retest has shown it lit by that channel alone.
 
 **The retests** (retest.stet). A lamp that needs one always gets a question, and choosing that can't
-panic. While its rounds' answers stay as they are, they come to an end, whatever is answered, so with
-one wrong answer at most they end in the verdict above. The proved limit is in the thousands, so that
-they end soon is only tested.
+panic. While its rounds' answers stay as they are, they come to an end, whatever is answered, so
+with one wrong answer at most they end in the verdict above. The proved limit is in the thousands,
+so that they end soon is only tested.
 
 **The answers** (job.stet, question.stet, walk.stet and session.stet).
 
@@ -134,9 +124,9 @@ state.stet or session.stet passes on the right values, apart from the rule about
 
 ### Checked as the page runs
 
-Every channel has a distinct pattern, is on at least twice while any other is off, and is off in three
-rounds or more. It's proved that no plan can exist without passing that check, and tested that every
-number of channels from 1 to 150 passes it.
+Every channel has a distinct pattern, is on at least twice while any other is off, and is off in
+three rounds or more. It's proved that no plan can exist without passing that check, and tested that
+every number of channels from 1 to 150 passes it.
 
 The helper's made-up answers go only into the practice house. That's checked on every call.
 
@@ -151,6 +141,7 @@ The helper's made-up answers go only into the practice house. That's checked on 
 - That editing the house keeps the job's rules, and that mending a job restores them, renames only
   what's blank or repeated, and keeps the answers of a lamp that it renames.
 - That a size stays in a lamp's name, and that any other count makes that many lamps.
+- That the page says when it has erased retests, and that one Undo brings them back.
 - That a tab which has missed another's changes can't save over them, and that nothing that's typed
   in the practice house reaches the real one.
 - That the questions come in walking order, and that the dimmers have to be set again after another
@@ -169,11 +160,16 @@ The helper's made-up answers go only into the practice house. That's checked on 
 - "60" and "1.5" are plain numbers. "GU10", "60cm" and "60×30" aren't, so "Panel 60×30 x 2" is two
   lamps. "Box 60×30×20" is one.
 - The browser keeps one job. Save it to a file to keep more, or to move it to another device.
-- Tabs share that job. If one has missed another's changes, its next change is refused with a notice,
-  and it catches up.
-- A file that breaks the job's rules is refused. If the browser's own job does, as an earlier version
-  allowed, it's mended so that the work isn't lost. A blank name becomes "Room" or "Lamp", a repeat
-  is numbered, and a lamp with an answer about a round or a channel that isn't there starts again.
+- Tabs share that job. If one has missed another's changes, its next change is refused with a
+  notice, and it catches up.
+- A file that breaks the job's rules is refused, as one with a blank name is. If the browser's own
+  job does, as an earlier version allowed, it's mended without a notice, so that the work isn't
+  lost. A blank name becomes "Room" or "Lamp", a repeat is numbered, and a lamp with an answer about
+  a round or a channel that isn't there starts again.
+- If the browser's own job can't be read at all, the page starts empty, again without a notice, and
+  the old text is set aside under the key "job.unread".
+- A room that's typed in but not added isn't saved. "Go to the rounds" adds it, the Rounds tab
+  leaves it in its field, and a reload loses it.
 
 ## The code
 
@@ -182,5 +178,5 @@ The house and the walk are in job, names, walk, question, findings, schedule and
 those has a var or a view. The page's state is in state and session, and its screens are in views/.
 
 It uses Stet's look, data table, sortable lists, undo, tabs, dialogs, toasts, shortcuts, icons and
-file button. It leaves out widgets/menus, since its few commands fit on the page as buttons. The rows
-of dots and the channel boards are drawings, with nothing to sort, so they aren't data tables.
+file button. It leaves out widgets/menus, since its few commands fit on the page as buttons. The
+rows of dots and the channel boards are drawings, with nothing to sort, so they aren't data tables.
