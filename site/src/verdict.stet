@@ -79,17 +79,17 @@ pub fn judge(plan: Plan, marks: Marks, retests: [Answer]) -> Verdict {
 
   // One that was lit in every round is never put on one channel, whatever its retests say. It waits
   // until two retests with every channel off agree, and is always lit if they showed it lit.
+  spec lit_with_none_on = retests.count(answer => answer.is_lit and answer.on.size == 0)
+  spec dark_with_none_on = retests.count(answer => not answer.is_lit and answer.on.size == 0)
   claim if every round in 0..plan.rounds.size { marks.get(round) == true } {
     result is not :on_channel(_)
-      and if times_dark_with_all_off(retests) < 2 {
-        result == if times_lit_with_all_off(retests) < 2 { :needs_retest } else { :always_lit }
+      and if dark_with_none_on < 2 {
+        result == if lit_with_none_on < 2 { :needs_retest } else { :always_lit }
       }
   }
 
-  // Any lamp is always lit only once two retests have shown it lit with every channel off.
-  claim if result == :always_lit {
-    retests.count(answer => answer.is_lit and answer.on.size == 0) >= 2
-  }
+  // No lamp is always lit until two of those retests have shown it lit.
+  claim if result == :always_lit { lit_with_none_on >= 2 }
 
   // A lamp that follows a channel's pattern is put on that channel, with no retest.
   claim every channel in 1..=plan.channel_count {

@@ -177,7 +177,7 @@ proof fn only_slips_contradict(
 // Any one channel is off in three rounds, so being lit in all of them contradicts it three times.
 proof fn no_channel_is_always_on(plan: Plan, marks: Marks, answers: [Answer], feeds: [Int]) {
   require answers.size >= plan.rounds.size and are_rounds(answers[..plan.rounds.size], plan, marks)
-  require are_channels_in_order(feeds, plan.channel_count)
+  require answers.size <= Size.max_items() and are_channels_in_order(feeds, plan.channel_count)
   claim if is_always(plan, marks, true) and feeds.size == 1 {
     times_contradicted(answers, feeds) >= 3
   }
