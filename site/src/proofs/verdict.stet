@@ -185,10 +185,12 @@ proof fn no_channel_is_always_on(plan: Plan, marks: Marks, answers: [Answer], fe
   if is_always(plan, marks, true) and feeds.size == 1 {
     only = feeds[0]
     prove is_varied(plan.rounds, only)
-    counts_no_more(
-      plan.rounds,
-      answers[..plan.rounds.size],
-      on => not on.has(only),
+    rounds = answers[..plan.rounds.size]
+    counts_no_more(plan.rounds, rounds, on => not on.has(only), it => is_slip(it, only))
+    prove answers.count(it => is_slip(it, only)) >= 3
+    count_same(
+      answers,
+      it => is_slip(it, only),
       it => it.is_lit != feeds.any(channel => it.on.has(channel)),
     )
   }
