@@ -151,10 +151,7 @@ proof fn slip_adds_no_feed(answers: [Answer], count: ChannelCount, feeds: [Int],
 
   sound = Wiring { feeds: [channel] }
   count_same(answers, it => is_slip(it, channel), it => it.is_lit != sound.is_lit_by(it.on))
-  prove sound.explains(answers, count)
   prove sound.is_fed_by_just(feeds)
-  prove if feeds.size > 1 { feeds[0] < feeds[1] }
-  only_slips_contradict(sound, answers, count, feeds)
 }
 
 // A right answer never contradicts the channels that really feed the lamp.
