@@ -10,8 +10,10 @@ and it has been tried only in Chromium.
 1. **House.** Give the number of channels, and list the lamps by room, in walking order.
 2. **Rounds.** Switch on the channels that it shows, and say whether each lamp is lit. The keys are
    C when the channels are set, L for lit, D for dark, and S to skip a lamp until later.
-3. **Retests.** A lamp that fits no channel's pattern gets a few questions of its own.
-4. **Schedule.** Print the channels and the faults, or download them as CSV.
+3. **Retests.** A lamp that fits no channel's pattern gets a few questions of its own. Lamps that
+   need the same setting share a trip, and the keys are the same.
+4. **Schedule.** Print the channels and the faults, or download them as CSV. Lamps that are crossed
+   on exactly the same channels are one fault, though the CSV has a row for each.
 
 Put commas between lamps. A last number after an x is a count, up to a limit of 50, so "Spot x4"
 makes Spot 1 to Spot 4. A larger number stays in the name, and so does a size. That's an x, X or ×
@@ -29,6 +31,32 @@ that's always live. Pick a lamp in the schedule's picture to see its answers or 
     stet test           # runs the tests, some of them in Chromium
     stet prove          # proves the claims
     stet release        # writes the site to site/dist
+
+## Trips
+
+A trip is one setting of the dimmers and one walk. The waiting lamp with the fewest retests leads
+it, and a tie goes by walking order. A lamp that you pick leads instead, until it's settled or
+skipped, or you pick another. Every waiting lamp whose own next retest has that setting joins. After
+one "The channels are set", each is asked about once, in walking order.
+
+- **A trip ends** when none of its lamps is left to ask about. It also ends if you leave the step,
+  reload, pick a waiting lamp outside it, or change the job in another way, in any tab. Its answers
+  are kept. Picking one of its lamps that's still to be asked only goes to that lamp.
+- **Skip** passes over the lamp that's being asked about, or a listed one before you confirm. It
+  stays out of the trips until you pick it. The skips are forgotten once only skipped lamps are
+  waiting, or on a reload.
+- **"Start that trip again"** is for a wrongly set dimmer. It erases the latest trip's answers, and
+  the first of those lamps leads the next trip. It's offered until you confirm another trip, leave
+  the step, reload or change the job in another way. One Undo brings the answers back.
+- **Undo** takes back one answer, and asks about its lamp again. If its trip has ended, that lamp
+  leads the next.
+
+Three rules always hold:
+
+- A retest's answer is filed only for the lamp that was shown, under the setting that was last
+  confirmed. No lamp keeps two answers from one confirmation.
+- A lamp's retests and verdict depend on its own answers alone, whichever lamps share its trips.
+- Skipping loses no answer, and starting a trip again erases none but that trip's.
 
 ## How it decides
 
@@ -155,6 +183,14 @@ The helper's made-up answers go only into the practice house. That's checked on 
 - A crossed lamp is a fault, and is also listed under each of its channels.
 - A lamp that's sometimes lit, but that no channel accounts for, is a fault too.
 - Retests have no cap, so the only way to give up on a lamp is to remove it.
+- Picking a waiting lamp that this trip has already answered or skipped counts as picking one outside
+  it. So the trip ends, and that lamp leads the next.
+- Redo counts as another change to the job, and so does Undo of anything but the latest trip's
+  answers. Either ends the trip, and takes away "Start that trip again".
+- The lamp that Undo or "Start that trip again" puts in the lead is no longer skipped. It leads for
+  one trip, even ahead of a picked lamp.
+- Picking a skipped lamp leaves the other skips. A pick and the skips outlast a look at another
+  step, but not a reload, another job or the practice house.
 - A room's name has to be its own in the house, and a lamp's in its room, so a repeat is numbered.
   Its size is left alone, so a second "Panel 60 x 30" is "Panel 60 x 30 2".
 - "60" and "1.5" are plain numbers. "GU10", "60cm" and "60×30" aren't, so "Panel 60×30 x 2" is two
