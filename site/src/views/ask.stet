@@ -8,10 +8,11 @@ import ../session
 import ../state
 import ./house_picture { Pendant }
 import ./practice_aids { true_glow }
+import ./runs { WholeRuns }
 
 pub view SetDimmers(on: Setting) {
   <div class="stack">
-    <p class="order" id="order">{order(on, state.plan)}</p>
+    <p class="order" id="order"><WholeRuns text={order(on, state.plan)}/></p>
     <Dimmers on={on} channel_count={state.job.channel_count}/>
     <button
       class="primary go"
@@ -55,7 +56,12 @@ pub view AskLamp(question: Question, children: view()) {
     </div>
     children()
     <p class="muted reminder" id="reminder">
-      "Channels on: {if question.trial.on.is_empty() { "none" } else { in_runs(question.trial.on.keys()) }}"
+      "Channels on: "
+      if question.trial.on.is_empty() {
+        "none"
+      } else {
+        <WholeRuns text={in_runs(question.trial.on.keys())}/>
+      }
     </p>
   </div>
 }

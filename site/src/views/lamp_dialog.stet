@@ -8,6 +8,7 @@ import ../session
 import ../state
 import ./house_picture { glow_of }
 import ./pattern_strip { PatternStrip }
+import ./runs { WholeRuns }
 
 pub view LampDialog(finding: Finding) {
   live lamp = finding.stop.lamp
@@ -45,7 +46,7 @@ view RetestLog(lamp: Lamp) {
   <ol class="retest-log" aria-label="Retests">
     for number, seen in lamp.retests key number {
       on = if seen.on.is_empty() { "nothing" } else { in_runs(seen.on.keys()) }
-      <li>"With {on} on, it was {glow_of(seen.is_lit).name}."</li>
+      <li><WholeRuns text="With {on} on, it was {glow_of(seen.is_lit).name}."/></li>
     }
   </ol>
 }

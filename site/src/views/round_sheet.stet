@@ -4,6 +4,7 @@ import widgets/dialog
 import ../question { order }
 import ../state
 import ./ask { Dimmers }
+import ./runs { WholeRuns }
 
 pub view RoundSheet() {
   var is_open = false
@@ -23,7 +24,9 @@ pub view RoundSheet() {
       <ol>
         for round, setting in state.plan.rounds key round {
           <li>
-            <p><strong>"Round {round + 1}. "</strong>{order(setting, state.plan)}</p>
+            <p>
+              <strong>"Round {round + 1}. "</strong><WholeRuns text={order(setting, state.plan)}/>
+            </p>
             <Dimmers on={setting} channel_count={state.job.channel_count}/>
           </li>
         }

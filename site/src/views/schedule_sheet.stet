@@ -7,6 +7,7 @@ import ../names { in_runs }
 import ../schedule { is_fault, is_open }
 import ../session
 import ../state
+import ./runs { WholeRuns }
 
 pub view ScheduleSheet() {
   live faults = state.findings.filter(finding => is_fault(finding.verdict))
@@ -107,7 +108,7 @@ view ChannelTable() {
       }
     </data_table.Table>
     if schedule.is_final(state.findings) and not @unused.is_empty() {
-      <p class="muted" id="unused">"No lamp was found on {in_runs(@unused)}."</p>
+      <p class="muted" id="unused"><WholeRuns text="No lamp was found on {in_runs(@unused)}."/></p>
     }
   </section>
 }
