@@ -67,7 +67,9 @@ h2 { font: 700 1.45rem/1.2 var(--font-heading) }
 
 .steps { margin-bottom: 1.25rem }
 
-.card[tabindex="-1"]:focus-visible { outline: none }
+/* These only catch the focus when a button in them goes. Tab stops at neither, so they need no
+   frame, which any key would then draw. */
+:is(.card, .workspace)[tabindex="-1"]:focus-visible { outline: none }
 
 .caption {
   margin: 0;

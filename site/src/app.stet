@@ -98,7 +98,7 @@ view Steps(current: Step) {
       }
     }
   </tabs.Tabs>
-  <tabs.Panel id="steps" class="workspace">
+  <tabs.Panel id="steps" class="workspace" tabindex="-1">
     match current {
       :house => {
         <HouseEditor/>

@@ -216,6 +216,18 @@ test "every screen fits a phone, however long the job's, a room's and a lamp's n
   expect spilled == []
 }
 
+// A test can't read an outline. style.css draws none on a step that Tab doesn't stop at.
+test "Tab goes from the steps to a control, and never stops on the whole step" {
+  set_time_limit(120s)
+  tab = open_cottage()
+  for step in ["house", "rounds", "retests", "schedule"] {
+    tab.click(css("[role=tab] .step-{step}"))
+    expect tab.attribute(css(".workspace"), "tabindex") == "-1"
+    tab.press("tab")
+    expect tab.count(css(".workspace :is(button, input):focus")) == 1
+  }
+}
+
 test "nothing that's pressed at random breaks the page" {
   set_time_limit(120s)
   tab = open_tab("/")
