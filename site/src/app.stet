@@ -3,6 +3,7 @@ import widgets/dialog
 import widgets/tabs
 import widgets/toasts
 import ./commands
+import ./itinerary { Itinerary }
 import ./job { Lamp }
 import ./practice
 import ./session { Step }
@@ -19,6 +20,9 @@ import ./views/welcome { Welcome }
 // Every answer of the installer's is taken in one place, which checks that the dimmers are set.
 claim never uses Lamp.mark except [session.answer, practice.fill_in]
 claim never uses Lamp.add_retest except [session.answer]
+
+// A trip starts only when she says that they are.
+claim never uses Itinerary.confirm except [session.confirm_dimmers]
 
 // The helper's answers are made up, so they must never get into a real job.
 claim never uses practice.fill_in except [session.let_helper_walk]

@@ -1,4 +1,7 @@
+import json
 import test_tabs { BrowserTab, css, open_tab }
+import ./helpers { Fitted, walked_job }
+import ./job { Job }
 import ./wiring { Wiring }
 
 pub fn add_room(tab: BrowserTab, name: Str, floor: Str, lamps: Str) {
@@ -74,4 +77,44 @@ pub fn answer_as(tab: BrowserTab, wiring: Wiring) {
     on = Set.of(tab.texts(css(".card .channel-board .on")).filter_map(text => text.to_int()))
     press_keys(tab, if wiring.is_lit_by(on) { "cl" } else { "cd" })
   }
+}
+
+// Opens a house whose rounds are all answered.
+pub fn open_walked(house: [Fitted]) -> BrowserTab {
+  tab = open_tab("/")
+  tab.store(:unsent, "job", json.encode(walked_job(house)))
+  tab.reload()
+  tab
+}
+
+// How many retests each lamp has in the job that's saved.
+pub fn retest_counts(tab: BrowserTab) -> List<Int> {
+  job = Job.read(tab.stored(:unsent, "job") else "") else panic("a job has been saved")
+  job.lamps().map(lamp => lamp.retests.size)
+}
+
+// The trip that's waiting to be confirmed, as in "9 for A, C", or else nothing.
+pub fn next_trip(tab: BrowserTab) -> Text {
+  if not tab.is_visible("The channels are set") { return "" }
+  on = text_of(tab, ".card .channel-board .on").replace(" | ", " ")
+  names = tab.texts(css(".trip li > span")).map(title => Text(title.cut_text(", ").1 else ""))
+  "{if on.is_empty() { "nothing" } else { on }} for {names.join(", ")}"
+}
+
+// Takes every trip that's left, answers rightly, and gives what `next_trip` said of each.
+pub fn take_trips(tab: BrowserTab, house: [Fitted]) -> List<Text> {
+  var trips = List<Text>()
+  while tab.is_visible("The channels are set") {
+    trips.push(next_trip(tab))
+    on = Set.of(tab.texts(css(".card .channel-board .on")).filter_map(text => text.to_int()))
+    listed = tab.texts(css(".trip li > span"))
+    tab.press("c")
+    for position, title in listed {
+      lamp = house.first_where(it => it.title() == title) else panic("it's in the house")
+      expect text_of(tab, "#position, #asked") == "Lamp {position + 1} of {listed.size} | {lamp.name}"
+      tab.press(if lamp.wiring.is_lit_by(on) { "l" } else { "d" })
+    }
+  }
+
+  trips
 }

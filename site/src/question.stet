@@ -10,8 +10,8 @@ import ./wiring { Answer }
 
 pub type TrialKind = round(Int) | retest(lamp_id: Int, number: Int, aim: Aim)
 
-// One setting of the dimmers. Two trials are told apart even if they have the same channels on, so
-// that a double tap can't answer both.
+// One setting of the dimmers. Two rounds are told apart even if they have the same channels on, so
+// that a double tap can't answer both. For retests, it's their trips that are told apart.
 pub data Trial { on: Setting, kind: TrialKind }
 
 pub data Question { trial: Trial, stop: Stop }
@@ -31,7 +31,8 @@ pub fn round_question(stops: [Stop], plan: Plan, place: Place) -> Question? {
   Question { trial: Trial { on: plan.rounds[place.round], kind: :round(place.round) }, stop }
 }
 
-// This asks about the lamp whose id is `chosen` if that's waiting, or else about the first.
+// This asks about the lamp whose id is `chosen` if that's waiting, or else about the first of
+// those with the fewest retests.
 pub fn retest_question(waiting: [Finding], plan: Plan, chosen: Int?) -> Question? {
   claim if every finding in waiting {
     judge(plan, finding.stop.lamp.marks, finding.stop.lamp.retests) == :needs_retest
@@ -46,7 +47,7 @@ pub fn retest_question(waiting: [Finding], plan: Plan, chosen: Int?) -> Question
       and identical(asked.trial.on, next.on)
   }
 
-  first = try waiting.first()
+  first = try waiting.min_by(finding => finding.stop.lamp.retests.size)
   stop = (waiting.first_where(it => it.stop.lamp.id == chosen) else first).stop
   next = try next_retest(plan, stop.lamp.marks, stop.lamp.retests)
   kind = TrialKind.retest(stop.lamp.id, stop.lamp.retests.size, next.aim)

@@ -1,9 +1,11 @@
 // What the installer is doing just now, and the question that's in front of her.
 import ./findings { headline }
+import ./itinerary { Itinerary }
 import ./job { Job, Place }
 import ./practice
-import ./question { Question, Trial, file_answer, retest_question, round_question }
+import ./question { Question, Trial, file_answer, round_question }
 import ./state
+import ./trip { Trip }
 import ./walk
 
 pub table Step | label: Str {
@@ -16,12 +18,11 @@ pub table Step | label: Str {
 // This is none on the welcome screen, which someone with a job under way goes straight past.
 pub var step: Step? = if state.job == Job() { none } else { step_due() }
 
-// The trial that she last said the dimmers were set for. It isn't saved, since they may have been
+// The round that she last said the dimmers were set for. It isn't saved, since they may have been
 // changed by the time that the page is opened again.
-var trial_on_dimmers: Trial? = none
+var round_on_dimmers: Trial? = none
 
-// The lamp that she chose to retest. Once that's settled, they go in walking order again.
-var lamp_to_retest: Int? = none
+pub var itinerary = Itinerary()
 
 // The lamp whose details are open.
 var shown_lamp: Int? = none
@@ -38,18 +39,33 @@ pub live question: Question? = match @step {
   } else {
     none
   }
-  some(:retests) => retest_question(state.to_retest, state.plan, @lamp_to_retest)
+  some(:retests) => @itinerary.question(state.to_retest, state.plan)
   else => none
 }
 
+pub live trip: Trip? = if @step == :retests { @itinerary.trip(state.to_retest, state.plan) } else { none }
+
 // No answer is taken until the dimmers are set for the question.
-pub live are_dimmers_set = @question is some(asked) and @trial_on_dimmers == asked.trial
+pub live are_dimmers_set = @question is some(asked) and is_set_for(asked, @round_on_dimmers, @itinerary)
+
+fn is_set_for(asked: Question, round: Trial?, trips: Itinerary) -> Bool {
+  match asked.trial.kind {
+    :round(_) => round == asked.trial
+    :retest(_, _, _) => trips.is_set_for(asked)
+  }
+}
 
 // Once she has been shown another trial, she may have changed the dimmers without saying so.
 task doubt_the_dimmers {
   restart on @question?.trial
 
-  if not @are_dimmers_set { @trial_on_dimmers = none }
+  if not @are_dimmers_set { @round_on_dimmers = none }
+}
+
+task follow_the_job {
+  restart on state.job
+
+  @itinerary.catch_up(state.job, state.to_retest)
 }
 
 fn step_due() -> Step {
@@ -59,23 +75,31 @@ fn step_due() -> Step {
 }
 
 pub fn open_own_job() {
-  state.set_practice(none)
+  set_practice(none)
   start_afresh(step_due())
 }
 
 pub fn open_practice() {
-  state.set_practice(practice.practice_job())
+  set_practice(practice.practice_job())
   start_afresh(:rounds)
 }
 
 pub fn replace_job(other: Job) {
   state.change(job => job = copy other)
+  @itinerary = Itinerary()
   start_afresh(step_due())
 }
 
 pub fn show_welcome() {
-  state.set_practice(none)
+  set_practice(none)
+  @itinerary.forget_trip()
   @step = none
+}
+
+// In another house, the same ids stand for other lamps.
+fn set_practice(job: Job?) {
+  if job is not none or state.is_practice { @itinerary = Itinerary() }
+  state.set_practice(job)
 }
 
 pub fn let_helper_walk(rounds: [Int]) {
@@ -91,27 +115,31 @@ pub fn let_helper_walk(rounds: [Int]) {
 }
 
 pub fn go_to(step: Step) {
+  if step != @step { @itinerary.forget_trip() }
   @step = step
   @echo = ""
 }
 
 pub fn confirm_dimmers() {
-  @trial_on_dimmers = @question?.trial
+  if copy @trip is some(shown) { @itinerary.confirm(shown, state.job) } else { @round_on_dimmers = @question?.trial }
   @echo = ""
 }
 
 pub fn answer(is_lit: Bool) {
   asked = copy @question else return
-  if @trial_on_dimmers != asked.trial { return }
+  if not is_set_for(asked, @round_on_dimmers, @itinerary) { return }
   @echo = "{asked.stop.title()} was {if is_lit { "lit" } else { "dark" }}."
   retested = retested_count()
-  state.change(job => keep_answer(edit job, asked, is_lit))
+  if not state.change(job => keep_answer(edit job, asked, is_lit)) { return }
   if retested_count() < retested { @echo += " Its retests were erased." }
-  if asked.trial.kind is :retest(lamp_id, _, _) { echo_if_settled(lamp_id) }
+  if asked.trial.kind is :retest(lamp_id, _, _) {
+    @itinerary.note_answer(state.job, state.to_retest)
+    echo_if_settled(lamp_id)
+  }
 }
 
 fn keep_answer(edit job: Job, asked: Question, is_lit: Bool) {
-  proved require @trial_on_dimmers == asked.trial
+  proved require is_set_for(asked, @round_on_dimmers, @itinerary)
   claim before file_answer(_, _, filed, was_lit) {
     was_lit == is_lit and filed.trial == asked.trial
   }
@@ -149,11 +177,11 @@ pub fn go_to_lamp(lamp_id: Int) {
 
 // A lamp that needs no retest has its details shown instead.
 pub fn go_to_retest(lamp_id: Int) {
-  if state.to_retest.any(finding => finding.stop.lamp.id == lamp_id) {
-    @lamp_to_retest = lamp_id
-  } else {
-    show_lamp(lamp_id)
-  }
+  if waiting_stop(lamp_id) is some(stop) { @itinerary.pick(stop) } else { show_lamp(lamp_id) }
+}
+
+fn waiting_stop(lamp_id: Int) -> walk.Stop? {
+  state.to_retest.first_where(finding => finding.stop.lamp.id == lamp_id)?.stop
 }
 
 pub fn show_lamp(lamp_id: Int) {
@@ -176,12 +204,13 @@ pub fn walk_again(lamp_id: Int) {
 pub fn retest_again(lamp_id: Int) {
   state.change(job => job.change_lamp(lamp_id, lamp => lamp.retests.clear()))
   start_afresh(:retests)
-  @lamp_to_retest = lamp_id
+  if waiting_stop(lamp_id) is some(stop) { @itinerary.pick(stop) }
 }
 
 // Goes to a step, and takes nothing for granted about the dimmers.
 fn start_afresh(step: Step) {
-  (@shown_lamp, @lamp_to_retest, @trial_on_dimmers) = (none, none, none)
+  (@shown_lamp, @round_on_dimmers) = (none, none)
+  @itinerary.forget_trip()
   go_to(step)
 }
 

@@ -4,6 +4,7 @@ import ../question { Question }
 import ../retest { Aim }
 import ../session
 import ../state
+import ../trip { Trip }
 import ./ask { AskLamp, Echo, SetDimmers }
 import ./pattern_strip { PatternStrip }
 import ./practice_aids { LivePicture }
@@ -16,8 +17,10 @@ pub view Retests() {
 
   <div class="stack">
     <section class="card stack" tabindex="-1">
-      if session.question is some(question) and question.trial.kind is :retest(_, number, aim) {
-        <Retest question={question} number={number} aim={aim}/>
+      if session.trip is some(trip)
+          and session.question is some(question)
+          and question.trial.kind is :retest(_, number, aim) {
+        <Retest trip={trip} question={question} number={number} aim={aim}/>
       } else {
         <NoneWaiting/>
       }
@@ -31,12 +34,25 @@ pub view Retests() {
   </div>
 }
 
-view Retest(question: Question, number: Int, aim: Aim) {
+view Retest(trip: Trip, question: Question, number: Int, aim: Aim) {
   live hunch = retest.hunch(state.plan, question.stop.lamp.marks)
 
-  <h2 id="question-title">"Retest {number + 1} of {question.stop.title()}"</h2>
+  <header>
+    <h2 id="question-title">"Retest {number + 1} of {question.stop.title()}"</h2>
+    if session.are_dimmers_set and trip.position_of(question.stop.lamp.id) is some(position) {
+      <span class="muted" id="position">"Lamp {position + 1} of {trip.stops.size}"</span>
+    }
+  </header>
   if session.are_dimmers_set {
-    <AskLamp question={question}/>
+    <AskLamp question={question}>
+      <span id="next">
+        if session.itinerary.next_stop(state.to_retest) is some(stop) {
+          "Next: {stop.title()}"
+        } else {
+          "No lamp after this one is waiting."
+        }
+      </span>
+    </AskLamp>
   } else {
     if number == 0 or (@hunch == :never_dark and aim == :all_off) {
       <p id="hunch">{hunch_in_words(@hunch)}</p>
@@ -47,8 +63,18 @@ view Retest(question: Question, number: Int, aim: Aim) {
       />
     }
     <p class="muted" id="aim">{aim_in_words(aim)}</p>
-    <SetDimmers on={question.trial.on}/>
+    <SetDimmers on={trip.on}/>
+    <TripLamps trip={trip}/>
   }
+}
+
+view TripLamps(trip: Trip) {
+  <div class="stack trip">
+    <h3>"{trip.stops.size.with_noun("lamp", "lamps")} on this trip"</h3>
+    <ul class="list" aria-label="This trip's lamps">
+      for stop in trip.stops key stop.lamp.id { <li><span>{stop.title()}</span></li> }
+    </ul>
+  </div>
 }
 
 view NoneWaiting() {
@@ -71,16 +97,19 @@ view QueueRow(finding: Finding) {
       <strong>{finding.stop.title()}</strong>
       <small>{headline(finding.verdict)}</small>
     </div>
-    if session.question?.stop.lamp.id == @lamp_id {
+    if session.are_dimmers_set and session.question?.stop.lamp.id == @lamp_id {
       <span class="badge primary">"Now"</span>
     } else if finding.verdict == :needs_retest {
-      <button
-        class="small"
-        aria-label="Retest {finding.stop.title()}"
-        on.click={session.go_to_retest(@lamp_id)}
-      >
-        "Retest"
-      </button>
+      <span class="row">
+        if session.itinerary.picked_id == @lamp_id { <span class="badge primary">"Picked"</span> }
+        <button
+          class="small"
+          aria-label="Retest {finding.stop.title()}"
+          on.click={session.go_to_retest(@lamp_id)}
+        >
+          "Retest"
+        </button>
+      </span>
     } else {
       <span class="badge">"Settled"</span>
     }

@@ -1,0 +1,32 @@
+// A trip is one setting of the dimmers, and one walk past the lamps whose next retest needs it.
+import ./findings { Finding }
+import ./job { Lamp }
+import ./plan { Plan, Setting }
+import ./retest { next_retest }
+import ./walk { Stop }
+
+// A trip never changes. Its stops are in walking order, with the answers that they had at its start.
+pub type Trip { pub readonly on: Setting, pub readonly stops: List<Stop> }
+
+pub fn Trip.new(on: Setting, waiting: [Finding], plan: Plan) -> Trip {
+  // A lamp joins just if its own next retest has this setting.
+  claim identical(result.on, on)
+  claim identical(result.stops, waiting.map(finding => finding.stop).filter(stop => {
+    next_retest(plan, stop.lamp.marks, stop.lamp.retests) is some(next) and next.on == on
+  }))
+
+  stops = waiting.map(finding => finding.stop)
+  Trip { on, stops: stops.filter(stop => next_retest(plan, stop.lamp.marks, stop.lamp.retests)?.on == on) }
+}
+
+// Whether this lamp set out on the trip, and has had no answer since.
+pub fn Trip.awaits(self, lamp: Lamp) -> Bool { @stops.any(stop => stop.lamp == lamp) }
+
+pub fn Trip.position_of(self, lamp_id: Int) -> Int? { @stops.find_where(stop => stop.lamp.id == lamp_id) }
+
+// From the last stop, this goes back to the first for any that she went past by picking another.
+pub fn Trip.stop_after(self, lamp_id: Int, waiting: [Finding]) -> Stop? {
+  position = try @position_of(lamp_id)
+  others = @stops[position + 1..] + @stops[..position]
+  others.first_where(stop => waiting.any(finding => finding.stop.lamp == stop.lamp))
+}

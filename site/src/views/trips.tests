@@ -1,0 +1,154 @@
+import test_tabs { css, open_tab }
+import ../helpers { Fitted, fitted, one_joint, three_slips }
+import ../page_helpers { next_trip, open_walked, press_keys, retest_counts, take_trips, text_of }
+import ../wiring { Wiring }
+
+with test_tabs
+
+const the_rest = "1 11 12 23 24 27 31 32 35 39"
+const all_four = "Spot 1, Spot 2, Spot 3, Bulb"
+
+test "four lamps on one joint share three trips" {
+  tab = open_walked(one_joint)
+  expect text_of(tab, "h2, #order, #aim, .trip h3")
+    == "Retest 1 of Hall, Spot 1 | This tries one suspect by itself. | Switch on 9, and all the others off. | 4 lamps on this trip"
+  expect text_of(tab, "#hunch").starts_with("It was lit more often than any channel was on")
+  expect take_trips(tab, one_joint)
+    == ["9 for {all_four}", "22 for {all_four}", "{the_rest} for {all_four}"]
+  expect tab.texts(css(".queued small")) == List.filled(4, Text("Crossed: channels 9 and 22"))
+}
+
+test "the lamp with the fewest retests leads, unless she picks one, which leads until it's settled" {
+  tab = open_walked(three_slips)
+  if each(false, true) {
+    tab.click(each<Text>("Retest Hall, A", "Hall, A: Needs a retest"))
+    expect tab.texts(css(".queued .badge")) == ["Picked"]
+    expect take_trips(tab, three_slips)
+      == ["9 for A, C", "22 for A", "{the_rest} for A", "1 for B, D"]
+  } else {
+    expect take_trips(tab, three_slips)
+      == ["9 for A, C", "1 for B, D", "22 for A", "{the_rest} for A"]
+  }
+
+  expect text_of(tab, ".queued small")
+    == "Crossed: channels 9 and 22 | Channel 1 | Channel 9 | Channel 1"
+}
+
+test "a trip starts with its first lamp in walking order, whichever leads it" {
+  tab = open_walked(three_slips)
+  tab.click("Retest Hall, D")
+  expect text_of(tab, "h2") == "Retest 1 of Hall, D" and next_trip(tab) == "1 for B, D"
+  expect text_of(tab, "#hunch").starts_with("It follows channel 1 in every round but round 1,")
+  tab.press("c")
+  expect text_of(tab, "#position, #asked, #next") == "Lamp 1 of 2 | B | Next: Hall, D"
+}
+
+test "a trip needs its own confirmation, even with the same setting as the last" {
+  set_time_limit(120s)
+  always_live = Wiring { is_always_live: true }
+  house = [
+    Fitted { name: "A", wiring: always_live },
+    Fitted { name: "B", wiring: always_live },
+    fitted("C", [1, 2, 6]),
+  ]
+  tab = open_walked(house)
+  for number in 1..=2 {
+    expect next_trip(tab) == "nothing for A, B, C"
+    press_keys(tab, "ldclld")
+    expect retest_counts(tab) == [number, number, number]
+  }
+
+  expect text_of(tab, ".queued small") == "Always lit | Always lit | Needs a retest"
+  trips = take_trips(tab, house)
+  expect trips.size == 14 and trips.all(trip => trip.ends_with(" for C"))
+  tab.click("See the schedule")
+  expect tab.texts(css(".stats dd")) == ["0 of 3", "3", "0"]
+}
+
+test "a trip ends, and keeps its answers, when she reloads, leaves the step or the job changes" {
+  tab = open_walked(one_joint)
+  press_keys(tab, "cll")
+  match each(0..4) {
+    0 => tab.reload()
+    1 => {
+      tab.click("Rounds")
+      tab.click(css("[role=tab] .step-retests"))
+    }
+    2 => {
+      tab.click("Which Channel Is That Lamp")
+      tab.click("Carry on with my house")
+    }
+    else => tab.store(:unsent, "job", tab.stored(:unsent, "job")?.replace("Loft", "Attic"))
+  }
+
+  tab.press("l")
+  expect retest_counts(tab) == [1, 1, 0, 0]
+  expect next_trip(tab) == "9 for Spot 3, Bulb"
+  press_keys(tab, "cll")
+  expect next_trip(tab) == "22 for {all_four}"
+  press_keys(tab, "cllll")
+  expect next_trip(tab) == "{the_rest} for {all_four}"
+  press_keys(tab, "cdddd")
+  expect text_of(tab, "h2") == "Nothing is left to retest"
+}
+
+test "a trip goes on past a look at a lamp's details, and ends if that lamp is renamed" {
+  tab = open_walked(one_joint + [fitted("Lantern", [5])].map(it => Fitted { ..it, room: "Porch" }))
+  press_keys(tab, "cl")
+  tab.click(css("[role=tab] .step-retests"))
+  tab.click("Porch, Lantern: Channel 5")
+  is_renamed = each(false, true)
+  if is_renamed {
+    tab.type("Name", "Globe")
+    tab.click("Rename")
+  }
+
+  tab.click("Close")
+  expect next_trip(tab) == if is_renamed { "9 for Spot 2, Spot 3, Bulb" } else { "" }
+}
+
+test "two tabs can't both answer a lamp, since an answer in one ends the trip in the other" {
+  first = open_walked(one_joint)
+  second = open_tab("/")
+  first.press("c")
+  press_keys(second, "cl")
+  first.press("l")
+  expect retest_counts(first) == [1, 0, 0, 0] and next_trip(first) == "9 for Spot 2, Spot 3, Bulb"
+  press_keys(first, "cl")
+  second.press("l")
+  expect retest_counts(second) == [1, 1, 0, 0] and next_trip(second) == "9 for Spot 3, Bulb"
+}
+
+test "a tab that has missed a change files nothing, and its trip ends" {
+  tab = open_walked(one_joint)
+  press_keys(tab, "cl")
+  tab.store(:unsent, "job", tab.stored(:unsent, "job")?.replace("Bulb", "Globe"), is_heard: false)
+  press_keys(tab, "ll")
+  expect retest_counts(tab) == [1, 0, 0, 0] and next_trip(tab) == "9 for Spot 2, Spot 3, Globe"
+}
+
+test "picking a lamp that the trip has still to ask only goes to it, and none is missed" {
+  tab = open_walked(one_joint)
+  tab.press("c")
+  tab.click("Retest Hall, Spot 3")
+  for shown in [
+    "Lamp 3 of 4 | Spot 3 | Next: Loft, Bulb",
+    "Lamp 4 of 4 | Bulb | Next: Hall, Spot 1",
+    "Lamp 1 of 4 | Spot 1 | Next: Hall, Spot 2",
+    "Lamp 2 of 4 | Spot 2 | No lamp after this one is waiting.",
+  ] {
+    expect text_of(tab, "#position, #asked, #next") == shown
+    tab.press("l")
+  }
+
+  expect text_of(tab, "h2") == "Retest 2 of Hall, Spot 1" and retest_counts(tab) == [1, 1, 1, 1]
+}
+
+test "picking any other waiting lamp ends the trip, and that lamp leads" {
+  tab = open_walked(three_slips)
+  press_keys(tab, "cl")
+  (name, expected) = each(("D", "1 for B, D"), ("A", "22 for A"))
+  tab.click("Retest Hall, {name}")
+  tab.press("l")
+  expect next_trip(tab) == expected and retest_counts(tab) == [1, 0, 0, 0]
+}
