@@ -16,9 +16,8 @@ const at_the_dimmers: List<Command<Deed>> = [
 const at_a_lamp: List<Command<Deed>> = [
   Command { id: :lit, label: "Lit", keys: "l" },
   Command { id: :dark, label: "Dark", keys: "d" },
+  Command { id: :skip, label: "Skip", keys: "s" },
 ]
-
-const in_a_round: List<Command<Deed>> = [Command { id: :skip, label: "Skip", keys: "s" }]
 
 var listener = shortcuts.Listener()
 
@@ -28,8 +27,6 @@ live commands: List<Command<Deed>> = if session.step is none {
   at_any_step
 } else if not session.are_dimmers_set {
   at_any_step + at_the_dimmers
-} else if session.step == :rounds {
-  at_any_step + at_a_lamp + in_a_round
 } else {
   at_any_step + at_a_lamp
 }

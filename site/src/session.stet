@@ -155,9 +155,19 @@ fn echo_if_settled(lamp_id: Int) {
 }
 
 pub fn skip() {
+  if @step == :retests {
+    if @question?.stop.lamp.id is some(lamp_id) { skip_retest(lamp_id) }
+    return
+  }
+
   skipped = @place else return
   @echo = ""
   state.move_about(job => walk.skip(edit job, state.plan, skipped))
+}
+
+pub fn skip_retest(lamp_id: Int) {
+  @echo = ""
+  @itinerary.skip(lamp_id, state.to_retest)
 }
 
 pub fn go_to_round(round: Int) {

@@ -5,13 +5,17 @@
 
 .go { width: 100%; min-height: 3.25rem; font-size: 1.05rem }
 
-.lamp {
+.lamp,
+.onward {
   display: flex;
   align-items: center;
   justify-content: space-between;
   gap: 1rem;
-  min-height: 6rem;
 }
+
+.lamp { min-height: 6rem }
+
+.onward span { overflow-wrap: anywhere }
 
 .where { margin: 0; color: var(--muted-foreground); font-size: 1.1rem }
 

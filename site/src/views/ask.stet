@@ -6,6 +6,7 @@ import ../plan { Setting }
 import ../question { Question, order }
 import ../session
 import ../state
+import ../walk { Stop }
 import ./house_picture { Pendant }
 import ./practice_aids { true_glow }
 import ./runs { WholeRuns }
@@ -32,7 +33,7 @@ pub view Dimmers(on: Setting, channel_count: Int) {
   </div>
 }
 
-pub view AskLamp(question: Question, children: view()) {
+pub view AskLamp(question: Question, next: Stop?, children: view()) {
   <div class="stack">
     <div class="lamp" aria-live="polite">
       <div>
@@ -55,6 +56,18 @@ pub view AskLamp(question: Question, children: view()) {
       </button>
     </div>
     children()
+    <div class="onward">
+      <span id="next">
+        if next is some(stop) {
+          "Next: {stop.title()}"
+        } else {
+          "No lamp after this one is waiting."
+        }
+      </span>
+      <button class="ghost" aria-label="Skip" on.click={session.skip()}>
+        "Skip"<Key name="s"/>
+      </button>
+    </div>
     <p class="muted reminder" id="reminder">
       "Channels on: "
       if question.trial.on.is_empty() {

@@ -44,15 +44,7 @@ view Retest(trip: Trip, question: Question, number: Int, aim: Aim) {
     }
   </header>
   if session.are_dimmers_set {
-    <AskLamp question={question}>
-      <span id="next">
-        if session.itinerary.next_stop(state.to_retest) is some(stop) {
-          "Next: {stop.title()}"
-        } else {
-          "No lamp after this one is waiting."
-        }
-      </span>
-    </AskLamp>
+    <AskLamp question={question} next={session.itinerary.next_stop(state.to_retest)}/>
   } else {
     if number == 0 or (@hunch == :never_dark and aim == :all_off) {
       <p id="hunch">{hunch_in_words(@hunch)}</p>
@@ -72,7 +64,18 @@ view TripLamps(trip: Trip) {
   <div class="stack trip">
     <h3>"{trip.stops.size.with_noun("lamp", "lamps")} on this trip"</h3>
     <ul class="list" aria-label="This trip's lamps">
-      for stop in trip.stops key stop.lamp.id { <li><span>{stop.title()}</span></li> }
+      for stop in trip.stops key stop.lamp.id {
+        <li>
+          <span>{stop.title()}</span>
+          <button
+            class="ghost small end"
+            aria-label="Skip {stop.title()}"
+            on.click={session.skip_retest(stop.lamp.id)}
+          >
+            "Skip"
+          </button>
+        </li>
+      }
     </ul>
   </div>
 }
@@ -102,6 +105,7 @@ view QueueRow(finding: Finding) {
     } else if finding.verdict == :needs_retest {
       <span class="row">
         if session.itinerary.picked_id == @lamp_id { <span class="badge primary">"Picked"</span> }
+        if session.itinerary.skipped_ids.has(@lamp_id) { <span class="badge">"Skipped"</span> }
         <button
           class="small"
           aria-label="Retest {finding.stop.title()}"

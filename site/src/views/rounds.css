@@ -41,12 +41,9 @@
   }
 }
 
-header,
-.onward {
+header {
   display: flex;
   align-items: center;
   justify-content: space-between;
   gap: 1rem;
 }
-
-.onward span { overflow-wrap: anywhere }

@@ -4,7 +4,7 @@ import ../question { Question }
 import ../session
 import ../state
 import ../walk
-import ./ask { AskLamp, Echo, Key, SetDimmers }
+import ./ask { AskLamp, Echo, SetDimmers }
 import ./house_picture { Bulb, HousePicture, glow_of }
 import ./practice_aids { Helper, LivePicture }
 import ./round_sheet { RoundSheet }
@@ -72,24 +72,12 @@ view Round(question: Question, round: Int) {
     }
   </header>
   if session.are_dimmers_set {
-    <AskLamp question={question}>
+    <AskLamp question={question} next={@next}>
       if question.stop.lamp.marks.get(round) is some(was_lit) {
         <p class="alert">
           "You said that it was {glow_of(was_lit).name}. A new answer replaces that."
         </p>
       }
-      <div class="onward">
-        <span id="next">
-          if @next is some(stop) {
-            "Next: {stop.title()}"
-          } else {
-            "No lamp after this one is waiting."
-          }
-        </span>
-        <button class="ghost" aria-label="Skip" on.click={session.skip()}>
-          "Skip"<Key name="s"/>
-        </button>
-      </div>
     </AskLamp>
   } else {
     <SetDimmers on={question.trial.on}/>

@@ -152,3 +152,69 @@ test "picking any other waiting lamp ends the trip, and that lamp leads" {
   tab.press("l")
   expect next_trip(tab) == expected and retest_counts(tab) == [1, 0, 0, 0]
 }
+
+test "a skipped lamp stays out of the trips until only skipped lamps are waiting" {
+  tab = open_walked(one_joint)
+  tab.press("c")
+  if each(true, false) { tab.press("s") } else { tab.click("Skip") }
+  expect text_of(tab, "#position, #asked, .queued .badge") == "Lamp 2 of 4 | Spot 2 | Skipped | Now"
+  press_keys(tab, "lll")
+  expect take_trips(tab, one_joint) == [
+    "22 for Spot 2, Spot 3, Bulb",
+    "{the_rest} for Spot 2, Spot 3, Bulb",
+    "9 for Spot 1",
+    "22 for Spot 1",
+    "{the_rest} for Spot 1",
+  ]
+}
+
+test "skipping every lamp files nothing, and the same trip has to be confirmed again" {
+  tab = open_walked(one_joint)
+  press_keys(tab, "cssssl")
+  expect retest_counts(tab) == [0, 0, 0, 0] and tab.is_disabled("Undo")
+  expect next_trip(tab) == "9 for {all_four}" and tab.count(css(".queued .badge")) == 0
+}
+
+test "skipping a listed lamp chooses the trip afresh, and takes back a pick of it" {
+  tab = open_walked(three_slips)
+  tab.click("Retest Hall, A")
+  tab.press("s")
+  tab.click("Skip Hall, C")
+  expect next_trip(tab) == "9 for A"
+  tab.click("Skip Hall, A")
+  expect next_trip(tab) == "1 for B, D" and text_of(tab, ".queued .badge") == "Skipped | Skipped"
+  press_keys(tab, "cll")
+  expect next_trip(tab) == "9 for A, C" and tab.count(css(".queued .badge.primary")) == 0
+}
+
+test "skips outlast a look at another step, a pick takes back one, and a reload all" {
+  tab = open_walked(one_joint)
+  press_keys(tab, "csss")
+  tab.click("House")
+  tab.click(css("[role=tab] .step-retests"))
+  expect next_trip(tab) == "9 for Bulb"
+  tab.press("c")
+  tab.click("Retest Hall, Spot 2")
+  expect next_trip(tab) == "9 for Spot 2, Bulb"
+  tab.reload()
+  expect next_trip(tab) == "9 for {all_four}"
+}
+
+test "a skip in one house doesn't reach another's lamp that has the same id" {
+  tab = open_walked(one_joint)
+  tab.click("Skip Hall, Spot 2")
+  tab.click("Which Channel Is That Lamp")
+  tab.click("Try the practice house")
+  tab.click("Walk every round for me")
+  tab.click("Go to the retests")
+  expect next_trip(tab) == "9 for Stair light"
+  tab.click("Skip Hall, Stair light")
+  tab.click("Go to my house")
+  expect next_trip(tab) == "9 for {all_four}"
+}
+
+test "a trip doesn't go back to a skipped lamp, even when its last answer leaves no other waiting" {
+  tab = open_walked([fitted("B", [1], slip: 3), fitted("D", [1], slip: 1)])
+  press_keys(tab, "csll")
+  expect next_trip(tab) == "1 for B" and retest_counts(tab) == [0, 1]
+}
