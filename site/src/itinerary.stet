@@ -1,7 +1,7 @@
 // Which trip comes next, and how far the latest one has got. None of this is saved, since the
 // dimmers may have been changed by the time that the page is opened again.
 import ./findings { Finding }
-import ./job { Job }
+import ./job { Job, Lamp }
 import ./plan { Plan }
 import ./question { Question, retest_question }
 import ./trip { Trip }
@@ -11,10 +11,17 @@ import ./walk { Stop }
 // the lamp that's being asked about, until the trip ends.
 data Outing { trip: Trip, job: Job, asked_id: Int? }
 
+// A lamp's next retest, while it has had `number` of them.
+data Turn { lamp_id: Int, number: Int }
+
+fn turn_of(lamp: Lamp) -> Turn { Turn { lamp_id: lamp.id, number: lamp.retests.size } }
+
 // Each method's `waiting` is all the lamps that need a retest now, in walking order.
 pub type Itinerary {
   pub readonly picked_id: Int? = none,
   pub readonly skipped_ids: Set<Int> = Set(),
+  // A retest whose answer was taken back. It leads the next trip, unless that answer returns first.
+  to_ask_again: Turn? = none,
   latest: Outing? = none,
 }
 
@@ -22,7 +29,12 @@ pub fn Itinerary.new() -> Itinerary { Itinerary {} }
 
 // Between trips, this is about the lamp that leads the next.
 pub fn Itinerary.question(self, waiting: [Finding], plan: Plan) -> Question? {
-  retest_question(@eligible(waiting), plan, if @asked_id() is some(id) { id } else { @picked_id })
+  retest_question(@eligible(waiting), plan, @chosen_id(waiting))
+}
+
+fn Itinerary.chosen_id(self, waiting: [Finding]) -> Int? {
+  if @asked_id() is some(id) { return id }
+  if waiting.any(finding => turn_of(finding.stop.lamp) == @to_ask_again) { @to_ask_again?.lamp_id } else { @picked_id }
 }
 
 // The lamps that may lead or join a trip. Once only skipped ones are waiting, that's all of them.
@@ -58,6 +70,7 @@ pub fn Itinerary.next_stop(self, waiting: [Finding]) -> Stop? {
 
 pub fn Itinerary.confirm(edit self, trip: Trip, job: Job) {
   @latest = Outing { trip, job, asked_id: trip.stops.first()?.lamp.id }
+  @to_ask_again = none
 }
 
 // Moves on, now that `job` has the answer about the lamp that was asked about.
@@ -71,9 +84,37 @@ fn Itinerary.move_on(edit self, waiting: [Finding]) {
   if edit @latest is some(outing) { outing.asked_id = next_id }
 }
 
+// Any other change that Undo takes back is left to `catch_up`.
+pub fn Itinerary.note_undo(edit self, before: Job, after: Job) {
+  lamp = lamp_unanswered(before, after) else return
+  if edit @latest is some(outing) and outing.trip.awaits(lamp) {
+    outing.job = after
+    if outing.asked_id is not none {
+      outing.asked_id = lamp.id
+      return
+    }
+  }
+
+  @ask_again(lamp)
+}
+
+// If `after` lacks one lamp's last retest and no other answer, this is that lamp, as it is now.
+fn lamp_unanswered(before: Job, after: Job) -> Lamp? {
+  (earlier, later) = (before.lamps(), after.lamps())
+  if earlier.size != later.size { return none }
+  [index] = List.filled_by(later.size, i => i).filter(i => earlier[i] != later[i]) else return none
+  if earlier[index].without_last_retest() == later[index] { later[index] } else { none }
+}
+
+fn Itinerary.ask_again(edit self, lamp: Lamp) {
+  @to_ask_again = turn_of(lamp)
+  _ = @skipped_ids.swap_remove(lamp.id)
+}
+
 pub fn Itinerary.skip(edit self, lamp_id: Int, waiting: [Finding]) {
   if @asked_id() == lamp_id { @move_on(waiting) }
   if @picked_id == lamp_id { @picked_id = none }
+  if @to_ask_again?.lamp_id == lamp_id { @to_ask_again = none }
   @skipped_ids.add(lamp_id)
   @tidy(waiting)
 }
@@ -88,7 +129,7 @@ pub fn Itinerary.pick(edit self, stop: Stop) {
     outing.asked_id = none
   }
 
-  @picked_id = stop.lamp.id
+  (@picked_id, @to_ask_again) = (stop.lamp.id, none)
   _ = @skipped_ids.swap_remove(stop.lamp.id)
 }
 

@@ -197,6 +197,11 @@ pub fn Lamp.add_retest(edit self, seen: Answer) {
   @retests.push(seen)
 }
 
+pub fn Lamp.without_last_retest(take self) -> Lamp {
+  _ = @retests.pop()
+  self
+}
+
 // Whether a lamp has this answer after its earlier retests, and all else as it was.
 pub spec fn is_retested(before: Lamp, after: Lamp, on: Setting, is_lit: Bool) -> Bool {
   identical(after, Lamp { ..before, retests: after.retests })

@@ -226,7 +226,8 @@ fn start_afresh(step: Step) {
 
 pub fn undo() {
   @echo = ""
-  state.step_back()
+  before = copy state.job
+  if state.step_back() { @itinerary.note_undo(before, state.job) }
 }
 
 pub fn redo() {

@@ -50,9 +50,10 @@ pub fn move_about(make_change: fn(edit Job)) {
   keep(changed)
 }
 
-pub fn step_back() {
+// Returns false if there was no step to take back, or if it was refused.
+pub fn step_back() -> Bool {
   var changed = copy @job
-  if @history.undo(edit changed) { keep(changed) }
+  @history.undo(edit changed) and keep(changed)
 }
 
 pub fn step_forward() {

@@ -218,3 +218,44 @@ test "a trip doesn't go back to a skipped lamp, even when its last answer leaves
   press_keys(tab, "csll")
   expect next_trip(tab) == "1 for B" and retest_counts(tab) == [0, 1]
 }
+
+test "Undo asks about its lamp again, and needs a new confirmation only once the trip has ended" {
+  tab = open_walked(one_joint)
+  press_keys(tab, "cll")
+  tab.click(each<Text>("Undo", "Take that back"))
+  expect text_of(tab, "#position, #asked") == "Lamp 2 of 4 | Spot 2"
+  expect retest_counts(tab) == [1, 0, 0, 0]
+  press_keys(tab, "lll")
+  expect next_trip(tab) == "22 for {all_four}"
+  tab.click("Undo")
+  tab.press("l")
+  expect next_trip(tab) == "9 for Bulb" and retest_counts(tab) == [1, 1, 1, 0]
+}
+
+test "the lamp whose answer is undone leads one trip, ahead of the fewest retests and of a pick" {
+  tab = open_walked(three_slips)
+  press_keys(tab, "cll")
+  tab.click("Retest Hall, A")
+  press_keys(tab, "cl")
+  tab.click("Retest Hall, B")
+  if each(false, true) { tab.press("c") }
+  tab.click("Undo")
+  expect take_trips(tab, three_slips) == ["22 for A", "1 for B, D", "{the_rest} for A"]
+}
+
+test "Undo of a skipped lamp's answer asks about it all the same" {
+  tab = open_walked(one_joint)
+  press_keys(tab, "cllll")
+  tab.click("Skip Loft, Bulb")
+  tab.click("Undo")
+  expect next_trip(tab) == "9 for Bulb"
+}
+
+test "Redo ends the trip, so that its lamp isn't asked twice" {
+  tab = open_walked(one_joint)
+  press_keys(tab, "cll")
+  tab.click("Undo")
+  tab.click("Redo")
+  tab.press("l")
+  expect next_trip(tab) == "9 for Spot 3, Bulb" and retest_counts(tab) == [1, 1, 0, 0]
+}
