@@ -68,6 +68,16 @@ pub fn Itinerary.next_stop(self, waiting: [Finding]) -> Stop? {
   outing.trip.stop_after(try outing.asked_id, @unskipped(waiting))
 }
 
+// The latest trip, from its first answer until it's forgotten.
+pub fn Itinerary.trip_to_restart(self) -> Trip? {
+  if @first_answered() is none { none } else { @latest?.trip }
+}
+
+fn Itinerary.first_answered(self) -> Lamp? {
+  outing = try @latest
+  outing.job.lamps().first_where(lamp => outing.trip.has_answered(lamp))
+}
+
 pub fn Itinerary.confirm(edit self, trip: Trip, job: Job) {
   @latest = Outing { trip, job, asked_id: trip.stops.first()?.lamp.id }
   @to_ask_again = none
@@ -104,6 +114,12 @@ fn lamp_unanswered(before: Job, after: Job) -> Lamp? {
   if earlier.size != later.size { return none }
   [index] = List.filled_by(later.size, i => i).filter(i => earlier[i] != later[i]) else return none
   if earlier[index].without_last_retest() == later[index] { later[index] } else { none }
+}
+
+// The latest trip's answers have been erased, and the first of their lamps leads the next.
+pub fn Itinerary.note_restart(edit self) {
+  if @first_answered() is some(lamp) { @ask_again(lamp.without_last_retest()) }
+  @forget_trip()
 }
 
 fn Itinerary.ask_again(edit self, lamp: Lamp) {

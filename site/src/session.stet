@@ -180,6 +180,14 @@ pub fn restart_round(round: Int) {
   start_afresh(:rounds)
 }
 
+pub fn restart_trip() {
+  latest = @itinerary.trip_to_restart() else return
+  count = state.stops.count(stop => latest.has_answered(stop.lamp))
+  if not state.change(job => latest.erase_answers(edit job)) { return }
+  @itinerary.note_restart()
+  @echo = "That trip's {count.with_noun("answer was", "answers were")} erased."
+}
+
 pub fn go_to_lamp(lamp_id: Int) {
   round = @place?.round else return
   state.move_about(job => job.place = Place { round, lamp_id })

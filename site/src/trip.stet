@@ -1,6 +1,6 @@
 // A trip is one setting of the dimmers, and one walk past the lamps whose next retest needs it.
 import ./findings { Finding }
-import ./job { Lamp }
+import ./job { Job, Lamp, Room }
 import ./plan { Plan, Setting }
 import ./retest { next_retest }
 import ./walk { Stop }
@@ -21,6 +21,18 @@ pub fn Trip.new(on: Setting, waiting: [Finding], plan: Plan) -> Trip {
 
 // Whether this lamp set out on the trip, and has had no answer since.
 pub fn Trip.awaits(self, lamp: Lamp) -> Bool { @stops.any(stop => stop.lamp == lamp) }
+
+pub fn Trip.has_answered(self, lamp: Lamp) -> Bool {
+  lamp.retests.last()?.on == @on and @awaits(lamp.without_last_retest())
+}
+
+// Forgets the trip's answers, as when its channels turn out to have been set wrongly.
+pub fn Trip.erase_answers(self, edit job: Job) {
+  job.rooms = job.rooms.map(room => Room {
+    ..room,
+    lamps: room.lamps.map(lamp => if @has_answered(lamp) { lamp.without_last_retest() } else { lamp }),
+  })
+}
 
 pub fn Trip.position_of(self, lamp_id: Int) -> Int? { @stops.find_where(stop => stop.lamp.id == lamp_id) }
 

@@ -1,4 +1,5 @@
 // The third step, which asks more about each lamp that fits no pattern.
+import icons { Icon }
 import ../findings { Finding, aim_in_words, headline, hunch_in_words }
 import ../question { Question }
 import ../retest { Aim }
@@ -26,6 +27,13 @@ pub view Retests() {
       }
     </section>
     <Echo/>
+    if session.itinerary.trip_to_restart() is not none {
+      <div class="row">
+        <button class="ghost" on.click={session.restart_trip()}>
+          <Icon name={icons.rotate_ccw}/>"Start that trip again"
+        </button>
+      </div>
+    }
     if not @listed.is_empty() {
       <ul class="list" aria-label="Lamps that fit no pattern">
         for finding in @listed key finding.stop.lamp.id { <QueueRow finding={finding}/> }

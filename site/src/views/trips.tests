@@ -259,3 +259,71 @@ test "Redo ends the trip, so that its lamp isn't asked twice" {
   tab.press("l")
   expect next_trip(tab) == "9 for Spot 3, Bulb" and retest_counts(tab) == [1, 1, 0, 0]
 }
+
+const restart = "Start that trip again"
+
+test "starting a trip again erases just its answers, and one Undo brings them back" {
+  tab = open_walked(three_slips)
+  press_keys(tab, "cllcll")
+  expect next_trip(tab) == "22 for A"
+  tab.click(restart)
+  expect retest_counts(tab) == [1, 0, 1, 0] and next_trip(tab) == "1 for B, D"
+  expect text_of(tab, ".queued small")
+    == "Needs a retest | Needs a retest | Channel 9 | Needs a retest"
+  expect text_of(tab, "#echo") == "That trip's 2 answers were erased."
+  expect not tab.is_visible(restart)
+  tab.click("Undo")
+  expect text_of(tab, ".queued small") == "Needs a retest | Channel 1 | Channel 9 | Channel 1"
+  expect retest_counts(tab) == [1, 1, 1, 1] and next_trip(tab) == "22 for A"
+}
+
+test "the first of the erased lamps leads, and the dimmers have to be set again" {
+  tab = open_walked(three_slips)
+  tab.click("Retest Hall, D")
+  press_keys(tab, "csl")
+  tab.click("Retest Hall, A")
+  expect next_trip(tab) == "9 for A, C"
+  tab.click(restart)
+  expect next_trip(tab) == "1 for D"
+  press_keys(tab, "clcl")
+  tab.click(restart)
+  tab.press("l")
+  expect retest_counts(tab) == [0, 0, 0, 1] and next_trip(tab) == "9 for A, C"
+}
+
+test "a trip that settled the last lamps can be started again, and keeps the trips before it" {
+  tab = open_walked(one_joint)
+  press_keys(tab, "cllllcllllcdddd")
+  expect text_of(tab, "h2") == "Nothing is left to retest"
+  tab.click(restart)
+  expect retest_counts(tab) == [2, 2, 2, 2] and next_trip(tab) == "{the_rest} for {all_four}"
+}
+
+test "starting again is offered from a trip's first answer, until she moves on" {
+  tab = open_walked(one_joint)
+  tab.press("c")
+  expect not tab.is_visible(restart)
+  press_keys(tab, "slll")
+  tab.click("Undo")
+  expect tab.is_visible(restart)
+  match each(0..5) {
+    0 => tab.press("c")
+    1 => tab.reload()
+    2 => {
+      tab.click("Rounds")
+      tab.click(css("[role=tab] .step-retests"))
+    }
+    3 => tab.store(:unsent, "job", tab.stored(:unsent, "job")?.replace("Loft", "Attic"))
+    else => for _ in 0..2 { tab.click("Undo") }
+  }
+
+  expect not tab.is_visible(restart)
+}
+
+test "a tab that has missed a change can't erase its trip" {
+  tab = open_walked(one_joint)
+  press_keys(tab, "cll")
+  tab.store(:unsent, "job", tab.stored(:unsent, "job")?.replace("Bulb", "Globe"), is_heard: false)
+  tab.click(restart)
+  expect retest_counts(tab) == [1, 1, 0, 0] and not tab.is_visible(restart)
+}
