@@ -204,10 +204,11 @@ test "every screen fits a phone, however long the job's, a room's and a lamp's n
   walk_cottage(tab, "#.##...", "#####..", ".#..#..")
   if spills(tab) { spilled.push("last round") }
   tab.click("Go to the retests")
+  tab.click("Retest {long}, {long}B")
   if spills(tab) { spilled.push("retest's order") }
   press_keys(tab, "clc")
   if spills(tab) { spilled.push("retest's question") }
-  press_keys(tab, "lcd")
+  press_keys(tab, "llcd")
   if spills(tab) { spilled.push("settled retest") }
   tab.click("Schedule")
   if spills(tab) { spilled.push("schedule") }

@@ -34,7 +34,11 @@ pub fn Itinerary.question(self, waiting: [Finding], plan: Plan) -> Question? {
 
 fn Itinerary.chosen_id(self, waiting: [Finding]) -> Int? {
   if @asked_id() is some(id) { return id }
-  if waiting.any(finding => turn_of(finding.stop.lamp) == @to_ask_again) { @to_ask_again?.lamp_id } else { @picked_id }
+  if waiting.any(finding => turn_of(finding.stop.lamp) == @to_ask_again) {
+    @to_ask_again?.lamp_id
+  } else {
+    @picked_id
+  }
 }
 
 // The lamps that may lead or join a trip. Once only skipped ones are waiting, that's all of them.

@@ -111,7 +111,8 @@ pub fn take_trips(tab: BrowserTab, house: [Fitted]) -> List<Text> {
     tab.press("c")
     for position, title in listed {
       lamp = house.first_where(it => it.title() == title) else panic("it's in the house")
-      expect text_of(tab, "#position, #asked") == "Lamp {position + 1} of {listed.size} | {lamp.name}"
+      expect text_of(tab, "#position, #asked")
+        == "Lamp {position + 1} of {listed.size} | {lamp.name}"
       tab.press(if lamp.wiring.is_lit_by(on) { "l" } else { "d" })
     }
   }

@@ -30,6 +30,28 @@ pub fn is_fault(verdict: Verdict) -> Bool {
   verdict is :crossed(_) | :always_dark | :always_lit | :erratic
 }
 
+// Its lamps are in walking order, and `first` is the first of them.
+pub data Fault { first: Finding, lamps: List<Finding> }
+
+// One joint can cross many lamps, so those on exactly the same channels are one fault. Each fault
+// stands where its first lamp would.
+pub fn faults(findings: [Finding]) -> List<Fault> {
+  var found = List<Fault>()
+  for finding in findings {
+    if not is_fault(finding.verdict) { continue }
+    if finding.verdict is not :crossed(_) {
+      found.push(Fault { first: finding, lamps: [finding] })
+    } else if not found.any(fault => fault.first.verdict == finding.verdict) {
+      found.push(Fault {
+        first: finding,
+        lamps: findings.filter(other => other.verdict == finding.verdict),
+      })
+    }
+  }
+
+  found
+}
+
 pub fn is_open(verdict: Verdict) -> Bool { verdict is :unfinished | :needs_retest }
 
 // Until this is so, a channel that has no lamp may still turn out to feed one.

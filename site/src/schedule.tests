@@ -37,6 +37,17 @@ test "the file has every channel and every lamp" {
 
 expect unused_channels(hall(), 5) == [2, 5]
 expect entries([], 5) == []
+expect faults([]) == []
+
+test "only lamps that are crossed on exactly the same channels share a fault" {
+  verdicts: List<Verdict> = [
+    :erratic, :crossed([1, 2]), :always_lit, :crossed([1, 2, 3]), :on_channel(1), :erratic,
+    :always_lit, :needs_retest, :crossed([1, 2, 3]), :crossed([1, 2]),
+  ]
+  found = faults(List.filled_by(verdicts.size, index => finding("{index}", verdicts[index])))
+  expect found.map(fault => fault.lamps.map(it => it.stop.lamp.name).join("+")).join(" ")
+    == "0 1+9 2 3+8 5 6"
+}
 
 // This is in the form that the first release saved. Never change it to suit the code.
 const first_release: [u8] = embed "golden/cottage.json"

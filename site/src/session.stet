@@ -43,10 +43,15 @@ pub live question: Question? = match @step {
   else => none
 }
 
-pub live trip: Trip? = if @step == :retests { @itinerary.trip(state.to_retest, state.plan) } else { none }
+pub live trip: Trip? = if @step == :retests {
+  @itinerary.trip(state.to_retest, state.plan)
+} else {
+  none
+}
 
 // No answer is taken until the dimmers are set for the question.
-pub live are_dimmers_set = @question is some(asked) and is_set_for(asked, @round_on_dimmers, @itinerary)
+pub live are_dimmers_set =
+  @question is some(asked) and is_set_for(asked, @round_on_dimmers, @itinerary)
 
 fn is_set_for(asked: Question, round: Trial?, trips: Itinerary) -> Bool {
   match asked.trial.kind {
@@ -121,7 +126,12 @@ pub fn go_to(step: Step) {
 }
 
 pub fn confirm_dimmers() {
-  if copy @trip is some(shown) { @itinerary.confirm(shown, state.job) } else { @round_on_dimmers = @question?.trial }
+  if copy @trip is some(shown) {
+    @itinerary.confirm(shown, state.job)
+  } else {
+    @round_on_dimmers = @question?.trial
+  }
+
   @echo = ""
 }
 

@@ -5,7 +5,8 @@ import ./plan { Plan, Setting }
 import ./retest { next_retest }
 import ./walk { Stop }
 
-// A trip never changes. Its stops are in walking order, with the answers that they had at its start.
+// A trip never changes. Its stops are in walking order, with the answers that they had at its
+// start.
 pub type Trip { pub readonly on: Setting, pub readonly stops: List<Stop> }
 
 pub fn Trip.new(on: Setting, waiting: [Finding], plan: Plan) -> Trip {
@@ -16,7 +17,10 @@ pub fn Trip.new(on: Setting, waiting: [Finding], plan: Plan) -> Trip {
   }))
 
   stops = waiting.map(finding => finding.stop)
-  Trip { on, stops: stops.filter(stop => next_retest(plan, stop.lamp.marks, stop.lamp.retests)?.on == on) }
+  Trip {
+    on,
+    stops: stops.filter(stop => next_retest(plan, stop.lamp.marks, stop.lamp.retests)?.on == on),
+  }
 }
 
 // Whether this lamp set out on the trip, and has had no answer since.
@@ -30,11 +34,17 @@ pub fn Trip.has_answered(self, lamp: Lamp) -> Bool {
 pub fn Trip.erase_answers(self, edit job: Job) {
   job.rooms = job.rooms.map(room => Room {
     ..room,
-    lamps: room.lamps.map(lamp => if @has_answered(lamp) { lamp.without_last_retest() } else { lamp }),
+    lamps: room.lamps.map(lamp => if @has_answered(lamp) {
+      lamp.without_last_retest()
+    } else {
+      lamp
+    }),
   })
 }
 
-pub fn Trip.position_of(self, lamp_id: Int) -> Int? { @stops.find_where(stop => stop.lamp.id == lamp_id) }
+pub fn Trip.position_of(self, lamp_id: Int) -> Int? {
+  @stops.find_where(stop => stop.lamp.id == lamp_id)
+}
 
 // From the last stop, this goes back to the first for any that she went past by picking another.
 pub fn Trip.stop_after(self, lamp_id: Int, waiting: [Finding]) -> Stop? {

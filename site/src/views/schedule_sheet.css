@@ -14,6 +14,8 @@ header {
 
 .stats dd { font-size: clamp(1.3rem, 5.5vw, 2rem) }
 
+.stats dd small { font: 400 0.9rem var(--font-sans); letter-spacing: normal; white-space: nowrap }
+
 .channel {
   display: inline-block;
   min-width: 2.2rem;
@@ -39,3 +41,19 @@ header {
 
 .faults .row { flex-wrap: wrap; row-gap: 0 }
 .faults .badge { max-width: 100% }
+
+.shared {
+  margin: 0;
+  padding: 0;
+  list-style: none;
+
+  li {
+    display: flex;
+    align-items: center;
+    justify-content: space-between;
+    gap: 0.75rem;
+    margin: 0.4rem 0 0;
+  }
+}
+
+.faults button { flex: none }

@@ -4,13 +4,14 @@ import icons { Icon }
 import extra/data_table
 import ../findings { Finding, advice, headline }
 import ../names { in_runs }
-import ../schedule { is_fault, is_open }
+import ../schedule { Fault, is_fault, is_open }
 import ../session
 import ../state
 import ./runs { WholeRuns }
 
 pub view ScheduleSheet() {
-  live faults = state.findings.filter(finding => is_fault(finding.verdict))
+  live faults = schedule.faults(state.findings)
+  live faulty_count = state.findings.count(finding => is_fault(finding.verdict))
   live open_count = state.findings.count(finding => is_open(finding.verdict))
   live placed_count = state.findings.count(finding => finding.verdict is :on_channel(_))
 
@@ -27,7 +28,13 @@ pub view ScheduleSheet() {
     </header>
     <dl class="stats">
       <div><dt>"Placed"</dt><dd>"{@placed_count} of {state.findings.size}"</dd></div>
-      <div><dt>"Faults"</dt><dd>"{@faults.size}"</dd></div>
+      <div>
+        <dt>"Faults"</dt>
+        <dd>
+          "{@faults.size}"
+          if @faulty_count != @faults.size { " " <small>"({@faulty_count} lamps)"</small> }
+        </dd>
+      </div>
       <div><dt>"Still to test"</dt><dd>"{@open_count}"</dd></div>
     </dl>
     if @open_count > 0 {
@@ -45,30 +52,42 @@ fn download() {
   Files.download(File([text], state.job.file_name("csv")))
 }
 
-view Faults(faults: [Finding]) {
+view Faults(faults: [Fault]) {
   <section class="stack">
     <h3>"Faults"</h3>
     <ul class="list faults">
-      for fault in faults key fault.stop.lamp.id {
+      for fault in faults key fault.first.stop.lamp.id {
+        is_shared = fault.lamps.size > 1
         <li>
           <div>
             <span class="row">
-              <strong>{fault.stop.title()}</strong>
-              <span class="badge danger">{headline(fault.verdict)}</span>
+              if not is_shared { <strong>{fault.first.stop.title()}</strong> }
+              <span class="badge danger">{headline(fault.first.verdict)}</span>
             </span>
-            <small>{advice(fault.verdict)}</small>
+            <small>{advice(fault.first.verdict)}</small>
+            if is_shared {
+              <ul class="shared">
+                for lamp in fault.lamps key lamp.stop.lamp.id {
+                  <li><strong>{lamp.stop.title()}</strong><DetailsButton finding={lamp}/></li>
+                }
+              </ul>
+            }
           </div>
-          <button
-            class="small screen-only"
-            aria-label="Details of {fault.stop.title()}"
-            on.click={session.show_lamp(fault.stop.lamp.id)}
-          >
-            "Details"
-          </button>
+          if not is_shared { <DetailsButton finding={fault.first}/> }
         </li>
       }
     </ul>
   </section>
+}
+
+view DetailsButton(finding: Finding) {
+  <button
+    class="small screen-only"
+    aria-label="Details of {finding.stop.title()}"
+    on.click={session.show_lamp(finding.stop.lamp.id)}
+  >
+    "Details"
+  </button>
 }
 
 view ChannelTable() {

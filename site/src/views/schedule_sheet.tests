@@ -1,6 +1,8 @@
 import test_tabs { css }
+import ../helpers { fitted, one_joint }
 import ../page_helpers {
-  answer_as, open_cottage, open_hall, open_crossed_cottage, press_keys, text_of, walk_cottage,
+  answer_as, open_cottage, open_hall, open_crossed_cottage, open_walked, press_keys, take_trips,
+  text_of, walk_cottage,
 }
 import ../wiring { Wiring }
 
@@ -24,6 +26,7 @@ test "faults are listed, and a schedule that isn't final says so" {
   tab = open_cottage()
   walk_cottage(tab, ".......", "#######", "#.#....")
   tab.click("Go to the retests")
+  tab.click("Retest Kitchen, Spot")
   press_keys(tab, "clcl")
   tab.click("Schedule")
   expect text_of(tab, ".faults strong, .faults .badge")
@@ -99,4 +102,57 @@ test "a lamp that's crossed on many channels fits a phone's screen" {
   tab.click("See the schedule")
   expect text_of(tab, ".faults .badge") == "Crossed: channels 31, 32, 33, 34, 35, 36, 37, 38 and 39"
   expect not tab.overflows_horizontally(css("html, .faults"))
+}
+
+test "lamps on one joint are one fault, on the page and in print, and the file has each" {
+  set_time_limit(120s)
+  tab = open_walked(one_joint)
+  _ = take_trips(tab, one_joint)
+  tab.click("See the schedule")
+  tab.click("Download CSV")
+  rows = tab.downloads()[0].text().replace(`"`, "").lines()
+  expect rows.size == 47
+  for (channel, other) in [(9, 22), (22, 9)] {
+    expect rows.filter(row => row.starts_with("{channel},")).map(row => Text(row))
+      == one_joint.map(lamp => {
+        "{channel},Ground floor,{lamp.room},{lamp.name},Crossed with {other}. One of 4 lamps"
+      })
+  }
+
+  for lamp in one_joint {
+    tab.click("Details of {lamp.title()}")
+    expect text_of(tab, "dialog h2") == lamp.title()
+    tab.click("Close")
+  }
+
+  for is_printing in [false, true] {
+    tab.set_printing(is_printing)
+    expect tab.texts(css(".stats dd")) == ["0 of 4", "1 (4 lamps)", "0"]
+    expect text_of(tab, ".faults .badge, .faults strong")
+      == "Crossed: channels 9 and 22 | Hall, Spot 1 | Hall, Spot 2 | Hall, Spot 3 | Loft, Bulb"
+    expect text_of(tab, ".faults small")
+      == "Each of these lights it alone. Look for a joint that ties their outputs together."
+    expect tab.texts(css(".faults button")).size == if is_printing { 0 } else { 4 }
+  }
+}
+
+test "a shared fault stands where its first lamp would, and every other stays by itself" {
+  set_time_limit(120s)
+  house = [
+    fitted("A", [9, 22]),
+    fitted("B", [9, 30]),
+    fitted("C", [9, 22]),
+    fitted("D", []),
+    fitted("E", []),
+  ]
+  tab = open_walked(house)
+  _ = take_trips(tab, house)
+  tab.click("See the schedule")
+  expect tab.texts(css(".stats dd")) == ["0 of 5", "4 (5 lamps)", "0"]
+  expect [1, 2, 3, 4].map(n => text_of(tab, ".faults > :nth-child({n}) :is(strong, .badge)")) == [
+    "Crossed: channels 9 and 22 | Hall, A | Hall, C",
+    "Hall, B | Crossed: channels 9 and 30",
+    "Hall, D | Always dark",
+    "Hall, E | Always dark",
+  ]
 }
