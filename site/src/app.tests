@@ -1,6 +1,8 @@
 import test_tabs { BrowserTab, css, open_tab, wait }
+import ./helpers { Fitted, one_joint }
 import ./page_helpers {
-  add_room, dots, open_cottage, open_editor, press_keys, text_of, walk_cottage,
+  add_room, dots, next_trip, open_cottage, open_editor, open_walked, press_keys, text_of,
+  walk_cottage,
 }
 
 with test_tabs
@@ -43,6 +45,24 @@ test "the practice house's wiring, faults and slips are all found" {
     == ["Crossed: channels 9 and 22", "Always dark", "Always lit"]
   expect tab.texts(css(".lamp .tag")).join(" ")
     == "40 14 23 38 ! 26 35 7 19 28 ! 17 ! 1 31 31 31 12 4 4"
+}
+
+test "the practice house has trips, whose lamps light as they're wired" {
+  tab = open_tab("/")
+  tab.click("Try the practice house")
+
+  // The first two of the kitchen's spots are wrongly called lit in round 1.
+  press_keys(tab, "cllllld")
+  tab.click("Walk every round for me")
+  tab.click("Go to the retests")
+  tab.click("Retest Kitchen, Spot 2")
+  expect next_trip(tab) == "31 for Spot 1, Spot 2"
+  press_keys(tab, "cd")
+  expect text_of(tab, "#position") == "Lamp 2 of 2" and tab.count(css(".glimpse .pendant-lit")) == 1
+  tab.click("Start that trip again")
+  press_keys(tab, "cllcdd")
+  expect text_of(tab, "#echo") == "Kitchen, Spot 2 was dark. That settles it. Channel 31."
+  expect tab.stored(:unsent, "job") is none
 }
 
 test "the helper's answers erase retests as hers do, and the page says so" {
@@ -215,6 +235,26 @@ test "every screen fits a phone, however long the job's, a room's and a lamp's n
   tab.click("Details of {long}, {long}B")
   if spills(tab) { spilled.push("details") }
   expect spilled == []
+}
+
+test "a shared trip and a shared fault fit a phone, however long the names are" {
+  set_time_limit(120s)
+  long = "Wohnzimmerdeckenbeleuchtungsanlagenschalterlinks".repeat(each(0, 2))
+  tab = open_walked(one_joint.map(it => Fitted {
+    ..it,
+    room: it.room + long,
+    name: long + it.name,
+  }))
+
+  tab.resize(390, 800)
+  for keys in ["", "csl", "ll", "clllcdddclclcd"] {
+    press_keys(tab, keys)
+    expect not spills(tab)
+  }
+
+  tab.click("See the schedule")
+  expect tab.texts(css(".stats dd"))[1] == "1 (4 lamps)"
+  expect not spills(tab) and not tab.overflows_horizontally(css(".stats div"))
 }
 
 // A test can't read an outline. style.css draws none on a step that Tab doesn't stop at.

@@ -7,6 +7,8 @@ header {
   span { flex: none }
 }
 
+h2 { margin: 0 }
+
 h3 { margin: 0; font-size: 1rem }
 
 .trip { --gap: 0.25rem }
