@@ -141,7 +141,7 @@ pub fn Itinerary.skip(edit self, lamp_id: Int, waiting: [Finding]) {
 
 pub fn Itinerary.pick(edit self, stop: Stop) {
   if edit @latest is some(outing) and outing.asked_id is not none {
-    if outing.trip.awaits(stop.lamp) {
+    if outing.trip.awaits(stop.lamp) and not @skipped_ids.has(stop.lamp.id) {
       outing.asked_id = stop.lamp.id
       return
     }

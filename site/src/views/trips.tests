@@ -219,6 +219,14 @@ test "a trip doesn't go back to a skipped lamp, even when its last answer leaves
   expect next_trip(tab) == "1 for B" and retest_counts(tab) == [0, 1]
 }
 
+test "picking a lamp that was skipped on this trip ends it, and that lamp leads the next" {
+  tab = open_walked(one_joint)
+  press_keys(tab, "csl")
+  tab.click("Retest Hall, Spot 1")
+  expect next_trip(tab) == "9 for Spot 1, Spot 3, Bulb"
+  expect text_of(tab, ".queued .badge") == "Picked"
+}
+
 test "Undo asks about its lamp again, and needs a new confirmation only once the trip has ended" {
   tab = open_walked(one_joint)
   press_keys(tab, "cll")
