@@ -8,6 +8,7 @@ import ./job { Lamp }
 import ./practice
 import ./session { Step }
 import ./state
+import ./trip { Trip }
 import ./views/house_editor { HouseEditor }
 import ./views/house_picture { HousePicture }
 import ./views/lamp_dialog { LampDialog }
@@ -21,8 +22,9 @@ import ./views/welcome { Welcome }
 claim never uses Lamp.mark except [session.answer, practice.fill_in]
 claim never uses Lamp.add_retest except [session.answer]
 
-// A trip starts only when she says that they are.
+// A trip starts, and its answers are erased, only when she says so.
 claim never uses Itinerary.confirm except [session.confirm_dimmers]
+claim never uses Trip.erase_answers except [session.restart_trip]
 
 // The helper's answers are made up, so they must never get into a real job.
 claim never uses practice.fill_in except [session.let_helper_walk]

@@ -4,7 +4,9 @@ import ./findings { Finding }
 import ./job { Job, Lamp }
 import ./plan { Plan }
 import ./question { Question, retest_question }
+import ./retest { next_retest }
 import ./trip { Trip }
+import ./verdict { judge }
 import ./walk { Stop }
 
 // A trip that she has confirmed. `job` is as the trip's own answers have left it, and `asked_id` is
@@ -27,8 +29,34 @@ pub type Itinerary {
 
 pub fn Itinerary.new() -> Itinerary { Itinerary {} }
 
+// The trip that she last confirmed, unless it has been forgotten.
+pub spec fn Itinerary.confirmed_trip(self) -> Trip? { @latest?.trip }
+
+// Only `confirm` brings in a trip or changes one, so no lamp joins after that.
+pub spec fn Itinerary.has_no_new_trip(self, before: Itinerary) -> Bool {
+  @confirmed_trip() is none or identical(@confirmed_trip(), before.confirmed_trip())
+}
+
 // Between trips, this is about the lamp that leads the next.
 pub fn Itinerary.question(self, waiting: [Finding], plan: Plan) -> Question? {
+  // No skip can leave her without a question while a lamp is waiting.
+  claim if every finding in waiting {
+    judge(plan, finding.stop.lamp.marks, finding.stop.lamp.retests) == :needs_retest
+  } {
+    (result is none) == waiting.is_empty()
+  }
+
+  // A lamp is asked what its own answers call for, whichever lamps share its trip.
+  claim if result is some(asked) {
+    (any finding in waiting { identical(finding.stop, asked.stop) })
+      and next_retest(plan, asked.stop.lamp.marks, asked.stop.lamp.retests) is some(next)
+      and identical(asked.trial.on, next.on)
+  }
+
+  claim if result is some(asked) and @skipped_ids.has(asked.stop.lamp.id) {
+    every finding in waiting { @skipped_ids.has(finding.stop.lamp.id) }
+  }
+
   retest_question(@eligible(waiting), plan, @chosen_id(waiting))
 }
 
@@ -63,6 +91,11 @@ pub fn Itinerary.is_set_for(self, asked: Question) -> Bool {
 
 // The trip that's under way, or else the one to confirm next.
 pub fn Itinerary.trip(self, waiting: [Finding], plan: Plan) -> Trip? {
+  // The setting that she's shown is the one that the question's answer is filed under.
+  claim if @question(waiting, plan) is some(asked) {
+    result is some(trip) and trip.on == asked.trial.on and trip.awaits(asked.stop.lamp)
+  }
+
   asked = try @question(waiting, plan)
   if @is_set_for(asked) { @latest?.trip } else { Trip(asked.trial.on, @eligible(waiting), plan) }
 }
@@ -74,6 +107,8 @@ pub fn Itinerary.next_stop(self, waiting: [Finding]) -> Stop? {
 
 // The latest trip, from its first answer until it's forgotten.
 pub fn Itinerary.trip_to_restart(self) -> Trip? {
+  claim result is none or identical(result, @confirmed_trip())
+
   if @first_answered() is none { none } else { @latest?.trip }
 }
 
@@ -83,12 +118,16 @@ fn Itinerary.first_answered(self) -> Lamp? {
 }
 
 pub fn Itinerary.confirm(edit self, trip: Trip, job: Job) {
+  claim identical(@confirmed_trip(), some(trip))
+
   @latest = Outing { trip, job, asked_id: trip.stops.first()?.lamp.id }
   @to_ask_again = none
 }
 
 // Moves on, now that `job` has the answer about the lamp that was asked about.
 pub fn Itinerary.note_answer(edit self, job: Job, waiting: [Finding]) {
+  claim @has_no_new_trip(old self)
+
   if edit @latest is some(outing) { outing.job = job }
   @move_on(waiting)
 }
@@ -100,6 +139,8 @@ fn Itinerary.move_on(edit self, waiting: [Finding]) {
 
 // Any other change that Undo takes back is left to `catch_up`.
 pub fn Itinerary.note_undo(edit self, before: Job, after: Job) {
+  claim @has_no_new_trip(old self)
+
   lamp = lamp_unanswered(before, after) else return
   if edit @latest is some(outing) and outing.trip.awaits(lamp) {
     outing.job = after
@@ -122,6 +163,8 @@ fn lamp_unanswered(before: Job, after: Job) -> Lamp? {
 
 // The latest trip's answers have been erased, and the first of their lamps leads the next.
 pub fn Itinerary.note_restart(edit self) {
+  claim @confirmed_trip() is none
+
   if @first_answered() is some(lamp) { @ask_again(lamp.without_last_retest()) }
   @forget_trip()
 }
@@ -132,6 +175,8 @@ fn Itinerary.ask_again(edit self, lamp: Lamp) {
 }
 
 pub fn Itinerary.skip(edit self, lamp_id: Int, waiting: [Finding]) {
+  claim @has_no_new_trip(old self)
+
   if @asked_id() == lamp_id { @move_on(waiting) }
   if @picked_id == lamp_id { @picked_id = none }
   if @to_ask_again?.lamp_id == lamp_id { @to_ask_again = none }
@@ -140,6 +185,8 @@ pub fn Itinerary.skip(edit self, lamp_id: Int, waiting: [Finding]) {
 }
 
 pub fn Itinerary.pick(edit self, stop: Stop) {
+  claim @has_no_new_trip(old self)
+
   if edit @latest is some(outing) and outing.asked_id is not none {
     if outing.trip.awaits(stop.lamp) and not @skipped_ids.has(stop.lamp.id) {
       outing.asked_id = stop.lamp.id
@@ -155,6 +202,8 @@ pub fn Itinerary.pick(edit self, stop: Stop) {
 
 // This has to be called after every change to the job, wherever it was made.
 pub fn Itinerary.catch_up(edit self, job: Job, waiting: [Finding]) {
+  claim @has_no_new_trip(old self)
+
   if @latest?.job != job { @forget_trip() }
   @tidy(waiting)
 }
@@ -167,4 +216,8 @@ fn Itinerary.tidy(edit self, waiting: [Finding]) {
   @skipped_ids = if skipped.size == ids.size { Set() } else { Set.of(skipped) }
 }
 
-pub fn Itinerary.forget_trip(edit self) { @latest = none }
+pub fn Itinerary.forget_trip(edit self) {
+  claim @confirmed_trip() is none
+
+  @latest = none
+}

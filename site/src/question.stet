@@ -47,11 +47,33 @@ pub fn retest_question(waiting: [Finding], plan: Plan, chosen: Int?) -> Question
       and identical(asked.trial.on, next.on)
   }
 
+  claim if result is some(asked) {
+    if any finding in waiting { finding.stop.lamp.id == chosen } {
+      asked.stop.lamp.id == chosen
+    } else {
+      any index, finding in waiting {
+        identical(finding.stop, asked.stop) and has_fewest_retests(waiting, index)
+      }
+    }
+  }
+
   first = try waiting.min_by(finding => finding.stop.lamp.retests.size)
   stop = (waiting.first_where(it => it.stop.lamp.id == chosen) else first).stop
   next = try next_retest(plan, stop.lamp.marks, stop.lamp.retests)
   kind = TrialKind.retest(stop.lamp.id, stop.lamp.retests.size, next.aim)
   Question { trial: Trial { on: next.on, kind }, stop }
+}
+
+// A tie goes to the earlier lamp.
+pub spec fn has_fewest_retests(waiting: [Finding], index: Int) -> Bool {
+  count = waiting[index].stop.lamp.retests.size
+  every other, finding in waiting {
+    if other < index {
+      count < finding.stop.lamp.retests.size
+    } else {
+      count <= finding.stop.lamp.retests.size
+    }
+  }
 }
 
 // What to do at the dimmers, in words.

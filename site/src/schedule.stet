@@ -36,6 +36,23 @@ pub data Fault { first: Finding, lamps: List<Finding> }
 // One joint can cross many lamps, so those on exactly the same channels are one fault. Each fault
 // stands where its first lamp would.
 pub fn faults(findings: [Finding]) -> List<Fault> {
+  claim every fault in result { is_whole_fault(fault, findings) }
+
+  // No faulty lamp is left out, and no joint is reported twice.
+  claim every finding in findings {
+    if is_fault(finding.verdict) {
+      any fault in result {
+        any lamp in fault.lamps { identical(lamp, finding) }
+      }
+    }
+  }
+
+  claim every later, fault in result {
+    every earlier in 0..later {
+      fault.first.verdict is not :crossed(_) or fault.first.verdict != result[earlier].first.verdict
+    }
+  }
+
   var found = List<Fault>()
   for finding in findings {
     if not is_fault(finding.verdict) { continue }
@@ -50,6 +67,17 @@ pub fn faults(findings: [Finding]) -> List<Fault> {
   }
 
   found
+}
+
+pub spec fn is_whole_fault(fault: Fault, findings: [Finding]) -> Bool {
+  verdict = fault.first.verdict
+  is_fault(verdict)
+    and (any finding in findings { identical(finding, fault.first) })
+    and if verdict is :crossed(_) {
+      identical(fault.lamps, findings.filter(finding => finding.verdict == verdict))
+    } else {
+      fault.lamps.size == 1 and identical(fault.lamps[0], fault.first)
+    }
 }
 
 pub fn is_open(verdict: Verdict) -> Bool { verdict is :unfinished | :needs_retest }

@@ -149,7 +149,14 @@ pub fn answer(is_lit: Bool) {
 }
 
 fn keep_answer(edit job: Job, asked: Question, is_lit: Bool) {
-  proved require is_set_for(asked, @round_on_dimmers, @itinerary)
+  proved require if asked.trial.kind is :round(_) {
+    @round_on_dimmers == asked.trial
+  } else {
+    @itinerary.confirmed_trip() is some(confirmed)
+      and confirmed.on == asked.trial.on
+      and any stop in confirmed.stops { stop.lamp == asked.stop.lamp }
+  }
+
   claim before file_answer(_, _, filed, was_lit) {
     was_lit == is_lit and filed.trial == asked.trial
   }
@@ -176,6 +183,10 @@ pub fn skip() {
 }
 
 pub fn skip_retest(lamp_id: Int) {
+  claim never uses state.change
+  claim never uses state.move_about
+  claim never uses state.step_back
+
   @echo = ""
   @itinerary.skip(lamp_id, state.to_retest)
 }

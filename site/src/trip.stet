@@ -1,6 +1,6 @@
 // A trip is one setting of the dimmers, and one walk past the lamps whose next retest needs it.
 import ./findings { Finding }
-import ./job { Job, Lamp, Room }
+import ./job { Job, Lamp, Room, is_retested }
 import ./plan { Plan, Setting }
 import ./retest { next_retest }
 import ./walk { Stop }
@@ -26,12 +26,32 @@ pub fn Trip.new(on: Setting, waiting: [Finding], plan: Plan) -> Trip {
 // Whether this lamp set out on the trip, and has had no answer since.
 pub fn Trip.awaits(self, lamp: Lamp) -> Bool { @stops.any(stop => stop.lamp == lamp) }
 
+// What must never happen: a double tap gives a lamp two answers from one setting of the dimmers.
+pub proof fn no_lamp_is_asked_twice(trip: Trip, asked: Lamp, later: Lamp) {
+  require trip.stops.all_distinct(stop => stop.lamp.id) and trip.awaits(asked)
+  require later.id == asked.id and later.retests.size > asked.retests.size
+  claim not trip.awaits(later)
+}
+
 pub fn Trip.has_answered(self, lamp: Lamp) -> Bool {
   lamp.retests.last()?.on == @on and @awaits(lamp.without_last_retest())
 }
 
 // Forgets the trip's answers, as when its channels turn out to have been set wrongly.
 pub fn Trip.erase_answers(self, edit job: Job) {
+  // A lamp that's one answer on from how it set out loses that answer, and no other lamp changes.
+  claim job.has_same_house_as(old job)
+  claim every r, room in old job.rooms {
+    every l, before in room.lamps {
+      after = job.rooms[r].lamps[l]
+      if any stop in @stops { is_one_answer_on(stop.lamp, before, @on) } {
+        before.retests.last() is some(seen) and is_retested(after, before, seen.on, seen.is_lit)
+      } else {
+        identical(after, before)
+      }
+    }
+  }
+
   job.rooms = job.rooms.map(room => Room {
     ..room,
     lamps: room.lamps.map(lamp => if @has_answered(lamp) {
@@ -40,6 +60,16 @@ pub fn Trip.erase_answers(self, edit job: Job) {
       lamp
     }),
   })
+}
+
+pub spec fn is_one_answer_on(start: Lamp, now: Lamp, on: Setting) -> Bool {
+  count = start.retests.size
+  now.id == start.id
+    and now.name == start.name
+    and now.marks == start.marks
+    and now.retests.size == count + 1
+    and now.retests[..count] == start.retests
+    and now.retests[count].on == on
 }
 
 pub fn Trip.position_of(self, lamp_id: Int) -> Int? {
