@@ -121,8 +121,9 @@ so that they end soon is only tested.
   setting. Lamps are told apart by id, and that the ids stay distinct is only tested.
 - A round's answer erases its lamp's retests just when it reverses an answer, or fills a round so
   that the lamp fits a channel exactly. No other lamp or answer changes.
-- A Lit or a Dark is taken only if the dimmers were last said to be set for that question's round or
-  retest. This proof rests on Stet's experimental model of a page.
+- A Lit or a Dark is taken only if the dimmers were last said to be set for that question's round,
+  or for a trip that has its lamp and its setting. This proof rests on Stet's experimental model of
+  a page.
 - The walk doesn't end while a question is unanswered. Skipping or going to a round loses no answer,
   and starting a round again erases only that round's.
 - Adding, renaming, moving or removing a room or a lamp changes no answer of any lamp that isn't
@@ -132,12 +133,29 @@ so that they end soon is only tested.
   from runs, such as 5–8, that take in just the setting's channels. Joining those into the sentence
   is only tested.
 
+**The trips** (trip.stet, itinerary.stet, question.stet and session.stet).
+
+- A lamp is asked the retest that its own answers call for, whichever lamps share its trip, and
+  that's the setting that its trip has.
+- Of the lamps that it's chosen from, a trip has just those whose next retest has its setting. With
+  none chosen to lead, it's led by the first of those with the fewest retests.
+- Only a confirmation starts a trip, and nothing changes its lamps or its setting afterwards.
+- A trip takes an answer about a lamp only while that lamp is as it was when the trip was chosen.
+  So, given that their ids are distinct, no lamp keeps two answers from one confirmation.
+- Skipping a retest makes no change to the job. A skipped lamp isn't asked about while one that
+  isn't skipped is waiting, and there's a question so long as any lamp is waiting.
+- Starting a trip again takes the last answer from just those of its lamps that have gained one,
+  under its setting. That such an answer can't be another tab's is only tested.
+
 **The schedule** (findings.stet and schedule.stet).
 
 - Its entries list each lamp, by its own room and name, under just the channels of its verdict. So
   with one wrong answer at most, no entry names a channel that doesn't feed the lamp.
 - The CSV's rows do the same. They also have each lamp that has no channel, and each channel that
   has no lamp. The order of the rows, the lamps' notes, and writing them as text are only tested.
+- Every faulty lamp is in a fault. A crossed fault has just the lamps that are crossed on its
+  channels, in walking order, and is listed once. Any other has one lamp. The order of the faults,
+  and their count, are only tested.
 - With one wrong answer about each lamp at most, a channel whose row says "No lamp found" feeds no
   listed lamp, unless that lamp really is always live, and is reported so. That the row says
   "No lamp found yet" until every lamp is settled is only tested.
@@ -174,8 +192,12 @@ The helper's made-up answers go only into the practice house. That's checked on 
   in the practice house reaches the real one.
 - That the questions come in walking order, and that the dimmers have to be set again after another
   setting has been shown.
-- That no step scrolls sideways at 390 pixels wide, even with long names that have no spaces.
-- The pictures, saving, Undo, the practice house, and everything else that the page draws.
+- When a trip ends, how long a pick, a skip and "Start that trip again" last, and which lamp leads
+  after that or an Undo. Random sessions are compared with a plain model, in itinerary.tests.
+- That no step scrolls sideways at 390 pixels wide, even with long names that have no spaces, and
+  that a run such as 32–34 stays on one line.
+- The pictures, saving, Undo, the practice house, and everything else that the page draws. That no
+  frame of focus is drawn around a step was checked by eye.
 
 ## Choices that the brief left open
 
@@ -183,14 +205,17 @@ The helper's made-up answers go only into the practice house. That's checked on 
 - A crossed lamp is a fault, and is also listed under each of its channels.
 - A lamp that's sometimes lit, but that no channel accounts for, is a fault too.
 - Retests have no cap, so the only way to give up on a lamp is to remove it.
-- Picking a waiting lamp that this trip has already answered or skipped counts as picking one outside
-  it. So the trip ends, and that lamp leads the next.
+- Picking a waiting lamp that this trip has answered or skipped counts as picking one outside it.
+  So the trip ends, and that lamp leads the next.
+- After you go to one of a trip's lamps, the walk carries on from there, and then comes back for the
+  earlier ones.
 - Redo counts as another change to the job, and so does Undo of anything but the latest trip's
   answers. Either ends the trip, and takes away "Start that trip again".
 - The lamp that Undo or "Start that trip again" puts in the lead is no longer skipped. It leads for
   one trip, even ahead of a picked lamp.
 - Picking a skipped lamp leaves the other skips. A pick and the skips outlast a look at another
-  step, but not a reload, another job or the practice house.
+  step, but not a reload, another job or the practice house. They also lapse if their lamp stops
+  waiting, as when one of its rounds is started again.
 - A room's name has to be its own in the house, and a lamp's in its room, so a repeat is numbered.
   Its size is left alone, so a second "Panel 60 x 30" is "Panel 60 x 30 2".
 - "60" and "1.5" are plain numbers. "GU10", "60cm" and "60×30" aren't, so "Panel 60×30 x 2" is two
@@ -210,8 +235,9 @@ The helper's made-up answers go only into the practice house. That's checked on 
 ## The code
 
 In site/src, the rules are in plan, wiring, evidence, verdict and retest, with lemmas in proofs/.
-The house and the walk are in job, names, walk, question, findings, schedule and practice. None of
-those has a var or a view. The page's state is in state and session, and its screens are in views/.
+The house and the walk are in job, names, walk, question, trip, itinerary, findings, schedule and
+practice. None of those has a var or a view. The page's state is in state and session, and its
+screens are in views/.
 
 It uses Stet's look, data table, sortable lists, undo, tabs, dialogs, toasts, shortcuts, icons and
 file button. It leaves out widgets/menus, since its few commands fit on the page as buttons. The
