@@ -186,6 +186,7 @@ pub fn skip_retest(lamp_id: Int) {
   claim never uses state.change
   claim never uses state.move_about
   claim never uses state.step_back
+  claim never uses state.step_forward
 
   @echo = ""
   @itinerary.skip(lamp_id, state.to_retest)
