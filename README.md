@@ -11,7 +11,8 @@ and it has been tried only in Chromium.
 2. **Rounds.** Switch on the channels that it shows, and say whether each lamp is lit. The keys are
    C when the channels are set, L for lit, D for dark, and S to skip a lamp until later.
 3. **Retests.** A lamp that fits no channel's pattern gets a few questions of its own. Lamps that
-   need the same setting share a trip, and the keys are the same.
+   need the same setting share a trip, and the keys are the same. If it's only a slip away from a
+   channel, you can often accept that channel instead.
 4. **Schedule.** Print the channels and the faults, or download them as CSV. Lamps that are crossed
    on exactly the same channels are one fault, though the CSV has a row for each.
 
@@ -57,6 +58,28 @@ Three rules always hold:
   confirmed. No lamp keeps two answers from one confirmation.
 - A lamp's retests and verdict depend on its own answers alone, whichever lamps share its trips.
 - Skipping loses no answer, and starting a trip again erases none but that trip's.
+
+## Accepting a hunch
+
+In the Retests step's list, a waiting lamp has a button such as "Accept channel 1" if it has had no
+retest, it follows that channel in every round but one, and no other wiring is within one answer of
+what was seen.
+
+**So not every "may be a slip" can be accepted.** A lamp that was called dark when its channel was
+on always can. One that was called lit when its channel was off almost never can, and among forty
+channels never. A crossed lamp with one slip gives the same answers, and may not be on that channel
+at all. One wrong answer must never put a lamp on the wrong channel, so that lamp is retested.
+
+- **An accepted lamp** is on that channel with no retest, and counts as placed. Its note says
+  "Accepted", and its details name the round that was taken for a slip.
+- **"Retest it after all"**, in its details, takes the acceptance back and picks the lamp.
+- **Accepting is a change to the job.** It ends a trip, it's saved, and one Undo takes it back.
+- **It lapses** if one of that lamp's answers is reversed or erased.
+
+Two rules always hold:
+
+- Accepting changes no answer, and no other lamp's verdict.
+- A lamp is accepted only when you ask, and only on the channel that the button named.
 
 ## How it decides
 
