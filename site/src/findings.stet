@@ -32,14 +32,17 @@ pub fn headline(verdict: Verdict) -> Text {
   }
 }
 
-pub table advice(verdict: Verdict) -> Str {
-  :unfinished    => "It has rounds still to be answered."
-  :needs_retest  => "Its answers don't yet show which channel it's on."
-  :on_channel(_) => "Every other channel was on at least twice while it stayed dark."
-  :crossed(_)    => "Each of these lights it alone. Look for a joint that ties their outputs together."
-  :always_dark   => "Check the bulb, any wall switch and the breaker. It may not be on these dimmers."
-  :always_lit    => "It may bypass the dimmers, or be on one that's stuck on."
-  :erratic       => "Look for a sensor, a timer, a wall switch or a loose joint, and test it again."
+// Only a crossed fault is ever shared by several lamps.
+pub fn advice(verdict: Verdict, is_shared: Bool = false) -> Text {
+  match verdict {
+    :unfinished => "It has rounds still to be answered."
+    :needs_retest => "Its answers don't yet show which channel it's on."
+    :on_channel(_) => "Every other channel was on at least twice while it stayed dark."
+    :crossed(_) => "Each of these channels lights {if is_shared { "them" } else { "it" }} alone. Look for a joint that ties their outputs together."
+    :always_dark => "Check the bulb, any wall switch and the breaker. It may not be on these dimmers."
+    :always_lit => "It may bypass the dimmers, or be on one that's stuck on."
+    :erratic => "Look for a sensor, a timer, a wall switch or a loose joint, and test it again."
+  }
 }
 
 pub fn hunch_in_words(hunch: Hunch) -> Text {

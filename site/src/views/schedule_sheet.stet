@@ -64,7 +64,7 @@ view Faults(faults: [Fault]) {
               if not is_shared { <strong>{fault.first.stop.title()}</strong> }
               <span class="badge danger">{headline(fault.first.verdict)}</span>
             </span>
-            <small>{advice(fault.first.verdict)}</small>
+            <small>{advice(fault.first.verdict, is_shared: is_shared)}</small>
             if is_shared {
               <ul class="shared">
                 for lamp in fault.lamps key lamp.stop.lamp.id {

@@ -62,6 +62,8 @@ test "a crossed lamp is a fault, and is under both of its channels on the page a
   tab.click("See the schedule")
   expect text_of(tab, ".faults strong, .faults .badge")
     == "Kitchen, Spot | Crossed: channels 1 and 2"
+  expect text_of(tab, ".faults small")
+    == "Each of these channels lights it alone. Look for a joint that ties their outputs together."
   expect text_of(tab, "td .channel, td .name") == "1 | Pendant | 1 | Spot | 2 | Spot | 4 | Bulb"
   expect text_of(tab, "#unused") == "No lamp was found on 3, 5–7."
   tab.click("Download CSV")
@@ -122,6 +124,7 @@ test "lamps on one joint are one fault, on the page and in print, and the file h
   for lamp in one_joint {
     tab.click("Details of {lamp.title()}")
     expect text_of(tab, "dialog h2") == lamp.title()
+    expect text_of(tab, "#verdict").contains("Each of these channels lights it alone.")
     tab.click("Close")
   }
 
@@ -131,7 +134,7 @@ test "lamps on one joint are one fault, on the page and in print, and the file h
     expect text_of(tab, ".faults .badge, .faults strong")
       == "Crossed: channels 9 and 22 | Hall, Spot 1 | Hall, Spot 2 | Hall, Spot 3 | Loft, Bulb"
     expect text_of(tab, ".faults small")
-      == "Each of these lights it alone. Look for a joint that ties their outputs together."
+      == "Each of these channels lights them alone. Look for a joint that ties their outputs together."
     expect tab.texts(css(".faults button")).size == if is_printing { 0 } else { 4 }
   }
 }
