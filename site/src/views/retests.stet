@@ -34,6 +34,7 @@ pub view Retests() {
         </button>
       </div>
     }
+    if session.trip is some(trip) and not session.are_dimmers_set { <TripLamps trip={trip}/> }
     if not @listed.is_empty() {
       <ul class="list" aria-label="Lamps that fit no pattern">
         for finding in @listed key finding.stop.lamp.id { <QueueRow finding={finding}/> }
@@ -64,12 +65,11 @@ view Retest(trip: Trip, question: Question, number: Int, aim: Aim) {
     }
     <p class="muted" id="aim">{aim_in_words(aim)}</p>
     <SetDimmers on={trip.on}/>
-    <TripLamps trip={trip}/>
   }
 }
 
 view TripLamps(trip: Trip) {
-  <div class="stack trip">
+  <section class="card stack trip" tabindex="-1">
     <h3>"{trip.stops.size.with_noun("lamp", "lamps")} on this trip"</h3>
     <ul class="list" aria-label="This trip's lamps">
       for stop in trip.stops key stop.lamp.id {
@@ -85,7 +85,7 @@ view TripLamps(trip: Trip) {
         </li>
       }
     </ul>
-  </div>
+  </section>
 }
 
 view NoneWaiting() {

@@ -335,3 +335,11 @@ test "a tab that has missed a change can't erase its trip" {
   tab.click(restart)
   expect retest_counts(tab) == [1, 1, 0, 0] and not tab.is_visible(restart)
 }
+
+test "the offer to start a trip again comes before the next trip's lamps" {
+  house = List.filled_by(12, index => fitted("Spot {index + 1}", [9, 22]))
+  tab = open_walked(house)
+  press_keys(tab, "c" + "l".repeat(12))
+  expect tab.texts(css("button:has(svg).ghost:not(.icon), .trip h3, .trip li > span"))
+    == [Text(restart), "12 lamps on this trip"] + house.map(lamp => lamp.title())
+}
