@@ -168,6 +168,16 @@ pub fn judge(plan: Plan, marks: Marks, retests: [Answer]) -> Verdict {
   }
 }
 
+// The channel that a lamp may be put on with no retest, if the installer takes one round for a
+// slip. Being one answer from its pattern isn't enough. A lamp that's lit in one round too many may
+// be crossed, with its slip in another round, so every other channel has to be ruled out as well.
+pub fn acceptable_channel(plan: Plan, marks: Marks, retests: [Answer]) -> Int? {
+  if not retests.is_empty() or not is_finished(plan, marks) { return none }
+  answers = all_answers(plan, marks, retests)
+  feeds = try known_feeds(answers, plan.channel_count)
+  if feeds is [only] and times_contradicted(answers, feeds) == 1 { only } else { none }
+}
+
 pub spec fn is_its_own_fault(verdict: Verdict, wiring: Wiring) -> Bool {
   if verdict is :unfinished | :needs_retest { return true }
   if wiring.is_always_live { return verdict == :always_lit }
