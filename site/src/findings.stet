@@ -13,11 +13,14 @@ pub fn find_all(job: Job, plan: Plan) -> List<Finding> {
   // Every lamp is here, and is judged by its own answers.
   claim identical(result.map(finding => finding.stop), walk.stops(job))
   claim every finding in result {
-    finding.verdict == judge(plan, finding.stop.lamp.marks, finding.stop.lamp.retests)
+    lamp = finding.stop.lamp
+    finding.verdict == judge(plan, lamp.marks, lamp.retests, accepted: lamp.accepted_channel)
   }
 
-  walk.stops(job)
-    .map(stop => Finding { verdict: judge(plan, stop.lamp.marks, stop.lamp.retests), stop })
+  walk.stops(job).map(stop => Finding {
+    verdict: judge(plan, stop.lamp.marks, stop.lamp.retests, accepted: stop.lamp.accepted_channel),
+    stop,
+  })
 }
 
 pub fn headline(verdict: Verdict) -> Text {
@@ -39,7 +42,8 @@ pub fn advice(verdict: Verdict, is_shared: Bool = false) -> Text {
     :needs_retest => "Its answers don't yet show which channel it's on."
     :on_channel(_) => "Every other channel was on at least twice while it stayed dark."
     :crossed(_) => "Each of these channels lights {if is_shared { "them" } else { "it" }} alone. Look for a joint that ties their outputs together."
-    :always_dark => "Check the bulb, any wall switch and the breaker. It may not be on these dimmers."
+    :always_dark =>
+      "Check the bulb, any wall switch and the breaker. It may not be on these dimmers."
     :always_lit => "It may bypass the dimmers, or be on one that's stuck on."
     :erratic => "Look for a sensor, a timer, a wall switch or a loose joint, and test it again."
   }

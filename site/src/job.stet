@@ -4,7 +4,7 @@ import unicode
 import extra/sortable/moves { Move }
 import ./names { are_own_names, lamp_names, mended_names, unused_name }
 import ./plan { ChannelCount, Plan, Setting, rounds_needed }
-import ./verdict { Marks, fits }
+import ./verdict { Marks, acceptable_channel, fits }
 import ./wiring { Answer }
 
 // These go from the lowest to the highest.
@@ -18,7 +18,13 @@ pub table Floor | label: Str {
   attic         | "Attic"
 }
 
-pub data Lamp { key id: Int, name: Text, marks: Marks = Map(), retests: List<Answer> = [] }
+pub data Lamp {
+  key id: Int,
+  name: Text,
+  marks: Marks = Map(),
+  retests: List<Answer> = [],
+  accepted_channel: Int? = none,
+}
 
 pub data Room { key id: Int, name: Text, floor: Floor, lamps: List<Lamp> = [] }
 
@@ -159,18 +165,21 @@ pub fn Lamp.mark(edit self, plan: Plan, round: Int, is_lit: Bool) {
   }
 
   if are_retests_stale { @retests.clear() }
+  if replaced != is_lit { @accepted_channel = none }
 }
 
 pub fn Lamp.without_mark(take self, round: Int) -> Lamp {
   claim is_marked(old self, result, round, none)
 
-  _ = @marks.swap_remove(round)
+  if @marks.swap_remove(round) is not none { @accepted_channel = none }
   self
 }
 
-// Whether a lamp has this mark for the round, and all else as it was.
+// Whether a lamp has this mark for the round, has lost any acceptance just if that's a change, and
+// has all else as it was.
 pub spec fn is_marked(before: Lamp, after: Lamp, round: Int, mark: Bool?) -> Bool {
-  identical(after, Lamp { ..before, marks: after.marks })
+  accepted_channel = if before.marks.get(round) == mark { before.accepted_channel } else { none }
+  identical(after, Lamp { ..before, marks: after.marks, accepted_channel })
     and after.marks.get(round) == mark
     and every other: Int {
       other == round or after.marks.get(other) == before.marks.get(other)
@@ -206,6 +215,14 @@ pub fn Lamp.without_last_retest(take self) -> Lamp {
 pub spec fn is_retested(before: Lamp, after: Lamp, on: Setting, is_lit: Bool) -> Bool {
   identical(after, Lamp { ..before, retests: after.retests })
     and identical(after.retests, before.retests + [Answer { on, is_lit }])
+}
+
+pub fn Job.accept(edit self, plan: Plan, lamp_id: Int, channel: Int) {
+  @change_lamp(lamp_id, lamp => {
+    if acceptable_channel(plan, lamp.marks, lamp.retests) == channel {
+      lamp.accepted_channel = channel
+    }
+  })
 }
 
 pub fn Lamp.forget_answers(edit self) { self = Lamp { id: @id, name: @name } }

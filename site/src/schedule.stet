@@ -168,6 +168,8 @@ fn note(finding: Finding, channel: Int, lamp_count: Int) -> Text {
     remarks.push("Crossed with {in_words(others)}")
   } else if not finding.stop.lamp.retests.is_empty() {
     remarks.push("Retested")
+  } else if finding.stop.lamp.accepted_channel is not none {
+    remarks.push("Accepted")
   }
 
   if lamp_count > 1 { remarks.push("One of {lamp_count} lamps") }

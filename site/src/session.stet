@@ -210,6 +210,11 @@ pub fn restart_trip() {
   @echo = "That trip's {count.with_noun("answer was", "answers were")} erased."
 }
 
+pub fn accept(stop: walk.Stop, channel: Int) {
+  if not state.change(job => job.accept(state.plan, stop.lamp.id, channel)) { return }
+  @echo = "{stop.title()} was accepted on channel {channel}."
+}
+
 pub fn go_to_lamp(lamp_id: Int) {
   round = @place?.round else return
   state.move_about(job => job.place = Place { round, lamp_id })

@@ -67,6 +67,7 @@ pub spec fn is_one_answer_on(start: Lamp, now: Lamp, on: Setting) -> Bool {
   now.id == start.id
     and now.name == start.name
     and now.marks == start.marks
+    and now.accepted_channel == start.accepted_channel
     and now.retests.size == count + 1
     and now.retests[..count] == start.retests
     and now.retests[count].on == on

@@ -23,7 +23,8 @@ pub type Verdict =
   // It's sometimes lit, but every channel has been ruled out, or too many answers contradict them.
   | erratic
 
-pub fn judge(plan: Plan, marks: Marks, retests: [Answer]) -> Verdict {
+// `accepted` is a channel that the installer has accepted in place of a retest.
+pub fn judge(plan: Plan, marks: Marks, retests: [Answer], accepted: Int? = none) -> Verdict {
   // With one wrong answer, in a round or a retest, a lamp is never put on the wrong channel.
   claim every wiring: Wiring {
     if wiring.explains(all_answers(plan, marks, retests), plan.channel_count) {
@@ -96,9 +97,12 @@ pub fn judge(plan: Plan, marks: Marks, retests: [Answer]) -> Verdict {
     if fits(plan, marks, channel) and retests.is_empty() { result == :on_channel(channel) }
   }
 
-  // Any other lamp is put on a channel only if a retest has shown it lit by that channel alone.
+  // Any other lamp is put on a channel only if a retest has shown it lit by that channel alone, or
+  // if it has had no retest and was accepted on that channel.
   claim if result is :on_channel(channel) {
-    fits(plan, marks, channel) or was_lit_alone(retests, channel)
+    fits(plan, marks, channel)
+      or was_lit_alone(retests, channel)
+      or (accepted == channel and retests.is_empty())
   }
 
   // It asks for a retest only while something is in doubt.
@@ -153,7 +157,11 @@ pub fn judge(plan: Plan, marks: Marks, retests: [Answer]) -> Verdict {
     only_slips_contradict(wiring, answers, plan.channel_count, feeds)
   }
 
-  if feeds.any(channel => not fits(plan, marks, channel) and not was_lit_alone(retests, channel)) {
+  is_accepted = accepted is not none and accepted == acceptable_channel(plan, marks, retests)
+  if not is_accepted
+      and feeds.any(
+        channel => not fits(plan, marks, channel) and not was_lit_alone(retests, channel)
+      ) {
     prove any channel in feeds { not was_lit_alone(retests, channel) }
     prove is_in_doubt(plan, answers, retests)
     return :needs_retest

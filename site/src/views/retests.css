@@ -16,3 +16,5 @@ h3 { margin: 0; font-size: 1rem }
 .trip li > span { overflow-wrap: anywhere }
 
 .queued .row { flex: none }
+
+.accept { margin-top: 0.4rem }

@@ -6,6 +6,7 @@ import ../retest { Aim }
 import ../session
 import ../state
 import ../trip { Trip }
+import ../verdict { acceptable_channel }
 import ./ask { AskLamp, Echo, SetDimmers }
 import ./pattern_strip { PatternStrip }
 import ./practice_aids { LivePicture }
@@ -13,7 +14,10 @@ import ./verdict_picture { VerdictPicture, verdict_bulbs }
 
 pub view Retests() {
   live listed = state.findings.filter(finding => {
-    finding.verdict == :needs_retest or not finding.stop.lamp.retests.is_empty()
+    lamp = finding.stop.lamp
+    finding.verdict == :needs_retest
+      or not lamp.retests.is_empty()
+      or lamp.accepted_channel is not none
   })
 
   <div class="stack">
@@ -102,11 +106,25 @@ view NoneWaiting() {
 
 view QueueRow(finding: Finding) {
   live lamp_id = finding.stop.lamp.id
+  live acceptable = if finding.verdict == :needs_retest {
+    acceptable_channel(state.plan, finding.stop.lamp.marks, finding.stop.lamp.retests)
+  } else {
+    none
+  }
 
   <li class="queued">
     <div>
       <strong>{finding.stop.title()}</strong>
       <small>{headline(finding.verdict)}</small>
+      if @acceptable is some(channel) {
+        <button
+          class="small accept"
+          aria-label="Accept channel {channel} for {finding.stop.title()}"
+          on.click={session.accept(finding.stop, channel)}
+        >
+          "Accept channel {channel}"
+        </button>
+      }
     </div>
     if session.are_dimmers_set and session.question?.stop.lamp.id == @lamp_id {
       <span class="badge primary">"Now"</span>
@@ -122,6 +140,8 @@ view QueueRow(finding: Finding) {
           "Retest"
         </button>
       </span>
+    } else if finding.stop.lamp.accepted_channel is not none {
+      <span class="badge">"Accepted"</span>
     } else {
       <span class="badge">"Settled"</span>
     }

@@ -1,0 +1,157 @@
+import test_tabs { BrowserTab, css }
+import ../helpers { Fitted, fitted, three_slips }
+import ../page_helpers { next_trip, open_walked, press_keys, retest_counts, take_trips, text_of }
+
+with test_tabs
+
+const only_b: List<Fitted> = [fitted("B", [1], slip: 3)]
+const accept_b = "Accept channel 1 for Hall, B"
+const accept_d = "Accept channel 1 for Hall, D"
+
+fn open_accepted() -> BrowserTab {
+  tab = open_walked(only_b)
+  tab.click(accept_b)
+  tab
+}
+
+fn go_to_retests(tab: BrowserTab) { tab.click(css("[role=tab] .step-retests")) }
+
+// Goes to the schedule, and reads its table.
+fn scheduled(tab: BrowserTab) -> Text {
+  tab.click("Schedule")
+  text_of(tab, "td .channel, td .name, td .note")
+}
+
+test "an accepted lamp is placed with no retest, and stays so after a reload and in a file" {
+  set_time_limit(120s)
+  tab = open_walked(only_b)
+  expect text_of(tab, ".queued button") == "Accept channel 1 | Retest"
+  tab.click(accept_b)
+  expect text_of(tab, "h2, #echo")
+    == "Nothing is left to retest | Hall, B was accepted on channel 1."
+  match each(0..3) {
+    0 => {}
+    1 => tab.reload()
+    else => {
+      tab.click("House")
+      tab.click("Save to a file")
+      tab.click("Start a new job")
+      tab.click("Start over")
+      tab.add_file("job.json", "application/json", tab.downloads()[0].body)
+      tab.type(css("input[type=file]"), "job.json")
+    }
+  }
+
+  expect scheduled(tab) == "1 | B | Accepted"
+  expect tab.texts(css(".stats dd")) == ["1 of 1", "0", "0"]
+  tab.click("Download CSV")
+  expect tab.downloads().last()?.text().replace(`"`, "").lines()[1]
+    == "1,Ground floor,Hall,B,Accepted"
+  go_to_retests(tab)
+  expect text_of(tab, "h2, .queued :is(small, .badge, button)")
+    == "Nothing is left to retest | Channel 1 | Accepted"
+}
+
+test "lamps that aren't accepted are retested as before" {
+  tab = open_walked(three_slips)
+  expect text_of(tab, ".queued strong, .accept")
+    == "Hall, A | Hall, B | Accept channel 1 | Hall, C | Accept channel 9 | Hall, D | Accept channel 1"
+  tab.click(accept_b)
+  tab.click(accept_d)
+  expect take_trips(tab, three_slips)
+    == ["9 for A, C", "22 for A", "1 11 12 23 24 27 31 32 35 39 for A"]
+  expect scheduled(tab).split_text(" | ").list().chunks(3).map(row => row.join(" ")) == [
+    "1 B Accepted. One of 2 lamps",
+    "1 D Accepted. One of 2 lamps",
+    "9 A Crossed with 22. One of 2 lamps",
+    "9 C Retested. One of 2 lamps",
+    "22 A Crossed with 9",
+  ]
+}
+
+test "accepting ends a trip and keeps its answers, and one Undo takes back just the acceptance" {
+  tab = open_walked(three_slips)
+  press_keys(tab, "cl")
+  expect tab.is_visible("Start that trip again")
+  tab.click(accept_b)
+  tab.press("l")
+  expect next_trip(tab) == "9 for C" and not tab.is_visible("Start that trip again")
+  expect text_of(tab, ".queued small")
+    == "Needs a retest | Channel 1 | Needs a retest | Needs a retest"
+  tab.click(each<Text>("Undo", "Take that back"))
+  expect tab.texts(css(".queued small")) == List.filled(4, Text("Needs a retest"))
+  expect retest_counts(tab) == [1, 0, 0, 0] and tab.is_visible(accept_b)
+  tab.click("Redo")
+  expect text_of(tab, ".queued .badge") == "Accepted"
+}
+
+test "the lamp that's being asked about can be accepted, and then takes no answer" {
+  tab = open_walked(only_b + [fitted("D", [1], slip: 1)])
+  tab.press("c")
+  tab.click(accept_b)
+  tab.press("l")
+  expect retest_counts(tab) == [0, 0] and next_trip(tab) == "1 for D"
+}
+
+test "an acceptance outlasts the same answer, and lapses when one is reversed" {
+  tab = open_accepted()
+  for (key, note) in [("d", "Accepted"), ("l", "")] {
+    tab.click("Rounds")
+    tab.click("Round 3: 1 of 1 answered")
+    press_keys(tab, "c{key}")
+    expect scheduled(tab) == "1 | B | {note}"
+  }
+
+  tab.click("Undo")
+  expect scheduled(tab) == "1 | B | Accepted"
+}
+
+test "an acceptance doesn't return when a reversed answer is reversed again" {
+  tab = open_accepted()
+  tab.click("Rounds")
+  for key in ["d", "l"] {
+    tab.click("Round 4: 1 of 1 answered")
+    press_keys(tab, "c{key}")
+  }
+
+  go_to_retests(tab)
+  expect text_of(tab, ".queued small, .accept") == "Needs a retest | Accept channel 1"
+}
+
+test "an acceptance lapses when a round is started again, even if the answer is as before" {
+  tab = open_accepted()
+  tab.click("Rounds")
+  tab.click("Round 4: 1 of 1 answered")
+  tab.click("Start this round again")
+  tab.click("Schedule")
+  expect tab.is_visible("Hall, B: Not finished")
+  tab.click("Rounds")
+  press_keys(tab, "cl")
+  go_to_retests(tab)
+  expect text_of(tab, ".queued small, .accept") == "Needs a retest | Accept channel 1"
+}
+
+test "a lamp that has had a retest can't be accepted, and nor can a dead one with a slip" {
+  tab = open_walked(only_b + [fitted("E", [], slip: 2)])
+  expect text_of(tab, ".queued strong, .accept") == "Hall, B | Accept channel 1 | Hall, E"
+  press_keys(tab, "cd")
+  expect text_of(tab, ".queued small, .accept") == "Needs a retest | Needs a retest"
+}
+
+test "a tab that has missed a change accepts nothing" {
+  tab = open_walked(only_b)
+  newest = tab.stored(:unsent, "job")?.replace("Hall", "Porch")
+  tab.store(:unsent, "job", newest, is_heard: false)
+  tab.click(accept_b)
+  expect tab.stored(:unsent, "job") == newest and tab.count(css("#echo")) == 0
+  expect tab.is_visible("Accept channel 1 for Porch, B")
+}
+
+test "accepting in one tab ends the trip in another, which can't then answer that lamp" {
+  first = open_walked(only_b)
+  second = test_tabs.open_tab("/")
+  first.press("c")
+  second.click(accept_b)
+  first.press("l")
+  expect retest_counts(first) == [0] and text_of(first, ".queued .badge") == "Accepted"
+}
