@@ -225,6 +225,12 @@ pub fn Job.accept(edit self, plan: Plan, lamp_id: Int, channel: Int) {
   })
 }
 
+// Leaves the lamp to be judged by its rounds alone.
+pub fn Lamp.reopen(edit self) {
+  @retests.clear()
+  @accepted_channel = none
+}
+
 pub fn Lamp.forget_answers(edit self) { self = Lamp { id: @id, name: @name } }
 
 pub fn Job.forget_answers(edit self) {

@@ -246,8 +246,9 @@ pub fn walk_again(lamp_id: Int) {
   start_afresh(:rounds)
 }
 
+// Takes back a lamp's retests, or the acceptance that stood in for them.
 pub fn retest_again(lamp_id: Int) {
-  state.change(job => job.change_lamp(lamp_id, lamp => lamp.retests.clear()))
+  state.change(job => job.change_lamp(lamp_id, lamp => lamp.reopen()))
   start_afresh(:retests)
   if waiting_stop(lamp_id) is some(stop) { @itinerary.pick(stop) }
 }

@@ -1,6 +1,8 @@
 import test_tabs { BrowserTab, css }
 import ../helpers { Fitted, fitted, three_slips }
-import ../page_helpers { next_trip, open_walked, press_keys, retest_counts, take_trips, text_of }
+import ../page_helpers {
+  dots, next_trip, open_walked, press_keys, retest_counts, take_trips, text_of,
+}
 
 with test_tabs
 
@@ -50,6 +52,11 @@ test "an accepted lamp is placed with no retest, and stays so after a reload and
   go_to_retests(tab)
   expect text_of(tab, "h2, .queued :is(small, .badge, button)")
     == "Nothing is left to retest | Channel 1 | Accepted"
+  tab.click("Hall, B: Channel 1")
+  expect dots(tab, "dialog .seen", 11) == "#..###....."
+  expect tab.attribute(css("dialog .slip"), "aria-label") == "Round 3: dark"
+  expect text_of(tab, "#acceptance")
+    == "It was accepted with no retest. Round 3 was taken for a slip."
 }
 
 test "lamps that aren't accepted are retested as before" {
@@ -154,4 +161,28 @@ test "accepting in one tab ends the trip in another, which can't then answer tha
   second.click(accept_b)
   first.press("l")
   expect retest_counts(first) == [0] and text_of(first, ".queued .badge") == "Accepted"
+}
+
+const after_all = "Retest it after all"
+
+test "retesting a lamp after all takes its acceptance back, and picks it" {
+  tab = open_walked([fitted("C", [9], slip: 2), fitted("D", [1], slip: 1)])
+  tab.click(accept_d)
+  if each(false, true) { tab.click("Schedule") } else { tab.press("c") }
+  tab.click("Hall, D: Channel 1")
+  tab.click(after_all)
+  expect next_trip(tab) == "1 for D" and text_of(tab, ".queued .badge") == "Picked"
+  press_keys(tab, "cl")
+  expect scheduled(tab) == "1 | D | Retested"
+  tab.click("Hall, D: Channel 1")
+  expect not tab.is_visible(after_all) and tab.count(css("#acceptance")) == 0
+}
+
+test "Undo brings back an acceptance that was taken back, or erased with the lamp's answers" {
+  tab = open_accepted()
+  tab.click("Hall, B: Channel 1")
+  tab.click(each<Text>(after_all, "Test it from the start"))
+  expect scheduled(tab) == ""
+  tab.click("Undo")
+  expect scheduled(tab) == "1 | B | Accepted"
 }

@@ -3,6 +3,7 @@ import widgets/dialog
 import ../findings { Finding, advice, headline }
 import ../job { Lamp }
 import ../names { in_runs }
+import ../retest { slipped_rounds }
 import ../schedule { is_fault }
 import ../session
 import ../state
@@ -28,6 +29,12 @@ pub view LampDialog(finding: Finding) {
         channel={if finding.verdict is :on_channel(channel) { channel } else { none }}
       />
       if not @lamp.retests.is_empty() { <RetestLog lamp={@lamp}/> }
+      if @lamp.accepted_channel is some(channel)
+          and slipped_rounds(state.plan, @lamp.marks, channel) is [round] {
+        <p id="acceptance">
+          "It was accepted with no retest. Round {round + 1} was taken for a slip."
+        </p>
+      }
       <NameField key={@lamp.id} lamp={@lamp}/>
       <div class="row">
         if @lamp.has_answers() {
@@ -35,6 +42,9 @@ pub view LampDialog(finding: Finding) {
         }
         if not @lamp.retests.is_empty() {
           <button on.click={session.retest_again(@lamp.id)}>"Redo its retests"</button>
+        }
+        if @lamp.accepted_channel is not none {
+          <button on.click={session.retest_again(@lamp.id)}>"Retest it after all"</button>
         }
         <button class="primary end" on.click={session.close_lamp()}>"Close"</button>
       </div>
