@@ -58,10 +58,15 @@ pub fn Job.read(text: Str) -> Job? {
   if job.is_in_order() { job } else { none }
 }
 
-// No two rooms or lamps can be mistaken for each other, and every answer is about a round and
-// channels that the job has.
+// No two rooms or lamps can be mistaken for each other, every answer is about a round and channels
+// that the job has, and a lamp is accepted only on a channel that the page would offer.
 pub spec fn keeps_the_rules(job: Job) -> Bool {
   job.ids().all_distinct(id => id)
+    and (every lamp in job.lamps() {
+      if lamp.accepted_channel is some(channel) {
+        acceptable_channel(Plan(job.channel_count), lamp.marks, lamp.retests) == channel
+      }
+    })
     and job.rooms.all_distinct(room => unicode.name_key(room.name))
     and every room in job.rooms {
       not room.name.is_blank()
@@ -83,6 +88,18 @@ fn Job.is_in_order(self) -> Bool {
   Set.of(ids).size == ids.size
     and are_own_names(@rooms.map(room => room.name))
     and @rooms.all(room => room.is_in_order(@channel_count))
+    and @has_fair_acceptances()
+}
+
+fn Job.has_fair_acceptances(self) -> Bool {
+  accepted = @lamps().filter(lamp => lamp.accepted_channel is not none)
+  if accepted.is_empty() { return true }
+  plan = Plan(@channel_count)
+  accepted.all(lamp => lamp.is_fairly_accepted(plan))
+}
+
+fn Lamp.is_fairly_accepted(self, plan: Plan) -> Bool {
+  @accepted_channel is some(channel) and acceptable_channel(plan, @marks, @retests) == channel
 }
 
 fn Room.is_in_order(self, count: ChannelCount) -> Bool {
@@ -102,6 +119,7 @@ pub fn Job.recover(text: Str) -> Job? {
   if job.is_in_order() { return job }
 
   var mended = Job { name: job.name, channel_count: job.channel_count, rooms: [] }
+  plan = Plan(job.channel_count)
   room_names = mended_names(job.rooms.map(room => room.name), "Room")
   for r, room in job.rooms {
     mended.add_room(room_names[r], room.floor, "")
@@ -112,9 +130,10 @@ pub fn Job.recover(text: Str) -> Job? {
       id = unused_id(ids)
       ids.push(id)
       name = names[l]
+      accepted_channel = if lamp.is_fairly_accepted(plan) { lamp.accepted_channel } else { none }
       added.lamps.push(
         if lamp.has_answers_for(job.channel_count) {
-          Lamp { ..lamp, id, name }
+          Lamp { ..lamp, id, name, accepted_channel }
         } else {
           Lamp { id, name }
         }
