@@ -1,5 +1,5 @@
 import test_tabs { BrowserTab, css, open_tab, wait }
-import ./helpers { Fitted, one_joint }
+import ./helpers { Fitted, one_joint, three_slips }
 import ./page_helpers {
   add_room, dots, next_trip, open_cottage, open_editor, open_walked, press_keys, text_of,
   walk_cottage,
@@ -255,6 +255,25 @@ test "a shared trip and a shared fault fit a phone, however long the names are" 
   tab.click("See the schedule")
   expect tab.texts(css(".stats dd"))[1] == "1 (4 lamps)"
   expect not spills(tab) and not tab.overflows_horizontally(css(".stats div"))
+}
+
+test "accepting a lamp fits a phone, however long the names are" {
+  set_time_limit(120s)
+  long = "Wohnzimmerdeckenbeleuchtungsanlagenschalterlinks".repeat(each(0, 2))
+  tab = open_walked(three_slips.map(it => Fitted { ..it, name: long + it.name }))
+  tab.resize(390, 800)
+  for target in [
+    "Skip Hall, {long}C",
+    "Retest Hall, {long}D",
+    "The channels are set",
+    "Accept channel 1 for Hall, {long}B",
+    "Hall, {long}B: Channel 1",
+  ] {
+    tab.click(target)
+    expect not spills(tab) and not tab.overflows_horizontally(css(".queued > div"))
+  }
+
+  expect tab.is_visible("Retest it after all")
 }
 
 // A test can't read an outline. style.css draws none on a step that Tab doesn't stop at.

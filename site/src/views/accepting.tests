@@ -1,4 +1,4 @@
-import test_tabs { BrowserTab, css }
+import test_tabs { BrowserTab, css, open_tab }
 import ../helpers { Fitted, fitted, three_slips }
 import ../page_helpers {
   dots, next_trip, open_walked, press_keys, retest_counts, take_trips, text_of,
@@ -27,7 +27,7 @@ fn scheduled(tab: BrowserTab) -> Text {
 test "an accepted lamp is placed with no retest, and stays so after a reload and in a file" {
   set_time_limit(120s)
   tab = open_walked(only_b)
-  expect text_of(tab, ".queued button") == "Accept channel 1 | Retest"
+  expect text_of(tab, "#doubt, .queued button") == "Accept channel 1 | Retest"
   tab.click(accept_b)
   expect text_of(tab, "h2, #echo")
     == "Nothing is left to retest | Hall, B was accepted on channel 1."
@@ -156,7 +156,7 @@ test "a tab that has missed a change accepts nothing" {
 
 test "accepting in one tab ends the trip in another, which can't then answer that lamp" {
   first = open_walked(only_b)
-  second = test_tabs.open_tab("/")
+  second = open_tab("/")
   first.press("c")
   second.click(accept_b)
   first.press("l")
@@ -185,4 +185,32 @@ test "Undo brings back an acceptance that was taken back, or erased with the lam
   expect scheduled(tab) == ""
   tab.click("Undo")
   expect scheduled(tab) == "1 | B | Accepted"
+}
+
+test "a hunch that may be about a crossed lamp can't be accepted, and the page says why" {
+  house = [fitted("F", [2, 12], slip: 7)]
+  tab = open_walked(house)
+  expect text_of(tab, "#hunch").starts_with("It follows channel 1 in every round but round 2,")
+  expect text_of(tab, "#doubt, .queued button")
+    == "A crossed lamp with a slip would look the same, so this one can't be accepted. | Retest"
+  _ = take_trips(tab, house)
+  expect text_of(tab, ".queued small") == "Crossed: channels 2 and 12"
+}
+
+test "a lamp can be accepted in the practice house, and nothing is saved" {
+  set_time_limit(120s)
+  tab = open_tab("/")
+  tab.click("Try the practice house")
+
+  // The lantern is on channel 17, which is on in the first round.
+  press_keys(tab, "cd")
+  tab.click("Walk every round for me")
+  tab.click("Go to the retests")
+  expect text_of(tab, ".accept") == "Accept channel 17"
+  tab.click("Accept channel 17 for Hall, Lantern")
+  expect next_trip(tab) == "9 for Stair light"
+  expect scheduled(tab).contains("| 17 | Lantern | Accepted |")
+  tab.click("Hall, Lantern: Channel 17")
+  tab.click(after_all)
+  expect next_trip(tab) == "17 for Lantern" and tab.stored(:unsent, "job") is none
 }

@@ -61,6 +61,12 @@ view Retest(trip: Trip, question: Question, number: Int, aim: Aim) {
   } else {
     if number == 0 or (@hunch == :never_dark and aim == :all_off) {
       <p id="hunch">{hunch_in_words(@hunch)}</p>
+      if @hunch is :one_slip(_, _)
+          and acceptable_channel(state.plan, question.stop.lamp.marks, []) is none {
+        <p id="doubt">
+          "A crossed lamp with a slip would look the same, so this one can't be accepted."
+        </p>
+      }
       <PatternStrip
         plan={state.plan}
         marks={question.stop.lamp.marks}
