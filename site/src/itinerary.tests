@@ -40,7 +40,19 @@ data Model {
   changes: List<Change> = [],
 }
 
+fn Model.is_accepted(self, id: Int) -> Bool { @lamps[id].accepted_channel is not none }
+
+// Each of this house's slips is a sound lamp that was wrongly called dark.
+fn Model.can_accept(self, id: Int) -> Bool {
+  house[id].slip is not none and @lamps[id].retests.is_empty() and not @is_accepted(id)
+}
+
+fn accept_label(id: Int) -> Text {
+  "Accept channel {house[id].wiring.feeds[0]} for {house[id].title()}"
+}
+
 fn Model.wanted(self, id: Int) -> Setting? {
+  if @is_accepted(id) { return none }
   next_retest(forty, @lamps[id].marks, @lamps[id].retests)?.on
 }
 
@@ -49,7 +61,7 @@ fn Model.waiting(self) -> List<Int> {
 }
 
 fn Model.leader(self) -> Int? {
-  if @leads_next is not none { return @leads_next }
+  if @leads_next is some(id) and not @is_accepted(id) { return id }
   if @picked is not none { return @picked }
   @waiting()
     .filter(id => not @skipped.has(id))
@@ -109,9 +121,18 @@ fn Model.restart(edit self) {
   @leave()
 }
 
+fn Model.set_acceptance(edit self, id: Int, channel: Int?) {
+  @changes.push(Change { before: @lamps, answer: none })
+  @lamps[id].accepted_channel = channel
+  @leave()
+}
+
 fn Model.undo(edit self) {
   change = @changes.pop() else return
-  if @leads_next is some(id) and @lamps[id] != change.before[id] { @leads_next = none }
+  if @leads_next is some(id) and @lamps[id].retests != change.before[id].retests {
+    @leads_next = none
+  }
+
   @lamps = change.before
   (id, trip_number) = change.answer else return @leave()
   if trip_number == @trip_number and @erasable.has(id) { _ = @erasable.pop() } else { @leave() }
@@ -130,7 +151,7 @@ fn Model.forget_what_has_lapsed(edit self) {
 // Does one thing at random, both to the page and to the model.
 fn take_step(tab: BrowserTab, edit model: Model, edit rng: random.Rng) {
   id = rng.below(house.size)
-  match rng.below(24) {
+  match rng.below(28) {
     0..=5 => {
       tab.press("c")
       model.confirm()
@@ -170,6 +191,16 @@ fn take_step(tab: BrowserTab, edit model: Model, edit rng: random.Rng) {
       tab.reload()
       model = Model { lamps: model.lamps }
     }
+    24 | 25 if model.can_accept(id) => {
+      tab.click(accept_label(id))
+      model.set_acceptance(id, house[id].wiring.feeds[0])
+    }
+    24..=27 if model.is_accepted(id) => {
+      tab.click("{house[id].title()}: Channel {house[id].wiring.feeds[0]}")
+      tab.click("Retest it after all")
+      model.set_acceptance(id, none)
+      model.pick(id)
+    }
     else => {}
   }
 
@@ -181,6 +212,8 @@ fn expect_same(tab: BrowserTab, model: Model) {
   expect saved.lamps() == model.lamps
   expect tab.count(css("button", text: "Start that trip again"))
     == Int(not model.erasable.is_empty())
+  expect tab.texts(css(".queued:has(.accept) strong"))
+    == model.lamps.filter(lamp => model.can_accept(lamp.id)).map(lamp => house[lamp.id].title())
   if model.to_ask.first() is some(id) {
     position = model.listed.count(other => other <= id)
     next = if model.to_ask.get(1) is some(other) {
@@ -209,7 +242,7 @@ test "whatever she does, the trips and the answers that are kept are the model's
   var rng = random.new(each(0..8))
   var model = Model { lamps: walked_job(house).lamps() }
   tab = open_walked(house)
-  for _ in 0..150 {
+  for _ in 0..175 {
     take_step(tab, edit model, edit rng)
     expect_same(tab, model)
   }
