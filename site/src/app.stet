@@ -4,7 +4,7 @@ import widgets/tabs
 import widgets/toasts
 import ./commands
 import ./itinerary { Itinerary }
-import ./job { Lamp }
+import ./job { Job, Lamp }
 import ./practice
 import ./session { Step }
 import ./state
@@ -25,6 +25,9 @@ claim never uses Lamp.add_retest except [session.answer]
 // A trip starts, and its answers are erased, only when she says so.
 claim never uses Itinerary.confirm except [session.confirm_dimmers]
 claim never uses Trip.erase_answers except [session.restart_trip]
+
+// A lamp is accepted only by its button.
+claim never uses Job.accept except [session.accept]
 
 // The helper's answers are made up, so they must never get into a real job.
 claim never uses practice.fill_in except [session.let_helper_walk]

@@ -237,6 +237,20 @@ pub spec fn is_retested(before: Lamp, after: Lamp, on: Setting, is_lit: Bool) ->
 }
 
 pub fn Job.accept(edit self, plan: Plan, lamp_id: Int, channel: Int) {
+  // That lamp gets that channel, if it can be accepted on it. No answer or other lamp changes.
+  claim @has_same_house_as(old self)
+  claim every r, room in old @rooms {
+    every l, before in room.lamps {
+      after = @rooms[r].lamps[l]
+      if before.id == lamp_id
+          and acceptable_channel(plan, before.marks, before.retests) == channel {
+        identical(after, Lamp { ..before, accepted_channel: channel })
+      } else {
+        identical(after, before)
+      }
+    }
+  }
+
   @change_lamp(lamp_id, lamp => {
     if acceptable_channel(plan, lamp.marks, lamp.retests) == channel {
       lamp.accepted_channel = channel
@@ -246,6 +260,8 @@ pub fn Job.accept(edit self, plan: Plan, lamp_id: Int, channel: Int) {
 
 // Leaves the lamp to be judged by its rounds alone.
 pub fn Lamp.reopen(edit self) {
+  claim identical(self, Lamp { id: old @id, name: old @name, marks: old @marks })
+
   @retests.clear()
   @accepted_channel = none
 }
@@ -254,7 +270,7 @@ pub fn Lamp.forget_answers(edit self) { self = Lamp { id: @id, name: @name } }
 
 pub fn Job.forget_answers(edit self) {
   claim every room in @rooms {
-    every lamp in room.lamps { not lamp.has_answers() }
+    every lamp in room.lamps { not lamp.has_answers() and lamp.accepted_channel is none }
   }
 
   claim @channel_count == old @channel_count
@@ -273,7 +289,7 @@ pub fn Job.set_channel_count(edit self, count: ChannelCount) {
   // Answers that were given for one set of patterns are never read against another.
   claim if count != old @channel_count {
     every room in @rooms {
-      every lamp in room.lamps { not lamp.has_answers() }
+      every lamp in room.lamps { not lamp.has_answers() and lamp.accepted_channel is none }
     }
   }
 

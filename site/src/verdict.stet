@@ -180,10 +180,55 @@ pub fn judge(plan: Plan, marks: Marks, retests: [Answer], accepted: Int? = none)
 // slip. Being one answer from its pattern isn't enough. A lamp that's lit in one round too many may
 // be crossed, with its slip in another round, so every other channel has to be ruled out as well.
 pub fn acceptable_channel(plan: Plan, marks: Marks, retests: [Answer]) -> Int? {
+  // The lamp has had no retest, and follows the channel in every round but one.
+  claim if result is some(channel) {
+    retests.is_empty()
+      and is_finished(plan, marks)
+      and 1 <= channel <= plan.channel_count
+      and Wiring { feeds: [channel] }.contrary_answers(all_answers(plan, marks, retests)) == 1
+  }
+
+  // What must never happen: with one wrong answer, she's offered a channel that isn't the lamp's
+  // only feed.
+  claim if result is some(channel) {
+    every wiring: Wiring {
+      if wiring.explains(all_answers(plan, marks, retests), plan.channel_count) {
+        wiring.is_fed_by_just([channel])
+      }
+    }
+  }
+
   if not retests.is_empty() or not is_finished(plan, marks) { return none }
   answers = all_answers(plan, marks, retests)
   feeds = try known_feeds(answers, plan.channel_count)
   if feeds is [only] and times_contradicted(answers, feeds) == 1 { only } else { none }
+}
+
+// Accepting the channel that's offered puts a waiting lamp on it, and no other acceptance counts.
+pub proof fn acceptance_replaces_a_retest(
+  plan: Plan,
+  marks: Marks,
+  retests: [Answer],
+  channel: Int,
+) {
+  require acceptable_channel(plan, marks, retests) returns _
+
+  spec unaccepted = judge(plan, marks, retests)
+  spec verdict = judge(plan, marks, retests, accepted: channel)
+  claim if acceptable_channel(plan, marks, retests) == channel {
+    unaccepted == :needs_retest and verdict == :on_channel(channel)
+  } else {
+    verdict == unaccepted
+  }
+
+  if acceptable_channel(plan, marks, retests) == channel {
+    answers = all_answers(plan, marks, retests)
+    prove is_one_slip_from(answers, channel)
+    slip_is_no_fault(plan, marks, retests, answers, channel)
+    prove not fits(plan, marks, channel)
+    prove is_shown_to_feed(answers, channel, suspects(answers, plan.channel_count))
+    prove times_lit(answers) >= 2
+  }
 }
 
 pub spec fn is_its_own_fault(verdict: Verdict, wiring: Wiring) -> Bool {
