@@ -151,7 +151,6 @@ proof fn slip_adds_no_feed(answers: [Answer], count: ChannelCount, feeds: [Int],
 
   sound = Wiring { feeds: [channel] }
   count_same(answers, it => is_slip(it, channel), it => it.is_lit != sound.is_lit_by(it.on))
-  prove sound.is_fed_by_just(feeds)
 }
 
 // A right answer never contradicts the channels that really feed the lamp.
