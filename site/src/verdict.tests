@@ -84,7 +84,7 @@ fn lit_rounds(plan: Plan, wiring: Wiring) -> Int {
 // More feeds only light more rounds, so if three or more are this close to a pattern, two are.
 test "any answers can be accepted just if one channel, and no other wiring, is a slip away" {
   set_time_limit(120s)
-  plan = Plan(each(1, 2, 3, 7, 8, 9, 10, 24, 31, 40))
+  plan = Plan(each(1, 2, 3, 7, 8, 9, 10, 24, 31, 40, 73))
   var wirings = List<Wiring>()
   wirings.extend([Wiring {}, Wiring { is_always_live: true }])
   for b in 1..=plan.channel_count {
