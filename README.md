@@ -56,7 +56,7 @@ Three rules always hold:
 
 - A retest's answer is filed only for the lamp that was shown, under the setting that was last
   confirmed. No lamp keeps two answers from one confirmation.
-- A lamp's retests and verdict depend on its own answers alone, whichever lamps share its trips.
+- A lamp's retests and verdict depend on no other lamp's answers, whichever lamps share its trips.
 - Skipping loses no answer, and starting a trip again erases none but that trip's.
 
 ## Accepting a hunch
@@ -68,7 +68,9 @@ what was seen.
 **So not every "may be a slip" can be accepted.** A lamp that was called dark when its channel was
 on always can. One that was called lit when its channel was off almost never can, and among forty
 channels never. A crossed lamp with one slip gives the same answers, and may not be on that channel
-at all. One wrong answer must never put a lamp on the wrong channel, so that lamp is retested.
+at all. One wrong answer must never put a lamp on the wrong channel, so that lamp is retested, and
+the page says why. The practice house's helper makes that kind of slip, so to try accepting there,
+call a lit lamp dark yourself.
 
 - **An accepted lamp** is on that channel with no retest, and counts as placed. Its note says
   "Accepted", and its details name the round that was taken for a slip.
@@ -112,7 +114,8 @@ or fewer, they make this no quicker than trying each in turn, though it's still 
 
 **The verdict** (verdict.stet), for any number of channels. These take it that a lamp is lit just
 when one of its feeds is on. A wrongly set dimmer counts as a wrong answer about each lamp that it
-affects. Two wrong answers about one lamp are usually put right, but that isn't promised.
+affects. They hold for an accepted lamp too. Two wrong answers about one lamp are usually put right,
+but that isn't promised.
 
 - One wrong answer about a lamp, in a round or a retest, never puts it on the wrong channel. If the
   verdict names a channel, or several crossed ones, those are exactly the ones that feed it. That
@@ -130,7 +133,20 @@ affects. Two wrong answers about one lamp are usually put right, but that isn't 
 - A lamp with a round unanswered gets no channel and no fault.
 - A lamp that follows a channel's pattern, and hasn't been retested, is put on that channel. Each
   lamp is judged by its own answers, so several may share a channel.
-- Any other lamp is put on a channel only after a retest has shown it lit by that channel alone.
+- Any other lamp is put on a channel only after a retest has shown it lit by that channel alone, or
+  if it has had no retest and was accepted on that channel.
+
+**Accepting** (verdict.stet, job.stet and app.stet).
+
+- Only a waiting lamp that has had no retest can be accepted, and only on a channel that it follows
+  in every round but one. With one wrong answer at most, that channel is its only feed. That every
+  such lamp can be accepted is only tested.
+- Accepting that channel puts the lamp on it, and accepting any other does nothing.
+- Accepting changes no answer and no other lamp, so no other verdict changes.
+- Only the Accept button's handler calls `Job.accept`. That it passes on the lamp and the channel
+  that the button named, and that no other code makes an acceptance, is only tested.
+- Giving a round the same answer keeps an acceptance. Reversing an answer, starting a round again or
+  erasing every answer ends it. That "Test it from the start" does is only tested.
 
 **The retests** (retest.stet). A lamp that needs one always gets a question, and choosing that can't
 panic. While its rounds' answers stay as they are, they come to an end, whatever is answered, so
@@ -184,9 +200,9 @@ so that they end soon is only tested.
   "No lamp found yet" until every lamp is settled is only tested.
 
 **A file** (job.stet) that has the shape of a job is read just when it keeps the job's rules. No id
-is repeated, no name of a room or a lamp is blank or repeated, and every answer is about a round and
-channels that the job has. Picking a new id can't panic, and never picks one from the list of those
-that are taken.
+is repeated, no name of a room or a lamp is blank or repeated, every answer is about a round and
+channels that the job has, and every acceptance is one that the page would offer. Picking a new id
+can't panic, and never picks one from the list of those that are taken.
 
 The proofs stop at the views and the page's state. None says what's drawn or saved, or that a view,
 state.stet or session.stet passes on the right values, apart from the rule about the dimmers.
@@ -216,7 +232,10 @@ The helper's made-up answers go only into the practice house. That's checked on 
 - That the questions come in walking order, and that the dimmers have to be set again after another
   setting has been shown.
 - When a trip ends, how long a pick, a skip and "Start that trip again" last, and which lamp leads
-  after that or an Undo. Random sessions are compared with a plain model, in itinerary.tests.
+  after that, an Undo or "Retest it after all". Random sessions are compared with a plain model, in
+  itinerary.tests.
+- That a hunch is held back only when another wiring is within one answer. Every possible set of
+  answers is tried, for eleven numbers of channels from 1 to 73.
 - That no step scrolls sideways at 390 pixels wide, even with long names that have no spaces, and
   that a run such as 32–34 stays on one line.
 - The pictures, saving, Undo, the practice house, and everything else that the page draws. That no
@@ -239,6 +258,9 @@ The helper's made-up answers go only into the practice house. That's checked on 
 - Picking a skipped lamp leaves the other skips. A pick and the skips outlast a look at another
   step, but not a reload, another job or the practice house. They also lapse if their lamp stops
   waiting, as when one of its rounds is started again.
+- A lamp whose retests have all been erased or undone can be accepted again.
+- An accepted lamp stays in the Retests step's list, marked "Accepted". When that lapses there's no
+  notice, and one Undo brings it back.
 - A room's name has to be its own in the house, and a lamp's in its room, so a repeat is numbered.
   Its size is left alone, so a second "Panel 60 x 30" is "Panel 60 x 30 2".
 - "60" and "1.5" are plain numbers. "GU10", "60cm" and "60×30" aren't, so "Panel 60×30 x 2" is two
@@ -249,7 +271,8 @@ The helper's made-up answers go only into the practice house. That's checked on 
 - A file that breaks the job's rules is refused, as one with a blank name is. If the browser's own
   job does, as an earlier version allowed, it's mended without a notice, so that the work isn't
   lost. A blank name becomes "Room" or "Lamp", a repeat is numbered, and a lamp with an answer about
-  a round or a channel that isn't there starts again.
+  a round or a channel that isn't there starts again. An acceptance that the page wouldn't offer is
+  dropped.
 - If the browser's own job can't be read at all, the page starts empty, again without a notice, and
   the old text is set aside under the key "job.unread".
 - A room that's typed in but not added isn't saved. "Go to the rounds" adds it, the Rounds tab
