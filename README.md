@@ -112,100 +112,111 @@ or fewer, they make this no quicker than trying each in turn, though it's still 
 
 ### Proved
 
-**The verdict** (verdict.stet), for any number of channels. These take it that a lamp is lit just
-when one of its feeds is on. A wrongly set dimmer counts as a wrong answer about each lamp that it
-affects. They hold for an accepted lamp too. Two wrong answers about one lamp are usually put right,
-but that isn't promised.
+The proofs are about the rules, and not about the screen. What's drawn and saved is only tested, and
+so is that each button hands the right lamp, channel or answer to those rules.
 
-- One wrong answer about a lamp, in a round or a retest, never puts it on the wrong channel. If the
-  verdict names a channel, or several crossed ones, those are exactly the ones that feed it. That
-  holds whether the lamp is really dead, always live, or fed by any number of channels.
-- One wrong answer never gets a lamp that's on one channel reported as crossed, or as any other
-  fault.
-- Nor does it change the kind of fault. A dead lamp can only end as always dark, and an always live
-  one as always lit. A crossed lamp can only end as crossed.
-- A lamp that was dark in every round is reported as always dark, with no retest.
-- A lamp that was lit in every round is never put on one channel, whatever its retests say. It waits
-  until two retests with every channel off agree. No lamp is reported as always lit until two of
-  those have shown it lit.
-- However many answers are wrong, no verdict names channels against three or more of the lamp's
-  answers. Channels that its retests end on aren't set aside for two or fewer.
+**The verdict** (verdict.stet), for any number of channels, and for an accepted lamp too. These
+rules take it that a lamp is lit just when one of its channels is on. Two things count as a wrong
+answer, besides a slip:
+
+- An answer that was given with a dimmer set wrongly, if that changed what the lamp did.
+- An answer from before a repair, if the lamp would no longer give it. Answering the rounds again
+  doesn't always erase old retests, and then the lamp can keep its old fault. "Test it from the
+  start" erases them all.
+
+With one wrong answer about a lamp at most, in a round or a retest:
+
+- It's never put on the wrong channel. If the verdict names a channel, or several crossed ones,
+  those are exactly the ones that feed it.
+- A lamp that's on one channel is never reported as a fault.
+- A faulty lamp can only end with the right fault: always dark if it's dead, always lit if it's
+  always live, and crossed if it's crossed.
+
+Two wrong answers about one lamp are usually put right, but can put it on the wrong channel with no
+warning. However many are wrong:
+
 - A lamp with a round unanswered gets no channel and no fault.
+- A lamp that was dark in every round is reported as always dark, with no retest.
+- A lamp that was lit in every round is never put on a single channel. It waits until two retests
+  with every channel off agree. No lamp is reported as always lit until two of those have shown it
+  lit.
 - A lamp that follows a channel's pattern, and hasn't been retested, is put on that channel. Each
   lamp is judged by its own answers, so several may share a channel.
-- Any other lamp is put on a channel only after a retest has shown it lit by that channel alone, or
-  if it has had no retest and was accepted on that channel.
+- A lamp that follows no pattern is put on a single channel only if a retest has shown it lit by
+  that channel alone, or if it has had no retest and was accepted on that channel.
+- No verdict names channels that three or more of the lamp's answers contradict. A lamp "Follows no
+  channel" only if three or more contradict the channels that were found, or if none was found.
 
 **Accepting** (verdict.stet, job.stet and app.stet).
 
-- Only a waiting lamp that has had no retest can be accepted, and only on a channel that it follows
-  in every round but one. With one wrong answer at most, that channel is its only feed. That every
-  such lamp can be accepted is only tested.
+- A lamp can be accepted only if it's waiting, has had no retest, and follows that channel in every
+  round but one. With one wrong answer at most, that channel is its only feed. Not every such lamp
+  can be accepted, and that the button is there whenever it's safe is only tested.
 - Accepting that channel puts the lamp on it, and accepting any other does nothing.
 - Accepting changes no answer and no other lamp, so no other verdict changes.
-- Only the Accept button's handler calls `Job.accept`. That it passes on the lamp and the channel
-  that the button named, and that no other code makes an acceptance, is only tested.
+- That a lamp is accepted only when you ask, and on the channel that the button named, is only
+  tested. What's proved is that just one place in the page calls the code that accepts.
 - Giving a round the same answer keeps an acceptance. Reversing an answer, starting a round again or
-  erasing every answer ends it. That "Test it from the start" does is only tested.
+  erasing every answer ends it. That "Test it from the start" ends it is only tested.
 
-**The retests** (retest.stet). A lamp that needs one always gets a question, and choosing that can't
-panic. While its rounds' answers stay as they are, they come to an end, whatever is answered, so
-with one wrong answer at most they end in the verdict above. The proved limit is in the thousands,
-so that they end soon is only tested.
+**The retests** (retest.stet).
+
+- A lamp that needs a retest always gets a question.
+- Its retests come to an end, whatever is answered, so long as its rounds' answers aren't changed.
+  The proved limit is in the thousands, so that they end soon is only tested.
 
 **The answers** (job.stet, question.stet, walk.stet and session.stet).
 
 - A round's question has the setting that its answer will be judged against.
-- An answer is filed under the lamp of its question, and under that question's round or retest
-  setting. Lamps are told apart by id, and that the ids stay distinct is only tested.
+- An answer is filed under its question's lamp, and its round or retest setting. Lamps are told
+  apart by ids. That no two lamps come to share one is only tested, here and for the trips.
 - A round's answer erases its lamp's retests just when it reverses an answer, or fills a round so
   that the lamp fits a channel exactly. No other lamp or answer changes.
-- A Lit or a Dark is taken only if the dimmers were last said to be set for that question's round,
-  or for a trip that has its lamp and its setting. This proof rests on Stet's experimental model of
-  a page.
+- A Lit or a Dark is taken only while the page has the dimmers down as set for that round, or for a
+  trip with that lamp and setting. That it asks you to set them again, once it has shown another
+  setting, is only tested. This proof rests on Stet's experimental model of a page.
 - The walk doesn't end while a question is unanswered. Skipping or going to a round loses no answer,
   and starting a round again erases only that round's.
-- Adding, renaming, moving or removing a room or a lamp changes no answer of any lamp that isn't
-  removed. That the House step's controls do nothing more than those edits is only tested.
-- `Job.set_channel_count` erases the answers when the number changes.
-- "Switch every channel on" and "off" are said only when they're true. Any other order is written
-  from runs, such as 5–8, that take in just the setting's channels. Joining those into the sentence
-  is only tested.
+- Adding, renaming, moving or removing a room or a lamp changes no answer of any lamp that's left.
+- Changing the number of channels erases the answers.
+- "Switch every channel on" and "off" are said only when they're true. Otherwise the channels are
+  grouped into runs, such as 5–8, that cover just those to switch on. Joining the runs into a
+  sentence is only tested.
 
 **The trips** (trip.stet, itinerary.stet, question.stet and session.stet).
 
 - A lamp is asked the retest that its own answers call for, whichever lamps share its trip, and
   that's the setting that its trip has.
-- Of the lamps that it's chosen from, a trip has just those whose next retest has its setting. With
-  none chosen to lead, it's led by the first of those with the fewest retests.
-- Only a confirmation starts a trip, and nothing changes its lamps or its setting afterwards.
-- A trip takes an answer about a lamp only while that lamp is as it was when the trip was chosen.
-  So, given that their ids are distinct, no lamp keeps two answers from one confirmation.
-- Skipping a retest makes no change to the job. A skipped lamp isn't asked about while one that
-  isn't skipped is waiting, and there's a question so long as any lamp is waiting.
-- Starting a trip again takes the last answer from just those of its lamps that have gained one,
-  under its setting. That such an answer can't be another tab's is only tested.
+- A trip is planned from a list of lamps, and takes just those whose next retest has its setting.
+  Unless another lamp is put in the lead, the first with the fewest retests leads it. That the list
+  has every waiting lamp that isn't skipped is only tested.
+- Only "The channels are set" starts a trip, and its lamps and its setting never change.
+- No lamp keeps two answers from one trip.
+- Skipping a retest makes no change to the job, and there's a question so long as any lamp is
+  waiting. A lamp that's marked as skipped isn't asked about while an unmarked one is waiting. That
+  Skip marks it, and for how long, is only tested.
+- Starting a trip again erases only the one answer that each of its lamps has gained, under its
+  setting. That such an answer can't be another tab's is only tested.
 
 **The schedule** (findings.stet and schedule.stet).
 
-- Its entries list each lamp, by its own room and name, under just the channels of its verdict. So
-  with one wrong answer at most, no entry names a channel that doesn't feed the lamp.
+- It lists each lamp, by its own room and name, under just the channels of its verdict. So with one
+  wrong answer about a lamp at most, it's never under a channel that doesn't feed it.
 - The CSV's rows do the same. They also have each lamp that has no channel, and each channel that
-  has no lamp. The order of the rows, the lamps' notes, and writing them as text are only tested.
-- Every faulty lamp is in a fault. A crossed fault has just the lamps that are crossed on its
-  channels, in walking order, and is listed once. Any other has one lamp. The order of the faults,
-  and their count, are only tested.
-- With one wrong answer about each lamp at most, a channel whose row says "No lamp found" feeds no
-  listed lamp, unless that lamp really is always live, and is reported so. That the row says
-  "No lamp found yet" until every lamp is settled is only tested.
+  has no lamp. The order of the rows, the lamps' notes, and writing the file are only tested.
+- Every faulty lamp is in the list of faults. Lamps that are crossed on the same channels are one
+  fault, in walking order, and any other fault has one lamp. The order of the faults, and their
+  count, are only tested.
+- With one wrong answer about each lamp at most, a channel whose CSV row says "No lamp found" feeds
+  no listed lamp, apart from any that's always live and is reported so. That the row says "No lamp
+  found yet" until every lamp is settled is only tested.
 
-**A file** (job.stet) that has the shape of a job is read just when it keeps the job's rules. No id
-is repeated, no name of a room or a lamp is blank or repeated, every answer is about a round and
-channels that the job has, and every acceptance is one that the page would offer. Picking a new id
-can't panic, and never picks one from the list of those that are taken.
+**Opening a file** (job.stet). A file that has the shape of a job is opened just if all of these
+hold:
 
-The proofs stop at the views and the page's state. None says what's drawn or saved, or that a view,
-state.stet or session.stet passes on the right values, apart from the rule about the dimmers.
+- No id is repeated, and no name of a room or a lamp is blank or repeated.
+- Every answer is about a round and channels that the job has.
+- Every acceptance is one that the page would offer.
 
 ### Checked as the page runs
 
