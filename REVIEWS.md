@@ -1,5 +1,77 @@
 # Reviews
 
+## 2027-01-09, second review, at e07d82c
+
+**One bug was found, and it takes two tabs.** This review looked where the first, below, didn't.
+Each case has forty channels and was seen in the built page. The counts come from tests that weren't
+committed.
+
+### The bug
+
+**An answer is filed under an earlier setting, when the last one was confirmed in another tab.**
+
+The Hall has A, on 1 and 2 and wrongly called dark in round 1, and C, on 9 and wrongly called dark
+in round 2. Every other answer is true to the dimmers as she last set them.
+
+1. In the Retests step, she picks A, confirms 2 and answers Lit.
+2. She confirms A's next trip, "1, 3, 11–13, 24, 25, 35", and doesn't answer yet.
+3. She opens the page in a second tab, which asks for 9, for C. She sets that and confirms it.
+4. She goes back to the first tab, which is still asking about A. It's dark, so she answers Dark.
+
+*The right answer:* that Dark isn't filed under A's setting until she has confirmed it again, and A
+ends as "Crossed: channels 1 and 2", as it does without step 3. The README says that tabs share the
+job, and that a retest's answer is always filed "under the setting that was last confirmed". That
+was 9. The ticket for trips has the same rule under "Must hold".
+
+*What the page did:* it filed the Dark under 1, 3, 11–13, 24, 25 and 35, and said "That settles it.
+Channel 2." The final schedule has no fault, and "No lamp was found on 1". Her only sign was the
+small "Channels on" line under the buttons, which still gave A's setting.
+
+A round does the same. One tab still took an answer for round 1, with no new confirmation, after
+another had confirmed a trip and answered it.
+
+### For the owner to decide
+
+1. **Two wrong answers about a crossed lamp often aren't put right.** The README says that they
+   "usually" are. For a lamp on two channels, that's so in 62% of the 150,759 ways to get two
+   answers wrong, in rounds or retests. In 9% it passes for a sound lamp, with no warning. In 12%
+   it's crossed on the wrong channels, and in 17% it "Follows no channel". A lamp on 1 and 2 that's
+   wrongly called dark in round 1 and in its second retest is "Channel 2", and 1 has no lamp.
+2. **One tap removes a room and all its answers,** with no question and no notice, though "Erase
+   the answers" asks first. Undo is the only way back. It's gone after a reload, a visit to the
+   practice house, or just a look at a round in another tab.
+3. **A number of channels that can't be read doesn't stop her.** With "48 ch" or "200" in the field,
+   "Go to the rounds" starts the rounds for 40. On a phone, with six rooms listed, "Enter 1 to 150"
+   is a screen above that button.
+4. **Some counts aren't read as she'd expect.** "GU10x4" and "Spotx3" are one lamp each, though the
+   README says that a last number after an x is a count, and "GU10×2" is two. "Exit X1, Exit X2"
+   makes three lamps: "Exit", "Exit 1" and "Exit 2".
+5. **A long schedule can't be searched.** Of 120 lamps, only about twenty are in the page at a time
+   for the browser's Find to see. Scrolling and printing show them all.
+6. **With high-contrast colors, a lamp's lit rounds have no dot,** and only its dark ones have a
+   ring. On the board, a channel that's on is only bold. The order's words are still right.
+
+### What else was tried
+
+In the built page, in Chromium, with nothing found:
+
+- Killing the browser 0.3 seconds after an answer, blocked storage, plain HTTP, a frozen tab, and
+  coming back by the Back button after another tab's answers.
+- Dragging rooms and lamps, Undo during a move by keyboard, and leaving a half-typed field by other
+  buttons. Opening a file after cancelling it, one with a byte-order mark, and one whose place in
+  the walk doesn't exist.
+- A held Enter on Lit, Accept and Remove, and keys with Ctrl or Alt. Double taps among 12 and 20
+  channels, where "The channels are set" and Lit or Dark are in the same spot.
+- Sorting the schedule, scrolling through 300 lamps with long names, and printing it when scrolled
+  or in dark mode. Job names with slashes and quotes, as file names. Only one of about 240 bytes or
+  more downloaded nothing.
+- 8,700 random clicks, keys and edits, at 1280 and 390 pixels wide. None gave an error or a
+  sideways scroll, or changed an answer unasked.
+
+In tests: every slip in a round, about every channel, for every number from 1 to 150, took two
+retests at most. With right answers, every lamp on three of forty channels was found, in twenty at
+most.
+
 ## 2027-01-09, at 3c59d54
 
 **No bug was found.** The cases below can hurt a user, but each follows a rule that the owner or the
