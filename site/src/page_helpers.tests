@@ -2,6 +2,7 @@ import json
 import test_tabs { BrowserTab, css, open_tab }
 import ./helpers { Fitted, walked_job }
 import ./job { Job }
+import ./plan { Setting }
 import ./wiring { Wiring }
 
 pub fn add_room(tab: BrowserTab, name: Str, floor: Str, lamps: Str) {
@@ -70,27 +71,37 @@ pub fn open_hall(lamps: Str) -> BrowserTab {
   tab
 }
 
+// The channels that the page is asking her to switch on.
+pub fn shown_setting(tab: BrowserTab) -> Setting {
+  Set.of(tab.texts(css(".card .channel-board .on")).filter_map(text => text.to_int()))
+}
+
 // Sets the dimmers as they're shown, and answers for a lamp that's wired this way, until the step
 // has no more questions.
 pub fn answer_as(tab: BrowserTab, wiring: Wiring) {
   while tab.is_visible("The channels are set") {
-    on = Set.of(tab.texts(css(".card .channel-board .on")).filter_map(text => text.to_int()))
+    on = shown_setting(tab)
     press_keys(tab, if wiring.is_lit_by(on) { "cl" } else { "cd" })
   }
 }
 
 // Opens a house whose rounds are all answered.
-pub fn open_walked(house: [Fitted]) -> BrowserTab {
+pub fn open_walked(house: [Fitted]) -> BrowserTab { open_saved(walked_job(house)) }
+
+pub fn open_saved(job: Job) -> BrowserTab {
   tab = open_tab("/")
-  tab.store(:unsent, "job", json.encode(walked_job(house)))
+  tab.store(:unsent, "job", json.encode(job))
   tab.reload()
   tab
 }
 
+pub fn saved_job(tab: BrowserTab) -> Job {
+  Job.read(tab.stored(:unsent, "job") else "") else panic("a job has been saved")
+}
+
 // How many retests each lamp has in the job that's saved.
 pub fn retest_counts(tab: BrowserTab) -> List<Int> {
-  job = Job.read(tab.stored(:unsent, "job") else "") else panic("a job has been saved")
-  job.lamps().map(lamp => lamp.retests.size)
+  saved_job(tab).lamps().map(lamp => lamp.retests.size)
 }
 
 // The trip that's waiting to be confirmed, as in "9 for A, C", or else nothing.
@@ -106,7 +117,7 @@ pub fn take_trips(tab: BrowserTab, house: [Fitted]) -> List<Text> {
   var trips = List<Text>()
   while tab.is_visible("The channels are set") {
     trips.push(next_trip(tab))
-    on = Set.of(tab.texts(css(".card .channel-board .on")).filter_map(text => text.to_int()))
+    on = shown_setting(tab)
     listed = tab.texts(css(".trip li > span"))
     tab.press("c")
     for position, title in listed {

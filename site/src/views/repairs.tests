@@ -1,0 +1,75 @@
+import test_tabs { css }
+import ../helpers { Fitted, fitted }
+import ../page_helpers {
+  answer_as, open_walked, press_keys, retest_counts, saved_job, take_trips, text_of,
+}
+import ../wiring { Wiring }
+
+with test_tabs
+
+const warning = "It has retests from before. If it has been repaired, test it from the start."
+const start_again = "Test it from the start"
+
+test "a round warns of a lamp's old retests, and its button gets a repaired lamp its new channels" {
+  set_time_limit(120s)
+  house = [fitted("A", [1, 2, 12])]
+  tab = open_walked(house)
+  tab.resize(390, 800)
+  _ = take_trips(tab, house)
+  expect text_of(tab, ".queued small") == "Crossed: channels 1, 2 and 12"
+  tab.click("Rounds")
+  tab.click("Round 1: 1 of 1 answered")
+  tab.press("c")
+  expect tab.is_visible(warning)
+  lit = tab.bounding_box("Lit")
+  expect tab.bounding_box(css("#old-retests")).y >= lit.y + lit.height
+  expect tab.bounding_box(start_again).y >= lit.y + lit.height
+  expect not tab.overflows_horizontally(css("html, .card"))
+
+  settled = saved_job(tab).lamps()
+  expect settled[0].marks.size == 11 and settled[0].retests.size == 7
+  tab.click(start_again)
+  expect not saved_job(tab).has_answers()
+  tab.click("Undo")
+  expect saved_job(tab).lamps() == settled
+  tab.click("Redo")
+
+  repaired = Wiring { feeds: [1, 2] }
+  answer_as(tab, repaired)
+  tab.click("Go to the retests")
+  answer_as(tab, repaired)
+  expect retest_counts(tab) == [4]
+  tab.click("See the schedule")
+  expect text_of(tab, ".faults .badge, #unused")
+    == "Crossed: channels 1 and 2 | No lamp was found on 3–40."
+}
+
+test "the schedule's advice on repairs isn't printed, and only a lamp with retests is warned of" {
+  set_time_limit(120s)
+  house = [
+    Fitted { name: "A", wiring: Wiring { is_always_live: true } },
+    fitted("B", [1]),
+    fitted("C", [1], slip: 3),
+  ]
+  tab = open_walked(house)
+  tab.click("Accept channel 1 for Hall, C")
+  _ = take_trips(tab, house)
+  tab.click("See the schedule")
+  advice = "If a lamp has been repaired, test it from the start, in its details."
+  expect tab.texts(css("p", text: advice)).size == 1
+  tab.set_printing(true)
+  expect text_of(tab, ".faults .badge") == "Always lit" and not tab.is_visible(advice)
+  tab.set_printing(false)
+
+  tab.click("Rounds")
+  tab.click("Round 1: 3 of 3 answered")
+  tab.click("Start this round again")
+  tab.press("c")
+  for name in ["A", "B", "C"] {
+    expect text_of(tab, "#asked") == name
+    expect tab.is_visible(warning) == (name == "A") and tab.is_visible(start_again) == (name == "A")
+    press_keys(tab, "l")
+  }
+
+  expect retest_counts(tab) == [2, 0, 0]
+}
