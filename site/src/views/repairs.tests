@@ -1,7 +1,7 @@
-import test_tabs { css }
+import test_tabs { BrowserTab, css }
 import ../helpers { Fitted, fitted }
 import ../page_helpers {
-  answer_as, open_walked, press_keys, retest_counts, saved_job, take_trips, text_of,
+  answer_as, open_walked, press_keys, retest_counts, saved_job, shown_setting, take_trips, text_of,
 }
 import ../wiring { Wiring }
 
@@ -72,4 +72,75 @@ test "the schedule's advice on repairs isn't printed, and only a lamp with retes
   }
 
   expect retest_counts(tab) == [2, 0, 0]
+}
+
+// Answers a round again for the only lamp. If the page warns her, she does as it says instead, and
+// this gives false.
+fn answer_unless_warned(tab: BrowserTab, round: Int, is_restarted: Bool, wiring: Wiring) -> Bool {
+  tab.click("Round {round}: 1 of 1 answered")
+  if is_restarted { tab.click("Start this round again") }
+  on = shown_setting(tab)
+  tab.press("c")
+  if tab.is_visible(warning) {
+    tab.click(start_again)
+    return false
+  }
+
+  tab.press(if wiring.is_lit_by(on) { "l" } else { "d" })
+  true
+}
+
+test "whatever was repaired, she gets the lamp's new wiring if she does as the page says" {
+  set_time_limit(120s)
+  house = [
+    each(
+      Fitted { name: "A", wiring: Wiring { is_always_live: true } },
+      fitted("A", [1, 2, 12]),
+      fitted("A", [9, 22]),
+      fitted("A", [1], slip: 3),
+      fitted("A", [], slip: 1),
+      fitted("A", []),
+    ),
+  ]
+  (feeds, verdict) = each<(List<Int>, Text)>(
+    ([9], "Channel 9"),
+    ([1, 2], "Crossed: channels 1 and 2"),
+    ([9, 22], "Crossed: channels 9 and 22"),
+  )
+  is_restarted = each(false, true)
+  tab = open_walked(house)
+  _ = take_trips(tab, house)
+  tab.click("Rounds")
+  for round in 1..=11 {
+    if not answer_unless_warned(tab, round, is_restarted, Wiring { feeds }) { break }
+  }
+
+  answer_as(tab, Wiring { feeds })
+  tab.click(css("[role=tab] .step-retests"))
+  answer_as(tab, Wiring { feeds })
+  expect tab.attribute(css("aside .lamp"), "aria-label") == "Hall, A: {verdict}"
+}
+
+test "every round warns of a lamp that has retests, whether or not it has an answer there" {
+  house = [fitted("A", [1]), fitted("B", [9, 22])]
+  tab = open_walked(house)
+  press_keys(tab, "c")
+  expect not tab.is_visible(warning)
+  press_keys(tab, "lc")
+  expect tab.is_visible("Lit") and not tab.is_visible(warning)
+  tab.click("Rounds")
+  is_restarted = each(false, true)
+  for round in 1..=11 {
+    tab.click("Round {round}: 2 of 2 answered")
+    on = shown_setting(tab)
+    if is_restarted { tab.click("Start this round again") }
+    tab.press("c")
+    for lamp in house {
+      tab.click(css("aside .lamp[aria-label^='{lamp.title()}:']"))
+      expect tab.is_visible(warning) == (lamp.name == "B")
+      if is_restarted {
+        tab.press(if lamp.wiring.is_lit_by(on) { "l" } else { "d" })
+      }
+    }
+  }
 }
