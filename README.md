@@ -21,9 +21,12 @@ makes Spot 1 to Spot 4. A larger number stays in the name, and so does a size. T
 between two plain numbers, with a space on both sides or on neither. So "Panel 60 x 30" and "Panel
 60×30" are one lamp each, while "Panel 60 x 30 x2", "PAR 38 x2" and "GU10 x 2" are two.
 
-After a repair, answer the lamp's rounds again. An answer erases that lamp's retests if it reverses
-the one that it replaces, or if it fills an unanswered round and the lamp's rounds then fit a
-channel exactly. The page says so, and one Undo takes back both the answer and the erasing.
+If a lamp has been repaired, test it from the start. That button is in its details, and a round
+offers it, with a warning, whenever it asks about a lamp that has retests. Just answering the rounds
+again can keep an old fault, since the page can't tell a repair from a second look. An answer erases
+that lamp's retests only if it reverses the one that it replaces, or if it fills an unanswered round
+and the lamp's rounds then fit a channel exactly. The page says so, and one Undo takes back both the
+answer and the erasing.
 
 To try it without a ladder, open the practice house, which has a crossed lamp, a dead one and one
 that's always live. Pick a lamp in the schedule's picture to see its answers or to test it again.
@@ -238,6 +241,8 @@ The helper's made-up answers go only into the practice house. That's checked on 
   what's blank or repeated, and keeps the answers of a lamp that it renames.
 - That a size stays in a lamp's name, and that any other count makes that many lamps.
 - That the page says when it has erased retests, and that one Undo brings them back.
+- That a round warns of a lamp's old retests, and that a repaired lamp gets its new wiring when it's
+  tested from the start.
 - That a tab which has missed another's changes can't save over them, and that nothing that's typed
   in the practice house reaches the real one.
 - That the questions come in walking order, and that the dimmers have to be set again after another

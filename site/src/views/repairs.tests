@@ -1,7 +1,9 @@
+import json
 import test_tabs { BrowserTab, css }
-import ../helpers { Fitted, fitted }
+import ../helpers { Fitted, fitted, walked_job }
 import ../page_helpers {
-  answer_as, open_walked, press_keys, retest_counts, saved_job, shown_setting, take_trips, text_of,
+  answer_as, open_editor, open_walked, press_keys, retest_counts, saved_job, shown_setting,
+  take_trips, text_of,
 }
 import ../wiring { Wiring }
 
@@ -108,7 +110,11 @@ test "whatever was repaired, she gets the lamp's new wiring if she does as the p
     ([9, 22], "Crossed: channels 9 and 22"),
   )
   is_restarted = each(false, true)
-  tab = open_walked(house)
+
+  // A settled job would open at its schedule, which takes Chromium to draw.
+  tab = open_editor()
+  tab.store(:unsent, "job", json.encode(walked_job(house)))
+  tab.click(css("[role=tab] .step-retests"))
   _ = take_trips(tab, house)
   tab.click("Rounds")
   for round in 1..=11 {

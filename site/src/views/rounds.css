@@ -47,3 +47,11 @@ header {
   justify-content: space-between;
   gap: 1rem;
 }
+
+#old-retests {
+  display: grid;
+  justify-items: start;
+  gap: 0.5rem;
+
+  p { margin: 0 }
+}

@@ -78,10 +78,19 @@ view Round(question: Question, round: Int) {
           "You said that it was {glow_of(was_lit).name}. A new answer replaces that."
         </p>
       }
+      if not question.stop.lamp.retests.is_empty() { <OldRetests lamp_id={question.stop.lamp.id}/> }
     </AskLamp>
   } else {
     <SetDimmers on={question.trial.on}/>
   }
+}
+
+// The page can't tell a repair from a second look, and old retests can overrule new answers.
+view OldRetests(lamp_id: Int) {
+  <div class="alert warning" id="old-retests">
+    <p>"It has retests from before. If it has been repaired, test it from the start."</p>
+    <button class="small" on.click={session.walk_again(lamp_id)}>"Test it from the start"</button>
+  </div>
 }
 
 view Finished() {

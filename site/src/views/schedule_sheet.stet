@@ -77,6 +77,9 @@ view Faults(faults: [Fault]) {
         </li>
       }
     </ul>
+    <p class="muted screen-only">
+      "If a lamp has been repaired, test it from the start, in its details."
+    </p>
   </section>
 }
 
