@@ -1,7 +1,7 @@
 import json
 import test_tabs { BrowserTab, css }
 import ../job { Job, Lamp }
-import ../page_helpers { add_room, open_cottage, open_editor, press_keys, text_of }
+import ../page_helpers { add_room, open_cottage, open_editor, press_keys, saved_job, text_of }
 import ../plan { Plan }
 import ../wiring { Answer }
 
@@ -222,4 +222,41 @@ test "no edit that the House step offers changes an answer" {
   tab.click("Remove Hall, C")
   tab.click("Remove Den")
   expect_answers_kept(tab, job, ["B", "G", "F", "E"])
+}
+
+const ways_on: List<Text> = [
+  "Go to the rounds",
+  "Rounds",
+  "Retests",
+  "Schedule",
+]
+
+test "a number of channels that can't be used keeps her in the House step, and shows her why" {
+  set_time_limit(120s)
+  tab = open_editor()
+  tab.resize(390, 800)
+  for number in 1..=6 { add_room(tab, "Room {number}", "Ground floor", "Pendant") }
+  tab.type("Room", "Loft")
+  tab.type("Lamps", "Bulb")
+  for typed in ["48 ch", "200", "0", ""] {
+    tab.type("Channels", typed)
+    for way in ways_on {
+      tab.click(way)
+      expect text_of(tab, "[role=tab][aria-selected=true]") == "House"
+      expect tab.is_focused("Channels") and tab.value("Channels") == typed
+      for box in [
+        tab.bounding_box("Channels"),
+        tab.bounding_box(css("small", text: "Enter 1 to 150.")),
+      ] {
+        expect box.y >= 0.0 and box.y + box.height <= 800.0
+      }
+    }
+  }
+
+  expect tab.value("Room") == "Loft" and tab.value("Lamps") == "Bulb"
+  tab.type("Channels", "48")
+  tab.click("Go to the rounds")
+  expect saved_job(tab).rooms.size == 7
+  expect text_of(tab, "#order")
+    == "Switch on 1, 7–10, 12, 17, 18, 21–23, 27, 30, 32–34, 38, 40, 42, 44, 45, and all the others off."
 }
