@@ -224,12 +224,7 @@ test "no edit that the House step offers changes an answer" {
   expect_answers_kept(tab, job, ["B", "G", "F", "E"])
 }
 
-const ways_on: List<Text> = [
-  "Go to the rounds",
-  "Rounds",
-  "Retests",
-  "Schedule",
-]
+fn current_step(tab: BrowserTab) -> Text { text_of(tab, "[role=tab][aria-selected=true]") }
 
 test "a number of channels that can't be used keeps her in the House step, and shows her why" {
   set_time_limit(120s)
@@ -240,9 +235,9 @@ test "a number of channels that can't be used keeps her in the House step, and s
   tab.type("Lamps", "Bulb")
   for typed in ["48 ch", "200", "0", ""] {
     tab.type("Channels", typed)
-    for way in ways_on {
+    for way in ["Go to the rounds", "Rounds", "Retests", "Schedule"] {
       tab.click(way)
-      expect text_of(tab, "[role=tab][aria-selected=true]") == "House"
+      expect current_step(tab) == "House"
       expect tab.is_focused("Channels") and tab.value("Channels") == typed
       for box in [
         tab.bounding_box("Channels"),
@@ -259,4 +254,63 @@ test "a number of channels that can't be used keeps her in the House step, and s
   expect saved_job(tab).rooms.size == 7
   expect text_of(tab, "#order")
     == "Switch on 1, 7–10, 12, 17, 18, 21–23, 27, 30, 32–34, 38, 40, 42, 44, 45, and all the others off."
+}
+
+// In some browsers a tap leaves the focus in the field, which then reports no change.
+type Press = click | tap | tap_without_focus | enter
+
+fn try_to_leave(tab: BrowserTab, press: Press, way: Str) {
+  match press {
+    :click => tab.click(way)
+    :tap => tab.tap(way)
+    :tap_without_focus => tab.fire_event(way, "click")
+    :enter => tab.press_in(way, "enter")
+  }
+}
+
+test "she leaves the House step just when the job has the channels that its field says" {
+  set_time_limit(120s)
+  (press, has_answer) = (each(Press.click, :tap, :tap_without_focus, :enter), each(false, true))
+  tab = open_cottage()
+  if has_answer { press_keys(tab, "cl") }
+  for (typed, meant) in [
+    ("151", none),
+    ("-7", none),
+    ("4.5", none),
+    (" ", none),
+    ("99999999999999999999", none),
+    (" 7 ", some(7)),
+    ("150", some(150)),
+    ("1", some(1)),
+  ] {
+    for way in ["Go to the rounds", "Retests"] {
+      tab.click("House")
+      before = saved_job(tab)
+      tab.type("Channels", typed)
+      try_to_leave(tab, press, way)
+      is_asked = has_answer and meant is not none and meant != 7
+      expect tab.is_visible("Change the number of channels?") == is_asked
+      if is_asked { tab.click("Cancel") }
+      if meant is none or is_asked {
+        expect current_step(tab) == "House" and saved_job(tab) == before
+      } else {
+        expect current_step(tab) != "House" and saved_job(tab).channel_count == meant
+      }
+    }
+  }
+}
+
+test "nor do the tabs' keys leave a number that can't be used, in either house" {
+  tab = open_cottage()
+  if each(false, true) {
+    tab.click("Which Channel Is That Lamp")
+    tab.click("Try the practice house")
+  }
+
+  tab.click("House")
+  tab.type("Channels", "48 ch")
+  for key in ["right", "left", "end"] {
+    tab.press_in("House", key)
+    expect current_step(tab) == "House" and tab.is_focused("Channels")
+  }
 }
