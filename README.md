@@ -7,7 +7,8 @@ and it has been tried only in Chromium.
 
 ## Using it
 
-1. **House.** Give the number of channels, and list the lamps by room, in walking order.
+1. **House.** Give the number of channels, and list the lamps by room, in walking order. Until that
+   number is a whole one from 1 to 150, neither "Go to the rounds" nor another step's tab goes on.
 2. **Rounds.** Switch on the channels that it shows, and say whether each lamp is lit. The keys are
    C when the channels are set, L for lit, D for dark, and S to skip a lamp until later.
 3. **Retests.** A lamp that fits no channel's pattern gets a few questions of its own. Lamps that
@@ -239,6 +240,8 @@ The helper's made-up answers go only into the practice house. That's checked on 
   plan, and for every setting of twelve channels.
 - That editing the house keeps the job's rules, and that mending a job restores them, renames only
   what's blank or repeated, and keeps the answers of a lamp that it renames.
+- That "Go to the rounds" and the tabs leave the House step only with the number of channels that
+  its field shows.
 - That a size stays in a lamp's name, and that any other count makes that many lamps.
 - That the page says when it has erased retests, and that one Undo brings them back.
 - That a round warns of a lamp's old retests, and that a repaired lamp gets its new wiring when it's

@@ -9,7 +9,7 @@ import ./practice
 import ./session { Step }
 import ./state
 import ./trip { Trip }
-import ./views/house_editor { HouseEditor }
+import ./views/house_editor { HouseEditor, may_leave_house }
 import ./views/house_picture { HousePicture }
 import ./views/lamp_dialog { LampDialog }
 import ./views/retests { Retests, RetestsPicture }
@@ -92,13 +92,18 @@ view UndoButtons() {
 }
 
 view Steps(current: Step) {
+  fn select(step: Step) {
+    if current == :house and step != :house and not may_leave_house() { return }
+    session.go_to(step)
+  }
+
   <tabs.Tabs
     id="steps"
     class="steps"
     aria-label="Steps"
     items={Step.all}
     selected={current}
-    on.select={session.go_to(value)}
+    on.select={select(value)}
   >
     view label(step) {
       <span class="step-{step.name}">{step.label}</span>

@@ -264,7 +264,11 @@ fn try_to_leave(tab: BrowserTab, press: Press, way: Str) {
     :click => tab.click(way)
     :tap => tab.tap(way)
     :tap_without_focus => tab.fire_event(way, "click")
-    :enter => tab.press_in(way, "enter")
+    :enter => {
+      // Leaving the field may bring up a question, which Enter would answer.
+      tab.focus(way)
+      if not tab.is_visible("Cancel") { tab.press("enter") }
+    }
   }
 }
 
