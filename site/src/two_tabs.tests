@@ -1,8 +1,11 @@
-import test_tabs { css, open_tab }
-import ./helpers { fitted }
+import random
+import test_tabs { BrowserTab, TabStorageArea, css, open_tab }
+import ./helpers { fitted, three_slips }
+import ./job { Job }
 import ./page_helpers {
-  open_hall, open_walked, press_keys, retest_counts, saved_job, take_trips, text_of,
+  open_hall, open_walked, press_keys, retest_counts, saved_job, shown_setting, take_trips, text_of,
 }
+import ./plan { Plan, Setting }
 
 with test_tabs
 
@@ -59,4 +62,142 @@ test "the same setting, or one in the practice house, interrupts no other tab" {
   before = saved_job(first)
   press_keys(first, "ld")
   expect saved_job(first) == before and first.is_visible("The channels are set")
+}
+
+const refusal =
+  "The dimmers were changed in another tab, so that answer wasn't taken. Set them again."
+
+// Gives one browser what another has stored, as if they were tabs of one, so that it can miss it.
+fn pass_on(from: BrowserTab, to: BrowserTab, is_heard: Bool) {
+  for area in [TabStorageArea.local, :unsent] {
+    for key in from.stored_keys(area).filter(it => not it.starts_with("stet-")) {
+      text = from.stored(area, key)
+      if text != to.stored(area, key) { to.store(area, key, text, is_heard: is_heard) }
+    }
+  }
+}
+
+fn open_beside(first: BrowserTab, browser: Str) -> BrowserTab {
+  tab = open_tab("/", browser: browser)
+  pass_on(first, tab, true)
+  tab.reload()
+  tab
+}
+
+// `is_overruled` is whether another tab has confirmed a different setting since this one confirmed.
+data Watched {
+  tab: BrowserTab,
+  is_practice: Bool = false,
+  is_overruled: Bool = false,
+  has_missed_news: Bool = false,
+}
+
+// The setting that the job's one new answer was filed under.
+fn filed_under(before: Job, after: Job) -> Setting? {
+  for index, lamp in after.lamps() {
+    if lamp.retests.size > before.lamps()[index].retests.size { return lamp.retests.last()?.on }
+  }
+
+  Plan(40).rounds.get(try before.place?.round)
+}
+
+fn expect_fair_answer(watched: Watched, key: Str, on_dimmers: Setting) {
+  before = saved_job(watched.tab)
+  was_asking = watched.tab.is_visible("Lit")
+  watched.tab.press(key)
+  after = saved_job(watched.tab)
+  if after != before { expect filed_under(before, after) == on_dimmers }
+  if watched.is_practice {
+    expect after == before
+  } else if watched.is_overruled {
+    expect after == before and not watched.tab.is_visible("Lit")
+    if was_asking {
+      expect watched.has_missed_news and watched.tab.is_visible(refusal)
+    }
+  } else if was_asking and not watched.has_missed_news {
+    expect after != before
+  }
+}
+
+test "whatever three tabs do or miss, an answer is filed only under the setting last confirmed" {
+  set_time_limit(120s)
+  var rng = random.new(each(0..6)), on_dimmers = Setting()
+  first = open_walked(three_slips)
+  var tabs =
+    [first, open_beside(first, "second"), open_beside(first, "third")].map(tab => Watched { tab })
+  for _ in 0..150 {
+    at = rng.below(3)
+    tab = copy tabs[at].tab
+    var is_changed = false
+    is_confirming = rng.below(5) < 2 and tab.is_visible("The channels are set")
+    if is_confirming {
+      on = shown_setting(tab)
+      tab.press("c")
+      expect tab.is_visible("Lit")
+      if not tabs[at].is_practice {
+        is_changed = on != on_dimmers
+        on_dimmers = on
+        tabs[at].is_overruled = false
+      }
+    } else {
+      do_something_else(edit tabs[at], edit rng, on_dimmers)
+    }
+
+    for index in 0..3 {
+      if index == at { continue }
+      edit other = tabs[index]
+      was_asking = other.tab.is_visible("Lit")
+      is_heard = index != 0 or rng.below(2) == 0
+      pass_on(tab, other.tab, is_heard)
+      if not is_heard { other.has_missed_news = true }
+      if is_changed { other.is_overruled = true }
+      if is_confirming and not other.has_missed_news {
+        expect other.tab.is_visible("Lit") == (was_asking and (other.is_practice or not is_changed))
+      }
+    }
+  }
+}
+
+fn do_something_else(edit watched: Watched, edit rng: random.Rng, on_dimmers: Setting) {
+  tab = copy watched.tab
+  match rng.below(16) {
+    0 => {
+      tab.click("Rounds")
+      tab.click(css(".strip button:nth-child({rng.below(2) + 1})"))
+    }
+    1 | 2 => tab.click(css("[role=tab] .step-retests"))
+    3..=6 if tab.count(css(".queued button[aria-label^=Retest]")) > 0 => {
+      name = three_slips[rng.below(4)].title()
+      if tab.is_visible("Retest {name}") { tab.click("Retest {name}") }
+    }
+    7 => {
+      tab.click("Which Channel Is That Lamp")
+      watched.is_practice = not watched.is_practice and rng.below(2) == 0
+      tab.click(
+        if watched.is_practice { "Try the practice house" } else { "Carry on with my house" }
+      )
+    }
+    else => expect_fair_answer(watched, if rng.below(2) == 0 { "l" } else { "d" }, on_dimmers)
+  }
+}
+
+test "a tab that has missed the news refuses an answer, even if its setting has come back" {
+  first = open_hall("A, B, C")
+  press_keys(first, "cl")
+  second = open_beside(first, "second")
+  for round in each<List<Int>>([2], [2, 1]) {
+    second.click(css(".strip button:nth-child({round})"))
+    second.press("c")
+  }
+
+  pass_on(second, first, false)
+  before = saved_job(first)
+  first.click("Lit")
+  expect first.is_visible(refusal) and saved_job(first) == before
+  expect first.count(css("#echo")) == 0
+
+  // It has caught up with the job as well, so her next answer is taken.
+  expect text_of(first, "h2") == text_of(second, "h2")
+  press_keys(first, "cl")
+  expect saved_job(first).lamps().sum(lamp => lamp.marks.size) == 2
 }
