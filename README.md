@@ -45,23 +45,43 @@ skipped, or you pick another. Every waiting lamp whose own next retest has that 
 one "The channels are set", each is asked about once, in walking order.
 
 - **A trip ends** when none of its lamps is left to ask about. It also ends if you leave the step,
-  reload, pick a waiting lamp outside it, or change the job in another way, in any tab. Its answers
-  are kept. Picking one of its lamps that's still to be asked only goes to that lamp.
+  reload, pick a waiting lamp outside it, confirm a different setting in another tab, or change the
+  job in another way, in any tab. Its answers are kept. Picking one of its lamps that's still to be
+  asked only goes to that lamp.
 - **Skip** passes over the lamp that's being asked about, or a listed one before you confirm. It
   stays out of the trips until you pick it. The skips are forgotten once only skipped lamps are
   waiting, or on a reload.
 - **"Start that trip again"** is for a wrongly set dimmer. It erases the latest trip's answers, and
-  the first of those lamps leads the next trip. It's offered until you confirm another trip, leave
-  the step, reload or change the job in another way. One Undo brings the answers back.
+  the first of those lamps leads the next trip. It's offered until you confirm another trip, or a
+  different setting in another tab, leave the step, reload or change the job in another way. One
+  Undo brings the answers back.
 - **Undo** takes back one answer, and asks about its lamp again. If its trip has ended, that lamp
   leads the next.
 
 Three rules always hold:
 
 - A retest's answer is filed only for the lamp that was shown, under the setting that was last
-  confirmed. No lamp keeps two answers from one confirmation.
+  confirmed, in any tab. No lamp keeps two answers from one confirmation.
 - A lamp's retests and verdict depend on no other lamp's answers, whichever lamps share its trips.
 - Skipping loses no answer, and starting a trip again erases none but that trip's.
+
+## Several tabs
+
+Tabs share the job. If one has missed another's changes, its next change is refused with a notice,
+and it catches up.
+
+They share the dimmers too, and one rule always holds: an answer, in a round or a retest, is filed
+only under the setting that was last confirmed, in any tab.
+
+- Once another tab has confirmed a different setting, a tab takes no answer until you confirm there
+  again, even if its own setting has since come back. If it missed that news, it refuses the answer
+  with a notice.
+- Confirming the same channels interrupts no other tab, whether it's for a round or a trip.
+- The practice house has dimmers of its own, so it neither interrupts a tab nor is interrupted.
+- Confirming is no step of Undo, and isn't in a saved file.
+
+Tabs hear of each other only through the browser's storage. While that's full or blocked, the page
+says that it couldn't save, and each tab knows only of its own answers and confirmations.
 
 ## Accepting a hunch
 
@@ -169,7 +189,7 @@ warning. However many are wrong:
 - Its retests come to an end, whatever is answered, so long as its rounds' answers aren't changed.
   The proved limit is in the thousands, so that they end soon is only tested.
 
-**The answers** (job.stet, question.stet, walk.stet and session.stet).
+**The answers** (job.stet, question.stet, walk.stet, confirmation.stet and session.stet).
 
 - A round's question has the setting that its answer will be judged against.
 - An answer is filed under its question's lamp, and its round or retest setting. Lamps are told
@@ -179,6 +199,9 @@ warning. However many are wrong:
 - A Lit or a Dark is taken only while the page has the dimmers down as set for that round, or for a
   trip with that lamp and setting. That it asks you to set them again, once it has shown another
   setting, is only tested. This proof rests on Stet's experimental model of a page.
+- Before it takes one, it reads the last confirmation again. That has to have the answer's setting,
+  and be the one that this tab last made. Confirming changes that record just when the setting is a
+  different one. That every confirmation is recorded, and reaches the other tabs, is only tested.
 - The walk doesn't end while a question is unanswered. Skipping or going to a round loses no answer,
   and starting a round again erases only that round's.
 - Adding, renaming, moving or removing a room or a lamp changes no answer of any lamp that's left.
@@ -248,6 +271,8 @@ The helper's made-up answers go only into the practice house. That's checked on 
   tested from the start.
 - That a tab which has missed another's changes can't save over them, and that nothing that's typed
   in the practice house reaches the real one.
+- Which tabs a confirmation interrupts, and that their trips end. Three tabs act at random, one of
+  them missing news, and are compared with a model of the dimmers, in tabs.tests.
 - That the questions come in walking order, and that the dimmers have to be set again after another
   setting has been shown.
 - When a trip ends, how long a pick, a skip and "Start that trip again" last, and which lamp leads
@@ -285,8 +310,6 @@ The helper's made-up answers go only into the practice house. That's checked on 
 - "60" and "1.5" are plain numbers. "GU10", "60cm" and "60×30" aren't, so "Panel 60×30 x 2" is two
   lamps. "Box 60×30×20" is one.
 - The browser keeps one job. Save it to a file to keep more, or to move it to another device.
-- Tabs share that job. If one has missed another's changes, its next change is refused with a
-  notice, and it catches up.
 - A file that breaks the job's rules is refused, as one with a blank name is. If the browser's own
   job does, as an earlier version allowed, it's mended without a notice, so that the work isn't
   lost. A blank name becomes "Room" or "Lamp", a repeat is numbered, and a lamp with an answer about
@@ -300,9 +323,9 @@ The helper's made-up answers go only into the practice house. That's checked on 
 ## The code
 
 In site/src, the rules are in plan, wiring, evidence, verdict and retest, with lemmas in proofs/.
-The house and the walk are in job, names, walk, question, trip, itinerary, findings, schedule and
-practice. None of those has a var or a view. The page's state is in state and session, and its
-screens are in views/.
+The house and the walk are in job, names, walk, question, confirmation, trip, itinerary, findings,
+schedule and practice. None of those has a var or a view. The page's state is in state and session,
+and its screens are in views/.
 
 It uses Stet's look, data table, sortable lists, undo, tabs, dialogs, toasts, shortcuts, icons and
 file button. It leaves out widgets/menus, since its few commands fit on the page as buttons. The

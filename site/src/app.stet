@@ -22,6 +22,11 @@ import ./views/welcome { Welcome }
 claim never uses Lamp.mark except [session.answer, practice.fill_in]
 claim never uses Lamp.add_retest except [session.answer]
 
+// It goes by what the tabs have saved of the dimmers, and not by what this one has heard.
+claim before session.keep_answer(_, _, _, confirmed) {
+  state.read_last_confirmed() returned confirmed
+}
+
 // A trip starts, and its answers are erased, only when she says so.
 claim never uses Itinerary.confirm except [session.confirm_dimmers]
 claim never uses Trip.erase_answers except [session.restart_trip]

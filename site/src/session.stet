@@ -1,4 +1,6 @@
 // What the installer is doing just now, and the question that's in front of her.
+import widgets/toasts
+import ./confirmation { Confirmation }
 import ./findings { headline }
 import ./itinerary { Itinerary }
 import ./job { Job, Place }
@@ -23,6 +25,9 @@ pub var step: Step? = if state.job == Job() { none } else { step_due() }
 var round_on_dimmers: Trial? = none
 
 pub var itinerary = Itinerary()
+
+// What she last confirmed in this tab, which stands until another confirms a different setting.
+var confirmed_here: Confirmation? = none
 
 // The lamp whose details are open.
 var shown_lamp: Int? = none
@@ -50,13 +55,13 @@ pub live trip: Trip? = if @step == :retests {
 }
 
 // No answer is taken until the dimmers are set for the question.
-pub live are_dimmers_set =
-  @question is some(asked) and is_set_for(asked, @round_on_dimmers, @itinerary)
+pub live are_dimmers_set = @question is some(asked) and is_set_for(asked, state.last_confirmed)
 
-fn is_set_for(asked: Question, round: Trial?, trips: Itinerary) -> Bool {
+fn is_set_for(asked: Question, last: Confirmation) -> Bool {
+  if @confirmed_here != last or last.on != asked.trial.on { return false }
   match asked.trial.kind {
-    :round(_) => round == asked.trial
-    :retest(_, _, _) => trips.is_set_for(asked)
+    :round(_) => @round_on_dimmers == asked.trial
+    :retest(_, _, _) => @itinerary.is_set_for(asked)
   }
 }
 
@@ -65,6 +70,15 @@ task doubt_the_dimmers {
   restart on @question?.trial
 
   if not @are_dimmers_set { @round_on_dimmers = none }
+}
+
+task follow_the_dimmers {
+  restart on state.last_confirmed
+
+  if @confirmed_here != state.last_confirmed {
+    @round_on_dimmers = none
+    @itinerary.forget_trip()
+  }
 }
 
 task follow_the_job {
@@ -126,6 +140,9 @@ pub fn go_to(step: Step) {
 }
 
 pub fn confirm_dimmers() {
+  on = copy @question?.trial.on else return
+  state.confirm(on)
+  @confirmed_here = state.last_confirmed
   if copy @trip is some(shown) {
     @itinerary.confirm(shown, state.job)
   } else {
@@ -137,10 +154,12 @@ pub fn confirm_dimmers() {
 
 pub fn answer(is_lit: Bool) {
   asked = copy @question else return
-  if not is_set_for(asked, @round_on_dimmers, @itinerary) { return }
+  if not @are_dimmers_set { return }
+  last = state.read_last_confirmed()
+  if not is_set_for(asked, last) { return refuse_answer() }
   @echo = "{asked.stop.title()} was {if is_lit { "lit" } else { "dark" }}."
   retested = retested_count()
-  if not state.change(job => keep_answer(edit job, asked, is_lit)) { return }
+  if not state.change(job => keep_answer(edit job, asked, is_lit, last)) { return }
   if retested_count() < retested { @echo += " Its retests were erased." }
   if asked.trial.kind is :retest(lamp_id, _, _) {
     @itinerary.note_answer(state.job, state.to_retest)
@@ -148,7 +167,19 @@ pub fn answer(is_lit: Bool) {
   }
 }
 
-fn keep_answer(edit job: Job, asked: Question, is_lit: Bool) {
+// If this tab missed the dimmers' changing, it may be asking about an old job too.
+fn refuse_answer() {
+  @echo = ""
+  state.read_job_again()
+  toasts.show(
+    "The dimmers were changed in another tab, so that answer wasn't taken. Set them again.",
+    kind: :warning,
+  )
+}
+
+fn keep_answer(edit job: Job, asked: Question, is_lit: Bool, last: Confirmation) {
+  // The setting is the one that any tab confirmed last, and no other has come since this tab did.
+  proved require last.on == asked.trial.on and @confirmed_here == last
   proved require if asked.trial.kind is :round(_) {
     @round_on_dimmers == asked.trial
   } else {

@@ -2,9 +2,10 @@
 import storage
 import extra/undo
 import widgets/toasts
+import ./confirmation { Confirmation }
 import ./findings { find_all }
 import ./job { Job }
-import ./plan { Plan }
+import ./plan { Plan, Setting }
 import ./walk
 
 var history = undo.History<Job>.new(max_steps: 200)
@@ -22,6 +23,12 @@ var practice: Job? = none
 
 pub live is_practice = @practice is not none
 pub live job = @practice else @saved.value
+
+// The tabs share the dimmers as they do the job. They're kept apart from it, so that confirming is
+// no step of Undo and isn't in a file. The practice house has dimmers of its own.
+live dimmers = storage.slot("dimmers", Confirmation {})
+var practice_dimmers = Confirmation {}
+pub live last_confirmed = if @is_practice { @practice_dimmers } else { @dimmers.value }
 
 // This has its own name so that the plan isn't worked out again after every answer.
 live channel_count = @job.channel_count
@@ -86,6 +93,18 @@ fn keep(changed: Job) -> ignorable Bool {
 
   is_kept
 }
+
+pub fn confirm(on: Setting) {
+  if @is_practice { @practice_dimmers.confirm(on) } else { @dimmers.change(it => it.confirm(on)) }
+}
+
+// A tab that was frozen hasn't heard what the others have saved.
+pub fn read_last_confirmed() -> Confirmation {
+  @dimmers.read_again()
+  @last_confirmed
+}
+
+pub fn read_job_again() { @saved.read_again() }
 
 // Opens a practice job, or with none goes back to the saved one. Undo can't reach across this.
 pub fn set_practice(job: Job?) {

@@ -3,7 +3,8 @@ import test_tabs { BrowserTab, TabStorageArea, css, open_tab }
 import ./helpers { fitted, three_slips }
 import ./job { Job }
 import ./page_helpers {
-  open_hall, open_walked, press_keys, retest_counts, saved_job, shown_setting, take_trips, text_of,
+  next_trip, open_hall, open_walked, press_keys, retest_counts, saved_job, shown_setting,
+  take_trips, text_of,
 }
 import ./plan { Plan, Setting }
 
@@ -200,4 +201,40 @@ test "a tab that has missed the news refuses an answer, even if its setting has 
   expect text_of(first, "h2") == text_of(second, "h2")
   press_keys(first, "cl")
   expect saved_job(first).lamps().sum(lamp => lamp.marks.size) == 2
+}
+
+test "confirming is no step of Undo, and isn't in a saved file" {
+  tab = open_walked(three_slips)
+  tab.click("House")
+  tab.click("Save to a file")
+  tab.click(css("[role=tab] .step-retests"))
+  tab.press("c")
+  expect tab.is_visible("Lit") and tab.is_disabled("Undo")
+  tab.click("House")
+  tab.click("Save to a file")
+  expect tab.downloads()[1].body == tab.downloads()[0].body
+}
+
+test "a refused answer loses none that's waiting for room in the browser's storage" {
+  first = open_walked(three_slips)
+  second = open_beside(first, "second")
+  first.press("c")
+  first.set_storage_full(true)
+  first.press("l")
+  second.click("Retest Hall, B")
+  second.press("c")
+  first.set_storage_full(false)
+  first.store(:local, "dimmers", second.stored(:local, "dimmers"), is_heard: false)
+  first.press("l")
+  expect first.is_visible(refusal) and next_trip(first) == "1 for B, D"
+  press_keys(first, "cl")
+  expect retest_counts(first) == [1, 1, 0, 0]
+}
+
+test "answers are taken over several settings while the browser's storage is full" {
+  tab = open_hall("A")
+  press_keys(tab, "cl")
+  tab.set_storage_full(true)
+  press_keys(tab, "cdcl")
+  expect text_of(tab, "h2") == "Round 4 of 11"
 }
