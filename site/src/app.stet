@@ -31,6 +31,10 @@ claim before session.keep_answer(_, _, _, confirmed) {
 claim never uses Itinerary.confirm except [session.confirm_dimmers]
 claim never uses Trip.erase_answers except [session.restart_trip]
 
+// A room or a lamp that has an answer is removed only when she has said yes.
+claim before Job.remove_room(job, id) { not job.has_answers_in(id) or dialog.confirm returned true }
+claim before Job.remove_lamp(job, id) { not job.has_answers_in(id) or dialog.confirm returned true }
+
 // A lamp is accepted only by its button.
 claim never uses Job.accept except [session.accept]
 

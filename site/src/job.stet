@@ -169,6 +169,13 @@ fn unused_id(taken: [Int]) -> Int {
 
 pub fn Job.has_answers(self) -> Bool { @lamps().any(lamp => lamp.has_answers()) }
 
+// Whether the room or the lamp that has this id has an answer to lose.
+pub fn Job.has_answers_in(self, id: Int) -> Bool {
+  @rooms.any(
+    room => room.lamps.any(lamp => (room.id == id or lamp.id == id) and lamp.has_answers())
+  )
+}
+
 pub fn Lamp.has_answers(self) -> Bool { not @marks.is_empty() or not @retests.is_empty() }
 
 // The lamp may have been repaired, and then its old retests would overrule its new answers. A round
@@ -314,6 +321,16 @@ pub spec fn keeps_other_answers(before: Job, after: Job, removed_id: Int?) -> Bo
   }
 }
 
+// Whether every answer is still there, though lamps that had none may have gone.
+pub spec fn loses_no_answer(before: Job, after: Job) -> Bool {
+  every room in before.rooms {
+    every lamp in room.lamps {
+      (lamp.marks.is_empty() and lamp.retests.is_empty())
+        or any kept in after.rooms { kept.has_answers_of(lamp) }
+    }
+  }
+}
+
 pub spec fn Room.has_answers_of(self, lamp: Lamp) -> Bool {
   any kept in @lamps { identical(kept, Lamp { ..lamp, name: kept.name }) }
 }
@@ -351,6 +368,7 @@ pub fn Job.move_room(edit self, move: Move<Int>) {
 
 pub fn Job.remove_room(edit self, room_id: Int) {
   claim keeps_other_answers(old self, self, room_id)
+  claim old @has_answers_in(room_id) or loses_no_answer(old self, self)
 
   @rooms.retain(room => room.id != room_id)
 }
@@ -388,6 +406,7 @@ pub fn Job.move_lamp(edit self, room_id: Int, move: Move<Int>) {
 
 pub fn Job.remove_lamp(edit self, lamp_id: Int) {
   claim keeps_other_answers(old self, self, lamp_id)
+  claim old @has_answers_in(lamp_id) or loses_no_answer(old self, self)
 
   for edit room in @rooms { room.lamps.retain(lamp => lamp.id != lamp_id) }
 }
