@@ -22,6 +22,10 @@ makes Spot 1 to Spot 4. A larger number stays in the name, and so does a size. T
 between two plain numbers, with a space on both sides or on neither. So "Panel 60 x 30" and "Panel
 60×30" are one lamp each, while "Panel 60 x 30 x2", "PAR 38 x2" and "GU10 x 2" are two.
 
+Removing a lamp that has any answer, or a room with such a lamp, asks first. So a removal never
+loses an answer unasked. If another tab changes the rooms or their answers while you're being asked,
+nothing is removed, and a notice says so.
+
 If a lamp has been repaired, test it from the start. That button is in its details, and a round
 offers it, with a warning, whenever it asks about a lamp that has retests. Just answering the rounds
 again can keep an old fault, since the page can't tell a repair from a second look. An answer erases
@@ -205,6 +209,9 @@ warning. However many are wrong:
 - The walk doesn't end while a question is unanswered. Skipping or going to a round loses no answer,
   and starting a round again erases only that round's.
 - Adding, renaming, moving or removing a room or a lamp changes no answer of any lamp that's left.
+- A room or a lamp that has an answer is removed only after a yes to a question, and removing any
+  other loses no answer. This rests on Stet's model of a page too. That the question names the right
+  one, and isn't asked when there's no answer to lose, is only tested.
 - Changing the number of channels erases the answers.
 - "Switch every channel on" and "off" are said only when they're true. Otherwise the channels are
   grouped into runs, such as 5–8, that cover just those to switch on. Joining the runs into a

@@ -85,13 +85,17 @@ fn keep(changed: Job) -> ignorable Bool {
 
   if not is_kept {
     @history.clear()
-    toasts.show(
-      "The job had changed in another tab, so that wasn't done. It's up to date now.",
-      kind: :warning,
-    )
+    say_outdated()
   }
 
   is_kept
+}
+
+pub fn say_outdated() {
+  toasts.show(
+    "The job had changed in another tab, so that wasn't done. It's up to date now.",
+    kind: :warning,
+  )
 }
 
 pub fn confirm(on: Setting) {

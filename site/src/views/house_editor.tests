@@ -219,8 +219,7 @@ test "no edit that the House step offers changes an answer" {
   }
 
   expect_answers_kept(tab, job, ["D", "B", "G", "C", "F", "E"])
-  tab.click("Remove Hall, C")
-  tab.click("Remove Den")
+  for target in ["Remove Hall, C", "Remove", "Remove Den", "Remove"] { tab.click(target) }
   expect_answers_kept(tab, job, ["B", "G", "F", "E"])
 }
 

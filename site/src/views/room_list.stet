@@ -1,6 +1,7 @@
 // The rooms and their lamps, which can be renamed, removed and put in walking order.
 import icons { Icon }
 import extra/sortable { Sortable }
+import widgets/dialog
 import ../job { Floor, Room }
 import ../session
 import ../state
@@ -43,7 +44,7 @@ view RoomCard(room: Room) {
       <button
         class="ghost icon"
         aria-label="Remove {room.name}"
-        on.click={state.change(job => job.remove_room(room.id))}
+        on.click={remove_room(room.id, room.name)}
       >
         <Icon name={icons.trash_2}/>
       </button>
@@ -74,12 +75,45 @@ view LampChips(room: Room) {
       <button
         class="ghost icon small"
         aria-label="Remove {room.name}, {lamp.name}"
-        on.click={state.change(job => job.remove_lamp(lamp.id))}
+        on.click={remove_lamp(lamp.id, "{room.name}, {lamp.name}")}
       >
         <Icon name={icons.x}/>
       </button>
     }
   </Sortable>
+}
+
+action remove_room(id: Int, name: Text) {
+  skip if running
+
+  must_ask = state.job.has_answers_in(id)
+  if must_ask and not await may_remove(name, "Its lamps' answers will be lost.") { return }
+  state.change(job => job.remove_room(id))
+}
+
+action remove_lamp(id: Int, title: Text) {
+  skip if running
+
+  must_ask = state.job.has_answers_in(id)
+  if must_ask and not await may_remove(title, "Its answers will be lost.") { return }
+  state.change(job => job.remove_lamp(id))
+}
+
+// Her yes is about the house as it was. If another tab has changed that meanwhile, the same id may
+// stand for other answers.
+fn may_remove(name: Str, loss: Str) -> Bool {
+  shown = copy state.job.rooms
+  if not await dialog.confirm(
+    "Remove {name}?",
+    detail: loss,
+    accept: "Remove",
+    is_destructive: true,
+  ) {
+    return false
+  }
+
+  if state.job.rooms != shown { state.say_outdated() }
+  state.job.rooms == shown
 }
 
 // Lamps are added on Enter or on leaving the field, so that none is left typed in but not listed.
