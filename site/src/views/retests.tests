@@ -1,7 +1,9 @@
-import test_tabs { css, open_tab }
+import test_tabs { BrowserTab, css, open_tab }
+import ../job { Job, Lamp, Room }
 import ../page_helpers {
-  answer_as, dots, open_cottage, open_hall, press_keys, text_of, walk_cottage,
+  answer_as, dots, open_cottage, open_hall, open_saved, press_keys, text_of, walk_cottage,
 }
+import ../plan { ChannelCount, Plan }
 import ../wiring { Wiring }
 
 with test_tabs
@@ -90,4 +92,52 @@ test "a lamp that an earlier version called always lit opens needing two retests
   }
 
   expect text_of(tab, "#echo") == "Hall, Lantern was lit. That settles it. Always lit."
+}
+
+// Gives these answers to the hall's lamp, each to its own retest with every channel on.
+fn answer_with_all_on(tab: BrowserTab, keys: Str) {
+  for key in keys.chars {
+    expect text_of(tab, "#order, .queued small") == "Switch every channel on. | Needs a retest"
+    expect tab.count(css(".accept")) == 0
+    press_keys(tab, "c{key}")
+  }
+
+  expect text_of(tab, "h2") == "Nothing is left to retest"
+}
+
+test "a lamp whose bulb blew in the rounds is retested with every channel on, until two agree" {
+  tab = open_hall("A")
+  press_keys(tab, "clcl" + "cd".repeat(9))
+  expect tab.attribute(css("aside .lamp"), "aria-label") == "Hall, A: Needs a retest"
+  tab.click("Go to the retests")
+  (keys, verdict) = each(
+    ("dd", "Always dark"),
+    ("ll", "Follows no channel"),
+    ("ldd", "Always dark"),
+    ("dll", "Follows no channel"),
+  )
+  answer_with_all_on(tab, keys)
+  expect text_of(tab, ".queued small") == verdict
+}
+
+test "so is one in a saved job, among forty channels or 150" {
+  (count, lit_rounds) = each((40, 2), (150, 3))
+  channel_count = ChannelCount(count)
+  marks = Map.of(Plan(channel_count).round_indexes(), round => (round, round < lit_rounds))
+  hall = Room { id: 1, name: "Hall", floor: :ground, lamps: [Lamp { id: 2, name: "A", marks }] }
+  tab = open_saved(Job { channel_count, rooms: [hall] })
+  expect tab.attribute(css("aside .lamp"), "aria-label") == "Hall, A: Needs a retest"
+  (keys, verdict) =
+    each(("dd", "Always dark"), ("ll", "Follows no channel"), ("ldd", "Always dark"))
+  answer_with_all_on(tab, keys)
+  expect text_of(tab, ".queued small") == verdict
+}
+
+test "one lit retest doesn't settle a lamp that was lit once, and one that never was needs none" {
+  tab = open_hall("A, B")
+  press_keys(tab, "cld" + "cdd".repeat(10))
+  expect tab.is_visible("Hall, B: Always dark")
+  tab.click("Go to the retests")
+  answer_with_all_on(tab, "ldd")
+  expect text_of(tab, ".queued strong, .queued small") == "Hall, A | Always dark"
 }
