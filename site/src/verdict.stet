@@ -73,9 +73,27 @@ pub fn judge(plan: Plan, marks: Marks, retests: [Answer], accepted: Int? = none)
         or Wiring { feeds: found }.contrary_answers(all_answers(plan, marks, retests)) >= 3)
   }
 
+  // What must never happen: she's sent after a sensor by a lamp that has had no retest.
+  claim if result == :erratic { not retests.is_empty() }
+
   // A lamp that was dark in every round is a fault, with no retest.
   claim if every round in 0..plan.rounds.size { marks.get(round) == false } {
     result == :always_dark
+  }
+
+  // Any other whose rounds leave no channel to suspect waits until two retests with every channel
+  // on agree, whatever other retests it has had.
+  spec lit_with_all_on = retests.count(answer => answer.is_lit and plan.is_all_on(answer.on))
+  spec dark_with_all_on = retests.count(answer => not answer.is_lit and plan.is_all_on(answer.on))
+  claim if result != :unfinished
+      and (any round in 0..plan.rounds.size { marks.get(round) == true })
+      and suspects(all_answers(plan, marks, retests)[..plan.rounds.size], plan.channel_count)
+        .is_empty() {
+    if dark_with_all_on >= 2 {
+      result == :always_dark
+    } else {
+      result == if lit_with_all_on >= 2 { :erratic } else { :needs_retest }
+    }
   }
 
   // One that was lit in every round is never put on one channel, whatever its retests say. It waits
