@@ -116,16 +116,22 @@ Two rules always hold:
 Each channel is on in its own pattern of rounds, and any two patterns differ in at least four.
 Nothing is believed until it has been seen twice. A channel is ruled out when the lamp has been dark
 twice with that channel on. It's a feed when the lamp has been lit twice with no other suspect on.
-If every channel gets ruled out, each is given one more chance before the lamp is called a fault.
+If every channel gets ruled out, each is given one more chance.
 
 A lamp that was lit in every round may be always live, or crossed on channels that cover every round
 between them. So it's retested with every channel off, until two of those retests agree. If it was
 lit, it's "Always lit", and if it was dark, its feeds are tracked down.
 
+A lamp whose rounds leave no channel to suspect, even after that chance, may have had its bulb blow.
+So it's retested with every channel on, until two of those retests agree. If it was dark, it's
+"Always dark", and if it was lit, it "Follows no channel". One that was dark in every round needs no
+retest. A bulb that blows late enough to leave a suspect is retested on that suspect instead, and
+can still end as "Follows no channel".
+
 When the retests end on a channel, or on crossed ones, the page counts the lamp's answers, in rounds
 and retests, that this wiring wouldn't give. With three or more, the lamp "Follows no channel". That
 doesn't catch every lamp that lights at random, as on a sensor. Of 1,000 among forty channels, about
-210 still get a channel, and about 165 are called crossed. Such a lamp can also take many retests.
+200 still get a channel, and about 165 are called crossed. Such a lamp can also take many retests.
 One that was mostly lit took 138 among 150 channels.
 
 | Channels | 1–7 | 8 | 9 | 10–30 | 31–66 | 67–72 | 73–150 |
@@ -165,6 +171,10 @@ warning. However many are wrong:
 
 - A lamp with a round unanswered gets no channel and no fault.
 - A lamp that was dark in every round is reported as always dark, with no retest.
+- No lamp "Follows no channel" before it has had a retest.
+- A lamp that was lit in some round, but whose rounds leave no channel to suspect, waits until two
+  retests with every channel on agree. If they were dark it's always dark, and if they were lit it
+  follows no channel.
 - A lamp that was lit in every round is never put on a single channel. It waits until two retests
   with every channel off agree. No lamp is reported as always lit until two of those have shown it
   lit.
@@ -189,7 +199,8 @@ warning. However many are wrong:
 
 **The retests** (retest.stet).
 
-- A lamp that needs a retest always gets a question.
+- A lamp that needs a retest always gets a question. If its rounds leave no channel to suspect, that
+  has every channel on.
 - Its retests come to an end, whatever is answered, so long as its rounds' answers aren't changed.
   The proved limit is in the thousands, so that they end soon is only tested.
 

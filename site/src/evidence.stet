@@ -39,6 +39,13 @@ pub fn suspects(answers: [Answer], channel_count: ChannelCount) -> List<Int> {
   if likely.is_empty() { channels.filter(channel => strikes(answers, channel) < 3) } else { likely }
 }
 
+// This is asked of every lamp, so it stops at the first channel that has a chance left.
+pub fn has_no_suspect(answers: [Answer], channel_count: ChannelCount) -> Bool {
+  claim result == suspects(answers, channel_count).is_empty()
+
+  every channel in 1..=channel_count { strikes(answers, channel) >= 3 }
+}
+
 pub spec fn is_suspect(answers: [Answer], channel_count: ChannelCount, channel: Int) -> Bool {
   has_last_chance = every other in 1..=channel_count { strikes(answers, other) >= 2 }
   1 <= channel <= channel_count and strikes(answers, channel) < if has_last_chance { 3 } else { 2 }

@@ -5,8 +5,8 @@ import ./evidence {
 }
 import ./plan { ChannelCount, Plan, Setting }
 import ./verdict {
-  Marks, all_answers, judge, may_be_always_live, times_dark_with_all_off, times_dark_with_all_on,
-  times_lit_with_all_off, was_lit_alone,
+  Marks, all_answers, judge, may_be_always_live, may_have_died, times_dark_with_all_off,
+  times_dark_with_all_on, times_lit_with_all_off, times_lit_with_all_on, was_lit_alone,
 }
 import ./wiring { Answer }
 
@@ -30,6 +30,11 @@ pub fn next_retest(plan: Plan, marks: Marks, retests: [Answer]) -> Retest? {
     retest.on.is_empty()
   }
 
+  // One whose rounds leave no channel to suspect is only ever tried with every channel on.
+  claim if result is some(retest) and may_have_died(plan, all_answers(plan, marks, retests)) {
+    plan.is_all_on(retest.on)
+  }
+
   // Either answer to it will tell us something, which is why the retests end.
   claim if result is some(retest) {
     is_worth_asking(plan, all_answers(plan, marks, retests), retests, retest.on)
@@ -37,11 +42,14 @@ pub fn next_retest(plan: Plan, marks: Marks, retests: [Answer]) -> Retest? {
 
   if judge(plan, marks, retests) != :needs_retest { return none }
   answers = all_answers(plan, marks, retests)
+  proof verdict.no_suspect_comes_back(plan, marks, retests, answers)
   if times_dark(answers) < 2 or may_be_always_live(plan, marks, retests) {
     return Retest { on: Set(), aim: :all_off }
   }
 
-  if times_lit(answers) < 2 { return Retest { on: plan.all_on(), aim: :all_on } }
+  if times_lit(answers) < 2 or may_have_died(plan, answers) {
+    return Retest { on: plan.all_on(), aim: :all_on }
+  }
 
   found = suspects(answers, plan.channel_count)
   confirmed = found.filter(channel => was_lit_alone(retests, channel))

@@ -66,6 +66,19 @@ test "a lamp that was lit in every round is tried with all off, whatever retests
   expect judge(plan, marks, retests) == :always_lit
 }
 
+test "a lamp whose rounds leave no suspect is tried with all on, whatever retests it had before" {
+  plan = Plan(40)
+  marks = Map.of(plan.round_indexes(), round => (round, round < 2))
+  var retests = List.filled(2, Answer { on: each(Set(), Set.of([9])), is_lit: true })
+  is_lit = each(false, true)
+  for _ in 0..2 {
+    expect next_retest(plan, marks, retests) == Retest { on: plan.all_on(), aim: :all_on }
+    retests.push(Answer { on: plan.all_on(), is_lit })
+  }
+
+  expect judge(plan, marks, retests) == if is_lit { Verdict.erratic } else { :always_dark }
+}
+
 test "both channels of any crossed lamp are found, in at most twelve retests" {
   set_time_limit(120s)
   plan = Plan(40)

@@ -1,7 +1,7 @@
 // What the page says of a lamp, given its answers.
 import ./evidence {
-  is_shown_to_feed, known_feeds, points_at, strikes, suspects, times_contradicted, times_dark,
-  times_lit,
+  has_no_suspect, is_shown_to_feed, known_feeds, points_at, strikes, suspects, times_contradicted,
+  times_dark, times_lit,
 }
 import ./plan {
   ChannelCount, Plan, are_channels_in_order, is_varied, stands_apart, times_on_without,
@@ -127,6 +127,9 @@ pub fn judge(plan: Plan, marks: Marks, retests: [Answer], accepted: Int? = none)
   claim if result == :needs_retest {
     is_in_doubt(plan, all_answers(plan, marks, retests), retests)
       or (may_be_always_live(plan, marks, retests) and times_lit_with_all_off(retests) < 2)
+      or (may_have_died(plan, all_answers(plan, marks, retests))
+        and dark_with_all_on < 2
+        and lit_with_all_on < 2)
   }
 
   if not is_finished(plan, marks) { return :unfinished }
@@ -151,12 +154,17 @@ pub fn judge(plan: Plan, marks: Marks, retests: [Answer], accepted: Int? = none)
     slip_is_no_other_fault(plan, marks, retests, answers, wiring)
   }
 
+  proof no_suspect_comes_back(plan, marks, retests, answers)
   if is_always(plan, marks, false) { return :always_dark }
   if may_be_always_live(plan, marks, retests) {
     return if times_lit_with_all_off(retests) >= 2 { :always_lit } else { :needs_retest }
   }
 
   if times_dark_with_all_on(plan, retests) >= 2 { return :always_dark }
+  if may_have_died(plan, answers) {
+    return if times_lit_with_all_on(plan, retests) >= 2 { :erratic } else { :needs_retest }
+  }
+
   if times_lit_with_all_off(retests) >= 2 { return :always_lit }
 
   if times_lit(answers) < 2 { return :needs_retest }
@@ -243,7 +251,7 @@ pub proof fn acceptance_replaces_a_retest(
     answers = all_answers(plan, marks, retests)
     prove is_one_slip_from(answers, channel)
     slip_is_no_fault(plan, marks, retests, answers, channel)
-    prove not fits(plan, marks, channel)
+    slip_spoils_the_fit(plan, marks, answers, channel)
     prove is_shown_to_feed(answers, channel, suspects(answers, plan.channel_count))
     prove times_lit(answers) >= 2
   }
@@ -288,6 +296,12 @@ pub fn may_be_always_live(plan: Plan, marks: Marks, retests: [Answer]) -> Bool {
   is_always(plan, marks, true) and times_dark_with_all_off(retests) < 2
 }
 
+// If its rounds leave no channel to suspect, only switching every channel on tells a lamp that has
+// died from one that lights when it likes. `answers` are as `all_answers` gives them.
+pub fn may_have_died(plan: Plan, answers: [Answer]) -> Bool {
+  has_no_suspect(answers[..plan.rounds.size], plan.channel_count)
+}
+
 // Whether the lamp was lit in just the rounds that this channel was on in.
 pub fn fits(plan: Plan, marks: Marks, channel: Int) -> Bool {
   claim result == not any round, setting in plan.rounds { marks.get(round) != setting.has(channel) }
@@ -303,6 +317,10 @@ pub fn was_lit_alone(retests: [Answer], channel: Int) -> Bool {
 
 pub fn times_dark_with_all_on(plan: Plan, retests: [Answer]) -> Int {
   retests.count(answer => not answer.is_lit and plan.is_all_on(answer.on))
+}
+
+pub fn times_lit_with_all_on(plan: Plan, retests: [Answer]) -> Int {
+  retests.count(answer => answer.is_lit and plan.is_all_on(answer.on))
 }
 
 pub fn times_lit_with_all_off(retests: [Answer]) -> Int {

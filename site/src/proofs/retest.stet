@@ -30,7 +30,9 @@ spec fn is_worth_asking(plan: Plan, answers: [Answer], retests: [Answer], on: Se
   opaque
 
   (on.is_empty() and times_dark_with_all_off(retests) < 2 and times_lit_with_all_off(retests) < 2)
-    or (plan.is_all_on(on) and times_lit(answers) < 2 and times_dark_with_all_on(plan, retests) < 2)
+    or (plan.is_all_on(on)
+      and times_lit_with_all_on(plan, retests) < 2
+      and times_dark_with_all_on(plan, retests) < 2)
     or (any channel in 1..=plan.channel_count {
       is_just(on, channel)
         and strikes(answers, channel) < 3
@@ -152,7 +154,7 @@ spec fn channel_tallies(answers: [Answer], retests: [Answer], count: Int) -> Int
 spec fn tallies(plan: Plan, answers: [Answer], retests: [Answer]) -> Int {
   channel_tallies(answers, retests, plan.channel_count)
     + min(times_dark_with_all_off(retests), 2)
-    + min(times_lit(answers), 2)
+    + min(times_lit_with_all_on(plan, retests), 2)
     + min(times_lit_with_all_off(retests), 2)
     + min(times_dark_with_all_on(plan, retests), 2)
 }
@@ -205,7 +207,8 @@ proof fn answer_makes_progress(plan: Plan, answers: [Answer], retests: [Answer])
   (earlier, earlier_retests) = (but_last(answers), but_last(retests))
   prove times_dark_with_all_off(retests)
     == times_dark_with_all_off(earlier_retests) + Int(not last.is_lit and last.on.is_empty())
-  prove times_lit(answers) == times_lit(earlier) + Int(last.is_lit)
+  prove times_lit_with_all_on(plan, retests)
+    == times_lit_with_all_on(plan, earlier_retests) + Int(last.is_lit and plan.is_all_on(last.on))
   prove times_lit_with_all_off(retests)
     == times_lit_with_all_off(earlier_retests) + Int(last.is_lit and last.on.is_empty())
   prove times_dark_with_all_on(plan, retests)

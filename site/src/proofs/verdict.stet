@@ -139,6 +139,31 @@ proof fn retests_show_no_other_fault(plan: Plan, retests: [Answer], wiring: Wiri
   }
 }
 
+// Retests take no strike away, so what the rounds have ruled out stays so. With one wrong answer,
+// only a dead lamp gets that many.
+pub proof fn no_suspect_comes_back(plan: Plan, marks: Marks, retests: [Answer], answers: [Answer]) {
+  require answers.size >= plan.rounds.size and are_rounds(answers[..plan.rounds.size], plan, marks)
+  require answers.size <= Size.max_items() and identical(answers[plan.rounds.size..], retests)
+  claim if may_have_died(plan, answers) {
+    not is_always(plan, marks, true)
+      and times_dark(answers) >= 2
+      and suspects(answers, plan.channel_count).is_empty()
+      and every wiring: Wiring {
+        if wiring.explains(answers, plan.channel_count) { wiring.feeds.is_empty() }
+      }
+  }
+
+  claim times_lit_with_all_on(plan, retests) <= times_lit(answers)
+
+  rounds = answers[..plan.rounds.size]
+  counts_no_more(retests, retests, it => it.is_lit and plan.is_all_on(it.on), it => it.is_lit)
+  if may_have_died(plan, answers) {
+    prove strikes(rounds, 1) >= 3
+    prove every channel in 1..=plan.channel_count { strikes(answers, channel) >= 3 }
+    prove known_feeds(answers, plan.channel_count) is some(found) and found.is_empty()
+  }
+}
+
 // A lamp on one channel is one of the wirings that `known_feeds` is right about.
 proof fn slip_adds_no_feed(answers: [Answer], count: ChannelCount, feeds: [Int], channel: Int) {
   require 1 <= channel <= count and is_one_slip_from(answers, channel)
@@ -226,6 +251,12 @@ proof fn pattern_is_enough(plan: Plan, marks: Marks, answers: [Answer], channel:
   prove if found.size > 1 { found[0] < found[1] }
   prove found.size == 1
   counts_no_more(answers, answers, it => it.is_lit, it => points_at(it, channel, found))
+}
+
+proof fn slip_spoils_the_fit(plan: Plan, marks: Marks, answers: [Answer], channel: Int) {
+  require are_rounds(answers, plan, marks)
+  require Wiring { feeds: [channel] }.contrary_answers(answers) == 1
+  claim not fits(plan, marks, channel)
 }
 
 proof fn pattern_rules_out(plan: Plan, marks: Marks, answers: [Answer], channel: Int, other: Int) {

@@ -131,7 +131,7 @@ test "a repeated answer keeps the retests, and a reversed one erases them until 
   expect lantern_details(tab) == ("Always dark.", 2)
   answer_again(tab, 3, "l")
   expect text_of(tab, "#echo") == "Hall, Lantern was lit. Its retests were erased."
-  expect lantern_details(tab) == ("Follows no channel.", 0)
+  expect lantern_details(tab) == ("Needs a retest.", 0)
   tab.click("Undo")
   expect tab.is_visible("Hall, Lantern: dark") and text_of(tab, "h2") == "Round 3 of 11"
   tab.click("Schedule")
