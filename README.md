@@ -214,9 +214,9 @@ warning. However many are wrong:
 - A Lit or a Dark is taken only while the page has the dimmers down as set for that round, or for a
   trip with that lamp and setting. That it asks you to set them again, once it has shown another
   setting, is only tested. This proof rests on Stet's experimental model of a page.
-- Before it takes one, it reads the last confirmation again. That has to have the answer's setting,
-  and be the one that this tab last made. Confirming changes that record just when the setting is a
-  different one. That every confirmation is recorded, and reaches the other tabs, is only tested.
+- The page's record of the last confirmation also has to have the answer's setting, and be as this
+  tab left it. Confirming changes that record just when the setting is a different one. That every
+  confirmation is saved there, and that a tab reads the newest before each answer, is only tested.
 - The walk doesn't end while a question is unanswered. Skipping or going to a round loses no answer,
   and starting a round again erases only that round's.
 - Adding, renaming, moving or removing a room or a lamp changes no answer of any lamp that's left.
@@ -335,6 +335,8 @@ The helper's made-up answers go only into the practice house. That's checked on 
   dropped.
 - If the browser's own job can't be read at all, the page starts empty, again without a notice, and
   the old text is set aside under the key "job.unread".
+- Only "Go to the rounds" and the tabs are held back by a number of channels that can't be used. Any
+  other way out of the House step, such as the page's title, drops it, and the job keeps its own.
 - A room that's typed in but not added isn't saved. "Go to the rounds" adds it, the Rounds tab
   leaves it in its field, and a reload loses it.
 
