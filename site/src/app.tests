@@ -2,7 +2,7 @@ import test_tabs { BrowserTab, css, open_tab, wait }
 import ./helpers { Fitted, one_joint, three_slips }
 import ./page_helpers {
   add_room, dots, next_trip, open_cottage, open_editor, open_walked, press_keys, text_of,
-  walk_cottage,
+  walk_cottage, walk_rounds,
 }
 
 with test_tabs
@@ -21,6 +21,38 @@ test "the welcome screen plays the rounds, and ends on the chandelier's channel"
   wait(14s)
   expect text_of(tab, ".caption") == "Only channel 12 has the chandelier's pattern."
   expect dots(tab, ".seen", 11) == "###..##...." and dots(tab, ".planned", 11) == "###..##...."
+}
+
+test "the README's example runs as shown" {
+  set_time_limit(120s)
+  tab = open_editor()
+  tab.type("Channels", "8")
+  add_room(tab, "Kitchen", "Ground floor", "Pendant, Spot x2")
+  add_room(tab, "Hall", "Ground floor", "Lantern, Sconce")
+  tab.click("Go to the rounds")
+  expect text_of(tab, "#order") == "Switch on 1, 6, 7, and all the others off."
+  walk_rounds(tab, ["..#.##..", "....#..#", "....#.##", "##.##.#.", "........"])
+  expect text_of(tab, "#outcome") == "2 lamps fit no pattern."
+  tab.click("Go to the retests")
+  expect tab.is_visible("Accept channel 5 for Kitchen, Spot 1")
+  for (trip, answer) in [
+    ("5 for Spot 1", "Lit"),
+    ("7 for Lantern", "Lit"),
+    ("2 for Lantern", "Lit"),
+    ("1 4 5 for Lantern", "Dark"),
+  ] {
+    expect next_trip(tab) == trip
+    tab.click("The channels are set")
+    tab.click(answer)
+  }
+
+  tab.click("See the schedule")
+  expect tab.texts(css(".stats dd")) == ["3 of 5", "2", "0"]
+  expect text_of(tab, "td .channel, td .name")
+    == "2 | Lantern | 3 | Pendant | 5 | Spot 1 | 5 | Spot 2 | 7 | Lantern"
+  expect text_of(tab, ".faults strong, .faults .badge")
+    == "Hall, Lantern | Crossed: channels 2 and 7 | Hall, Sconce | Always dark"
+  expect text_of(tab, "#unused") == "No lamp was found on 1, 4, 6, 8."
 }
 
 test "the practice house's wiring, faults and slips are all found" {

@@ -35,14 +35,18 @@ pub fn press_keys(tab: BrowserTab, keys: Str) {
   for key in keys.chars { tab.press("{key}") }
 }
 
-// Answers all seven of the cottage's rounds. Each lamp has a # for the rounds that it's lit in.
-pub fn walk_cottage(tab: BrowserTab, pendant: Str, spot: Str, bulb: Str) {
-  for round in 0..7 {
+// Answers every round. Each lamp, in walking order, has a # for the rounds that it's called lit in.
+pub fn walk_rounds(tab: BrowserTab, lamps: [Text]) {
+  for round in 0..lamps[0].size {
     tab.press("c")
-    for lamp in [pendant, spot, bulb] {
+    for lamp in lamps {
       tab.press(if lamp[round] == '#' { "l" } else { "d" })
     }
   }
+}
+
+pub fn walk_cottage(tab: BrowserTab, pendant: Str, spot: Str, bulb: Str) {
+  walk_rounds(tab, [pendant, spot, bulb])
 }
 
 // Reads back a row of dots in the same way.
@@ -63,9 +67,10 @@ pub fn open_crossed_cottage() -> BrowserTab {
   tab
 }
 
-// Opens the rounds of a house with forty channels, and these lamps in its hall.
-pub fn open_hall(lamps: Str) -> BrowserTab {
+// Opens the rounds of a house with these lamps in its hall.
+pub fn open_hall(lamps: Str, channel_count: Int = 40) -> BrowserTab {
   tab = open_editor()
+  tab.type("Channels", "{channel_count}")
   add_room(tab, "Hall", "Ground floor", lamps)
   tab.click("Go to the rounds")
   tab

@@ -4,7 +4,7 @@ import ./helpers { fitted, three_slips }
 import ./job { Job }
 import ./page_helpers {
   next_trip, open_hall, open_walked, press_keys, retest_counts, saved_job, shown_setting,
-  take_trips, text_of,
+  take_trips, text_of, walk_rounds,
 }
 import ./plan { Plan, Setting }
 
@@ -63,6 +63,21 @@ test "the same setting, or one in the practice house, interrupts no other tab" {
   before = saved_job(first)
   press_keys(first, "ld")
   expect saved_job(first) == before and first.is_visible("The channels are set")
+}
+
+test "a round and another tab's trip go on together if they have the same setting" {
+  first = open_hall("A", channel_count: 1)
+  walk_rounds(first, ["#######"])
+  first.click("Round 2: 1 of 1 answered")
+  expect text_of(first, "#order") == "Switch every channel off."
+  first.press("c")
+  second = open_tab("/")
+  expect text_of(second, "h2, #order") == "Retest 1 of Hall, A | Switch every channel off."
+  second.press("c")
+  expect [first, second].all(tab => tab.is_visible("Lit") and tab.is_visible("Dark"))
+  second.click("Lit")
+  first.click("Dark")
+  expect text_of(first, "#echo") == "Hall, A was dark. Its retests were erased."
 }
 
 const refusal =

@@ -20,6 +20,13 @@ test "rooms and lamps are listed, and are still there after a reload" {
   expect tab.value("Floor of Loft") == "attic"
 }
 
+test "an x is a count only after a space, and a repeat has its own last number changed" {
+  tab = open_editor()
+  add_room(tab, "Hall", "Ground floor", "GU10x4, Spotx3, Exit X2, PAR 38, PAR 38")
+  expect tab.texts(css(".lamp-name"))
+    == ["GU10x4", "Spotx3", "Exit 1", "Exit 2", "PAR 38", "PAR 39"]
+}
+
 test "a removed room comes back with Undo" {
   tab = open_editor()
   add_room(tab, "Kitchen", "Ground floor", "Pendant")
@@ -316,4 +323,16 @@ test "nor do the tabs' keys leave a number that can't be used, in either house" 
     tab.press_in("House", key)
     expect current_step(tab) == "House" and tab.is_focused("Channels")
   }
+}
+
+test "leaving by the page's title drops a number of channels that can't be used" {
+  tab = open_editor()
+  add_room(tab, "Hall", "Ground floor", "A")
+  tab.type("Channels", "48 ch")
+  expect tab.is_visible("Enter 1 to 150.")
+  tab.click("Which Channel Is That Lamp")
+  tab.click("Carry on with my house")
+  expect tab.value("Channels") == "40" and not tab.is_visible("Enter 1 to 150.")
+  tab.click("Go to the rounds")
+  expect text_of(tab, "h2") == "Round 1 of 11" and saved_job(tab).channel_count == 40
 }

@@ -1,5 +1,5 @@
 import test_tabs { css }
-import ../page_helpers { add_room, open_cottage, open_editor, press_keys, text_of }
+import ../page_helpers { add_room, open_cottage, open_editor, press_keys, saved_job, text_of }
 
 with test_tabs
 
@@ -64,4 +64,15 @@ test "a job with two lamps of one name isn't opened from a file, but isn't lost 
   tab.store(:unsent, "job", text)
   tab.reload()
   expect tab.is_visible("Hall, Spot: lit") and tab.is_visible("Hall, Spot 2: not answered")
+}
+
+test "a job that's cut short in the browser is set aside once a new one is saved" {
+  tab = open_cottage()
+  damaged = tab.stored(:unsent, "job")?.first_bytes(40) else panic("a job has been saved")
+  tab.store(:unsent, "job", damaged, is_heard: false)
+  tab.reload()
+  tab.click("Set up my house")
+  add_room(tab, "Hall", "Ground floor", "A")
+  expect saved_job(tab).rooms.map(room => room.name) == ["Hall"]
+  expect tab.stored(:unsent, "job.unread") == damaged
 }

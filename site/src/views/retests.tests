@@ -2,6 +2,7 @@ import test_tabs { BrowserTab, css, open_tab }
 import ../job { Job, Lamp, Room }
 import ../page_helpers {
   answer_as, dots, open_cottage, open_hall, open_saved, press_keys, text_of, walk_cottage,
+  walk_rounds,
 }
 import ../plan { ChannelCount, Plan }
 import ../wiring { Wiring }
@@ -140,4 +141,20 @@ test "one lit retest doesn't settle a lamp that was lit once, and one that never
   tab.click("Go to the retests")
   answer_with_all_on(tab, "ldd")
   expect text_of(tab, ".queued strong, .queued small") == "Hall, A | Always dark"
+}
+
+test "a bulb that blows late is retested on its suspects, and can end as following no channel" {
+  tab = open_hall("A")
+  walk_rounds(tab, ["#.##......."])
+  tab.click("Go to the retests")
+  expect text_of(tab, "#order, .accept") == "Switch on 1, 10, and all the others off."
+  press_keys(tab, "cd")
+  expect text_of(tab, ".queued small") == "Follows no channel"
+}
+
+// A lamp on 1 and 2 is lit in rounds 1 to 7.
+test "two slips can pass a crossed lamp off as a sound one on a third channel" {
+  tab = open_hall("A")
+  walk_rounds(tab, ["###..##...."])
+  expect tab.is_visible("Hall, A: Channel 12") and tab.is_visible("No lamp needs a retest.")
 }

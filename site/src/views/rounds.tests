@@ -1,5 +1,5 @@
 import test_tabs { BrowserTab, css }
-import ../page_helpers { open_cottage, open_hall, press_keys, text_of }
+import ../page_helpers { open_cottage, open_hall, press_keys, text_of, walk_rounds }
 
 with test_tabs
 
@@ -26,6 +26,40 @@ test "no answer is taken until the channels have been set" {
   expect tab.is_visible("Round 1: 0 of 3 answered")
   press_keys(tab, "cldldd")
   expect tab.is_visible("Round 1: 3 of 3 answered") and tab.is_visible("Round 2: 0 of 3 answered")
+}
+
+test "two rounds with the same channels on each need their own confirmation" {
+  tab = open_hall("A", channel_count: 1)
+  walk_rounds(tab, ["#."])
+  expect text_of(tab, "h2, #order") == "Round 3 of 7 | Switch every channel on."
+  press_keys(tab, "cll")
+  expect tab.is_visible("Round 3: 1 of 1 answered") and tab.is_visible("Round 4: 0 of 1 answered")
+  expect text_of(tab, "h2, #order") == "Round 4 of 7 | Switch every channel on."
+  walk_rounds(tab, ["#..."])
+  expect tab.is_visible("Hall, A: Channel 1")
+}
+
+test "a round's confirmation outlasts the round sheet, but not another step or a reload" {
+  set_time_limit(120s)
+  tab = open_hall("A, B, C")
+  press_keys(tab, "cl")
+  tab.click("All the rounds on one sheet")
+  tab.click("Close")
+  tab.click("Rounds")
+  expect text_of(tab, "#asked") == "B"
+  for is_reloaded in [false, true] {
+    if is_reloaded {
+      tab.reload()
+    } else {
+      tab.click("Schedule")
+      tab.click("Rounds")
+    }
+
+    tab.press("l")
+    expect tab.is_visible("The channels are set") and tab.is_visible("Round 1: 1 of 3 answered")
+    tab.press("c")
+    expect text_of(tab, "#asked") == "B"
+  }
 }
 
 test "an answer can be taken back, and the channels are set again if that's in another round" {
