@@ -27,8 +27,9 @@ claim before session.keep_answer(_, _, _, confirmed) {
   state.read_last_confirmed() returned confirmed
 }
 
-// A trip starts, and its answers are erased, only when she says so.
-claim never uses Itinerary.confirm except [session.confirm_dimmers]
+// A round or a trip is confirmed, and a trip's answers are erased, only when she says so.
+claim never uses Itinerary.confirm_round except [session.confirm_dimmers]
+claim never uses Itinerary.confirm_trip except [session.confirm_dimmers]
 claim never uses Trip.erase_answers except [session.restart_trip]
 
 // A room or a lamp that has an answer is removed only when she has said yes.

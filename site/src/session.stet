@@ -5,7 +5,7 @@ import ./findings { headline }
 import ./itinerary { Itinerary }
 import ./job { Job, Place }
 import ./practice
-import ./question { Question, Trial, file_answer, round_question }
+import ./question { Question, file_answer, round_question }
 import ./state
 import ./trip { Trip }
 import ./walk
@@ -20,14 +20,7 @@ pub table Step | label: Str {
 // This is none on the welcome screen, which someone with a job under way goes straight past.
 pub var step: Step? = if state.job == Job() { none } else { step_due() }
 
-// The round that she last said the dimmers were set for. It isn't saved, since they may have been
-// changed by the time that the page is opened again.
-var round_on_dimmers: Trial? = none
-
 pub var itinerary = Itinerary()
-
-// What she last confirmed in this tab, which stands until another confirms a different setting.
-var confirmed_here: Confirmation? = none
 
 // The lamp whose details are open.
 var shown_lamp: Int? = none
@@ -55,36 +48,18 @@ pub live trip: Trip? = if @step == :retests {
 }
 
 // No answer is taken until the dimmers are set for the question.
-pub live are_dimmers_set = @question is some(asked) and is_set_for(asked, state.last_confirmed)
+pub live are_dimmers_set =
+  @question is some(asked) and @itinerary.is_set_for(asked, state.last_confirmed)
 
-fn is_set_for(asked: Question, last: Confirmation) -> Bool {
-  if @confirmed_here != last or last.on != asked.trial.on { return false }
-  match asked.trial.kind {
-    :round(_) => @round_on_dimmers == asked.trial
-    :retest(_, _, _) => @itinerary.is_set_for(asked)
+task keep_itinerary_current {
+  restart on state.last_confirmed, state.job, @question?.trial, @step
+
+  shown = @question?.trial
+  if @itinerary.is_confirmation_over(state.last_confirmed, state.job, shown, @step == :retests) {
+    @itinerary.end_confirmation()
   }
-}
 
-// Once she has been shown another trial, she may have changed the dimmers without saying so.
-task doubt_the_dimmers {
-  restart on @question?.trial
-
-  if not @are_dimmers_set { @round_on_dimmers = none }
-}
-
-task follow_the_dimmers {
-  restart on state.last_confirmed
-
-  if @confirmed_here != state.last_confirmed {
-    @round_on_dimmers = none
-    @itinerary.forget_trip()
-  }
-}
-
-task follow_the_job {
-  restart on state.job
-
-  @itinerary.catch_up(state.job, state.to_retest)
+  @itinerary.tidy(state.to_retest)
 }
 
 fn step_due() -> Step {
@@ -111,7 +86,6 @@ pub fn replace_job(other: Job) {
 
 pub fn show_welcome() {
   set_practice(none)
-  @itinerary.forget_trip()
   @step = none
 }
 
@@ -134,19 +108,19 @@ pub fn let_helper_walk(rounds: [Int]) {
 }
 
 pub fn go_to(step: Step) {
-  if step != @step { @itinerary.forget_trip() }
   @step = step
   @echo = ""
 }
 
 pub fn confirm_dimmers() {
-  on = copy @question?.trial.on else return
-  state.confirm(on)
-  @confirmed_here = state.last_confirmed
-  if copy @trip is some(shown) {
-    @itinerary.confirm(shown, state.job)
-  } else {
-    @round_on_dimmers = @question?.trial
+  trial = copy @question?.trial else return
+  state.confirm(trial.on)
+  match trial.kind {
+    :round(round) => @itinerary.confirm_round(state.last_confirmed, round)
+    :retest(_, _, _) => {
+      shown = copy @trip else panic("every retest has a trip")
+      @itinerary.confirm_trip(state.last_confirmed, shown, state.job)
+    }
   }
 
   @echo = ""
@@ -156,7 +130,7 @@ pub fn answer(is_lit: Bool) {
   asked = copy @question else return
   if not @are_dimmers_set { return }
   last = state.read_last_confirmed()
-  if not is_set_for(asked, last) { return refuse_answer() }
+  if not @itinerary.is_set_for(asked, last) { return refuse_answer() }
   @echo = "{asked.stop.title()} was {if is_lit { "lit" } else { "dark" }}."
   retested = retested_count()
   if not state.change(job => keep_answer(edit job, asked, is_lit, last)) { return }
@@ -179,9 +153,9 @@ fn refuse_answer() {
 
 fn keep_answer(edit job: Job, asked: Question, is_lit: Bool, last: Confirmation) {
   // The setting is the one that any tab confirmed last, and no other has come since this tab did.
-  proved require last.on == asked.trial.on and @confirmed_here == last
-  proved require if asked.trial.kind is :round(_) {
-    @round_on_dimmers == asked.trial
+  proved require last.on == asked.trial.on and @itinerary.confirmed_record() == last
+  proved require if asked.trial.kind is :round(round) {
+    @itinerary.confirmed_round() == round
   } else {
     @itinerary.confirmed_trip() is some(confirmed)
       and confirmed.on == asked.trial.on
@@ -203,14 +177,15 @@ fn echo_if_settled(lamp_id: Int) {
 }
 
 pub fn skip() {
-  if @step == :retests {
-    if @question?.stop.lamp.id is some(lamp_id) { skip_retest(lamp_id) }
-    return
+  asked = copy @question else return
+  match asked.trial.kind {
+    :round(round) => {
+      @echo = ""
+      skipped = Place { round, lamp_id: asked.stop.lamp.id }
+      state.move_about(job => walk.skip(edit job, state.plan, skipped))
+    }
+    :retest(lamp_id, _, _) => skip_retest(lamp_id)
   }
-
-  skipped = @place else return
-  @echo = ""
-  state.move_about(job => walk.skip(edit job, state.plan, skipped))
 }
 
 pub fn skip_retest(lamp_id: Int) {
@@ -286,8 +261,8 @@ pub fn retest_again(lamp_id: Int) {
 
 // Goes to a step, and takes nothing for granted about the dimmers.
 fn start_afresh(step: Step) {
-  (@shown_lamp, @round_on_dimmers) = (none, none)
-  @itinerary.forget_trip()
+  @shown_lamp = none
+  @itinerary.end_confirmation()
   go_to(step)
 }
 
