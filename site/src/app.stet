@@ -5,8 +5,9 @@ import widgets/toasts
 import ./commands
 import ./itinerary { Itinerary }
 import ./job { Job, Lamp }
+import ./navigation { Step }
 import ./practice
-import ./session { Step }
+import ./session
 import ./state
 import ./trip { Trip }
 import ./views/house_editor { HouseEditor, may_leave_house }
@@ -44,7 +45,7 @@ claim never uses practice.fill_in except [session.let_helper_walk]
 
 // On a phone, the button that leads on is often a long way below what it leads to.
 task start_at_the_top {
-  restart on session.step
+  restart on navigation.step
 
   Window.scroll("html", 0, 0)
 }
@@ -59,22 +60,22 @@ view Page() {
   <div class="app" on.keydown={commands.press(event)}>
     <header class="bar">
       <h1>
-        <button class="plain" on.click={session.show_welcome()}>
+        <button class="plain" on.click={navigation.show_welcome()}>
           <Icon name={icons.lamp_ceiling}/>"Which Channel Is That Lamp"
         </button>
       </h1>
-      if session.step is not none { <UndoButtons/> }
+      if navigation.step is not none { <UndoButtons/> }
     </header>
     <main>
       if state.is_practice {
         <p class="practice-notice screen-only">
           "This is the practice house, and nothing here is saved. "
-          <button class="link" on.click={session.open_own_job()}>"Go to my house"</button>
+          <button class="link" on.click={navigation.open_own_job()}>"Go to my house"</button>
         </p>
       }
-      if session.step is some(step) { <Steps current={step}/> } else { <Welcome/> }
+      if navigation.step is some(step) { <Steps current={step}/> } else { <Welcome/> }
     </main>
-    if session.shown_finding is some(finding) { <LampDialog finding={finding}/> }
+    if navigation.shown_finding is some(finding) { <LampDialog finding={finding}/> }
     <dialog.ConfirmDialog/>
     <toasts.ToastList/>
   </div>
@@ -86,7 +87,7 @@ view UndoButtons() {
     aria-label="Undo"
     title="Undo"
     disabled={not state.can_undo}
-    on.click={session.undo()}
+    on.click={session.perform(:undo)}
   >
     <Icon name={icons.undo_2}/>
   </button>
@@ -95,7 +96,7 @@ view UndoButtons() {
     aria-label="Redo"
     title="Redo"
     disabled={not state.can_redo}
-    on.click={session.redo()}
+    on.click={session.perform(:redo)}
   >
     <Icon name={icons.redo_2}/>
   </button>
@@ -104,7 +105,7 @@ view UndoButtons() {
 view Steps(current: Step) {
   fn select(step: Step) {
     if current == :house and step != :house and not may_leave_house() { return }
-    session.go_to(step)
+    navigation.go_to(step)
   }
 
   <tabs.Tabs
@@ -127,7 +128,7 @@ view Steps(current: Step) {
       :house => {
         <HouseEditor/>
         <aside>
-          <HousePicture job={state.job} bulbs={Map()} on.pick={session.show_lamp(value)}/>
+          <HousePicture job={state.job} bulbs={Map()} on.pick={navigation.show_lamp(value)}/>
         </aside>
       }
       :rounds => {

@@ -1,8 +1,7 @@
 // The keyboard's shortcuts. Only those that apply just now are listed.
 import widgets/shortcuts { Command }
-import ./session
-
-type Deed = undo | redo | confirm_dimmers | lit | dark | skip
+import ./navigation
+import ./session { Deed }
 
 const at_any_step: List<Command<Deed>> = [
   Command { id: :undo, label: "Undo", keys: "mod+z" },
@@ -14,14 +13,14 @@ const at_the_dimmers: List<Command<Deed>> = [
 ]
 
 const at_a_lamp: List<Command<Deed>> = [
-  Command { id: :lit, label: "Lit", keys: "l" },
-  Command { id: :dark, label: "Dark", keys: "d" },
+  Command { id: :answer(true), label: "Lit", keys: "l" },
+  Command { id: :answer(false), label: "Dark", keys: "d" },
   Command { id: :skip, label: "Skip", keys: "s" },
 ]
 
 var listener = shortcuts.Listener()
 
-live commands: List<Command<Deed>> = if session.step is none {
+live commands: List<Command<Deed>> = if navigation.step is none {
   []
 } else if session.question is none {
   at_any_step
@@ -35,13 +34,5 @@ pub fn press(key: KeyEvent) {
   deed = @listener.press(key, @commands) else return
 
   // A key that's held down would answer for lamps that nobody has looked at.
-  if key.repeat { return }
-  match deed {
-    :undo => session.undo()
-    :redo => session.redo()
-    :confirm_dimmers => session.confirm_dimmers()
-    :lit => session.answer(true)
-    :dark => session.answer(false)
-    :skip => session.skip()
-  }
+  if not key.repeat { session.perform(deed) }
 }

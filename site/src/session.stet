@@ -1,37 +1,22 @@
-// What the installer is doing just now, and the question that's in front of her.
+// The question that's in front of the installer, and what she can do about it.
 import widgets/toasts
 import ./confirmation { Confirmation }
+import ./echo
 import ./findings { headline }
 import ./itinerary { Itinerary }
 import ./job { Job, Place }
+import ./navigation { Step }
 import ./practice
 import ./question { Question, file_answer, round_question }
 import ./state
 import ./trip { Trip }
 import ./walk
 
-pub table Step | label: Str {
-  house        | "House"
-  rounds       | "Rounds"
-  retests      | "Retests"
-  schedule     | "Schedule"
-}
-
-// This is none on the welcome screen, which someone with a job under way goes straight past.
-pub var step: Step? = if state.job == Job() { none } else { step_due() }
-
 pub var itinerary = Itinerary()
-
-// The lamp whose details are open.
-var shown_lamp: Int? = none
-pub live shown_finding = state.findings.first_where(it => it.stop.lamp.id == @shown_lamp)
-
-// Her latest answer, which is read back to her.
-pub var echo = ""
 
 pub live place = walk.current_place(state.job, state.plan)
 
-pub live question: Question? = match @step {
+pub live question: Question? = match navigation.step {
   some(:rounds) => if @place is some(at) {
     round_question(state.stops, state.plan, at)
   } else {
@@ -41,7 +26,7 @@ pub live question: Question? = match @step {
   else => none
 }
 
-pub live trip: Trip? = if @step == :retests {
+pub live trip: Trip? = if navigation.step == :retests {
   @itinerary.trip(state.to_retest, state.plan)
 } else {
   none
@@ -52,67 +37,53 @@ pub live are_dimmers_set =
   @question is some(asked) and @itinerary.is_set_for(asked, state.last_confirmed)
 
 task keep_itinerary_current {
-  restart on state.last_confirmed, state.job, @question?.trial, @step
+  restart on state.last_confirmed, state.job, @question?.trial, navigation.step
 
-  shown = @question?.trial
-  if @itinerary.is_confirmation_over(state.last_confirmed, state.job, shown, @step == :retests) {
+  (shown, is_at_retests) = (@question?.trial, navigation.step == :retests)
+  if @itinerary.is_confirmation_over(state.last_confirmed, state.job, shown, is_at_retests) {
     @itinerary.end_confirmation()
   }
 
   @itinerary.tidy(state.to_retest)
 }
 
-fn step_due() -> Step {
-  if not state.job.has_answers() { return :house }
-  if state.findings.any(finding => finding.verdict == :unfinished) { return :rounds }
-  if state.to_retest.is_empty() { :schedule } else { :retests }
-}
-
-pub fn open_own_job() {
-  set_practice(none)
-  start_afresh(step_due())
-}
-
-pub fn open_practice() {
-  set_practice(practice.practice_job())
-  start_afresh(:rounds)
-}
-
-pub fn replace_job(other: Job) {
-  state.change(job => job = copy other)
-  @itinerary = Itinerary()
-  start_afresh(step_due())
-}
-
-pub fn show_welcome() {
-  set_practice(none)
-  @step = none
-}
-
 // In another house, the same ids stand for other lamps.
-fn set_practice(job: Job?) {
-  if job is not none or state.is_practice { @itinerary = Itinerary() }
-  state.set_practice(job)
+task forget_the_other_house {
+  restart on state.is_practice
+
+  @itinerary = Itinerary()
 }
 
-pub fn let_helper_walk(rounds: [Int]) {
-  if not state.is_practice { panic("only the practice house has a helper") }
-  retested = retested_count()
-  state.change(job => practice.fill_in(edit job, state.plan, rounds))
-  erased = retested - retested_count()
-  @echo = if erased > 0 {
-    "The retests of {erased.with_noun("lamp", "lamps")} were erased."
-  } else {
-    ""
+// Each of these ends the echo of the one before. Picking a lamp doesn't, so it isn't one of them.
+pub type Deed =
+  | confirm_dimmers
+  | answer(is_lit: Bool)
+  | skip
+  | skip_retest(lamp_id: Int)
+  | go_to_round(Int)
+  | restart_trip
+  | accept(walk.Stop, channel: Int)
+  | let_helper_walk(rounds: List<Int>)
+  | undo
+  | redo
+
+pub fn perform(deed: Deed) {
+  echo.clear()
+  match deed {
+    :confirm_dimmers => confirm_dimmers()
+    :answer(is_lit) => answer(is_lit)
+    :skip => skip()
+    :skip_retest(lamp_id) => skip_retest(lamp_id)
+    :go_to_round(round) => state.move_about(job => walk.go_to_round(edit job, round))
+    :restart_trip => restart_trip()
+    :accept(stop, channel) => accept(stop, channel)
+    :let_helper_walk(rounds) => let_helper_walk(rounds)
+    :undo => undo()
+    :redo => state.step_forward()
   }
 }
 
-pub fn go_to(step: Step) {
-  @step = step
-  @echo = ""
-}
-
-pub fn confirm_dimmers() {
+fn confirm_dimmers() {
   trial = copy @question?.trial else return
   state.confirm(trial.on)
   match trial.kind {
@@ -122,19 +93,17 @@ pub fn confirm_dimmers() {
       @itinerary.confirm_trip(state.last_confirmed, shown, state.job)
     }
   }
-
-  @echo = ""
 }
 
-pub fn answer(is_lit: Bool) {
+fn answer(is_lit: Bool) {
   asked = copy @question else return
   if not @are_dimmers_set { return }
   last = state.read_last_confirmed()
   if not @itinerary.is_set_for(asked, last) { return refuse_answer() }
-  @echo = "{asked.stop.title()} was {if is_lit { "lit" } else { "dark" }}."
   retested = retested_count()
   if not state.change(job => keep_answer(edit job, asked, is_lit, last)) { return }
-  if retested_count() < retested { @echo += " Its retests were erased." }
+  echo.say("{asked.stop.title()} was {if is_lit { "lit" } else { "dark" }}.")
+  if retested_count() < retested { echo.add("Its retests were erased.") }
   if asked.trial.kind is :retest(lamp_id, _, _) {
     @itinerary.note_answer(state.job, state.to_retest)
     echo_if_settled(lamp_id)
@@ -143,7 +112,6 @@ pub fn answer(is_lit: Bool) {
 
 // If this tab missed the dimmers' changing, it may be asking about an old job too.
 fn refuse_answer() {
-  @echo = ""
   state.read_job_again()
   toasts.show(
     "The dimmers were changed in another tab, so that answer wasn't taken. Set them again.",
@@ -173,14 +141,13 @@ fn retested_count() -> Int { state.stops.count(stop => not stop.lamp.retests.is_
 
 fn echo_if_settled(lamp_id: Int) {
   finding = state.findings.first_where(it => it.stop.lamp.id == lamp_id) else return
-  if finding.verdict != :needs_retest { @echo += " That settles it. {headline(finding.verdict)}." }
+  if finding.verdict != :needs_retest { echo.add("That settles it. {headline(finding.verdict)}.") }
 }
 
-pub fn skip() {
+fn skip() {
   asked = copy @question else return
   match asked.trial.kind {
     :round(round) => {
-      @echo = ""
       skipped = Place { round, lamp_id: asked.stop.lamp.id }
       state.move_about(job => walk.skip(edit job, state.plan, skipped))
     }
@@ -188,37 +155,41 @@ pub fn skip() {
   }
 }
 
-pub fn skip_retest(lamp_id: Int) {
+fn skip_retest(lamp_id: Int) {
   claim never uses state.change
   claim never uses state.move_about
   claim never uses state.step_back
   claim never uses state.step_forward
 
-  @echo = ""
   @itinerary.skip(lamp_id, state.to_retest)
 }
 
-pub fn go_to_round(round: Int) {
-  @echo = ""
-  state.move_about(job => walk.go_to_round(edit job, round))
-}
-
-pub fn restart_round(round: Int) {
-  state.change(job => walk.restart_round(edit job, round))
-  start_afresh(:rounds)
-}
-
-pub fn restart_trip() {
+fn restart_trip() {
   latest = @itinerary.trip_to_restart() else return
   count = state.stops.count(stop => latest.has_answered(stop.lamp))
   if not state.change(job => latest.erase_answers(edit job)) { return }
   @itinerary.note_restart()
-  @echo = "That trip's {count.with_noun("answer was", "answers were")} erased."
+  echo.say("That trip's {count.with_noun("answer was", "answers were")} erased.")
 }
 
-pub fn accept(stop: walk.Stop, channel: Int) {
+fn accept(stop: walk.Stop, channel: Int) {
   if not state.change(job => job.accept(state.plan, stop.lamp.id, channel)) { return }
-  @echo = "{stop.title()} was accepted on channel {channel}."
+  echo.say("{stop.title()} was accepted on channel {channel}.")
+}
+
+fn let_helper_walk(rounds: [Int]) {
+  if not state.is_practice { panic("only the practice house has a helper") }
+  retested = retested_count()
+  state.change(job => practice.fill_in(edit job, state.plan, rounds))
+  erased = retested - retested_count()
+  if erased > 0 {
+    echo.say("The retests of {erased.with_noun("lamp", "lamps")} were erased.")
+  }
+}
+
+fn undo() {
+  before = copy state.job
+  if state.step_back() { @itinerary.note_undo(before, state.job) }
 }
 
 pub fn go_to_lamp(lamp_id: Int) {
@@ -228,21 +199,23 @@ pub fn go_to_lamp(lamp_id: Int) {
 
 // A lamp that needs no retest has its details shown instead.
 pub fn go_to_retest(lamp_id: Int) {
-  if waiting_stop(lamp_id) is some(stop) { @itinerary.pick(stop) } else { show_lamp(lamp_id) }
+  if waiting_stop(lamp_id) is some(stop) {
+    @itinerary.pick(stop)
+  } else {
+    navigation.show_lamp(lamp_id)
+  }
 }
 
 fn waiting_stop(lamp_id: Int) -> walk.Stop? {
   state.to_retest.first_where(finding => finding.stop.lamp.id == lamp_id)?.stop
 }
 
-pub fn show_lamp(lamp_id: Int) {
-  @shown_lamp = lamp_id
-  @echo = ""
+pub fn restart_round(round: Int) {
+  state.change(job => walk.restart_round(edit job, round))
+  start_afresh(:rounds)
 }
 
-pub fn close_lamp() { @shown_lamp = none }
-
-// This is for a lamp that has been mended, whose old answers no longer say anything about it.
+// This is for a lamp that has been repaired, whose old answers no longer say anything about it.
 pub fn walk_again(lamp_id: Int) {
   state.change(job => {
     job.change_lamp(lamp_id, lamp => lamp.forget_answers())
@@ -259,20 +232,14 @@ pub fn retest_again(lamp_id: Int) {
   if waiting_stop(lamp_id) is some(stop) { @itinerary.pick(stop) }
 }
 
-// Goes to a step, and takes nothing for granted about the dimmers.
+pub fn replace_job(other: Job) {
+  state.change(job => job = copy other)
+  @itinerary = Itinerary()
+  start_afresh(navigation.step_due())
+}
+
+// Whatever is started again needs a new confirmation, even if its setting is the same.
 fn start_afresh(step: Step) {
-  @shown_lamp = none
   @itinerary.end_confirmation()
-  go_to(step)
-}
-
-pub fn undo() {
-  @echo = ""
-  before = copy state.job
-  if state.step_back() { @itinerary.note_undo(before, state.job) }
-}
-
-pub fn redo() {
-  @echo = ""
-  state.step_forward()
+  navigation.start_at(step)
 }

@@ -1,6 +1,7 @@
 // The two halves of any question: setting the dimmers, and saying whether a lamp is lit.
 import icons { Icon }
 import widgets/shortcuts { KeyCaps }
+import ../echo
 import ../names { in_runs }
 import ../plan { Setting }
 import ../question { Question, order }
@@ -18,7 +19,7 @@ pub view SetDimmers(on: Setting) {
     <button
       class="primary go"
       aria-label="The channels are set"
-      on.click={session.confirm_dimmers()}
+      on.click={session.perform(:confirm_dimmers)}
     >
       "The channels are set"
       <Key name="c"/>
@@ -48,10 +49,10 @@ pub view AskLamp(question: Question, next: Stop?, children: view()) {
       }
     </div>
     <div class="answers">
-      <button class="lit" aria-label="Lit" on.click={session.answer(true)}>
+      <button class="lit" aria-label="Lit" on.click={session.perform(:answer(true))}>
         <Icon name={icons.lightbulb}/>"Lit"<Key name="l"/>
       </button>
-      <button class="dark-answer" aria-label="Dark" on.click={session.answer(false)}>
+      <button class="dark-answer" aria-label="Dark" on.click={session.perform(:answer(false))}>
         <Icon name={icons.lightbulb_off}/>"Dark"<Key name="d"/>
       </button>
     </div>
@@ -64,7 +65,7 @@ pub view AskLamp(question: Question, next: Stop?, children: view()) {
           "No lamp after this one is waiting."
         }
       </span>
-      <button class="ghost" aria-label="Skip" on.click={session.skip()}>
+      <button class="ghost" aria-label="Skip" on.click={session.perform(:skip)}>
         "Skip"<Key name="s"/>
       </button>
     </div>
@@ -86,9 +87,9 @@ pub view Key(name: shortcuts.Keys) {
 // Reads the latest answer back, so that a slip of the thumb is seen and can be taken back.
 pub view Echo() {
   <p class="echo" role="status">
-    if not session.echo.is_empty() and state.can_undo {
-      <span id="echo">{session.echo}</span>
-      <button class="link" on.click={session.undo()}>"Take that back"</button>
+    if not echo.text.is_empty() and state.can_undo {
+      <span id="echo">{echo.text}</span>
+      <button class="link" on.click={session.perform(:undo)}>"Take that back"</button>
     }
   </p>
 }

@@ -2,8 +2,8 @@
 import icons { Icon }
 import widgets/dialog
 import ../job { Floor }
+import ../navigation
 import ../plan { ChannelCount }
-import ../session
 import ../state
 import ./job_tools { JobTools }
 import ./room_list { FloorOptions, RoomList }
@@ -52,7 +52,7 @@ view Editor(edit draft: Draft) {
   fn go_to_rounds() {
     if not may_leave_house() { return }
     add_typed_room()
-    session.go_to(:rounds)
+    navigation.go_to(:rounds)
   }
 
   <div class="stack editor">

@@ -3,6 +3,7 @@ import widgets/dialog
 import ../findings { Finding, advice, headline }
 import ../job { Lamp }
 import ../names { in_runs }
+import ../navigation
 import ../retest { slipped_rounds }
 import ../schedule { is_fault }
 import ../session
@@ -14,7 +15,7 @@ import ./runs { WholeRuns }
 pub view LampDialog(finding: Finding) {
   live lamp = finding.stop.lamp
 
-  <dialog.Dialog aria-label={finding.stop.title()} on.close={session.close_lamp()}>
+  <dialog.Dialog aria-label={finding.stop.title()} on.close={navigation.close_lamp()}>
     <div class="stack">
       <hgroup>
         <h2 tabindex="-1" autofocus>{finding.stop.title()}</h2>
@@ -46,7 +47,7 @@ pub view LampDialog(finding: Finding) {
         if @lamp.accepted_channel is not none {
           <button on.click={session.retest_again(@lamp.id)}>"Retest it after all"</button>
         }
-        <button class="primary end" on.click={session.close_lamp()}>"Close"</button>
+        <button class="primary end" on.click={navigation.close_lamp()}>"Close"</button>
       </div>
     </div>
   </dialog.Dialog>
@@ -67,7 +68,7 @@ view NameField(lamp: Lamp) {
   // The name that's kept has a number after it if the one that was typed was taken.
   fn rename() {
     state.change(job => job.rename_lamp(lamp.id, @name))
-    @name = session.shown_finding?.stop.lamp.name else ""
+    @name = navigation.shown_finding?.stop.lamp.name else ""
   }
 
   <form on.submit={rename()}>

@@ -18,7 +18,7 @@ test "a lamp's details show its answers and its retests, which can be redone" {
     and tab.is_visible("The channels are set")
 }
 
-test "a mended lamp goes through the rounds again by itself" {
+test "a repaired lamp goes through the rounds again by itself" {
   tab = open_cottage()
   walk_cottage(tab, "#.##...", ".......", "...#.##")
   tab.click("See the schedule")

@@ -33,10 +33,13 @@ pub view Helper(round: Int) {
   <div class="helper">
     <p>"Try a wrong answer, and see if it's caught. Or let a helper walk, who slips once."</p>
     <div class="row">
-      <button class="small" on.click={session.let_helper_walk([round])}>
+      <button class="small" on.click={session.perform(:let_helper_walk([round]))}>
         "Walk this round for me"
       </button>
-      <button class="small" on.click={session.let_helper_walk(state.plan.round_indexes())}>
+      <button
+        class="small"
+        on.click={session.perform(:let_helper_walk(state.plan.round_indexes()))}
+      >
         "Walk every round for me"
       </button>
     </div>

@@ -1,6 +1,7 @@
 // The third step, which asks more about each lamp that fits no pattern.
 import icons { Icon }
 import ../findings { Finding, aim_in_words, headline, hunch_in_words }
+import ../navigation
 import ../question { Question }
 import ../retest { Aim }
 import ../session
@@ -33,7 +34,7 @@ pub view Retests() {
     <Echo/>
     if session.itinerary.trip_to_restart() is not none {
       <div class="row">
-        <button class="ghost" on.click={session.restart_trip()}>
+        <button class="ghost" on.click={session.perform(:restart_trip)}>
           <Icon name={icons.rotate_ccw}/>"Start that trip again"
         </button>
       </div>
@@ -88,7 +89,7 @@ view TripLamps(trip: Trip) {
           <button
             class="ghost small end"
             aria-label="Skip {stop.title()}"
-            on.click={session.skip_retest(stop.lamp.id)}
+            on.click={session.perform(:skip_retest(stop.lamp.id))}
           >
             "Skip"
           </button>
@@ -102,11 +103,11 @@ view NoneWaiting() {
   if state.stops.is_empty() or state.findings.any(finding => finding.verdict == :unfinished) {
     <h2>"Nothing to retest yet"</h2>
     <p>"Once a lamp has been through every round, it comes here if it fits no pattern."</p>
-    <button class="primary" on.click={session.go_to(:rounds)}>"Go to the rounds"</button>
+    <button class="primary" on.click={navigation.go_to(:rounds)}>"Go to the rounds"</button>
   } else {
     <h2>"Nothing is left to retest"</h2>
     <p>"Every lamp has a channel, or is reported as a fault."</p>
-    <button class="primary" on.click={session.go_to(:schedule)}>"See the schedule"</button>
+    <button class="primary" on.click={navigation.go_to(:schedule)}>"See the schedule"</button>
   }
 }
 
@@ -126,7 +127,7 @@ view QueueRow(finding: Finding) {
         <button
           class="small accept"
           aria-label="Accept channel {channel} for {finding.stop.title()}"
-          on.click={session.accept(finding.stop, channel)}
+          on.click={session.perform(:accept(finding.stop, channel))}
         >
           "Accept channel {channel}"
         </button>

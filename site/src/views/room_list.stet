@@ -3,7 +3,7 @@ import icons { Icon }
 import extra/sortable { Sortable }
 import widgets/dialog
 import ../job { Floor, Room }
-import ../session
+import ../navigation
 import ../state
 
 pub view RoomList() {
@@ -68,7 +68,7 @@ view LampChips(room: Room) {
       <button
         class="plain lamp-name"
         aria-label="Rename {room.name}, {lamp.name}"
-        on.click={session.show_lamp(lamp.id)}
+        on.click={navigation.show_lamp(lamp.id)}
       >
         {lamp.name}
       </button>

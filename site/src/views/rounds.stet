@@ -1,5 +1,6 @@
 // The second step, which is one walk through the house for each round.
 import icons { Icon }
+import ../navigation
 import ../question { Question }
 import ../session
 import ../state
@@ -15,7 +16,7 @@ pub view Rounds() {
     if state.stops.is_empty() {
       <div class="empty">
         <h2>"There's nothing to walk yet"</h2>
-        <button class="primary" on.click={session.go_to(:house)}>"List the lamps"</button>
+        <button class="primary" on.click={navigation.go_to(:house)}>"List the lamps"</button>
       </div>
     } else {
       <RoundStrip/>
@@ -48,7 +49,7 @@ view RoundStrip() {
         class="plain"
         aria-label="Round {round + 1}: {answered} of {state.stops.size} answered"
         aria-current={session.place?.round == round}
-        on.click={session.go_to_round(round)}
+        on.click={session.perform(:go_to_round(round))}
       >
         "{round + 1}"
         <span class="track">
@@ -97,10 +98,10 @@ view Finished() {
   <h2>"Every round is answered"</h2>
   if state.to_retest.is_empty() {
     <p>"No lamp needs a retest."</p>
-    <button class="primary" on.click={session.go_to(:schedule)}>"See the schedule"</button>
+    <button class="primary" on.click={navigation.go_to(:schedule)}>"See the schedule"</button>
   } else {
     <p id="outcome">"{state.to_retest.size.with_noun("lamp fits", "lamps fit")} no pattern."</p>
-    <button class="primary" on.click={session.go_to(:retests)}>"Go to the retests"</button>
+    <button class="primary" on.click={navigation.go_to(:retests)}>"Go to the retests"</button>
   }
 }
 

@@ -4,8 +4,8 @@ import icons { Icon }
 import extra/data_table
 import ../findings { Finding, advice, headline }
 import ../names { in_runs }
+import ../navigation
 import ../schedule { Fault, is_fault, is_open }
-import ../session
 import ../state
 import ./runs { WholeRuns }
 
@@ -87,7 +87,7 @@ view DetailsButton(finding: Finding) {
   <button
     class="small screen-only"
     aria-label="Details of {finding.stop.title()}"
-    on.click={session.show_lamp(finding.stop.lamp.id)}
+    on.click={navigation.show_lamp(finding.stop.lamp.id)}
   >
     "Details"
   </button>

@@ -1,5 +1,6 @@
 // The house with a channel's number under each lamp, and dimmers to try the schedule out on.
 import ../findings { headline }
+import ../navigation
 import ../schedule { channels_of, is_fault, is_open }
 import ../session
 import ../state
@@ -12,7 +13,11 @@ pub view VerdictPicture(tried: Int? = none) {
     bulbs={verdict_bulbs(tried)}
     current={session.question?.stop.lamp.id}
     on.pick={
-      if session.step == :retests { session.go_to_retest(value) } else { session.show_lamp(value) }
+      if navigation.step == :retests {
+        session.go_to_retest(value)
+      } else {
+        navigation.show_lamp(value)
+      }
     }
   />
 }

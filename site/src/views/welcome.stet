@@ -1,8 +1,8 @@
 // The first screen, where the practice house plays through its rounds to show how it works.
 import ../job { Job }
+import ../navigation
 import ../plan { Plan }
 import ../practice { practice_job }
-import ../session
 import ../state
 import ./ask { Dimmers }
 import ./house_picture { Bulb, Glow, HousePicture }
@@ -21,10 +21,10 @@ pub view Welcome() {
         "Don't try the dimmers one by one. Switch them on in groups, and say which lamps are lit. Every channel blinks its own pattern, so each lamp gives itself away."
       </p>
       <div class="row">
-        <button class="primary" on.click={session.open_own_job()}>
+        <button class="primary" on.click={navigation.open_own_job()}>
           if state.job == Job() { "Set up my house" } else { "Carry on with my house" }
         </button>
-        <button on.click={session.open_practice()}>"Try the practice house"</button>
+        <button on.click={navigation.open_practice()}>"Try the practice house"</button>
       </div>
     </div>
     <aside><Show/></aside>
