@@ -1,8 +1,8 @@
 import test_tabs { BrowserTab, css, open_tab, wait }
-import ./helpers { Fitted, one_joint, three_slips }
+import ./helpers { Fitted, long_name, one_joint, three_slips }
 import ./page_helpers {
-  add_room, dots, next_trip, open_cottage, open_editor, open_walked, press_keys, text_of,
-  walk_cottage, walk_rounds,
+  add_room, dots, go_to_step, next_trip, open_cottage, open_editor, open_walked, press_keys,
+  text_of, walk_cottage, walk_rounds,
 }
 
 with test_tabs
@@ -228,8 +228,8 @@ test "every screen fits a phone, and the question stays in view with the most ch
   tab.click("The channels are set")
   expect tab.bounding_box(css("#where")).y >= 0.0
   tab.click("Walk every round for me")
-  for step in ["house", "rounds", "retests", "schedule"] {
-    tab.click(css("[role=tab] .step-{step}"))
+  for step in Step.all {
+    go_to_step(tab, step)
     expect not tab.overflows_horizontally(css("html"))
   }
 }
@@ -241,7 +241,7 @@ fn spills(tab: BrowserTab) -> Bool {
 
 test "every screen fits a phone, however long the job's, a room's and a lamp's names are" {
   set_time_limit(120s)
-  long = "Wohnzimmerdeckenbeleuchtungsanlagenschalterlinks".repeat(each(1, 4))
+  long = long_name.repeat(each(1, 4))
   tab = open_editor()
   tab.resize(390, 800)
   var spilled = List<Text>()
@@ -271,7 +271,7 @@ test "every screen fits a phone, however long the job's, a room's and a lamp's n
 
 test "a shared trip and a shared fault fit a phone, however long the names are" {
   set_time_limit(120s)
-  long = "Wohnzimmerdeckenbeleuchtungsanlagenschalterlinks".repeat(each(0, 2))
+  long = long_name.repeat(each(0, 2))
   tab = open_walked(one_joint.map(it => Fitted {
     ..it,
     room: it.room + long,
@@ -291,7 +291,7 @@ test "a shared trip and a shared fault fit a phone, however long the names are" 
 
 test "accepting a lamp fits a phone, however long the names are" {
   set_time_limit(120s)
-  long = "Wohnzimmerdeckenbeleuchtungsanlagenschalterlinks".repeat(each(0, 2))
+  long = long_name.repeat(each(0, 2))
   tab = open_walked(three_slips.map(it => Fitted { ..it, name: long + it.name }))
   tab.resize(390, 800)
   for target in [
@@ -312,8 +312,8 @@ test "accepting a lamp fits a phone, however long the names are" {
 test "Tab goes from the steps to a control, and never stops on the whole step" {
   set_time_limit(120s)
   tab = open_cottage()
-  for step in ["house", "rounds", "retests", "schedule"] {
-    tab.click(css("[role=tab] .step-{step}"))
+  for step in Step.all {
+    go_to_step(tab, step)
     expect tab.attribute(css(".workspace"), "tabindex") == "-1"
     tab.press("tab")
     expect tab.count(css(".workspace :is(button, input):focus")) == 1

@@ -52,3 +52,11 @@ pub const three_slips: List<Fitted> = [
   fitted("C", [9], slip: 2),
   fitted("D", [1], slip: 1),
 ]
+
+// It has no space at which a line could break.
+pub const long_name = "Wohnzimmerdeckenbeleuchtungsanlagenschalterlinks"
+
+// The lines of a CSV file, as a person would read them.
+pub fn unquoted_lines(csv: Str) -> List<Text> {
+  csv.replace("\u{feff}", "").replace(`"`, "").lines().map(line => Text(line))
+}

@@ -3,7 +3,7 @@
 import random
 import test_tabs { BrowserTab, css }
 import ./helpers { Fitted, fitted, walked_job }
-import ./page_helpers { next_trip, open_walked, text_of }
+import ./page_helpers { go_to_step, next_trip, open_walked, saved_job, text_of }
 import ./plan { Setting }
 import ./retest { next_retest }
 import ./wiring { Answer, Wiring }
@@ -184,7 +184,7 @@ fn take_step(tab: BrowserTab, edit model: Model, edit rng: random.Rng) {
     }
     22 if id < 3 => {
       tab.click("Rounds")
-      tab.click(css("[role=tab] .step-retests"))
+      go_to_step(tab, :retests)
       model.leave()
     }
     23 if id == 0 and not model.waiting().is_empty() => {
@@ -208,8 +208,7 @@ fn take_step(tab: BrowserTab, edit model: Model, edit rng: random.Rng) {
 }
 
 fn expect_same(tab: BrowserTab, model: Model) {
-  saved = Job.read(tab.stored(:unsent, "job") else "") else panic("a job has been saved")
-  expect saved.lamps() == model.lamps
+  expect saved_job(tab).lamps() == model.lamps
   expect tab.count(css("button", text: "Start that trip again"))
     == Int(not model.erasable.is_empty())
   expect tab.texts(css(".queued:has(.accept) strong"))

@@ -2,7 +2,7 @@ import ./helpers { three_slips, walked_job }
 import ./verdict { judge }
 
 // The kitchen has id 1 and its lamps 2 to 4. The hall has id 5 and its lamp 6.
-fn cottage() -> Job {
+fn kitchen_and_hall() -> Job {
   var job = Job()
   job.add_room("Kitchen", :ground, "Pendant, Spot x2")
   job.add_room("Hall", :first, "Pendant")
@@ -12,7 +12,7 @@ fn cottage() -> Job {
 fn lamp_list(job: Job) -> List<Text> { job.lamps().map(lamp => "{lamp.id} {lamp.name}") }
 
 test "every lamp has its own id, and its own name within its room" {
-  var job = cottage()
+  var job = kitchen_and_hall()
   job.add_lamps(1, "Spot x2, Pendant")
   job.remove_lamp(3)
   expect lamp_list(job)
@@ -20,7 +20,7 @@ test "every lamp has its own id, and its own name within its room" {
 }
 
 test "a new name is never blank or taken" {
-  var job = cottage()
+  var job = kitchen_and_hall()
   job.rename_lamp(2, " ")
   job.rename_lamp(3, "Spot 1")
   job.rename_lamp(4, "Pendant")
@@ -32,7 +32,7 @@ test "a new name is never blank or taken" {
 }
 
 test "a lamp that's renamed has the same eleven answers, and is still on its channel" {
-  var job = cottage()
+  var job = kitchen_and_hall()
   marks = Map.of(Plan(40).round_indexes(), round => (round, [1, 3, 4, 5, 6].has(round + 1)))
   job.change_lamp(2, lamp => lamp.marks = copy marks)
   job.rename_lamp(2, "Lantern")
@@ -42,16 +42,16 @@ test "a lamp that's renamed has the same eleven answers, and is still on its cha
 }
 
 test "answers are forgotten when the number of channels changes, and only then" {
-  var job = cottage()
+  var job = kitchen_and_hall()
   job.change_lamp(6, lamp => lamp.marks[0] = true)
   job.set_channel_count(40)
   expect job.has_answers()
   job.set_channel_count(41)
-  expect not job.has_answers() and lamp_list(job) == lamp_list(cottage())
+  expect not job.has_answers() and lamp_list(job) == lamp_list(kitchen_and_hall())
 }
 
 test "a saved job reads back, unless it's damaged" {
-  var job = cottage()
+  var job = kitchen_and_hall()
   job.change_lamp(6, lamp => lamp.marks[3] = true)
   job.change_lamp(6, lamp => lamp.retests.push(Answer { on: Set.of([4, 9]), is_lit: false }))
   text = json.encode(job)
@@ -63,7 +63,7 @@ test "a saved job reads back, unless it's damaged" {
 
 test "rooms and lamps can be added to a file that has the highest id that there is" {
   highest = Int.max_value() - each(0, 1, 2)
-  text = json.encode(cottage()).replace(each(`"id":1,`, `"id":6,`), "\"id\":{highest},")
+  text = json.encode(kitchen_and_hall()).replace(each(`"id":1,`, `"id":6,`), "\"id\":{highest},")
   var job = Job.read(text) else panic("its ids are distinct")
   expect job.ids().has(highest)
   job.add_room("Loft", :attic, "Bulb x3")
@@ -72,9 +72,9 @@ test "rooms and lamps can be added to a file that has the highest id that there 
   expect Job.read(json.encode(job)) == job
 }
 
-// The cottage's file, with its first round answered and one retest of the hall's lamp.
+// That house's file, with its first round answered and one retest of the hall's lamp.
 fn answered_file() -> Text {
-  var job = cottage()
+  var job = kitchen_and_hall()
   job.change_lamp(3, lamp => lamp.marks[0] = true)
   job.change_lamp(6, lamp => lamp.marks[10] = false)
   job.change_lamp(6, lamp => lamp.retests.push(Answer { on: Set.of([1, 40]), is_lit: true }))
@@ -154,7 +154,7 @@ type Edit =
   | set_channel_count(ChannelCount)
 
 test "whatever is done to a job, its file can be opened again" (edits: List<Edit>, typed: Text) {
-  var job = cottage()
+  var job = kitchen_and_hall()
   job.add_room(typed, :attic, typed)
   for change in edits {
     match change {

@@ -1,7 +1,8 @@
 import json
 import test_tabs { BrowserTab, css, open_tab }
-import ./helpers { Fitted, walked_job }
+import ./helpers { Fitted, unquoted_lines, walked_job }
 import ./job { Job }
+import ./navigation { Step }
 import ./plan { Setting }
 import ./wiring { Wiring }
 
@@ -29,6 +30,15 @@ pub fn open_cottage() -> BrowserTab {
 }
 
 pub fn text_of(tab: BrowserTab, selector: Str) -> Text { tab.texts(css(selector)).join(" | ") }
+
+// A step's tab can't always be found by its label, since that of Retests has a count in it.
+pub fn go_to_step(tab: BrowserTab, step: Step) { tab.click(css("[role=tab] .step-{step.name}")) }
+
+// Downloads the schedule, and gives the file's lines.
+pub fn download_csv(tab: BrowserTab) -> List<Text> {
+  tab.click("Download CSV")
+  unquoted_lines(tab.downloads().last()?.text() else panic("it was downloaded"))
+}
 
 // Presses a key for each letter.
 pub fn press_keys(tab: BrowserTab, keys: Str) {

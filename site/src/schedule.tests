@@ -1,4 +1,5 @@
 import ./findings { find_all }
+import ./helpers { unquoted_lines }
 import ./job { Job, Lamp }
 import ./plan { Plan }
 import ./walk { Stop }
@@ -21,7 +22,7 @@ fn hall() -> List<Finding> {
 }
 
 test "the file has every channel and every lamp" {
-  expect as_csv(hall(), 5).replace("\u{feff}", "").replace(`"`, "").lines() == [
+  expect unquoted_lines(as_csv(hall(), 5)) == [
     "Channel,Floor,Room,Lamp,Note",
     "1,Ground floor,Hall,Stairs,Crossed with 4",
     "2,,,,No lamp found yet",

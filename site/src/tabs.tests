@@ -3,8 +3,8 @@ import test_tabs { BrowserTab, TabStorageArea, css, open_tab }
 import ./helpers { fitted, three_slips }
 import ./job { Job }
 import ./page_helpers {
-  next_trip, open_hall, open_walked, press_keys, retest_counts, saved_job, shown_setting,
-  take_trips, text_of, walk_rounds,
+  go_to_step, next_trip, open_hall, open_walked, press_keys, retest_counts, saved_job,
+  shown_setting, take_trips, text_of, walk_rounds,
 }
 import ./plan { Plan, Setting }
 
@@ -181,7 +181,7 @@ fn do_something_else(edit watched: Watched, edit rng: random.Rng, on_dimmers: Se
       tab.click("Rounds")
       tab.click(css(".strip button:nth-child({rng.below(2) + 1})"))
     }
-    1 | 2 => tab.click(css("[role=tab] .step-retests"))
+    1 | 2 => go_to_step(tab, :retests)
     3..=6 if tab.count(css(".queued button[aria-label^=Retest]")) > 0 => {
       name = three_slips[rng.below(4)].title()
       if tab.is_visible("Retest {name}") { tab.click("Retest {name}") }
@@ -222,7 +222,7 @@ test "confirming is no step of Undo, and isn't in a saved file" {
   tab = open_walked(three_slips)
   tab.click("House")
   tab.click("Save to a file")
-  tab.click(css("[role=tab] .step-retests"))
+  go_to_step(tab, :retests)
   tab.press("c")
   expect tab.is_visible("Lit") and tab.is_disabled("Undo")
   tab.click("House")

@@ -67,7 +67,7 @@ test "a lamp that's one lit round from a channel can't be accepted, since it may
   expect on_first == crossed and acceptable_channel(plan, crossed, []) is none
 }
 
-test "nor can a lamp that has had a retest, or has a round unanswered" {
+test "a lamp that has had a retest, or has a round unanswered, can't be accepted" {
   plan = Plan(40)
   var marks = flipped(true_marks(plan, Wiring { feeds: [1] }), 2)
   seen = Answer { on: Set.of([each(1, 2)]), is_lit: each(false, true) }

@@ -4,7 +4,7 @@ import ./verdict { Marks, judge }
 import ./wiring { Answer, Wiring }
 
 // The lamps' ids are 2, 3 and 6 in walking order, and the porch has none.
-fn cottage() -> Job {
+fn three_rooms() -> Job {
   var job = Job { channel_count: 7, rooms: [] }
   job.add_room("Kitchen", :ground, "Pendant, Spot")
   job.add_room("Porch", :ground, "")
@@ -26,27 +26,27 @@ fn asked(edit job: Job, steps: Str) -> Text {
 }
 
 test "each round visits the lamps in walking order" {
-  var job = cottage()
+  var job = three_rooms()
   expect asked(edit job, "aaaaa") == "0:2 0:3 0:6 1:2 1:3"
   expect answered_in(job, 0) == 3 and answered_in(job, 1) == 2 and answered_in(job, 2) == 0
 }
 
 test "a skipped lamp comes up again at the end of its round, and at the end of the walk" {
-  var job = cottage()
+  var job = three_rooms()
   expect asked(edit job, "saasa") == "0:2 0:3 0:6 0:2 1:2"
   _ = asked(edit job, "a".repeat(17))
   expect asked(edit job, "aa") == "0:2"
 }
 
 test "the walk goes on if the lamp that it had got to is removed" {
-  var job = cottage()
+  var job = three_rooms()
   _ = asked(edit job, "a")
   job.remove_lamp(3)
   expect asked(edit job, "aa") == "0:6 1:2"
 }
 
 test "a finished round can be gone back to" {
-  var job = cottage()
+  var job = three_rooms()
   _ = asked(edit job, "aaaa")
   go_to_round(edit job, 0)
   expect asked(edit job, "aa") == "0:2 1:3"
@@ -55,7 +55,7 @@ test "a finished round can be gone back to" {
 test "whatever is skipped, each question is answered once before the walk ends" (
   skips: List<Bool>,
 ) {
-  var job = cottage()
+  var job = three_rooms()
   plan = Plan(7)
   var answered = List<Place>()
   for is_skipped in skips + List.filled(21, false) {

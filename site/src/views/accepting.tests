@@ -1,7 +1,8 @@
 import test_tabs { BrowserTab, css, open_tab }
 import ../helpers { Fitted, fitted, three_slips }
 import ../page_helpers {
-  dots, next_trip, open_walked, press_keys, retest_counts, take_trips, text_of,
+  dots, download_csv, go_to_step, next_trip, open_walked, press_keys, retest_counts, take_trips,
+  text_of,
 }
 
 with test_tabs
@@ -15,8 +16,6 @@ fn open_accepted() -> BrowserTab {
   tab.click(accept_b)
   tab
 }
-
-fn go_to_retests(tab: BrowserTab) { tab.click(css("[role=tab] .step-retests")) }
 
 // Goes to the schedule, and reads its table.
 fn scheduled(tab: BrowserTab) -> Text {
@@ -46,10 +45,8 @@ test "an accepted lamp is placed with no retest, and stays so after a reload and
 
   expect scheduled(tab) == "1 | B | Accepted"
   expect tab.texts(css(".stats dd")) == ["1 of 1", "0", "0"]
-  tab.click("Download CSV")
-  expect tab.downloads().last()?.text().replace(`"`, "").lines()[1]
-    == "1,Ground floor,Hall,B,Accepted"
-  go_to_retests(tab)
+  expect download_csv(tab)[1] == "1,Ground floor,Hall,B,Accepted"
+  go_to_step(tab, :retests)
   expect text_of(tab, "h2, .queued :is(small, .badge, button)")
     == "Nothing is left to retest | Channel 1 | Accepted"
   tab.click("Hall, B: Channel 1")
@@ -121,7 +118,7 @@ test "an acceptance doesn't return when a reversed answer is reversed again" {
     press_keys(tab, "c{key}")
   }
 
-  go_to_retests(tab)
+  go_to_step(tab, :retests)
   expect text_of(tab, ".queued small, .accept") == "Needs a retest | Accept channel 1"
 }
 
@@ -134,7 +131,7 @@ test "an acceptance lapses when a round is started again, even if the answer is 
   expect tab.is_visible("Hall, B: Not finished")
   tab.click("Rounds")
   press_keys(tab, "cl")
-  go_to_retests(tab)
+  go_to_step(tab, :retests)
   expect text_of(tab, ".queued small, .accept") == "Needs a retest | Accept channel 1"
 }
 

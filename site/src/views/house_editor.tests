@@ -1,5 +1,6 @@
 import json
 import test_tabs { BrowserTab, css }
+import ../helpers { long_name }
 import ../job { Job, Lamp }
 import ../page_helpers { add_room, open_cottage, open_editor, press_keys, saved_job, text_of }
 import ../plan { Plan }
@@ -166,18 +167,17 @@ test "her own House step is as she left it, whatever is typed in the practice ho
 }
 
 test "a long name leaves its Remove button on a phone's screen" {
-  name = "Wohnzimmerdeckenbeleuchtungsanlagenschalterlinks"
   tab = open_editor()
   tab.resize(390, 800)
-  add_room(tab, "Hall", "Ground floor", name)
+  add_room(tab, "Hall", "Ground floor", long_name)
   expect not tab.overflows_horizontally(css("html"))
-  button = tab.bounding_box("Remove Hall, {name}")
+  button = tab.bounding_box("Remove Hall, {long_name}")
   expect button.x >= 0.0 and button.x + button.width <= 390.0
 }
 
 // Checks that the saved job has these lamps, and that each has the answers that it had in `before`.
 fn expect_answers_kept(tab: BrowserTab, before: Job, names: [Text]) {
-  saved = Job.read(tab.stored(:unsent, "job") else "") else panic("it keeps the rules")
+  saved = saved_job(tab)
   expect saved.lamps().map(lamp => lamp.name) == names
   expect saved.channel_count == before.channel_count
   for lamp in saved.lamps() {
@@ -310,7 +310,7 @@ test "she leaves the House step just when the job has the channels that its fiel
   }
 }
 
-test "nor do the tabs' keys leave a number that can't be used, in either house" {
+test "the tabs' keys don't leave a number of channels that can't be used, in either house" {
   tab = open_cottage()
   if each(false, true) {
     tab.click("Which Channel Is That Lamp")

@@ -2,8 +2,8 @@ import json
 import test_tabs { BrowserTab, css }
 import ../helpers { Fitted, fitted, walked_job }
 import ../page_helpers {
-  answer_as, open_editor, open_walked, press_keys, retest_counts, saved_job, shown_setting,
-  take_trips, text_of,
+  answer_as, go_to_step, open_editor, open_walked, press_keys, retest_counts, saved_job,
+  shown_setting, take_trips, text_of,
 }
 import ../wiring { Wiring }
 
@@ -114,7 +114,7 @@ test "whatever was repaired, she gets the lamp's new wiring if she does as the p
   // A settled job would open at its schedule, which takes Chromium to draw.
   tab = open_editor()
   tab.store(:unsent, "job", json.encode(walked_job(house)))
-  tab.click(css("[role=tab] .step-retests"))
+  go_to_step(tab, :retests)
   _ = take_trips(tab, house)
   tab.click("Rounds")
   for round in 1..=11 {
@@ -122,7 +122,7 @@ test "whatever was repaired, she gets the lamp's new wiring if she does as the p
   }
 
   answer_as(tab, Wiring { feeds })
-  tab.click(css("[role=tab] .step-retests"))
+  go_to_step(tab, :retests)
   answer_as(tab, Wiring { feeds })
   expect tab.attribute(css("aside .lamp"), "aria-label") == "Hall, A: {verdict}"
 }

@@ -1,8 +1,8 @@
 import test_tabs { BrowserTab, css, open_tab }
 import ../job { Job, Lamp, Room }
 import ../page_helpers {
-  answer_as, dots, open_cottage, open_hall, open_saved, press_keys, text_of, walk_cottage,
-  walk_rounds,
+  answer_as, dots, download_csv, open_cottage, open_hall, open_saved, press_keys, text_of,
+  walk_cottage, walk_rounds,
 }
 import ../plan { ChannelCount, Plan }
 import ../wiring { Wiring }
@@ -67,8 +67,7 @@ test "a crossed lamp that's lit in every round is retested, and listed under its
   answer_as(tab, crossed)
   tab.click("See the schedule")
   expect text_of(tab, ".faults .badge") == "Crossed: channels 1, 2 and 6"
-  tab.click("Download CSV")
-  expect tab.downloads()[0].text().replace(`"`, "").lines()[1..7] == [
+  expect download_csv(tab)[1..7] == [
     "1,Ground floor,Hall,Lantern,Crossed with 2 and 6",
     "2,Ground floor,Hall,Lantern,Crossed with 1 and 6",
     "3,,,,No lamp found",
@@ -121,7 +120,7 @@ test "a lamp whose bulb blew in the rounds is retested with every channel on, un
   expect text_of(tab, ".queued small") == verdict
 }
 
-test "so is one in a saved job, among forty channels or 150" {
+test "a blown bulb in a saved job is retested with every channel on, among forty channels or 150" {
   (count, lit_rounds) = each((40, 2), (150, 3))
   channel_count = ChannelCount(count)
   marks = Map.of(Plan(channel_count).round_indexes(), round => (round, round < lit_rounds))

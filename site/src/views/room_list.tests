@@ -1,6 +1,6 @@
 import json
 import test_tabs { css }
-import ../helpers { Fitted, fitted, walked_job }
+import ../helpers { Fitted, fitted, long_name, walked_job }
 import ../page_helpers {
   add_room, open_editor, open_hall, open_walked, press_keys, saved_job, text_of,
 }
@@ -63,10 +63,9 @@ test "a tab that has missed a lamp's first answer doesn't remove it unasked" {
 }
 
 test "the question fits a phone, however long the names are" {
-  long = "Wohnzimmerdeckenbeleuchtungsanlagenschalterlinks"
-  tab = open_walked([Fitted { ..fitted(long, [1], slip: 1), room: long }])
+  tab = open_walked([Fitted { ..fitted(long_name, [1], slip: 1), room: long_name }])
   tab.resize(390, 800)
   tab.click("House")
-  tab.click("Remove {long}, {long}")
+  tab.click("Remove {long_name}, {long_name}")
   expect tab.is_visible("Cancel") and not tab.overflows_horizontally(css("html, dialog"))
 }

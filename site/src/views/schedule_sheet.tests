@@ -1,8 +1,8 @@
 import test_tabs { css }
 import ../helpers { fitted, one_joint }
 import ../page_helpers {
-  answer_as, open_cottage, open_hall, open_crossed_cottage, open_walked, press_keys, take_trips,
-  text_of, walk_cottage,
+  answer_as, download_csv, go_to_step, open_cottage, open_crossed_cottage, open_hall, open_walked,
+  press_keys, take_trips, text_of, walk_cottage,
 }
 import ../wiring { Wiring }
 
@@ -36,14 +36,13 @@ test "faults are listed, and a schedule that isn't final says so" {
     == "This isn't final. It leaves out 1 lamp that's still to be tested."
   expect tab.count(css("#unused")) == 0
   expect tab.attribute(css(".lamp:has(.pendant-lit)"), "aria-label") == "Kitchen, Spot: Always lit"
-  tab.click("Download CSV")
-  expect tab.downloads().map(file => file.name) == ["Lighting channels.csv"]
-  expect tab.downloads()[0].text().replace(`"`, "").lines()[7..] == [
+  expect download_csv(tab)[7..] == [
     "7,,,,No lamp found yet",
     ",Ground floor,Kitchen,Pendant,Always dark",
     ",Ground floor,Kitchen,Spot,Always lit",
     ",Attic,Loft,Bulb,Needs a retest",
   ]
+  expect tab.downloads().map(file => file.name) == ["Lighting channels.csv"]
 }
 
 test "a printed schedule has its rows, and no buttons" {
@@ -66,8 +65,7 @@ test "a crossed lamp is a fault, and is under both of its channels on the page a
     == "Each of these channels lights it alone. Look for a joint that ties their outputs together."
   expect text_of(tab, "td .channel, td .name") == "1 | Pendant | 1 | Spot | 2 | Spot | 4 | Bulb"
   expect text_of(tab, "#unused") == "No lamp was found on 3, 5–7."
-  tab.click("Download CSV")
-  expect tab.downloads()[0].text().replace(`"`, "").lines()[1..6] == [
+  expect download_csv(tab)[1..6] == [
     "1,Ground floor,Kitchen,Pendant,One of 2 lamps",
     "1,Ground floor,Kitchen,Spot,Crossed with 2. One of 2 lamps",
     "2,Ground floor,Kitchen,Spot,Crossed with 1",
@@ -84,7 +82,7 @@ test "neither the page nor the file says that a channel has no lamp, until every
   expect tab.count(css("#unused")) == 0
   expect tab.downloads()[0].text().lines()[2..4]
     == ["2,,,,No lamp found yet", "3,,,,No lamp found yet"]
-  tab.click(css("[role=tab] .step-retests"))
+  go_to_step(tab, :retests)
   press_keys(tab, "cl")
   tab.click("See the schedule")
   tab.click("Download CSV")
@@ -111,14 +109,12 @@ test "lamps on one joint are one fault, on the page and in print, and the file h
   tab = open_walked(one_joint)
   _ = take_trips(tab, one_joint)
   tab.click("See the schedule")
-  tab.click("Download CSV")
-  rows = tab.downloads()[0].text().replace(`"`, "").lines()
+  rows = download_csv(tab)
   expect rows.size == 47
   for (channel, other) in [(9, 22), (22, 9)] {
-    expect rows.filter(row => row.starts_with("{channel},")).map(row => Text(row))
-      == one_joint.map(lamp => {
-        "{channel},Ground floor,{lamp.room},{lamp.name},Crossed with {other}. One of 4 lamps"
-      })
+    expect rows.filter(row => row.starts_with("{channel},")) == one_joint.map(lamp => {
+      "{channel},Ground floor,{lamp.room},{lamp.name},Crossed with {other}. One of 4 lamps"
+    })
   }
 
   for lamp in one_joint {

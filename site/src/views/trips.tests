@@ -1,6 +1,8 @@
 import test_tabs { css, open_tab }
 import ../helpers { Fitted, fitted, one_joint, three_slips }
-import ../page_helpers { next_trip, open_walked, press_keys, retest_counts, take_trips, text_of }
+import ../page_helpers {
+  go_to_step, next_trip, open_walked, press_keys, retest_counts, take_trips, text_of,
+}
 import ../wiring { Wiring }
 
 with test_tabs
@@ -72,7 +74,7 @@ test "a trip ends, and keeps its answers, when she reloads, leaves the step or t
     0 => tab.reload()
     1 => {
       tab.click("Rounds")
-      tab.click(css("[role=tab] .step-retests"))
+      go_to_step(tab, :retests)
     }
     2 => {
       tab.click("Which Channel Is That Lamp")
@@ -95,7 +97,7 @@ test "a trip ends, and keeps its answers, when she reloads, leaves the step or t
 test "a trip goes on past a look at a lamp's details, and ends if that lamp is renamed" {
   tab = open_walked(one_joint + [fitted("Lantern", [5])].map(it => Fitted { ..it, room: "Porch" }))
   press_keys(tab, "cl")
-  tab.click(css("[role=tab] .step-retests"))
+  go_to_step(tab, :retests)
   tab.click("Porch, Lantern: Channel 5")
   is_renamed = each(false, true)
   if is_renamed {
@@ -191,7 +193,7 @@ test "skips outlast a look at another step, a pick takes back one, and a reload 
   tab = open_walked(one_joint)
   press_keys(tab, "csss")
   tab.click("House")
-  tab.click(css("[role=tab] .step-retests"))
+  go_to_step(tab, :retests)
   expect next_trip(tab) == "9 for Bulb"
   tab.press("c")
   tab.click("Retest Hall, Spot 2")
@@ -319,7 +321,7 @@ test "starting again is offered from a trip's first answer, until she moves on" 
     1 => tab.reload()
     2 => {
       tab.click("Rounds")
-      tab.click(css("[role=tab] .step-retests"))
+      go_to_step(tab, :retests)
     }
     3 => tab.store(:unsent, "job", tab.stored(:unsent, "job")?.replace("Loft", "Attic"))
     else => for _ in 0..2 { tab.click("Undo") }
