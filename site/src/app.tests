@@ -1,8 +1,8 @@
 import test_tabs { BrowserTab, css, open_tab, wait }
 import ./helpers { Fitted, long_name, one_joint, three_slips }
 import ./page_helpers {
-  add_room, dots, go_to_step, next_trip, open_cottage, open_editor, open_walked, press_keys,
-  text_of, walk_cottage, walk_rounds,
+  add_room, dots, go_to_step, next_trip, on_1, on_1_and_2, on_2, open_cottage, open_editor,
+  open_walked, press_keys, take_trips, text_of, walk_cottage, walk_rounds, with_slip,
 }
 
 with test_tabs
@@ -253,7 +253,7 @@ test "every screen fits a phone, however long the job's, a room's and a lamp's n
   press_keys(tab, "cl")
   if spills(tab) { spilled.push("round") }
   tab.click("Start this round again")
-  walk_cottage(tab, "#.##...", "#####..", ".#..#..")
+  walk_cottage(tab, on_1, on_1_and_2, with_slip(on_2, 4))
   if spills(tab) { spilled.push("last round") }
   tab.click("Go to the retests")
   tab.click("Retest {long}, {long}B")
@@ -272,18 +272,15 @@ test "every screen fits a phone, however long the job's, a room's and a lamp's n
 test "a shared trip and a shared fault fit a phone, however long the names are" {
   set_time_limit(120s)
   long = long_name.repeat(each(0, 2))
-  tab = open_walked(one_joint.map(it => Fitted {
-    ..it,
-    room: it.room + long,
-    name: long + it.name,
-  }))
-
+  house = one_joint.map(it => Fitted { ..it, room: it.room + long, name: long + it.name })
+  tab = open_walked(house)
   tab.resize(390, 800)
-  for keys in ["", "csl", "ll", "clllcdddclclcd"] {
+  for keys in ["", "csl", "ll"] {
     press_keys(tab, keys)
     expect not spills(tab)
   }
 
+  expect take_trips(tab, house).size == 5 and not spills(tab)
   tab.click("See the schedule")
   expect tab.texts(css(".stats dd"))[1] == "1 (4 lamps)"
   expect not spills(tab) and not tab.overflows_horizontally(css(".stats div"))

@@ -40,7 +40,8 @@ pub fn download_csv(tab: BrowserTab) -> List<Text> {
   unquoted_lines(tab.downloads().last()?.text() else panic("it was downloaded"))
 }
 
-// Presses a key for each letter.
+// Presses a key for each letter: c for "The channels are set", l for Lit, d for Dark and s for
+// Skip.
 pub fn press_keys(tab: BrowserTab, keys: Str) {
   for key in keys.chars { tab.press("{key}") }
 }
@@ -55,11 +56,26 @@ pub fn walk_rounds(tab: BrowserTab, lamps: [Text]) {
   }
 }
 
+// What a lamp shows in seven rounds, for each of these wirings. They're written out, so that a test
+// doesn't take them from the plan that it checks.
+pub const on_1 = "#.##..."
+pub const on_2 = ".#.##.."
+pub const on_4 = "...#.##"
+pub const on_5 = "#...#.#"
+pub const on_1_and_2 = "#####.."
+pub const never_lit = "......."
+pub const never_dark = "#######"
+
+// Gives a wrong answer in this round, counting from 1.
+pub fn with_slip(pattern: Str, round: Int) -> Text {
+  "{pattern[..round - 1]}{if pattern[round - 1] == '#' { "." } else { "#" }}{pattern[round..]}"
+}
+
 pub fn walk_cottage(tab: BrowserTab, pendant: Str, spot: Str, bulb: Str) {
   walk_rounds(tab, [pendant, spot, bulb])
 }
 
-// Reads back a row of dots in the same way.
+// Reads back a row of dots, with a # for each round that's lit.
 pub fn dots(tab: BrowserTab, row: Str, round_count: Int) -> Text {
   List
     .filled_by(round_count, round => {
@@ -72,7 +88,7 @@ pub fn dots(tab: BrowserTab, row: Str, round_count: Int) -> Text {
 // Opens the cottage's retests, with the kitchen's spot fed by both 1 and 2.
 pub fn open_crossed_cottage() -> BrowserTab {
   tab = open_cottage()
-  walk_cottage(tab, "#.##...", "#####..", "...#.##")
+  walk_cottage(tab, on_1, on_1_and_2, on_4)
   tab.click("Go to the retests")
   tab
 }
@@ -92,12 +108,16 @@ pub fn shown_setting(tab: BrowserTab) -> Setting {
 }
 
 // Sets the dimmers as they're shown, and answers for a lamp that's wired this way, until the step
-// has no more questions.
-pub fn answer_as(tab: BrowserTab, wiring: Wiring) {
+// has no more questions. Returns how many there were.
+pub fn answer_as(tab: BrowserTab, wiring: Wiring) -> ignorable Int {
+  var count = 0
   while tab.is_visible("The channels are set") {
     on = shown_setting(tab)
     press_keys(tab, if wiring.is_lit_by(on) { "cl" } else { "cd" })
+    count += 1
   }
+
+  count
 }
 
 // Opens a house whose rounds are all answered.

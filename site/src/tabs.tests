@@ -3,7 +3,7 @@ import test_tabs { BrowserTab, TabStorageArea, css, open_tab }
 import ./helpers { fitted, three_slips }
 import ./job { Job }
 import ./page_helpers {
-  go_to_step, next_trip, open_hall, open_walked, press_keys, retest_counts, saved_job,
+  go_to_step, never_dark, next_trip, open_hall, open_walked, press_keys, retest_counts, saved_job,
   shown_setting, take_trips, text_of, walk_rounds,
 }
 import ./plan { Plan, Setting }
@@ -67,7 +67,7 @@ test "the same setting, or one in the practice house, interrupts no other tab" {
 
 test "a round and another tab's trip go on together if they have the same setting" {
   first = open_hall("A", channel_count: 1)
-  walk_rounds(first, ["#######"])
+  walk_rounds(first, [never_dark])
   first.click("Round 2: 1 of 1 answered")
   expect text_of(first, "#order") == "Switch every channel off."
   first.press("c")

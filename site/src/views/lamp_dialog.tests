@@ -1,13 +1,15 @@
 import test_tabs
 import ../page_helpers {
-  dots, open_cottage, open_crossed_cottage, press_keys, text_of, walk_cottage,
+  answer_as, dots, never_lit, on_1, on_2, on_4, open_cottage, open_crossed_cottage, press_keys,
+  text_of, walk_cottage, with_slip,
 }
+import ../wiring { Wiring }
 
 with test_tabs
 
 test "a lamp's details show its answers and its retests, which can be redone" {
   tab = open_cottage()
-  walk_cottage(tab, "#.##...", ".#..#..", "...#.##")
+  walk_cottage(tab, on_1, with_slip(on_2, 4), on_4)
   tab.click("Go to the retests")
   press_keys(tab, "cl")
   tab.click("Kitchen, Spot: Channel 2")
@@ -20,11 +22,11 @@ test "a lamp's details show its answers and its retests, which can be redone" {
 
 test "a repaired lamp goes through the rounds again by itself" {
   tab = open_cottage()
-  walk_cottage(tab, "#.##...", ".......", "...#.##")
+  walk_cottage(tab, on_1, never_lit, on_4)
   tab.click("See the schedule")
   tab.click("Details of Kitchen, Spot")
   tab.click("Test it from the start")
-  press_keys(tab, "cdcdclcdclclcd")
+  expect answer_as(tab, Wiring { feeds: [3] }) == 7
   tab.click("See the schedule")
   expect text_of(tab, "td .channel, td .name") == "1 | Pendant | 3 | Spot | 4 | Bulb"
 }
@@ -43,7 +45,7 @@ test "a lamp keeps its answers when it's renamed" {
 
 test "a retest's channels are the same in the order, beside the question and in the lamp's details" {
   tab = open_cottage()
-  walk_cottage(tab, "#.##...", "....#..", "...#.##")
+  walk_cottage(tab, on_1, with_slip(never_lit, 5), on_4)
   tab.click("Go to the retests")
   expect text_of(tab, "#order") == "Switch every channel on."
   tab.press("c")
@@ -55,10 +57,10 @@ test "a retest's channels are the same in the order, beside the question and in 
 
 test "a lamp that's tested from the start isn't judged by the retests of its old wiring" {
   tab = open_crossed_cottage()
-  press_keys(tab, "clclcd")
+  expect answer_as(tab, Wiring { feeds: [1, 2] }) == 3
   tab.click("Kitchen, Spot: Crossed: channels 1 and 2")
   tab.click("Test it from the start")
-  press_keys(tab, "cdclcdclclcdcd")
+  expect answer_as(tab, Wiring { feeds: [2] }) == 7
   tab.click("See the schedule")
   expect text_of(tab, "td .channel, td .name") == "1 | Pendant | 2 | Spot | 4 | Bulb"
   expect text_of(tab, "td .note") == " |  | "

@@ -1,18 +1,17 @@
 import test_tabs { BrowserTab, css, open_tab }
 import ../job { Job, Lamp, Room }
 import ../page_helpers {
-  answer_as, dots, download_csv, open_cottage, open_hall, open_saved, press_keys, text_of,
-  walk_cottage, walk_rounds,
+  answer_as, dots, download_csv, never_dark, never_lit, on_1, on_2, on_4, open_cottage, open_hall,
+  open_saved, press_keys, text_of, walk_cottage, walk_rounds, with_slip,
 }
 import ../plan { ChannelCount, Plan }
 import ../wiring { Wiring }
 
 with test_tabs
 
-// With seven channels, the first has the pattern #.##... and each later one is a round behind.
 test "a lamp with a slip is retested on the channel that it nearly fits" {
   tab = open_cottage()
-  walk_cottage(tab, "#.##...", ".#..#..", "...#.##")
+  walk_cottage(tab, on_1, with_slip(on_2, 4), on_4)
   expect text_of(tab, "#outcome") == "1 lamp fits no pattern."
   tab.click("Go to the retests")
   expect text_of(tab, "h2, #order")
@@ -31,20 +30,21 @@ test "a lamp with a slip is retested on the channel that it nearly fits" {
 
 test "retests can be taken in any order, and a double tap answers only one" {
   tab = open_cottage()
-  walk_cottage(tab, "#.##...", "....#..", "######.")
+  walk_cottage(tab, on_1, with_slip(never_lit, 5), with_slip(never_dark, 7))
   tab.click("Go to the retests")
   expect text_of(tab, "#order") == "Switch every channel on."
   tab.click("Retest Loft, Bulb")
   expect text_of(tab, "#order") == "Switch every channel off."
   press_keys(tab, "cll")
   expect text_of(tab, "h2") == "Retest 2 of Loft, Bulb"
-  press_keys(tab, "clcdcd")
+  press_keys(tab, "cl")
+  expect answer_as(tab, Wiring {}) == 2
   expect tab.texts(css(".queued small")) == ["Always dark", "Always lit"]
 }
 
 test "the retests are counted, and a reload goes back to them until they're done" {
   tab = open_cottage()
-  walk_cottage(tab, "#.##...", ".#..#..", "...#.##")
+  walk_cottage(tab, on_1, with_slip(on_2, 4), on_4)
   tab.reload()
   expect text_of(tab, "[role=tab] .badge, h2") == "1 | Retest 1 of Kitchen, Spot"
   press_keys(tab, "cl")
@@ -107,7 +107,7 @@ fn answer_with_all_on(tab: BrowserTab, keys: Str) {
 
 test "a lamp whose bulb blew in the rounds is retested with every channel on, until two agree" {
   tab = open_hall("A")
-  press_keys(tab, "clcl" + "cd".repeat(9))
+  walk_rounds(tab, ["##........."])
   expect tab.attribute(css("aside .lamp"), "aria-label") == "Hall, A: Needs a retest"
   tab.click("Go to the retests")
   (keys, verdict) = each(
@@ -135,7 +135,7 @@ test "a blown bulb in a saved job is retested with every channel on, among forty
 
 test "one lit retest doesn't settle a lamp that was lit once, and one that never was needs none" {
   tab = open_hall("A, B")
-  press_keys(tab, "cld" + "cdd".repeat(10))
+  walk_rounds(tab, ["#..........", "..........."])
   expect tab.is_visible("Hall, B: Always dark")
   tab.click("Go to the retests")
   answer_with_all_on(tab, "ldd")

@@ -138,7 +138,7 @@ test "only the practice house has a helper, and lamps that light by themselves" 
 // The lantern is called lit in the first round alone, and dark in both of its retests.
 fn open_dead_lantern() -> BrowserTab {
   tab = open_hall("Lantern")
-  press_keys(tab, "cl" + "cd".repeat(10))
+  walk_rounds(tab, ["#.........."])
   tab.click("Go to the retests")
   press_keys(tab, "cdcd")
   tab.click("Rounds")

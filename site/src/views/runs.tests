@@ -1,5 +1,7 @@
 import test_tabs { BrowserTab, css }
-import ../page_helpers { open_cottage, open_hall, press_keys, text_of, walk_cottage }
+import ../page_helpers {
+  never_lit, on_1, on_4, open_cottage, open_hall, press_keys, text_of, walk_cottage, with_slip,
+}
 
 with test_tabs
 
@@ -28,7 +30,7 @@ test "runs are kept whole on the schedule, and in a lamp's retests" {
   set_time_limit(120s)
   tab = open_cottage()
   tab.resize(390, 800)
-  walk_cottage(tab, "#.##...", "....#..", "...#.##")
+  walk_cottage(tab, on_1, with_slip(never_lit, 5), on_4)
   tab.click("Go to the retests")
   press_keys(tab, "cdcd")
   tab.click("See the schedule")

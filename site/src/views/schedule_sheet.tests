@@ -1,8 +1,9 @@
 import test_tabs { css }
 import ../helpers { fitted, one_joint }
 import ../page_helpers {
-  answer_as, download_csv, go_to_step, open_cottage, open_crossed_cottage, open_hall, open_walked,
-  press_keys, take_trips, text_of, walk_cottage,
+  answer_as, download_csv, go_to_step, never_dark, never_lit, on_1, on_2, on_4, on_5, open_cottage,
+  open_crossed_cottage, open_hall, open_walked, press_keys, take_trips, text_of, walk_cottage,
+  with_slip,
 }
 import ../wiring { Wiring }
 
@@ -10,7 +11,7 @@ with test_tabs
 
 test "the schedule goes by channel, and lamps can share one" {
   tab = open_cottage()
-  walk_cottage(tab, "#...#.#", ".#.##..", "#...#.#")
+  walk_cottage(tab, on_5, on_2, on_5)
   tab.click("See the schedule")
   expect tab.texts(css("td .channel")) == ["2", "5", "5"]
   expect tab.texts(css("td .name")) == ["Spot", "Pendant", "Bulb"]
@@ -24,7 +25,7 @@ test "the schedule goes by channel, and lamps can share one" {
 
 test "faults are listed, and a schedule that isn't final says so" {
   tab = open_cottage()
-  walk_cottage(tab, ".......", "#######", "#.#....")
+  walk_cottage(tab, never_lit, never_dark, with_slip(on_1, 4))
   tab.click("Go to the retests")
   tab.click("Retest Kitchen, Spot")
   press_keys(tab, "clcl")
@@ -47,7 +48,7 @@ test "faults are listed, and a schedule that isn't final says so" {
 
 test "a printed schedule has its rows, and no buttons" {
   tab = open_cottage()
-  walk_cottage(tab, "#...#.#", ".#.##..", "#...#.#")
+  walk_cottage(tab, on_5, on_2, on_5)
   tab.click("See the schedule")
   expect tab.is_visible("Download CSV") and tab.is_visible("Undo")
   tab.set_printing(true)
@@ -57,7 +58,7 @@ test "a printed schedule has its rows, and no buttons" {
 
 test "a crossed lamp is a fault, and is under both of its channels on the page and in the file" {
   tab = open_crossed_cottage()
-  press_keys(tab, "clclcd")
+  expect answer_as(tab, Wiring { feeds: [1, 2] }) == 3
   tab.click("See the schedule")
   expect text_of(tab, ".faults strong, .faults .badge")
     == "Kitchen, Spot | Crossed: channels 1 and 2"
@@ -76,7 +77,7 @@ test "a crossed lamp is a fault, and is under both of its channels on the page a
 
 test "neither the page nor the file says that a channel has no lamp, until every lamp is settled" {
   tab = open_cottage()
-  walk_cottage(tab, "#.##...", ".#..#..", "...#.##")
+  walk_cottage(tab, on_1, with_slip(on_2, 4), on_4)
   tab.click("Schedule")
   tab.click("Download CSV")
   expect tab.count(css("#unused")) == 0

@@ -303,7 +303,7 @@ test "the first of the erased lamps leads, and the dimmers have to be set again"
 
 test "a trip that settled the last lamps can be started again, and keeps the trips before it" {
   tab = open_walked(one_joint)
-  press_keys(tab, "cllllcllllcdddd")
+  expect take_trips(tab, one_joint).size == 3
   expect text_of(tab, "h2") == "Nothing is left to retest"
   tab.click(restart)
   expect retest_counts(tab) == [2, 2, 2, 2] and next_trip(tab) == "{the_rest} for {all_four}"
