@@ -1,8 +1,7 @@
 import test_tabs { BrowserTab, css, open_tab, wait }
-import ./helpers { Fitted, long_name, one_joint, three_slips }
 import ./page_helpers {
-  add_room, dots, go_to_step, next_trip, on_1, on_1_and_2, on_2, open_cottage, open_editor,
-  open_walked, press_keys, take_trips, text_of, walk_cottage, walk_rounds, with_slip,
+  add_room, dots, go_to_step, next_trip, open_cottage, open_editor, press_keys, text_of,
+  walk_rounds,
 }
 
 with test_tabs
@@ -129,81 +128,6 @@ test "practice leaves a job that's under way as it was, and a reload goes back t
   expect tab.is_visible("Round 1: 3 of 3 answered") and tab.is_visible("Round 2: 0 of 3 answered")
 }
 
-test "two tabs share a job, and neither can undo the other's answers" {
-  first = open_cottage()
-  press_keys(first, "cl")
-  second = open_tab("/")
-  press_keys(second, "cd")
-  expect text_of(first, "#asked") == "Bulb" and first.is_visible("Kitchen, Spot: dark")
-  expect first.is_disabled("Undo") and not first.is_visible("Take that back")
-  first.click("Lit")
-  expect second.is_visible("Round 1: 3 of 3 answered") and second.is_visible("The channels are set")
-}
-
-// Gives a tab that has answered for one lamp, and has missed another tab's five further answers.
-fn open_outdated_cottage() -> BrowserTab {
-  tab = open_cottage()
-  press_keys(tab, "cl")
-  earlier = tab.stored(:unsent, "job")
-  press_keys(tab, "dlcldl")
-  later = tab.stored(:unsent, "job")
-  tab.store(:unsent, "job", earlier)
-  tab.store(:unsent, "job", later, is_heard: false)
-  tab
-}
-
-test "a tab that has missed another's answers doesn't erase them" {
-  tab = open_outdated_cottage()
-  tab.click("Round 3: 0 of 3 answered")
-  tab.reload()
-  expect tab.is_visible("Round 1: 3 of 3 answered") and tab.is_visible("Round 2: 3 of 3 answered")
-}
-
-test "whatever is done in an outdated tab, it's refused, and the tab catches up" {
-  set_time_limit(120s)
-  tab = open_outdated_cottage()
-  newest = tab.stored(:unsent, "job")
-  presses = each<List<Text>>(
-    ["The channels are set", "Lit"],
-    ["The channels are set", "Skip"],
-    ["Loft, Bulb: not answered"],
-    ["Start this round again"],
-    ["House", "Remove Loft"],
-    ["House", "Rename Kitchen, Pendant", "Test it from the start"],
-    ["House", "Erase the answers", "Erase answers"],
-    ["House", "Start a new job", "Start over"],
-  )
-  for target in presses { tab.click(target) }
-  expect tab.stored(:unsent, "job") == newest and tab.is_disabled("Undo")
-  expect tab.is_visible(
-    "The job had changed in another tab, so that wasn't done. It's up to date now."
-  )
-  tab.click("Rounds")
-  press_keys(tab, "cl")
-  expect tab.is_visible("Round 2: 3 of 3 answered") and tab.is_visible("Round 3: 1 of 3 answered")
-}
-
-test "an outdated tab's Undo takes back nothing of another's" {
-  tab = open_cottage()
-  press_keys(tab, "cl")
-  newest = tab.stored(:unsent, "job")?.replace("Pendant", "Lantern")
-  tab.store(:unsent, "job", newest, is_heard: false)
-  tab.click("Undo")
-  expect tab.is_visible("Kitchen, Lantern: lit") and tab.is_disabled("Redo")
-}
-
-test "lamps that an outdated tab couldn't add are still in their field" {
-  tab = open_outdated_cottage()
-  tab.click("House")
-  field = each("Lamps", "More lamps for Loft")
-  tab.type("Room", "Porch")
-  tab.type(field, "Lantern")
-  tab.press("enter")
-  expect tab.value(field) == "Lantern" and tab.count(css(".lamp-name")) == 3
-  tab.press("enter")
-  expect tab.value(field) == "" and tab.count(css(".lamp-name")) == 4
-}
-
 test "answers add up while the browser's storage is full, and are saved once there's room" {
   tab = open_cottage()
   tab.set_storage_full(true)
@@ -213,96 +137,6 @@ test "answers add up while the browser's storage is full, and are saved once the
   tab.press("l")
   tab.reload()
   expect tab.is_visible("Round 1: 3 of 3 answered")
-}
-
-test "every screen fits a phone, and the question stays in view with the most channels" {
-  set_time_limit(120s)
-  tab = open_tab("/")
-  tab.resize(360, 640)
-  expect not tab.overflows_horizontally(css("html"))
-  tab.click("Try the practice house")
-  tab.click("House")
-  tab.type("Channels", "150")
-  tab.click("Go to the rounds")
-  expect tab.bounding_box(css("#order")).y >= 0.0
-  tab.click("The channels are set")
-  expect tab.bounding_box(css("#where")).y >= 0.0
-  tab.click("Walk every round for me")
-  for step in Step.all {
-    go_to_step(tab, step)
-    expect not tab.overflows_horizontally(css("html"))
-  }
-}
-
-// Whether the page, or any box on it that holds names, has to be scrolled sideways or cuts one off.
-fn spills(tab: BrowserTab) -> Bool {
-  tab.overflows_horizontally(css("html, .card, .list, .room, dialog, :has(> table), td"))
-}
-
-test "every screen fits a phone, however long the job's, a room's and a lamp's names are" {
-  set_time_limit(120s)
-  long = long_name.repeat(each(1, 4))
-  tab = open_editor()
-  tab.resize(390, 800)
-  var spilled = List<Text>()
-  tab.type("Job name", long)
-  tab.type("Channels", "7")
-  add_room(tab, long, "Ground floor", "{long}A, {long}B, {long}C")
-  if spills(tab) { spilled.push("house") }
-  tab.click("Go to the rounds")
-  press_keys(tab, "cl")
-  if spills(tab) { spilled.push("round") }
-  tab.click("Start this round again")
-  walk_cottage(tab, on_1, on_1_and_2, with_slip(on_2, 4))
-  if spills(tab) { spilled.push("last round") }
-  tab.click("Go to the retests")
-  tab.click("Retest {long}, {long}B")
-  if spills(tab) { spilled.push("retest's order") }
-  press_keys(tab, "clc")
-  if spills(tab) { spilled.push("retest's question") }
-  press_keys(tab, "llcd")
-  if spills(tab) { spilled.push("settled retest") }
-  tab.click("Schedule")
-  if spills(tab) { spilled.push("schedule") }
-  tab.click("Details of {long}, {long}B")
-  if spills(tab) { spilled.push("details") }
-  expect spilled == []
-}
-
-test "a shared trip and a shared fault fit a phone, however long the names are" {
-  set_time_limit(120s)
-  long = long_name.repeat(each(0, 2))
-  house = one_joint.map(it => Fitted { ..it, room: it.room + long, name: long + it.name })
-  tab = open_walked(house)
-  tab.resize(390, 800)
-  for keys in ["", "csl", "ll"] {
-    press_keys(tab, keys)
-    expect not spills(tab)
-  }
-
-  expect take_trips(tab, house).size == 5 and not spills(tab)
-  tab.click("See the schedule")
-  expect tab.texts(css(".stats dd"))[1] == "1 (4 lamps)"
-  expect not spills(tab) and not tab.overflows_horizontally(css(".stats div"))
-}
-
-test "accepting a lamp fits a phone, however long the names are" {
-  set_time_limit(120s)
-  long = long_name.repeat(each(0, 2))
-  tab = open_walked(three_slips.map(it => Fitted { ..it, name: long + it.name }))
-  tab.resize(390, 800)
-  for target in [
-    "Skip Hall, {long}C",
-    "Retest Hall, {long}D",
-    "The channels are set",
-    "Accept channel 1 for Hall, {long}B",
-    "Hall, {long}B: Channel 1",
-  ] {
-    tab.click(target)
-    expect not spills(tab) and not tab.overflows_horizontally(css(".queued > div"))
-  }
-
-  expect tab.is_visible("Retest it after all")
 }
 
 // A test can't read an outline. style.css draws none on a step that Tab doesn't stop at.

@@ -46,6 +46,8 @@ pub const one_joint: List<Fitted> = [
   Fitted { ..fitted("Bulb", [9, 22]), room: "Loft" },
 ]
 
+pub const one_slip: List<Fitted> = [fitted("B", [1], slip: 3)]
+
 pub const three_slips: List<Fitted> = [
   fitted("A", [9, 22]),
   fitted("B", [1], slip: 3),

@@ -1,5 +1,5 @@
 import random
-import ./helpers { flipped, true_marks }
+import ./helpers { flipped, one_slip, true_marks }
 import ./schedule { channels_of }
 import ./verdict { Verdict }
 import ./wiring { Wiring }

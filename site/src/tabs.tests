@@ -1,10 +1,12 @@
+// Several tabs share one job and one set of dimmers, and any of them can miss what another did.
+import json
 import random
 import test_tabs { BrowserTab, TabStorageArea, css, open_tab }
-import ./helpers { fitted, three_slips }
+import ./helpers { Fitted, fitted, one_joint, one_slip, three_slips, walked_job }
 import ./job { Job }
 import ./page_helpers {
-  go_to_step, never_dark, next_trip, open_hall, open_walked, press_keys, retest_counts, saved_job,
-  shown_setting, take_trips, text_of, walk_rounds,
+  go_to_step, never_dark, next_trip, open_cottage, open_hall, open_walked, press_keys,
+  retest_counts, saved_job, shown_setting, take_trips, text_of, walk_rounds,
 }
 import ./plan { Plan, Setting }
 
@@ -252,4 +254,151 @@ test "answers are taken over several settings while the browser's storage is ful
   tab.set_storage_full(true)
   press_keys(tab, "cdcl")
   expect text_of(tab, "h2") == "Round 4 of 11"
+}
+
+test "two tabs share a job, and neither can undo the other's answers" {
+  first = open_cottage()
+  press_keys(first, "cl")
+  second = open_tab("/")
+  press_keys(second, "cd")
+  expect text_of(first, "#asked") == "Bulb" and first.is_visible("Kitchen, Spot: dark")
+  expect first.is_disabled("Undo") and not first.is_visible("Take that back")
+  first.click("Lit")
+  expect second.is_visible("Round 1: 3 of 3 answered") and second.is_visible("The channels are set")
+}
+
+// Gives a tab that has answered for one lamp, and has missed another tab's five further answers.
+fn open_outdated_cottage() -> BrowserTab {
+  tab = open_cottage()
+  press_keys(tab, "cl")
+  earlier = tab.stored(:unsent, "job")
+  press_keys(tab, "dlcldl")
+  later = tab.stored(:unsent, "job")
+  tab.store(:unsent, "job", earlier)
+  tab.store(:unsent, "job", later, is_heard: false)
+  tab
+}
+
+test "a tab that has missed another's answers doesn't erase them" {
+  tab = open_outdated_cottage()
+  tab.click("Round 3: 0 of 3 answered")
+  tab.reload()
+  expect tab.is_visible("Round 1: 3 of 3 answered") and tab.is_visible("Round 2: 3 of 3 answered")
+}
+
+test "whatever is done in an outdated tab, it's refused, and the tab catches up" {
+  set_time_limit(120s)
+  tab = open_outdated_cottage()
+  newest = tab.stored(:unsent, "job")
+  presses = each<List<Text>>(
+    ["The channels are set", "Lit"],
+    ["The channels are set", "Skip"],
+    ["Loft, Bulb: not answered"],
+    ["Start this round again"],
+    ["House", "Remove Loft"],
+    ["House", "Rename Kitchen, Pendant", "Test it from the start"],
+    ["House", "Erase the answers", "Erase answers"],
+    ["House", "Start a new job", "Start over"],
+  )
+  for target in presses { tab.click(target) }
+  expect tab.stored(:unsent, "job") == newest and tab.is_disabled("Undo")
+  expect tab.is_visible(
+    "The job had changed in another tab, so that wasn't done. It's up to date now."
+  )
+  tab.click("Rounds")
+  press_keys(tab, "cl")
+  expect tab.is_visible("Round 2: 3 of 3 answered") and tab.is_visible("Round 3: 1 of 3 answered")
+}
+
+test "an outdated tab's Undo takes back nothing of another's" {
+  tab = open_cottage()
+  press_keys(tab, "cl")
+  newest = tab.stored(:unsent, "job")?.replace("Pendant", "Lantern")
+  tab.store(:unsent, "job", newest, is_heard: false)
+  tab.click("Undo")
+  expect tab.is_visible("Kitchen, Lantern: lit") and tab.is_disabled("Redo")
+}
+
+test "lamps that an outdated tab couldn't add are still in their field" {
+  tab = open_outdated_cottage()
+  tab.click("House")
+  field = each("Lamps", "More lamps for Loft")
+  tab.type("Room", "Porch")
+  tab.type(field, "Lantern")
+  tab.press("enter")
+  expect tab.value(field) == "Lantern" and tab.count(css(".lamp-name")) == 3
+  tab.press("enter")
+  expect tab.value(field) == "" and tab.count(css(".lamp-name")) == 4
+}
+
+test "her yes removes nothing that another tab has put there since she was asked" {
+  tab = open_walked([fitted("A", [1], slip: 1)])
+  tab.click("House")
+  tab.click(each<Text>("Remove Hall", "Remove Hall, A"))
+  other = walked_job([Fitted { ..fitted("Bulb", [2]), room: "Loft" }])
+  tab.store(:unsent, "job", json.encode(other), is_heard: each(true, false))
+  tab.click("Remove")
+  expect saved_job(tab) == other
+  expect tab.is_visible(
+    "The job had changed in another tab, so that wasn't done. It's up to date now."
+  )
+}
+
+test "a tab that has missed a lamp's first answer doesn't remove it unasked" {
+  tab = open_hall("A")
+  tab.click("House")
+  var answered = saved_job(tab)
+  answered.rooms[0].lamps[0].marks[0] = false
+  tab.store(:unsent, "job", json.encode(answered), is_heard: false)
+  target = each<Text>("Remove Hall", "Remove Hall, A")
+  tab.click(target)
+  expect saved_job(tab) == answered
+  tab.click(target)
+  expect tab.is_visible("Cancel")
+}
+
+test "two tabs can't both answer a lamp, since an answer in one ends the trip in the other" {
+  first = open_walked(one_joint)
+  second = open_tab("/")
+  first.press("c")
+  press_keys(second, "cl")
+  first.press("l")
+  expect retest_counts(first) == [1, 0, 0, 0] and next_trip(first) == "9 for Spot 2, Spot 3, Bulb"
+  press_keys(first, "cl")
+  second.press("l")
+  expect retest_counts(second) == [1, 1, 0, 0] and next_trip(second) == "9 for Spot 3, Bulb"
+}
+
+test "a tab that has missed a change files nothing, and its trip ends" {
+  tab = open_walked(one_joint)
+  press_keys(tab, "cl")
+  tab.store(:unsent, "job", tab.stored(:unsent, "job")?.replace("Bulb", "Globe"), is_heard: false)
+  press_keys(tab, "ll")
+  expect retest_counts(tab) == [1, 0, 0, 0] and next_trip(tab) == "9 for Spot 2, Spot 3, Globe"
+}
+
+test "a tab that has missed a change can't erase its trip" {
+  tab = open_walked(one_joint)
+  press_keys(tab, "cll")
+  tab.store(:unsent, "job", tab.stored(:unsent, "job")?.replace("Bulb", "Globe"), is_heard: false)
+  tab.click("Start that trip again")
+  expect retest_counts(tab) == [1, 1, 0, 0] and not tab.is_visible("Start that trip again")
+}
+
+test "a tab that has missed a change accepts nothing" {
+  tab = open_walked(one_slip)
+  newest = tab.stored(:unsent, "job")?.replace("Hall", "Porch")
+  tab.store(:unsent, "job", newest, is_heard: false)
+  tab.click("Accept channel 1 for Hall, B")
+  expect tab.stored(:unsent, "job") == newest and tab.count(css("#echo")) == 0
+  expect tab.is_visible("Accept channel 1 for Porch, B")
+}
+
+test "accepting in one tab ends the trip in another, which can't then answer that lamp" {
+  first = open_walked(one_slip)
+  second = open_tab("/")
+  first.press("c")
+  second.click("Accept channel 1 for Hall, B")
+  first.press("l")
+  expect retest_counts(first) == [0] and text_of(first, ".queued .badge") == "Accepted"
 }

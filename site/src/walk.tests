@@ -1,8 +1,3 @@
-import ./helpers { flipped, true_marks }
-import ./retest { next_retest }
-import ./verdict { Marks, judge }
-import ./wiring { Answer, Wiring }
-
 // The lamps' ids are 2, 3 and 6 in walking order, and the porch has none.
 fn three_rooms() -> Job {
   var job = Job { channel_count: 7, rooms: [] }
@@ -70,42 +65,4 @@ test "whatever is skipped, each question is answered once before the walk ends" 
   }
 
   expect answered.size == 21 and current_place(job, plan) is none
-}
-
-test "starting rounds again clears a repaired lamp's retests, and keeps a crossed one's" {
-  plan = Plan(40)
-  crossed = Wiring { feeds: [9, 22] }
-  lamps = [
-    retested(plan, 2, flipped(true_marks(plan, Wiring {}), 0), Wiring {}),
-    retested(plan, 3, true_marks(plan, crossed), crossed),
-  ]
-  var job = Job { channel_count: 40, rooms: [Room { id: 1, name: "Hall", floor: :ground, lamps }] }
-  expect job.lamps().map(lamp => judge(plan, lamp.marks, lamp.retests))
-    == [:always_dark, :crossed([9, 22])]
-
-  is_all_at_once = each(false, true)
-  if is_all_at_once {
-    for round in 2..=5 { restart_round(edit job, round) }
-  }
-
-  for round in 2..=5 {
-    if not is_all_at_once { restart_round(edit job, round) }
-    expect job.lamps()[0].retests.size == 2
-    answer(edit job, plan, Place { round, lamp_id: 2 }, true)
-    answer(edit job, plan, Place { round, lamp_id: 3 }, crossed.is_lit_by(plan.rounds[round]))
-  }
-
-  expect job.lamps().map(lamp => lamp.retests) == [[], lamps[1].retests]
-  expect job.lamps().map(lamp => judge(plan, lamp.marks, lamp.retests))
-    == [:on_channel(1), :crossed([9, 22])]
-}
-
-// A lamp with these marks, whose retests have all been answered as this wiring would.
-fn retested(plan: Plan, id: Int, marks: Marks, wiring: Wiring) -> Lamp {
-  var lamp = Lamp { id, name: "Lamp {id}", marks }
-  while next_retest(plan, marks, lamp.retests) is some(next) {
-    lamp.retests.push(Answer { is_lit: wiring.is_lit_by(next.on), on: next.on })
-  }
-
-  lamp
 }

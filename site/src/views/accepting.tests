@@ -1,5 +1,5 @@
 import test_tabs { BrowserTab, css, open_tab }
-import ../helpers { Fitted, fitted, three_slips }
+import ../helpers { fitted, one_slip, three_slips }
 import ../page_helpers {
   dots, download_csv, go_to_step, next_trip, open_walked, press_keys, retest_counts, take_trips,
   text_of,
@@ -7,12 +7,11 @@ import ../page_helpers {
 
 with test_tabs
 
-const only_b: List<Fitted> = [fitted("B", [1], slip: 3)]
 const accept_b = "Accept channel 1 for Hall, B"
 const accept_d = "Accept channel 1 for Hall, D"
 
 fn open_accepted() -> BrowserTab {
-  tab = open_walked(only_b)
+  tab = open_walked(one_slip)
   tab.click(accept_b)
   tab
 }
@@ -25,7 +24,7 @@ fn scheduled(tab: BrowserTab) -> Text {
 
 test "an accepted lamp is placed with no retest, and stays so after a reload and in a file" {
   set_time_limit(120s)
-  tab = open_walked(only_b)
+  tab = open_walked(one_slip)
   expect text_of(tab, "#doubt, .queued button") == "Accept channel 1 | Retest"
   tab.click(accept_b)
   expect text_of(tab, "h2, #echo")
@@ -90,7 +89,7 @@ test "accepting ends a trip and keeps its answers, and one Undo takes back just 
 }
 
 test "the lamp that's being asked about can be accepted, and then takes no answer" {
-  tab = open_walked(only_b + [fitted("D", [1], slip: 1)])
+  tab = open_walked(one_slip + [fitted("D", [1], slip: 1)])
   tab.press("c")
   tab.click(accept_b)
   tab.press("l")
@@ -136,28 +135,10 @@ test "an acceptance lapses when a round is started again, even if the answer is 
 }
 
 test "a lamp that has had a retest can't be accepted, and nor can a dead one with a slip" {
-  tab = open_walked(only_b + [fitted("E", [], slip: 2)])
+  tab = open_walked(one_slip + [fitted("E", [], slip: 2)])
   expect text_of(tab, ".queued strong, .accept") == "Hall, B | Accept channel 1 | Hall, E"
   press_keys(tab, "cd")
   expect text_of(tab, ".queued small, .accept") == "Needs a retest | Needs a retest"
-}
-
-test "a tab that has missed a change accepts nothing" {
-  tab = open_walked(only_b)
-  newest = tab.stored(:unsent, "job")?.replace("Hall", "Porch")
-  tab.store(:unsent, "job", newest, is_heard: false)
-  tab.click(accept_b)
-  expect tab.stored(:unsent, "job") == newest and tab.count(css("#echo")) == 0
-  expect tab.is_visible("Accept channel 1 for Porch, B")
-}
-
-test "accepting in one tab ends the trip in another, which can't then answer that lamp" {
-  first = open_walked(only_b)
-  second = open_tab("/")
-  first.press("c")
-  second.click(accept_b)
-  first.press("l")
-  expect retest_counts(first) == [0] and text_of(first, ".queued .badge") == "Accepted"
 }
 
 const after_all = "Retest it after all"

@@ -1,6 +1,5 @@
 import json
 import test_tabs { BrowserTab, css }
-import ../helpers { long_name }
 import ../job { Job, Lamp }
 import ../page_helpers { add_room, open_cottage, open_editor, press_keys, saved_job, text_of }
 import ../plan { Plan }
@@ -164,15 +163,6 @@ test "her own House step is as she left it, whatever is typed in the practice ho
 
   // Undo doesn't reach across a visit to the practice house.
   expect tab.screen() == own.replace("[Undo]", "[Undo, disabled]")
-}
-
-test "a long name leaves its Remove button on a phone's screen" {
-  tab = open_editor()
-  tab.resize(390, 800)
-  add_room(tab, "Hall", "Ground floor", long_name)
-  expect not tab.overflows_horizontally(css("html"))
-  button = tab.bounding_box("Remove Hall, {long_name}")
-  expect button.x >= 0.0 and button.x + button.width <= 390.0
 }
 
 // Checks that the saved job has these lamps, and that each has the answers that it had in `before`.

@@ -1,9 +1,7 @@
 import test_tabs
 import ../page_helpers {
-  answer_as, dots, never_lit, on_1, on_2, on_4, open_cottage, open_crossed_cottage, press_keys,
-  text_of, walk_cottage, with_slip,
+  dots, never_lit, on_1, on_2, on_4, open_cottage, press_keys, text_of, walk_cottage, with_slip,
 }
-import ../wiring { Wiring }
 
 with test_tabs
 
@@ -18,17 +16,6 @@ test "a lamp's details show its answers and its retests, which can be redone" {
   tab.click("Redo its retests")
   expect text_of(tab, "h2") == "Retest 1 of Kitchen, Spot"
     and tab.is_visible("The channels are set")
-}
-
-test "a repaired lamp goes through the rounds again by itself" {
-  tab = open_cottage()
-  walk_cottage(tab, on_1, never_lit, on_4)
-  tab.click("See the schedule")
-  tab.click("Details of Kitchen, Spot")
-  tab.click("Test it from the start")
-  expect answer_as(tab, Wiring { feeds: [3] }) == 7
-  tab.click("See the schedule")
-  expect text_of(tab, "td .channel, td .name") == "1 | Pendant | 3 | Spot | 4 | Bulb"
 }
 
 test "a lamp keeps its answers when it's renamed" {
@@ -53,15 +40,4 @@ test "a retest's channels are the same in the order, beside the question and in 
   press_keys(tab, "dcd")
   tab.click("Kitchen, Spot: Always dark")
   expect text_of(tab, ".retest-log li") == "With 1–7 on, it was dark. | With 1–7 on, it was dark."
-}
-
-test "a lamp that's tested from the start isn't judged by the retests of its old wiring" {
-  tab = open_crossed_cottage()
-  expect answer_as(tab, Wiring { feeds: [1, 2] }) == 3
-  tab.click("Kitchen, Spot: Crossed: channels 1 and 2")
-  tab.click("Test it from the start")
-  expect answer_as(tab, Wiring { feeds: [2] }) == 7
-  tab.click("See the schedule")
-  expect text_of(tab, "td .channel, td .name") == "1 | Pendant | 2 | Spot | 4 | Bulb"
-  expect text_of(tab, "td .note") == " |  | "
 }

@@ -134,54 +134,3 @@ test "only the practice house has a helper, and lamps that light by themselves" 
   tab.press("c")
   expect tab.count(css(".helper, .glimpse")) == 2 and tab.count(aids) > 2
 }
-
-// The lantern is called lit in the first round alone, and dark in both of its retests.
-fn open_dead_lantern() -> BrowserTab {
-  tab = open_hall("Lantern")
-  walk_rounds(tab, ["#.........."])
-  tab.click("Go to the retests")
-  press_keys(tab, "cdcd")
-  tab.click("Rounds")
-  tab
-}
-
-fn answer_again(tab: BrowserTab, round: Int, key: Str) {
-  tab.click("Round {round}: 1 of 1 answered")
-  press_keys(tab, "c{key}")
-}
-
-// Reads the lantern's verdict and the number of its retests from its details.
-fn lantern_details(tab: BrowserTab) -> (Text, Int) {
-  tab.click(css("aside .lamp"))
-  details = (text_of(tab, "#verdict strong").trim(), tab.count(css(".retest-log li")))
-  tab.click("Close")
-  details
-}
-
-test "a repeated answer keeps the retests, and a reversed one erases them until it's undone" {
-  tab = open_dead_lantern()
-  answer_again(tab, 2, "d")
-  expect text_of(tab, "#echo") == "Hall, Lantern was dark."
-  expect lantern_details(tab) == ("Always dark.", 2)
-  answer_again(tab, 3, "l")
-  expect text_of(tab, "#echo") == "Hall, Lantern was lit. Its retests were erased."
-  expect lantern_details(tab) == ("Needs a retest.", 0)
-  tab.click("Undo")
-  expect tab.is_visible("Hall, Lantern: dark") and text_of(tab, "h2") == "Round 3 of 11"
-  tab.click("Schedule")
-  expect lantern_details(tab) == ("Always dark.", 2)
-}
-
-test "the page says that retests were erased only if there were some" {
-  tab = open_dead_lantern()
-  answer_again(tab, 3, "l")
-  answer_again(tab, 4, "l")
-  expect text_of(tab, "#echo") == "Hall, Lantern was lit."
-}
-
-test "a repaired lamp gets its channel when its rounds are answered again" {
-  tab = open_dead_lantern()
-  expect lantern_details(tab) == ("Always dark.", 2)
-  for round in 3..=6 { answer_again(tab, round, "l") }
-  expect lantern_details(tab) == ("Channel 1.", 0)
-}

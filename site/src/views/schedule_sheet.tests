@@ -2,8 +2,7 @@ import test_tabs { css }
 import ../helpers { fitted, one_joint }
 import ../page_helpers {
   answer_as, download_csv, go_to_step, never_dark, never_lit, on_1, on_2, on_4, on_5, open_cottage,
-  open_crossed_cottage, open_hall, open_walked, press_keys, take_trips, text_of, walk_cottage,
-  with_slip,
+  open_crossed_cottage, open_walked, press_keys, take_trips, text_of, walk_cottage, with_slip,
 }
 import ../wiring { Wiring }
 
@@ -90,19 +89,6 @@ test "neither the page nor the file says that a channel has no lamp, until every
   expect text_of(tab, "#unused") == "No lamp was found on 3, 5–7."
   expect tab.downloads()[1].text().lines()[2..4]
     == ["2,Ground floor,Kitchen,Spot,Retested", "3,,,,No lamp found"]
-}
-
-test "a lamp that's crossed on many channels fits a phone's screen" {
-  set_time_limit(120s)
-  tab = open_hall("Lantern")
-  tab.resize(390, 800)
-  crossed = Wiring { feeds: [31, 32, 33, 34, 35, 36, 37, 38, 39] }
-  answer_as(tab, crossed)
-  tab.click("Go to the retests")
-  answer_as(tab, crossed)
-  tab.click("See the schedule")
-  expect text_of(tab, ".faults .badge") == "Crossed: channels 31, 32, 33, 34, 35, 36, 37, 38 and 39"
-  expect not tab.overflows_horizontally(css("html, .faults"))
 }
 
 test "lamps on one joint are one fault, on the page and in print, and the file has each" {

@@ -109,26 +109,6 @@ test "a trip goes on past a look at a lamp's details, and ends if that lamp is r
   expect next_trip(tab) == if is_renamed { "9 for Spot 2, Spot 3, Bulb" } else { "" }
 }
 
-test "two tabs can't both answer a lamp, since an answer in one ends the trip in the other" {
-  first = open_walked(one_joint)
-  second = open_tab("/")
-  first.press("c")
-  press_keys(second, "cl")
-  first.press("l")
-  expect retest_counts(first) == [1, 0, 0, 0] and next_trip(first) == "9 for Spot 2, Spot 3, Bulb"
-  press_keys(first, "cl")
-  second.press("l")
-  expect retest_counts(second) == [1, 1, 0, 0] and next_trip(second) == "9 for Spot 3, Bulb"
-}
-
-test "a tab that has missed a change files nothing, and its trip ends" {
-  tab = open_walked(one_joint)
-  press_keys(tab, "cl")
-  tab.store(:unsent, "job", tab.stored(:unsent, "job")?.replace("Bulb", "Globe"), is_heard: false)
-  press_keys(tab, "ll")
-  expect retest_counts(tab) == [1, 0, 0, 0] and next_trip(tab) == "9 for Spot 2, Spot 3, Globe"
-}
-
 test "picking a lamp that the trip has still to ask only goes to it, and none is missed" {
   tab = open_walked(one_joint)
   tab.press("c")
@@ -328,14 +308,6 @@ test "starting again is offered from a trip's first answer, until she moves on" 
   }
 
   expect not tab.is_visible(restart)
-}
-
-test "a tab that has missed a change can't erase its trip" {
-  tab = open_walked(one_joint)
-  press_keys(tab, "cll")
-  tab.store(:unsent, "job", tab.stored(:unsent, "job")?.replace("Bulb", "Globe"), is_heard: false)
-  tab.click(restart)
-  expect retest_counts(tab) == [1, 1, 0, 0] and not tab.is_visible(restart)
 }
 
 test "the offer to start a trip again comes before the next trip's lamps" {

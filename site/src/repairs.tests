@@ -1,11 +1,18 @@
+// A lamp that has been repaired, whose old answers and retests no longer say anything about it.
 import json
 import test_tabs { BrowserTab, css }
-import ../helpers { Fitted, fitted, walked_job }
-import ../page_helpers {
-  answer_as, go_to_step, open_editor, open_walked, press_keys, retest_counts, saved_job,
-  shown_setting, take_trips, text_of,
+import ./helpers { Fitted, fitted, flipped, true_marks, walked_job }
+import ./job { Job, Lamp, Place, Room }
+import ./page_helpers {
+  answer_as, go_to_step, never_lit, on_1, on_4, open_cottage, open_crossed_cottage, open_editor,
+  open_hall, open_walked, press_keys, retest_counts, saved_job, shown_setting, take_trips, text_of,
+  walk_cottage, walk_rounds,
 }
-import ../wiring { Wiring }
+import ./plan { Plan }
+import ./retest { next_retest }
+import ./verdict { Marks, judge }
+import ./walk
+import ./wiring { Answer, Wiring }
 
 with test_tabs
 
@@ -149,4 +156,115 @@ test "every round warns of a lamp that has retests, whether or not it has an ans
       }
     }
   }
+}
+
+test "a repaired lamp goes through the rounds again by itself" {
+  tab = open_cottage()
+  walk_cottage(tab, on_1, never_lit, on_4)
+  tab.click("See the schedule")
+  tab.click("Details of Kitchen, Spot")
+  tab.click("Test it from the start")
+  expect answer_as(tab, Wiring { feeds: [3] }) == 7
+  tab.click("See the schedule")
+  expect text_of(tab, "td .channel, td .name") == "1 | Pendant | 3 | Spot | 4 | Bulb"
+}
+
+test "a lamp that's tested from the start isn't judged by the retests of its old wiring" {
+  tab = open_crossed_cottage()
+  expect answer_as(tab, Wiring { feeds: [1, 2] }) == 3
+  tab.click("Kitchen, Spot: Crossed: channels 1 and 2")
+  tab.click("Test it from the start")
+  expect answer_as(tab, Wiring { feeds: [2] }) == 7
+  tab.click("See the schedule")
+  expect text_of(tab, "td .channel, td .name") == "1 | Pendant | 2 | Spot | 4 | Bulb"
+  expect text_of(tab, "td .note") == " |  | "
+}
+
+// The lantern is called lit in the first round alone, and dark in both of its retests.
+fn open_dead_lantern() -> BrowserTab {
+  tab = open_hall("Lantern")
+  walk_rounds(tab, ["#.........."])
+  tab.click("Go to the retests")
+  press_keys(tab, "cdcd")
+  tab.click("Rounds")
+  tab
+}
+
+fn answer_again(tab: BrowserTab, round: Int, key: Str) {
+  tab.click("Round {round}: 1 of 1 answered")
+  press_keys(tab, "c{key}")
+}
+
+// Reads the lantern's verdict and the number of its retests from its details.
+fn lantern_details(tab: BrowserTab) -> (Text, Int) {
+  tab.click(css("aside .lamp"))
+  details = (text_of(tab, "#verdict strong").trim(), tab.count(css(".retest-log li")))
+  tab.click("Close")
+  details
+}
+
+test "a repeated answer keeps the retests, and a reversed one erases them until it's undone" {
+  tab = open_dead_lantern()
+  answer_again(tab, 2, "d")
+  expect text_of(tab, "#echo") == "Hall, Lantern was dark."
+  expect lantern_details(tab) == ("Always dark.", 2)
+  answer_again(tab, 3, "l")
+  expect text_of(tab, "#echo") == "Hall, Lantern was lit. Its retests were erased."
+  expect lantern_details(tab) == ("Needs a retest.", 0)
+  tab.click("Undo")
+  expect tab.is_visible("Hall, Lantern: dark") and text_of(tab, "h2") == "Round 3 of 11"
+  tab.click("Schedule")
+  expect lantern_details(tab) == ("Always dark.", 2)
+}
+
+test "the page says that retests were erased only if there were some" {
+  tab = open_dead_lantern()
+  answer_again(tab, 3, "l")
+  answer_again(tab, 4, "l")
+  expect text_of(tab, "#echo") == "Hall, Lantern was lit."
+}
+
+test "a repaired lamp gets its channel when its rounds are answered again" {
+  tab = open_dead_lantern()
+  expect lantern_details(tab) == ("Always dark.", 2)
+  for round in 3..=6 { answer_again(tab, round, "l") }
+  expect lantern_details(tab) == ("Channel 1.", 0)
+}
+
+test "starting rounds again clears a repaired lamp's retests, and keeps a crossed one's" {
+  plan = Plan(40)
+  crossed = Wiring { feeds: [9, 22] }
+  lamps = [
+    retested(plan, 2, flipped(true_marks(plan, Wiring {}), 0), Wiring {}),
+    retested(plan, 3, true_marks(plan, crossed), crossed),
+  ]
+  var job = Job { channel_count: 40, rooms: [Room { id: 1, name: "Hall", floor: :ground, lamps }] }
+  expect job.lamps().map(lamp => judge(plan, lamp.marks, lamp.retests))
+    == [:always_dark, :crossed([9, 22])]
+
+  is_all_at_once = each(false, true)
+  if is_all_at_once {
+    for round in 2..=5 { walk.restart_round(edit job, round) }
+  }
+
+  for round in 2..=5 {
+    if not is_all_at_once { walk.restart_round(edit job, round) }
+    expect job.lamps()[0].retests.size == 2
+    walk.answer(edit job, plan, Place { round, lamp_id: 2 }, true)
+    walk.answer(edit job, plan, Place { round, lamp_id: 3 }, crossed.is_lit_by(plan.rounds[round]))
+  }
+
+  expect job.lamps().map(lamp => lamp.retests) == [[], lamps[1].retests]
+  expect job.lamps().map(lamp => judge(plan, lamp.marks, lamp.retests))
+    == [:on_channel(1), :crossed([9, 22])]
+}
+
+// A lamp with these marks, whose retests have all been answered as this wiring would.
+fn retested(plan: Plan, id: Int, marks: Marks, wiring: Wiring) -> Lamp {
+  var lamp = Lamp { id, name: "Lamp {id}", marks }
+  while next_retest(plan, marks, lamp.retests) is some(next) {
+    lamp.retests.push(Answer { is_lit: wiring.is_lit_by(next.on), on: next.on })
+  }
+
+  lamp
 }
