@@ -33,13 +33,6 @@ pub fn judge(plan: Plan, marks: Marks, retests: [Answer], accepted: Int? = none)
     }
   }
 
-  // Nor does one wrong answer get a sound lamp reported as a fault.
-  claim every channel in 1..=plan.channel_count {
-    if is_one_slip_from(all_answers(plan, marks, retests), channel) {
-      result is :unfinished | :needs_retest or result == :on_channel(channel)
-    }
-  }
-
   // Nor does it change the kind of fault. A dead, an always live and a crossed lamp each get their
   // own.
   claim every wiring: Wiring {
@@ -135,12 +128,6 @@ pub fn judge(plan: Plan, marks: Marks, retests: [Answer], accepted: Int? = none)
   if not is_finished(plan, marks) { return :unfinished }
   answers = all_answers(plan, marks, retests)
   prove every channel in 1..=plan.channel_count {
-    if is_one_slip_from(answers, channel) { looks_sound(plan, marks, retests, answers, channel) }
-  } by {
-    slip_is_no_fault(plan, marks, retests, answers, channel)
-  }
-
-  prove every channel in 1..=plan.channel_count {
     if fits(plan, marks, channel) and retests.is_empty() { singles_out(plan, answers, channel) }
   } by {
     pattern_is_enough(plan, marks, answers, channel)
@@ -169,14 +156,6 @@ pub fn judge(plan: Plan, marks: Marks, retests: [Answer], accepted: Int? = none)
 
   if times_lit(answers) < 2 { return :needs_retest }
   feeds = known_feeds(answers, plan.channel_count) else return :needs_retest
-  prove every channel in 1..=plan.channel_count {
-    if is_one_slip_from(answers, channel) {
-      feeds.size == 1 and feeds[0] == channel and times_contradicted(answers, feeds) <= 1
-    }
-  } by {
-    slip_adds_no_feed(answers, plan.channel_count, feeds, channel)
-  }
-
   prove every wiring: Wiring {
     if wiring.explains(answers, plan.channel_count) { times_contradicted(answers, feeds) <= 1 }
   } by {
@@ -200,6 +179,27 @@ pub fn judge(plan: Plan, marks: Marks, retests: [Answer], accepted: Int? = none)
     [channel] => :on_channel(channel)
     else => :crossed(feeds)
   }
+}
+
+// One wrong answer never gets a sound lamp reported as a fault. This follows from `judge`'s claims.
+pub proof fn sound_lamp_is_no_fault(
+  plan: Plan,
+  marks: Marks,
+  retests: [Answer],
+  accepted: Int?,
+  channel: Int,
+) {
+  require 1 <= channel <= plan.channel_count
+  require all_answers(plan, marks, retests) returns _
+  require all_answers(plan, marks, retests).count(answer => is_slip(answer, channel)) <= 1
+
+  spec verdict = judge(plan, marks, retests, accepted: accepted)
+  claim verdict is :unfinished | :needs_retest or verdict == :on_channel(channel)
+
+  answers = all_answers(plan, marks, retests)
+  slips_are_contrary(answers, channel)
+  prove Wiring { feeds: [channel] }.explains(answers, plan.channel_count)
+  prove if verdict is :crossed(channels) { channels[0] < channels[1] }
 }
 
 // The channel that a lamp may be put on with no retest, if the installer takes one round for a
@@ -249,9 +249,16 @@ pub proof fn acceptance_replaces_a_retest(
 
   if acceptable_channel(plan, marks, retests) == channel {
     answers = all_answers(plan, marks, retests)
-    prove is_one_slip_from(answers, channel)
-    slip_is_no_fault(plan, marks, retests, answers, channel)
+    sound = Wiring { feeds: [channel] }
+    prove sound.explains(answers, plan.channel_count)
+    slip_is_no_other_fault(plan, marks, retests, answers, sound)
+    slips_are_contrary(answers, channel)
+    sound_lamp_is_no_fault(plan, marks, retests, channel, channel)
+    sound_lamp_is_no_fault(plan, marks, retests, none, channel)
     slip_spoils_the_fit(plan, marks, answers, channel)
+    no_channel_is_always_on(plan, marks, answers, [channel])
+    no_suspect_comes_back(plan, marks, retests, answers)
+    prove not is_always(plan, marks, true) and not may_have_died(plan, answers)
     prove is_shown_to_feed(answers, channel, suspects(answers, plan.channel_count))
     prove times_lit(answers) >= 2
   }
@@ -272,12 +279,6 @@ pub spec fn is_in_doubt(plan: Plan, answers: [Answer], retests: [Answer]) -> Boo
       not was_lit_alone(retests, channel) or not is_shown_to_feed(answers, channel, found)
     })
 }
-
-spec fn is_one_slip_from(answers: [Answer], channel: Int) -> Bool {
-  answers.count(answer => is_slip(answer, channel)) <= 1
-}
-
-spec fn is_slip(answer: Answer, channel: Int) -> Bool { answer.is_lit != answer.on.has(channel) }
 
 pub fn is_finished(plan: Plan, marks: Marks) -> Bool {
   claim result == not any round in 0..plan.rounds.size { marks.get(round) is none }

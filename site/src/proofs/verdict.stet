@@ -1,20 +1,5 @@
 part of verdict
 
-// None of the tests for a fault is met.
-spec fn looks_sound(
-  plan: Plan,
-  marks: Marks,
-  retests: [Answer],
-  answers: [Answer],
-  channel: Int,
-) -> Bool {
-  not is_always(plan, marks, false)
-    and not is_always(plan, marks, true)
-    and times_dark_with_all_on(plan, retests) < 2
-    and times_lit_with_all_off(retests) < 2
-    and strikes(answers, channel) < 2
-}
-
 spec fn are_rounds(answers: [Answer], plan: Plan, marks: Marks) -> Bool {
   answers.size == plan.rounds.size and every round in 0..plan.rounds.size {
     identical(answers[round].on, plan.rounds[round])
@@ -22,58 +7,17 @@ spec fn are_rounds(answers: [Answer], plan: Plan, marks: Marks) -> Bool {
   }
 }
 
-// Every fault takes two answers that a lamp on this channel wouldn't give.
-proof fn slip_is_no_fault(
-  plan: Plan,
-  marks: Marks,
-  retests: [Answer],
-  answers: [Answer],
-  channel: Int,
-) {
-  require 1 <= channel <= plan.channel_count and is_one_slip_from(answers, channel)
-  require answers.size >= plan.rounds.size and are_rounds(answers[..plan.rounds.size], plan, marks)
-  require identical(answers[plan.rounds.size..], retests)
-  claim looks_sound(plan, marks, retests, answers, channel)
-
-  rounds = answers[..plan.rounds.size]
-  rounds_show_no_fault(plan, marks, rounds, channel)
-  retests_show_no_fault(plan, retests, channel)
-  strikes_are_slips(answers, channel)
-}
-
-proof fn rounds_show_no_fault(plan: Plan, marks: Marks, rounds: [Answer], channel: Int) {
-  require is_varied(plan.rounds, channel) and are_rounds(rounds, plan, marks)
-  require is_one_slip_from(rounds, channel)
-  claim not is_always(plan, marks, false) and not is_always(plan, marks, true)
-
-  if is_always(plan, marks, false) {
-    counts_no_more(plan.rounds, rounds, on => on.has(channel), it => is_slip(it, channel))
-  }
-
-  if is_always(plan, marks, true) {
-    counts_no_more(plan.rounds, rounds, on => not on.has(channel), it => is_slip(it, channel))
-  }
-}
-
-proof fn retests_show_no_fault(plan: Plan, retests: [Answer], channel: Int) {
-  require 1 <= channel <= plan.channel_count and is_one_slip_from(retests, channel)
-  claim times_dark_with_all_on(plan, retests) < 2 and times_lit_with_all_off(retests) < 2
-
-  counts_no_more(
-    retests,
-    retests,
-    it => not it.is_lit and plan.is_all_on(it.on),
-    it => is_slip(it, channel),
-  )
-  counts_no_more(retests, retests, it => it.is_lit and it.on.is_empty(), it => is_slip(it, channel))
-}
-
-proof fn strikes_are_slips(answers: [Answer], channel: Int) {
-  claim strikes(answers, channel) <= answers.count(answer => is_slip(answer, channel))
-}
-
 spec fn is_wrong(answer: Answer, wiring: Wiring) -> Bool {
   answer.is_lit != wiring.is_lit_by(answer.on)
+}
+
+spec fn is_slip(answer: Answer, channel: Int) -> Bool { answer.is_lit != answer.on.has(channel) }
+
+proof fn slips_are_contrary(answers: [Answer], channel: Int) {
+  spec sound = Wiring { feeds: [channel] }
+  claim answers.count(it => is_slip(it, channel)) == sound.contrary_answers(answers)
+
+  count_same(answers, it => is_slip(it, channel), it => it.is_lit != sound.is_lit_by(it.on))
 }
 
 // Each test for a fault is met only by a lamp that has it.
@@ -164,20 +108,6 @@ pub proof fn no_suspect_comes_back(plan: Plan, marks: Marks, retests: [Answer], 
   }
 }
 
-// A lamp on one channel is one of the wirings that `known_feeds` is right about.
-proof fn slip_adds_no_feed(answers: [Answer], count: ChannelCount, feeds: [Int], channel: Int) {
-  require 1 <= channel <= count and is_one_slip_from(answers, channel)
-  require are_channels_in_order(feeds, count)
-  require every wiring: Wiring {
-    if wiring.explains(answers, count) { wiring.is_fed_by_just(feeds) }
-  }
-
-  claim feeds.size == 1 and feeds[0] == channel and times_contradicted(answers, feeds) <= 1
-
-  sound = Wiring { feeds: [channel] }
-  count_same(answers, it => is_slip(it, channel), it => it.is_lit != sound.is_lit_by(it.on))
-}
-
 // A right answer never contradicts the channels that really feed the lamp.
 proof fn only_slips_contradict(
   wiring: Wiring,
@@ -220,7 +150,7 @@ proof fn no_channel_is_always_on(plan: Plan, marks: Marks, answers: [Answer], fe
 // The answers rule out every channel but this one, and show twice that it feeds the lamp.
 spec fn singles_out(plan: Plan, answers: [Answer], channel: Int) -> Bool {
   found = suspects(answers, plan.channel_count)
-  is_one_slip_from(answers, channel)
+  Wiring { feeds: [channel] }.explains(answers, plan.channel_count)
     and times_lit(answers) >= 2
     and times_dark(answers) >= 2
     and found.size == 1
@@ -234,6 +164,8 @@ proof fn pattern_is_enough(plan: Plan, marks: Marks, answers: [Answer], channel:
   claim singles_out(plan, answers, channel)
 
   prove every answer in answers { not is_slip(answer, channel) }
+
+  slips_are_contrary(answers, channel)
   prove is_varied(plan.rounds, channel)
 
   counts_no_more(plan.rounds, answers, on => on.has(channel), it => it.is_lit)
