@@ -26,7 +26,7 @@ pub fn next_retest(plan: Plan, marks: Marks, retests: [Answer]) -> Retest? {
 
   // A lamp that was lit in every round is tried with every channel off, until that leaves it dark
   // twice.
-  claim if result is some(retest) and may_be_always_live(plan, marks, retests) {
+  claim if result is some(retest) and may_be_always_live(plan, all_answers(plan, marks, retests)) {
     retest.on.is_empty()
   }
 
@@ -42,8 +42,9 @@ pub fn next_retest(plan: Plan, marks: Marks, retests: [Answer]) -> Retest? {
 
   if judge(plan, marks, retests) != :needs_retest { return none }
   answers = all_answers(plan, marks, retests)
+  proof verdict.always_live_by_marks(plan, marks, retests, answers)
   proof verdict.no_suspect_comes_back(plan, marks, retests, answers)
-  if times_dark(answers) < 2 or may_be_always_live(plan, marks, retests) {
+  if times_dark(answers) < 2 or may_be_always_live(plan, answers) {
     return Retest { on: Set(), aim: :all_off }
   }
 
@@ -51,6 +52,7 @@ pub fn next_retest(plan: Plan, marks: Marks, retests: [Answer]) -> Retest? {
     return Retest { on: plan.all_on(), aim: :all_on }
   }
 
+  prove verdict.is_in_doubt(plan, answers, retests)
   found = suspects(answers, plan.channel_count)
   confirmed = found.filter(channel => was_lit_alone(retests, channel))
   untried = found.filter(channel => not confirmed.has(channel))
@@ -66,6 +68,8 @@ pub fn next_retest(plan: Plan, marks: Marks, retests: [Answer]) -> Retest? {
     return trying(untried, :rule_out)
   }
 
+  prove every channel in found { confirmed.has(channel) and was_lit_alone(retests, channel) }
+  prove any channel in found { not is_shown_to_feed(answers, channel, found) }
   seen_once = confirmed.first_where(channel => not is_shown_to_feed(answers, channel, found))
     else panic("a lamp with nothing left in doubt needs no retest")
   proof second_look_is_worth_asking(plan, answers, retests, found, seen_once)

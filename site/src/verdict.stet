@@ -23,7 +23,51 @@ pub type Verdict =
   // It's sometimes lit, but every channel has been ruled out, or too many answers contradict them.
   | erratic
 
-// `accepted` is a channel that the installer has accepted in place of a retest.
+// The rule, for a lamp that has finished its rounds. The first step that applies gives the verdict.
+fn decide(
+  plan: Plan,
+  marks: Marks,
+  retests: [Answer],
+  answers: [Answer],
+  accepted: Int?,
+) -> Verdict {
+  // A lamp that was dark in every round needs no retest.
+  if is_always(plan, marks, false) { return :always_dark }
+
+  // Two retests that agree show a fault, if they had every channel on or every channel off. If the
+  // rounds call for one of those tests, the other doesn't count, since it may be from before they
+  // were answered again. If they call for neither and both show a fault, always dark comes first.
+  needs_all_off = may_be_always_live(plan, answers)
+  needs_all_on = may_have_died(plan, answers)
+  if not needs_all_off and times_dark_with_all_on(plan, retests) >= 2 { return :always_dark }
+  if not needs_all_on and times_lit_with_all_off(retests) >= 2 { return :always_lit }
+  if needs_all_on and times_lit_with_all_on(plan, retests) >= 2 { return :erratic }
+  if needs_all_off or needs_all_on { return :needs_retest }
+
+  // Any other lamp waits until it has been lit twice, and no channel is in doubt.
+  if times_lit(answers) < 2 { return :needs_retest }
+  feeds = known_feeds(answers, plan.channel_count) else return :needs_retest
+
+  // Unless it was accepted, it has to fit each feed's pattern, or have been lit by that feed alone.
+  is_accepted = accepted is not none and accepted == acceptable_channel(plan, marks, retests)
+  if not is_accepted
+      and feeds.any(
+        channel => not fits(plan, marks, channel) and not was_lit_alone(retests, channel)
+      ) {
+    return :needs_retest
+  }
+
+  // Those feeds stand, unless three answers contradict them.
+  if times_contradicted(answers, feeds) >= 3 { return :erratic }
+  match feeds {
+    [] => :erratic
+    [channel] => :on_channel(channel)
+    else => :crossed(feeds)
+  }
+}
+
+// This applies `decide`, and claims what follows from it. `accepted` is a channel that the
+// installer has accepted in place of a retest.
 pub fn judge(plan: Plan, marks: Marks, retests: [Answer], accepted: Int? = none) -> Verdict {
   // With one wrong answer, in a round or a retest, a lamp is never put on the wrong channel.
   claim every wiring: Wiring {
@@ -119,7 +163,8 @@ pub fn judge(plan: Plan, marks: Marks, retests: [Answer], accepted: Int? = none)
   // It asks for a retest only while something is in doubt.
   claim if result == :needs_retest {
     is_in_doubt(plan, all_answers(plan, marks, retests), retests)
-      or (may_be_always_live(plan, marks, retests) and times_lit_with_all_off(retests) < 2)
+      or (may_be_always_live(plan, all_answers(plan, marks, retests))
+        and times_lit_with_all_off(retests) < 2)
       or (may_have_died(plan, all_answers(plan, marks, retests))
         and dark_with_all_on < 2
         and lit_with_all_on < 2)
@@ -127,58 +172,10 @@ pub fn judge(plan: Plan, marks: Marks, retests: [Answer], accepted: Int? = none)
 
   if not is_finished(plan, marks) { return :unfinished }
   answers = all_answers(plan, marks, retests)
-  prove every channel in 1..=plan.channel_count {
-    if fits(plan, marks, channel) and retests.is_empty() { singles_out(plan, answers, channel) }
-  } by {
-    pattern_is_enough(plan, marks, answers, channel)
-  }
-
-  prove every wiring: Wiring {
-    if wiring.explains(answers, plan.channel_count) {
-      shows_no_other_fault(plan, marks, retests, answers, wiring)
-    }
-  } by {
-    slip_is_no_other_fault(plan, marks, retests, answers, wiring)
-  }
-
+  proof steps_are_sound(plan, marks, retests, answers)
+  proof always_live_by_marks(plan, marks, retests, answers)
   proof no_suspect_comes_back(plan, marks, retests, answers)
-  if is_always(plan, marks, false) { return :always_dark }
-  if may_be_always_live(plan, marks, retests) {
-    return if times_lit_with_all_off(retests) >= 2 { :always_lit } else { :needs_retest }
-  }
-
-  if times_dark_with_all_on(plan, retests) >= 2 { return :always_dark }
-  if may_have_died(plan, answers) {
-    return if times_lit_with_all_on(plan, retests) >= 2 { :erratic } else { :needs_retest }
-  }
-
-  if times_lit_with_all_off(retests) >= 2 { return :always_lit }
-
-  if times_lit(answers) < 2 { return :needs_retest }
-  feeds = known_feeds(answers, plan.channel_count) else return :needs_retest
-  prove every wiring: Wiring {
-    if wiring.explains(answers, plan.channel_count) { times_contradicted(answers, feeds) <= 1 }
-  } by {
-    only_slips_contradict(wiring, answers, plan.channel_count, feeds)
-  }
-
-  is_accepted = accepted is not none and accepted == acceptable_channel(plan, marks, retests)
-  if not is_accepted
-      and feeds.any(
-        channel => not fits(plan, marks, channel) and not was_lit_alone(retests, channel)
-      ) {
-    prove any channel in feeds { not was_lit_alone(retests, channel) }
-    prove is_in_doubt(plan, answers, retests)
-    return :needs_retest
-  }
-
-  proof no_channel_is_always_on(plan, marks, answers, feeds)
-  if times_contradicted(answers, feeds) >= 3 { return :erratic }
-  match feeds {
-    [] => :erratic
-    [channel] => :on_channel(channel)
-    else => :crossed(feeds)
-  }
+  decide(plan, marks, retests, answers, accepted)
 }
 
 // One wrong answer never gets a sound lamp reported as a fault. This follows from `judge`'s claims.
@@ -290,15 +287,15 @@ fn is_always(plan: Plan, marks: Marks, is_lit: Bool) -> Bool {
   every round in 0..plan.rounds.size { marks.get(round) == is_lit }
 }
 
-// Only switching every channel off tells an always live lamp from one whose feeds cover every
-// round. Other retests don't count here, since they may be from before its rounds were answered
-// again.
-pub fn may_be_always_live(plan: Plan, marks: Marks, retests: [Answer]) -> Bool {
-  is_always(plan, marks, true) and times_dark_with_all_off(retests) < 2
+// If it was lit in every round, only switching every channel off tells an always live lamp from one
+// whose feeds cover every round. Here and below, `answers` are as `all_answers` gives them.
+pub fn may_be_always_live(plan: Plan, answers: [Answer]) -> Bool {
+  answers[..plan.rounds.size].all(answer => answer.is_lit)
+    and times_dark_with_all_off(answers[plan.rounds.size..]) < 2
 }
 
 // If its rounds leave no channel to suspect, only switching every channel on tells a lamp that has
-// died from one that lights when it likes. `answers` are as `all_answers` gives them.
+// died from one that lights when it likes.
 pub fn may_have_died(plan: Plan, answers: [Answer]) -> Bool {
   has_no_suspect(answers[..plan.rounds.size], plan.channel_count)
 }

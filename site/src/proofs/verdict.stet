@@ -7,6 +7,60 @@ spec fn are_rounds(answers: [Answer], plan: Plan, marks: Marks) -> Bool {
   }
 }
 
+// What `judge`'s claims need to know about each step of `decide`.
+proof fn steps_are_sound(plan: Plan, marks: Marks, retests: [Answer], answers: [Answer]) {
+  require answers.size >= plan.rounds.size and are_rounds(answers[..plan.rounds.size], plan, marks)
+  require answers.size <= Size.max_items() and identical(answers[plan.rounds.size..], retests)
+  claim every channel in 1..=plan.channel_count {
+    if fits(plan, marks, channel) and retests.is_empty() { singles_out(plan, answers, channel) }
+  }
+
+  claim every wiring: Wiring {
+    if wiring.explains(answers, plan.channel_count) {
+      shows_no_other_fault(plan, marks, retests, answers, wiring)
+    }
+  }
+
+  claim if known_feeds(answers, plan.channel_count) is some(feeds) {
+    (every wiring: Wiring {
+      if wiring.explains(answers, plan.channel_count) { times_contradicted(answers, feeds) <= 1 }
+    })
+      and if is_always(plan, marks, true) and feeds.size == 1 {
+        times_contradicted(answers, feeds) >= 3
+      }
+  }
+
+  prove every channel in 1..=plan.channel_count {
+    if fits(plan, marks, channel) and retests.is_empty() { singles_out(plan, answers, channel) }
+  } by {
+    pattern_is_enough(plan, marks, answers, channel)
+  }
+
+  prove every wiring: Wiring {
+    if wiring.explains(answers, plan.channel_count) {
+      shows_no_other_fault(plan, marks, retests, answers, wiring)
+    }
+  } by {
+    slip_is_no_other_fault(plan, marks, retests, answers, wiring)
+  }
+
+  feeds = known_feeds(answers, plan.channel_count) else return
+  no_channel_is_always_on(plan, marks, answers, feeds)
+  prove every wiring: Wiring {
+    if wiring.explains(answers, plan.channel_count) { times_contradicted(answers, feeds) <= 1 }
+  } by {
+    only_slips_contradict(wiring, answers, plan.channel_count, feeds)
+  }
+}
+
+// This restates `may_be_always_live` in the terms that the claims use.
+pub proof fn always_live_by_marks(plan: Plan, marks: Marks, retests: [Answer], answers: [Answer]) {
+  require answers.size >= plan.rounds.size and are_rounds(answers[..plan.rounds.size], plan, marks)
+  require answers.size <= Size.max_items() and identical(answers[plan.rounds.size..], retests)
+  claim may_be_always_live(plan, answers)
+    == (is_always(plan, marks, true) and times_dark_with_all_off(retests) < 2)
+}
+
 spec fn is_wrong(answer: Answer, wiring: Wiring) -> Bool {
   answer.is_lit != wiring.is_lit_by(answer.on)
 }
