@@ -3,7 +3,7 @@
 import ./evidence {
   is_shown_to_feed, is_suspect, points_at, strikes, suspects, times_dark, times_lit,
 }
-import ./plan { ChannelCount, Plan, Setting }
+import ./plan { ChannelCount, Plan, Setting, max_channels }
 import ./verdict {
   Marks, all_answers, judge, may_be_always_live, may_have_died, times_dark_with_all_off,
   times_dark_with_all_on, times_lit_with_all_off, times_lit_with_all_on, was_lit_alone,
@@ -90,7 +90,7 @@ pub spec fn are_as_asked(plan: Plan, marks: Marks, retests: [Answer]) -> Bool {
 pub proof fn retests_end(plan: Plan, marks: Marks, retests: [Answer]) {
   require are_as_asked(plan, marks, retests)
   require all_answers(plan, marks, retests) returns _
-  claim retests.size < 151 * (5 * plan.channel_count + 9)
+  claim retests.size < progress_limit(plan)
 
   progress_counts_retests(plan, marks, all_answers(plan, marks, retests), retests)
 }

@@ -14,15 +14,23 @@ spec fn is_untried(plan: Plan, answers: [Answer], retests: [Answer], channel: In
 }
 
 spec fn is_untried_group(plan: Plan, answers: [Answer], retests: [Answer], on: Setting) -> Bool {
-  1 <= on.size <= 150 and every channel in on { is_untried(plan, answers, retests, channel) }
+  1 <= on.size <= max_channels
+    and every channel in on { is_untried(plan, answers, retests, channel) }
 }
 
-// The size of the group that has just lit the lamp. If none has, this is larger than any group.
-spec fn group_size(plan: Plan, answers: [Answer], retests: [Answer]) -> Int {
-  claim 1 <= result <= 151
+// This is larger than any group.
+const no_group = max_channels + 1
 
-  last = retests.last() else return 151
-  if last.is_lit and is_untried_group(plan, answers, retests, last.on) { last.on.size } else { 151 }
+// The size of the group that has just lit the lamp.
+spec fn group_size(plan: Plan, answers: [Answer], retests: [Answer]) -> Int {
+  claim 1 <= result <= no_group
+
+  last = retests.last() else return no_group
+  if last.is_lit and is_untried_group(plan, answers, retests, last.on) {
+    last.on.size
+  } else {
+    no_group
+  }
 }
 
 // The four kinds of retest: all off, all on, one channel alone, and a smaller group than the last.
@@ -54,8 +62,9 @@ spec fn is_lead(answer: Answer, confirmed: [Int], untried: [Int]) -> Bool {
     and untried.count(channel => answer.on.has(channel)) >= 1
 }
 
+// A proof's lists can be of any size, but the code's functions take only those that could exist.
 spec fn ends_with_retests(answers: [Answer], retests: [Answer]) -> Bool {
-  retests.size <= answers.size <= 1 << 48
+  retests.size <= answers.size <= Size.max_items()
     and identical(answers[answers.size - retests.size..], retests)
 }
 
@@ -79,9 +88,9 @@ proof fn untried_are_listed(
     untried.has(channel) == is_untried(plan, answers, retests, channel)
   }
 
-  claim untried.size <= 150
+  claim untried.size <= max_channels
 
-  pigeonhole_in_range(untried, channel => channel, 1, 151)
+  pigeonhole_in_range(untried, channel => channel, 1, max_channels + 1)
 }
 
 // A group that has just lit the lamp is a lead, so half of the best lead is a smaller group.
@@ -98,14 +107,14 @@ proof fn last_group_is_a_lead(
   }
 
   require every channel in confirmed { not untried.has(channel) }
-  claim if group_size(plan, answers, retests) <= 150 {
+  claim if group_size(plan, answers, retests) != no_group {
     retests.size > 0
       and is_lead(answers[answers.size - 1], confirmed, untried)
       and untried.count(channel => answers[answers.size - 1].on.has(channel))
         <= group_size(plan, answers, retests)
   }
 
-  if group_size(plan, answers, retests) <= 150 {
+  if group_size(plan, answers, retests) != no_group {
     last = retests[retests.size - 1]
     prove untried.has(last.on.keys()[0])
     pigeonhole(untried.filter(channel => last.on.has(channel)), channel => channel, last.on.keys())
@@ -113,7 +122,7 @@ proof fn last_group_is_a_lead(
 }
 
 proof fn group_is_worth_asking(plan: Plan, answers: [Answer], retests: [Answer], group: [Int]) {
-  require 1 <= group.size <= 150
+  require 1 <= group.size <= max_channels
     and (group.size == 1 or group.size < group_size(plan, answers, retests))
   require every channel in group { is_untried(plan, answers, retests, channel) }
   claim every on: Setting {
@@ -147,7 +156,7 @@ spec fn channel_tally(answers: [Answer], retests: [Answer], channel: Int) -> Int
 spec fn channel_tallies(answers: [Answer], retests: [Answer], count: Int) -> Int {
   claim 0 <= result <= 5 * max(count, 0)
 
-  if count <= 0 or count > 150 { return 0 }
+  if count <= 0 or count > max_channels { return 0 }
   channel_tallies(answers, retests, count - 1) + channel_tally(answers, retests, count)
 }
 
@@ -161,21 +170,25 @@ spec fn tallies(plan: Plan, answers: [Answer], retests: [Answer]) -> Int {
 
 // One more in a tally outweighs any change in the size of the group.
 spec fn progress(plan: Plan, answers: [Answer], retests: [Answer]) -> Int {
-  claim 0 <= result < 151 * (5 * plan.channel_count + 9)
+  claim 0 <= result < progress_limit(plan)
 
-  151 * tallies(plan, answers, retests) + 151 - group_size(plan, answers, retests)
+  no_group * tallies(plan, answers, retests) + no_group - group_size(plan, answers, retests)
 }
+
+// The tallies come to 5 at most for each channel, and 8 for all on and all off. The size of the
+// group is worth less than one more.
+spec fn progress_limit(plan: Plan) -> Int { no_group * (5 * plan.channel_count + 8 + 1) }
 
 spec fn but_last(answers: [Answer]) -> [Answer] { answers[..max(answers.size - 1, 0)] }
 
 // The latest answer is a retest's.
 spec fn end_alike(answers: [Answer], retests: [Answer]) -> Bool {
-  1 <= retests.size <= answers.size <= 1 << 48
+  1 <= retests.size <= answers.size <= Size.max_items()
     and identical(answers[answers.size - 1], retests[retests.size - 1])
 }
 
 proof fn tallies_never_fall(answers: [Answer], retests: [Answer], count: Int, channel: Int) {
-  require end_alike(answers, retests) and 0 <= count <= 150
+  require end_alike(answers, retests) and 0 <= count <= max_channels
   claim channel_tallies(but_last(answers), but_last(retests), count)
     <= channel_tallies(answers, retests, count)
   claim if 1 <= channel <= count
@@ -189,7 +202,7 @@ proof fn tallies_never_fall(answers: [Answer], retests: [Answer], count: Int, ch
 }
 
 proof fn last_answer_counts(answers: [Answer], retests: [Answer], channel: Int) {
-  require end_alike(answers, retests) and 1 <= channel <= 150
+  require end_alike(answers, retests) and 1 <= channel <= max_channels
 
   spec last = retests[retests.size - 1]
   claim strikes(answers, channel)
