@@ -34,8 +34,13 @@ claim never uses Itinerary.confirm_trip except [session.confirm_dimmers]
 claim never uses Trip.erase_answers except [session.restart_trip]
 
 // A room or a lamp that has an answer is removed only when she has said yes.
-claim before Job.remove_room(job, id) { not job.has_answers_in(id) or dialog.confirm returned true }
-claim before Job.remove_lamp(job, id) { not job.has_answers_in(id) or dialog.confirm returned true }
+claim before Job.remove_room(job, id) {
+  not job.would_lose_answers(id) or dialog.confirm returned true
+}
+
+claim before Job.remove_lamp(job, id) {
+  not job.would_lose_answers(id) or dialog.confirm returned true
+}
 
 // A lamp is accepted only by its button.
 claim never uses Job.accept except [session.accept]

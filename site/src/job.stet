@@ -72,6 +72,11 @@ fn unused_id(taken: [Int]) -> Int {
   panic("one of these ids has to be free")
 }
 
+// Replaces every lamp with what `remake` gives for it.
+pub fn Job.map_lamps(edit self, remake: fn(Lamp) -> Lamp) {
+  @rooms = @rooms.map(room => Room { ..room, lamps: room.lamps.map(remake) })
+}
+
 pub fn Job.change_lamp(edit self, lamp_id: Int, change: fn(edit Lamp)) {
   claim identical(self, Job { ..old self, rooms: @rooms }) and @rooms.size == old @rooms.size
   claim every r, room in old @rooms {
@@ -82,10 +87,7 @@ pub fn Job.change_lamp(edit self, lamp_id: Int, change: fn(edit Lamp)) {
       }
   }
 
-  @rooms = @rooms.map(room => Room {
-    ..room,
-    lamps: room.lamps.map(lamp => if lamp.id == lamp_id { changed(lamp, change) } else { lamp }),
-  })
+  @map_lamps(lamp => if lamp.id == lamp_id { changed(lamp, change) } else { lamp })
 }
 
 fn changed(take lamp: Lamp, change: fn(edit Lamp)) -> Lamp {

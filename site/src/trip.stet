@@ -1,6 +1,6 @@
 // A trip is one setting of the dimmers, and one walk past the lamps whose next retest needs it.
 import ./findings { Finding }
-import ./job { Job, Lamp, Room, is_retested }
+import ./job { Job, Lamp, is_retested }
 import ./plan { Plan, Setting }
 import ./retest { next_retest }
 import ./walk { Stop }
@@ -52,14 +52,7 @@ pub fn Trip.erase_answers(self, edit job: Job) {
     }
   }
 
-  job.rooms = job.rooms.map(room => Room {
-    ..room,
-    lamps: room.lamps.map(lamp => if @has_answered(lamp) {
-      lamp.without_last_retest()
-    } else {
-      lamp
-    }),
-  })
+  job.map_lamps(lamp => if @has_answered(lamp) { lamp.without_last_retest() } else { lamp })
 }
 
 pub spec fn is_one_answer_on(start: Lamp, now: Lamp, on: Setting) -> Bool {

@@ -1,5 +1,5 @@
 // The order in which the questions are asked: round by round, and room by room within a round.
-import ./job { Floor, Job, Lamp, Place, Room, is_answered, is_marked }
+import ./job { Floor, Job, Lamp, Place, is_answered, is_marked }
 import ./plan { Plan }
 
 // A lamp, with where to find it.
@@ -100,9 +100,7 @@ pub fn restart_round(edit job: Job, round: Int) {
     every l, before in room.lamps { is_marked(before, job.rooms[r].lamps[l], round, none) }
   }
 
-  job.rooms =
-    job.rooms.map(room => Room { ..room, lamps: room.lamps.map(lamp => lamp.without_mark(round)) })
-
+  job.map_lamps(lamp => lamp.without_mark(round))
   go_to_round(edit job, round)
 }
 

@@ -110,10 +110,6 @@ pub fn Job.forget_answers(edit self) {
 
   claim @channel_count == old @channel_count
 
-  @rooms = @rooms.map(room => Room {
-    ..room,
-    lamps: room.lamps.map(lamp => Lamp { id: lamp.id, name: lamp.name }),
-  })
-
+  @map_lamps(lamp => Lamp { id: lamp.id, name: lamp.name })
   @place = none
 }

@@ -28,7 +28,7 @@ pub spec fn keeps_other_answers(before: Job, after: Job, removed_id: Int?) -> Bo
     every lamp in room.lamps {
       room.id == removed_id
         or lamp.id == removed_id
-        or any kept in after.rooms { kept.has_answers_of(lamp) }
+        or any kept in after.rooms { kept.still_has(lamp) }
     }
   }
 }
@@ -38,12 +38,13 @@ pub spec fn loses_no_answer(before: Job, after: Job) -> Bool {
   every room in before.rooms {
     every lamp in room.lamps {
       (lamp.marks.is_empty() and lamp.retests.is_empty())
-        or any kept in after.rooms { kept.has_answers_of(lamp) }
+        or any kept in after.rooms { kept.still_has(lamp) }
     }
   }
 }
 
-pub spec fn Room.has_answers_of(self, lamp: Lamp) -> Bool {
+// Whether this lamp is here with just the answers that it had, under any name.
+pub spec fn Room.still_has(self, lamp: Lamp) -> Bool {
   any kept in @lamps { identical(kept, Lamp { ..lamp, name: kept.name }) }
 }
 
@@ -109,8 +110,8 @@ pub fn Job.move_lamp(edit self, room_id: Int, move: Move<Int>) {
   }
 }
 
-// Whether the room or the lamp that has this id has an answer to lose.
-pub fn Job.has_answers_in(self, id: Int) -> Bool {
+// Whether removing the room or the lamp that has this id would lose an answer.
+pub fn Job.would_lose_answers(self, id: Int) -> Bool {
   @rooms.any(
     room => room.lamps.any(lamp => (room.id == id or lamp.id == id) and lamp.has_answers())
   )
@@ -118,14 +119,14 @@ pub fn Job.has_answers_in(self, id: Int) -> Bool {
 
 pub fn Job.remove_room(edit self, room_id: Int) {
   claim keeps_other_answers(old self, self, room_id)
-  claim old @has_answers_in(room_id) or loses_no_answer(old self, self)
+  claim old @would_lose_answers(room_id) or loses_no_answer(old self, self)
 
   @rooms.retain(room => room.id != room_id)
 }
 
 pub fn Job.remove_lamp(edit self, lamp_id: Int) {
   claim keeps_other_answers(old self, self, lamp_id)
-  claim old @has_answers_in(lamp_id) or loses_no_answer(old self, self)
+  claim old @would_lose_answers(lamp_id) or loses_no_answer(old self, self)
 
   for edit room in @rooms { room.lamps.retain(lamp => lamp.id != lamp_id) }
 }

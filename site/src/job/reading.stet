@@ -11,7 +11,7 @@ pub fn Job.read(text: Str) -> Job? {
   }
 
   job = try json.try_decode<Job>(text)
-  if job.is_in_order() { job } else { none }
+  if job.is_valid() { job } else { none }
 }
 
 // No two rooms or lamps can be mistaken for each other, every answer is about a round and channels
@@ -37,13 +37,13 @@ pub spec fn keeps_the_rules(job: Job) -> Bool {
     }
 }
 
-fn Job.is_in_order(self) -> Bool {
+fn Job.is_valid(self) -> Bool {
   claim result == keeps_the_rules(self)
 
   ids = @ids()
   Set.of(ids).size == ids.size
     and are_own_names(@rooms.map(room => room.name))
-    and @rooms.all(room => room.is_in_order(@channel_count))
+    and @rooms.all(room => room.is_valid(@channel_count))
     and @has_fair_acceptances()
 }
 
@@ -58,11 +58,12 @@ fn Lamp.is_fairly_accepted(self, plan: Plan) -> Bool {
   @accepted_channel is some(channel) and acceptable_channel(plan, @marks, @retests) == channel
 }
 
-fn Room.is_in_order(self, count: ChannelCount) -> Bool {
-  are_own_names(@lamps.map(lamp => lamp.name)) and @lamps.all(lamp => lamp.has_answers_for(count))
+fn Room.is_valid(self, count: ChannelCount) -> Bool {
+  are_own_names(@lamps.map(lamp => lamp.name)) and @lamps.all(lamp => lamp.is_valid(count))
 }
 
-fn Lamp.has_answers_for(self, count: ChannelCount) -> Bool {
+// Whether its answers are all about rounds and channels that there are.
+fn Lamp.is_valid(self, count: ChannelCount) -> Bool {
   round_count = rounds_needed(count)
   @marks.all((round, _) => 0 <= round < round_count)
     and @retests.all(seen => seen.on.all(channel => 1 <= channel <= count))
@@ -72,7 +73,7 @@ fn Lamp.has_answers_for(self, count: ChannelCount) -> Bool {
 // breaks the rules, and to refuse that would lose the day's answers, so it's mended.
 pub fn Job.recover(text: Str) -> Job? {
   job = try json.try_decode<Job>(text)
-  if job.is_in_order() { return job }
+  if job.is_valid() { return job }
 
   var mended = Job { name: job.name, channel_count: job.channel_count, rooms: [] }
   plan = Plan(job.channel_count)
@@ -88,7 +89,7 @@ pub fn Job.recover(text: Str) -> Job? {
       name = names[l]
       accepted_channel = if lamp.is_fairly_accepted(plan) { lamp.accepted_channel } else { none }
       added.lamps.push(
-        if lamp.has_answers_for(job.channel_count) {
+        if lamp.is_valid(job.channel_count) {
           Lamp { ..lamp, id, name, accepted_channel }
         } else {
           Lamp { id, name }

@@ -86,7 +86,7 @@ view LampChips(room: Room) {
 action remove_room(id: Int, name: Text) {
   skip if running
 
-  must_ask = state.job.has_answers_in(id)
+  must_ask = state.job.would_lose_answers(id)
   if must_ask and not await may_remove(name, "Its lamps' answers will be lost.") { return }
   state.change(job => job.remove_room(id))
 }
@@ -94,7 +94,7 @@ action remove_room(id: Int, name: Text) {
 action remove_lamp(id: Int, title: Text) {
   skip if running
 
-  must_ask = state.job.has_answers_in(id)
+  must_ask = state.job.would_lose_answers(id)
   if must_ask and not await may_remove(title, "Its answers will be lost.") { return }
   state.change(job => job.remove_lamp(id))
 }
