@@ -1,6 +1,6 @@
 // Each lamp's verdict, and the words that the page has for it.
+import ./channel_lists { in_words }
 import ./job { Job }
-import ./names { in_words }
 import ./plan { Plan }
 import ./retest { Aim, Hunch }
 import ./verdict { Verdict, judge }

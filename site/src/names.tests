@@ -22,11 +22,6 @@ expect unused_name("spot", ["Spot", "Spot 2"]) == "spot 3"
 expect unused_name("Spot 1", ["Spot 1", "Spot 2"]) == "Spot 3"
 expect unused_name("Panel 60 x 60", ["Panel 60 x 60"]) == "Panel 60 x 60 2"
 
-expect in_runs([8, 1, 2, 5, 6, 7, 10]) == "1, 2, 5–8, 10"
-expect in_runs([]) == ""
-expect in_words([3]) == "3"
-expect in_words([3, 7, 12]) == "3, 7 and 12"
-
 test "any text gives names that aren't blank" (text: Text) {
   expect lamp_names(text).all(name => not name.is_blank())
 }

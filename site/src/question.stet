@@ -1,7 +1,7 @@
 // The question that's put to the installer, and where her answer to it is filed.
+import ./channel_lists { in_runs }
 import ./findings { Finding }
 import ./job { Job, Lamp, Place, is_answered, is_retested }
-import ./names { in_runs }
 import ./plan { Plan, Setting }
 import ./retest { Aim, next_retest }
 import ./verdict { judge }

@@ -1,9 +1,9 @@
 // The channel schedule, and the list of faults that goes with it.
 import csv
 import fields
+import ./channel_lists { in_words }
 import ./findings { Finding, find_all, headline }
 import ./job { Job, Lamp }
-import ./names { in_words }
 import ./plan { ChannelCount, Plan, channels_up_to }
 import ./verdict { Verdict, all_answers }
 import ./wiring { Wiring }

@@ -1,8 +1,8 @@
 // The two halves of any question: setting the dimmers, and saying whether a lamp is lit.
 import icons { Icon }
 import widgets/shortcuts { KeyCaps }
+import ../channel_lists { in_runs }
 import ../echo
-import ../names { in_runs }
 import ../plan { Setting }
 import ../question { Question, order }
 import ../session

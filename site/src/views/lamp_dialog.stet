@@ -1,8 +1,8 @@
 // Everything that's been seen of one lamp, and the ways to test it afresh.
 import widgets/dialog
+import ../channel_lists { in_runs }
 import ../findings { Finding, advice, headline }
 import ../job { Lamp }
-import ../names { in_runs }
 import ../navigation
 import ../retest { slipped_rounds }
 import ../schedule { is_fault }

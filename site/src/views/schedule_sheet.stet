@@ -2,8 +2,8 @@
 import browser
 import icons { Icon }
 import extra/data_table
+import ../channel_lists { in_runs }
 import ../findings { Finding, advice, headline }
-import ../names { in_runs }
 import ../navigation
 import ../schedule { Fault, is_fault, is_open }
 import ../state
