@@ -10,7 +10,8 @@ import ./practice
 import ./session
 import ./state
 import ./trip { Trip }
-import ./views/house_editor { HouseEditor, may_leave_house }
+import ./views/channel_count_field { submit_channel_count }
+import ./views/house_editor { HouseEditor }
 import ./views/house_picture { HousePicture }
 import ./views/lamp_dialog { LampDialog }
 import ./views/retests { Retests, RetestsPicture }
@@ -109,7 +110,7 @@ view UndoButtons() {
 
 view Steps(current: Step) {
   fn select(step: Step) {
-    if current == :house and step != :house and not may_leave_house() { return }
+    if current == :house and step != :house and not submit_channel_count() { return }
     navigation.go_to(step)
   }
 

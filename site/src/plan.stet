@@ -2,7 +2,7 @@
 
 pub const max_channels = 150
 
-pub type ChannelCount = Int where 1 <= it <= max_channels, "Enter a number from 1 to 150."
+pub type ChannelCount = Int where 1 <= it <= max_channels
 
 // The channels that are on, which are numbered from 1. All the others are off.
 pub type Setting = Set<Int>

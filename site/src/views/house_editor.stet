@@ -1,10 +1,9 @@
 // The first step, in which the installer counts the channels and lists the lamps by room.
 import icons { Icon }
-import widgets/dialog
 import ../job { Floor }
 import ../navigation
-import ../plan { ChannelCount }
 import ../state
+import ./channel_count_field { ChannelCountField, submit_channel_count }
 import ./job_tools { JobTools }
 import ./room_list { FloorOptions, RoomList }
 
@@ -14,23 +13,6 @@ data Draft { name: Text = "", floor: Floor = :ground, lamps: Text = "" }
 // house has its own, so that nothing that's typed for one ends up in the other.
 var own_draft = Draft {}
 var practice_draft = Draft {}
-
-// What's in the channels field, while that's on the page.
-var typed_count = "{state.job.channel_count}"
-live count = read_count(@typed_count)
-
-// She may go on only with the number of channels that the field shows, or the rounds would be for
-// another. Until then, this shows her what's in the way.
-pub fn may_leave_house() -> Bool {
-  if @count is none {
-    point_out_count()
-    return false
-  }
-
-  // A tap doesn't always take the focus from the field, so it may not have reported its change.
-  apply_count()
-  @count == state.job.channel_count
-}
 
 pub view HouseEditor() {
   if state.is_practice {
@@ -50,7 +32,7 @@ view Editor(edit draft: Draft) {
 
   // A room that has been typed in was meant to be walked, even if Add wasn't pressed.
   fn go_to_rounds() {
-    if not may_leave_house() { return }
+    if not submit_channel_count() { return }
     add_typed_room()
     navigation.go_to(:rounds)
   }
@@ -88,60 +70,6 @@ view Editor(edit draft: Draft) {
     }
     if not state.is_practice { <JobTools/> }
   </div>
-}
-
-view ChannelCountField() {
-  task follow_count {
-    restart on state.job.channel_count
-
-    @typed_count = "{state.job.channel_count}"
-  }
-
-  <label id="channels-field">
-    "Channels"
-    <input
-      id="channels"
-      inputmode="numeric"
-      aria-label="Channels"
-      aria-invalid={@count is none}
-      value={edit @typed_count}
-      on.change={apply_count()}
-    />
-    if @count is none { <small class="danger" role="alert">"Enter 1 to 150."</small> }
-  </label>
-}
-
-action point_out_count() {
-  restart if running
-
-  // An arrow key in the tabs moves the focus too, so this has to come after that.
-  await next_draw()
-  Window.focus("channels")
-  Window.scroll_into_view("channels-field")
-}
-
-action apply_count() {
-  skip if running
-
-  wanted = @count else return
-  if wanted == state.job.channel_count { return }
-  if state.job.has_answers() and not await is_sure() {
-    @typed_count = "{state.job.channel_count}"
-    return
-  }
-
-  state.change(job => job.set_channel_count(wanted))
-}
-
-fn read_count(text: Str) -> ChannelCount? { ChannelCount.of(try text.trim().to_int()) }
-
-fn is_sure() -> Bool {
-  await dialog.confirm(
-    "Change the number of channels?",
-    detail: "The rounds will be different, so the answers that you've given will be erased.",
-    accept: "Erase answers",
-    is_destructive: true,
-  )
 }
 
 view NewRoom(edit draft: Draft, on.add) {
