@@ -35,11 +35,7 @@ claim never uses Itinerary.confirm_trip except [session.confirm_dimmers]
 claim never uses Trip.erase_answers except [session.restart_trip]
 
 // A room or a lamp that has an answer is removed only when she has said yes.
-claim before Job.remove_room(job, id) {
-  not job.would_lose_answers(id) or dialog.confirm returned true
-}
-
-claim before Job.remove_lamp(job, id) {
+claim before Job.remove(job, id) {
   not job.would_lose_answers(id) or dialog.confirm returned true
 }
 

@@ -36,7 +36,7 @@ test "a skipped lamp comes up again at the end of its round, and at the end of t
 test "the walk goes on if the lamp that it had got to is removed" {
   var job = three_rooms()
   _ = asked(edit job, "a")
-  job.remove_lamp(3)
+  job.remove(3)
   expect asked(edit job, "aa") == "0:6 1:2"
 }
 

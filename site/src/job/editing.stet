@@ -117,16 +117,11 @@ pub fn Job.would_lose_answers(self, id: Int) -> Bool {
   )
 }
 
-pub fn Job.remove_room(edit self, room_id: Int) {
-  claim keeps_other_answers(old self, self, room_id)
-  claim old @would_lose_answers(room_id) or loses_no_answer(old self, self)
+// Removes the room or the lamp that has this id.
+pub fn Job.remove(edit self, id: Int) {
+  claim keeps_other_answers(old self, self, id)
+  claim old @would_lose_answers(id) or loses_no_answer(old self, self)
 
-  @rooms.retain(room => room.id != room_id)
-}
-
-pub fn Job.remove_lamp(edit self, lamp_id: Int) {
-  claim keeps_other_answers(old self, self, lamp_id)
-  claim old @would_lose_answers(lamp_id) or loses_no_answer(old self, self)
-
-  for edit room in @rooms { room.lamps.retain(lamp => lamp.id != lamp_id) }
+  @rooms.retain(room => room.id != id)
+  for edit room in @rooms { room.lamps.retain(lamp => lamp.id != id) }
 }

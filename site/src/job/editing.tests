@@ -3,7 +3,7 @@ import ../verdict { judge }
 test "every lamp has its own id, and its own name within its room" {
   var job = kitchen_and_hall()
   job.add_lamps(1, "Spot x2, Pendant")
-  job.remove_lamp(3)
+  job.remove(3)
   expect lamp_list(job)
     == ["2 Pendant", "4 Spot 2", "7 Spot 3", "8 Spot 4", "9 Pendant 2", "6 Pendant"]
 }
@@ -55,10 +55,9 @@ type Id = Int where 0 <= it <= 9
 type Edit =
   | add_room(Word, Word)
   | describe_room(Id, Word)
-  | remove_room(Id)
   | add_lamps(Id, Word)
   | rename_lamp(Id, Word)
-  | remove_lamp(Id)
+  | remove(Id)
   | answer_last_round(Id)
   | set_channel_count(ChannelCount)
 
@@ -69,10 +68,9 @@ test "whatever is done to a job, its file can be opened again" (edits: List<Edit
     match change {
       :add_room(name, lamps) => job.add_room(name.text, :ground, lamps.text)
       :describe_room(id, name) => job.describe_room(id, name.text, :first)
-      :remove_room(id) => job.remove_room(id)
       :add_lamps(id, lamps) => job.add_lamps(id, lamps.text)
       :rename_lamp(id, name) => job.rename_lamp(id, name.text)
-      :remove_lamp(id) => job.remove_lamp(id)
+      :remove(id) => job.remove(id)
       :answer_last_round(id) => {
         round = rounds_needed(job.channel_count) - 1
         job.change_lamp(id, lamp => lamp.marks[round] = true)

@@ -44,7 +44,7 @@ view RoomCard(room: Room) {
       <button
         class="ghost icon"
         aria-label="Remove {room.name}"
-        on.click={remove_room(room.id, room.name)}
+        on.click={remove(room.id, room.name, "Its lamps' answers will be lost.")}
       >
         <Icon name={icons.trash_2}/>
       </button>
@@ -75,7 +75,7 @@ view LampChips(room: Room) {
       <button
         class="ghost icon small"
         aria-label="Remove {room.name}, {lamp.name}"
-        on.click={remove_lamp(lamp.id, "{room.name}, {lamp.name}")}
+        on.click={remove(lamp.id, "{room.name}, {lamp.name}", "Its answers will be lost.")}
       >
         <Icon name={icons.x}/>
       </button>
@@ -83,25 +83,17 @@ view LampChips(room: Room) {
   </Sortable>
 }
 
-action remove_room(id: Int, name: Text) {
+// `id` is a room's or a lamp's, and `loss` is what she's told if that has answers.
+action remove(id: Int, name: Text, loss: Text) {
   skip if running
 
-  must_ask = state.job.would_lose_answers(id)
-  if must_ask and not await may_remove(name, "Its lamps' answers will be lost.") { return }
-  state.change(job => job.remove_room(id))
-}
-
-action remove_lamp(id: Int, title: Text) {
-  skip if running
-
-  must_ask = state.job.would_lose_answers(id)
-  if must_ask and not await may_remove(title, "Its answers will be lost.") { return }
-  state.change(job => job.remove_lamp(id))
+  if state.job.would_lose_answers(id) and not await confirm_removal(name, loss) { return }
+  state.change(job => job.remove(id))
 }
 
 // Her yes is about the house as it was. If another tab has changed that meanwhile, the same id may
 // stand for other answers.
-fn may_remove(name: Str, loss: Str) -> Bool {
+fn confirm_removal(name: Str, loss: Str) -> Bool {
   shown = copy state.job.rooms
   if not await dialog.confirm(
     "Remove {name}?",
