@@ -54,6 +54,7 @@ pub fn next_retest(plan: Plan, marks: Marks, retests: [Answer]) -> Retest? {
 
   prove verdict.is_in_doubt(plan, answers, retests)
   found = suspects(answers, plan.channel_count)
+  prove found.all_distinct(channel => channel)
   confirmed = found.filter(channel => was_lit_alone(retests, channel))
   untried = found.filter(channel => not confirmed.has(channel))
   proof untried_are_listed(plan, answers, retests, found, untried)

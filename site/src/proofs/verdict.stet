@@ -53,12 +53,15 @@ proof fn steps_are_sound(plan: Plan, marks: Marks, retests: [Answer], answers: [
   }
 }
 
-// This restates `may_be_always_live` in the terms that the claims use.
+// This restates the test with every channel off in the terms that the claims use.
 pub proof fn always_live_by_marks(plan: Plan, marks: Marks, retests: [Answer], answers: [Answer]) {
   require answers.size >= plan.rounds.size and are_rounds(answers[..plan.rounds.size], plan, marks)
   require answers.size <= Size.max_items() and identical(answers[plan.rounds.size..], retests)
   claim may_be_always_live(plan, answers)
     == (is_always(plan, marks, true) and times_dark_with_all_off(retests) < 2)
+  claim times_lit_with_all_off(retests) == retests.count(it => it.is_lit and it.on.size == 0)
+  claim times_dark_with_all_off(retests) == retests.count(it => not it.is_lit and it.on.size == 0)
+  claim if is_always(plan, marks, true) { not is_always(plan, marks, false) }
 }
 
 spec fn is_wrong(answer: Answer, wiring: Wiring) -> Bool {
@@ -70,8 +73,6 @@ spec fn is_slip(answer: Answer, channel: Int) -> Bool { answer.is_lit != answer.
 proof fn slips_are_contrary(answers: [Answer], channel: Int) {
   spec sound = Wiring { feeds: [channel] }
   claim answers.count(it => is_slip(it, channel)) == sound.contrary_answers(answers)
-
-  count_same(answers, it => is_slip(it, channel), it => it.is_lit != sound.is_lit_by(it.on))
 }
 
 // Each test for a fault is met only by a lamp that has it.
