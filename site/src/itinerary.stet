@@ -77,9 +77,9 @@ pub fn Itinerary.is_set_for(self, asked: Question, last: Confirmation) -> Bool {
   }
 }
 
-// This is all that ends a confirmation, unless she starts something again. `shown` is the trial
-// that's on the screen. Once she has seen another, she may have moved the dimmers without saying
-// so.
+// This is all that ends a confirmation, unless she starts something again or opens another house.
+// `shown` is the trial that's on the screen. Once she has seen another, she may have moved the
+// dimmers without saying so.
 pub fn Itinerary.is_confirmation_over(
   self,
   last: Confirmation,
